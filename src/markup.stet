@@ -1,0 +1,98 @@
+// Splits an author's markup into plain text and marks.
+import ./grammar { Form, capitalize }
+import ./verbs { Verb }
+
+pub table MarkupProblem | advice: Str {
+  unclosed_mark         | "this mark isn't closed. To print a bracket, write it twice"
+  stray_bracket         | "this bracket closes nothing. To print it, write it twice"
+  bad_name              | "a name is one or more ASCII letters, digits or underscores"
+  unknown_form          | "a role is followed by :they, :them, :their or :theirs"
+  bad_verb              | "mark one word as it follows \"they\", like [share], or give both, like [share|shares]"
+  no_subject            | "this verb has no subject to agree with"
+}
+
+// `at` is the byte offset of the bracket that begins the faulty mark.
+pub data MarkupError { at: Size, problem: MarkupProblem }
+
+pub MarkupError is Shown {
+  fn text(self) -> Text { "at byte {@at}: {@problem.advice}" }
+}
+
+pub data RoleMark { role: Text, form: Form, is_capital: Bool }
+
+pub type Token = text(Text) | mention(RoleMark) | verb(Verb)
+
+const brackets = ascii_set(`{}[]`)
+
+// Returns each token with its byte offset. Text is never empty, and never next to other text.
+pub fn tokenize(source: Str) -> List<(Size, Token)> {
+  var tokens = List<(Size, Token)>(), rest = source
+  while not rest.is_empty() {
+    at = source.size - rest.size
+    (text, after_text) = split_text(rest)
+    if text.is_empty() {
+      (mark, after_mark) = split_mark(rest) catch problem { fail MarkupError { at, problem } }
+      tokens.push((at, mark))
+      rest = after_mark
+    } else {
+      tokens.push((at, :text(text)))
+      rest = after_text
+    }
+  }
+
+  tokens
+}
+
+// Reads up to the first bracket that isn't doubled, and returns the text and what's left.
+fn split_text(source: Str) -> (Text, Str) {
+  var text = "", rest = source
+  while rest.find_in(brackets) is some(at) {
+    if rest.get(at + 1) != rest[at] { return (text + rest[..at], rest[at..]) }
+    text.add(rest[..at + 1])
+    rest = rest[at + 2..]
+  }
+
+  (text + rest, "")
+}
+
+// Reads the mark at the start, and returns it and what's left.
+fn split_mark(source: Str) -> (Token, Str) {
+  if source.strip_prefix(`{`) is some(opened) {
+    (inside, some(rest)) = opened.cut('}') else fail MarkupProblem.unclosed_mark
+    return (read_braces(inside), rest)
+  }
+
+  opened = source.strip_prefix("[") else fail MarkupProblem.stray_bracket
+  (inside, some(rest)) = opened.cut(']') else fail MarkupProblem.unclosed_mark
+  (:verb(read_verb(inside)), rest)
+}
+
+fn read_braces(inside: Str) -> Token {
+  (role, some(keyword)) = inside.cut(':') else fail MarkupProblem.unknown_form
+  for form in Form.all {
+    is_capital = keyword == capitalize(form.keyword)
+    if is_capital or keyword == form.keyword {
+      return :mention(RoleMark { role: read_name(role), form, is_capital })
+    }
+  }
+
+  fail MarkupProblem.unknown_form
+}
+
+fn read_name(name: Str) -> Text {
+  if name.is_empty() or not name.bytes.all(c => c.is_letter() or c.is_digit() or c == '_') {
+    fail MarkupProblem.bad_name
+  }
+
+  name
+}
+
+fn read_verb(inside: Str) -> Verb {
+  if inside.find_in(brackets) is not none { fail MarkupProblem.unclosed_mark }
+
+  match inside.split('|').list() {
+    [word] => verbs.conjugate(word) else fail MarkupProblem.bad_verb
+    [plural, singular] => Verb { plural, singular }
+    else => fail MarkupProblem.bad_verb
+  }
+}
