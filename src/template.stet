@@ -1,0 +1,72 @@
+// Works out a sentence's structure, which is the same for every cast and every viewer: the subject
+// of each verb and each object, and which mentions are recent.
+import ./markup { MarkupError, RoleMark, Token }
+import ./sentences
+import ./verbs { Verb }
+
+// A place where the sentence mentions a role.
+pub data Slot {
+  mark: RoleMark,
+  // The role that's the subject of this clause, if one is.
+  subject_role: Text?,
+  // The index of the first slot in the sentence before this one, or else in this one.
+  recent_from: Size,
+}
+
+// Each Size is the index of a slot. A verb's is the one that it agrees with.
+pub type Piece = text(Text) | mention(Size) | verb(Verb, Size)
+
+// A marked-up sentence that has been checked, and can be used for any number of events.
+pub type Template { pub readonly pieces: List<Piece>, pub readonly slots: List<Slot> }
+
+// Reads markup such as `{actor:They} [share] {owner:their} folder with {guest:them}.`
+pub fn Template.parse(source: Str) -> Template fails MarkupError {
+  var builder = Builder {}
+  for (at, token) in markup.tokenize(source) { builder.add(token, at) }
+
+  Template { pieces: builder.pieces, slots: builder.slots }
+}
+
+type Builder {
+  pieces: List<Piece> = [],
+  slots: List<Slot> = [],
+  subject_role: Text? = none,
+  // For each role, the slot that its verbs would agree with.
+  agreeing_slots: Map<Text, Size> = Map(),
+  // The index of the first slot in this sentence, and in the one before.
+  sentence_from: Size = 0,
+  recent_from: Size = 0,
+}
+
+fn Builder.add(edit self, token: Token, at: Size) {
+  match token {
+    :text(text) => @add_text(text)
+    :mention(mark) => @add_mention(mark)
+    :verb(verb) => {
+      slot = @subject_slot() else fail MarkupError { at, problem: :no_subject }
+      @pieces.push(:verb(verb, slot))
+    }
+  }
+}
+
+fn Builder.subject_slot(self) -> Size? { @agreeing_slots.get(try @subject_role) }
+
+fn Builder.add_text(edit self, text: Str) {
+  @pieces.push(:text(text))
+  for _ in 0..sentences.count_ends(text) {
+    @subject_role = none
+    @recent_from = @sentence_from
+    @sentence_from = @slots.size
+  }
+}
+
+fn Builder.add_mention(edit self, mark: RoleMark) {
+  slot = @slots.size
+  if mark.form is :subject {
+    @subject_role = mark.role
+    @agreeing_slots[mark.role] = slot
+  }
+
+  @pieces.push(:mention(slot))
+  @slots.push(Slot { mark, subject_role: @subject_role, recent_from: @recent_from })
+}
