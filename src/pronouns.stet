@@ -1,0 +1,48 @@
+// Sets of personal pronouns.
+import ./grammar { Form, Number }
+
+pub data Pronouns {
+  subject: Text,
+  object: Text,
+  possessive: Text,
+  independent: Text,
+  reflexive: Text,
+  // The number of a verb that follows `subject`. It's plural for "they", even of one person.
+  verb_number: Number,
+}
+
+// Takes the words in the order of "she", "her", "her", "hers" and "herself".
+pub fn Pronouns.new(
+  subject: Str,
+  object: Str,
+  possessive: Str,
+  independent: Str,
+  reflexive: Str,
+  verb_number: Number = :singular,
+) -> Pronouns {
+  Pronouns { subject, object, possessive, independent, reflexive, verb_number }
+}
+
+pub fn Pronouns.she() -> Pronouns { Pronouns("she", "her", "her", "hers", "herself") }
+pub fn Pronouns.he() -> Pronouns { Pronouns("he", "him", "his", "his", "himself") }
+pub fn Pronouns.it() -> Pronouns { Pronouns("it", "it", "its", "its own", "itself") }
+
+// For anyone but a single person or thing, the reflexive becomes "themselves".
+pub fn Pronouns.they() -> Pronouns { Pronouns { ..plural_they, reflexive: "themself" } }
+
+pub const plural_they = Pronouns("they", "them", "their", "theirs", "themselves", :plural)
+pub const singular_you = Pronouns("you", "you", "your", "yours", "yourself", :plural)
+pub const plural_you = Pronouns { ..singular_you, reflexive: "yourselves" }
+
+pub fn Pronouns.word(self, form: Form) -> Str {
+  match form {
+    :subject => @subject
+    :object => @object
+    :possessive => @possessive
+    :independent => @independent
+  }
+}
+
+pub fn Pronouns.has_blank(self) -> Bool {
+  Form.all.any(form => @word(form).is_blank()) or @reflexive.is_blank()
+}
