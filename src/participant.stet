@@ -32,6 +32,8 @@ pub fn Participant.as_description(take self) -> Participant {
   Participant { ..self, is_description: true }
 }
 
+pub fn Participant.includes(self, viewer: Str?) -> Bool { viewer == @id }
+
 fn for_many(pronouns: Pronouns) -> Pronouns {
   if pronouns == Pronouns.they() { plural_they } else { pronouns }
 }

@@ -1,5 +1,7 @@
 // The participant who fills a role, or the several who fill it together, as "Dana and Sam" do.
+import ./grammar { Number }
 import ./participant { Participant }
+import ./pronouns { Pronouns, plural_they, plural_you, singular_you }
 
 pub type Party {
   pub readonly participants: List<Participant>,
@@ -16,4 +18,25 @@ pub fn Party.add(edit self, participant: Participant) {
   if @ids.has(participant.id) { return }
   @ids.add(participant.id)
   @participants.push(participant)
+}
+
+pub fn Party.is_only(self, id: Str?) -> Bool {
+  @participants.size == 1 and id == @participants[0].id
+}
+
+pub fn Party.includes(self, viewer: Str?) -> Bool {
+  @participants.any(participant => participant.includes(viewer))
+}
+
+// The number of a verb that follows the party's names.
+pub fn Party.number(self) -> Number {
+  if @participants is [only] { only.number } else { :plural }
+}
+
+pub fn Party.pronouns_for(self, viewer: Str?) -> read Pronouns {
+  if @includes(viewer) {
+    return if @is_only(viewer) and @number() is :singular { singular_you } else { plural_you }
+  }
+
+  if @participants.size == 1 { @participants[0].pronouns } else { plural_they }
 }

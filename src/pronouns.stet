@@ -34,7 +34,7 @@ pub const plural_they = Pronouns("they", "them", "their", "theirs", "themselves"
 pub const singular_you = Pronouns("you", "you", "your", "yours", "yourself", :plural)
 pub const plural_you = Pronouns { ..singular_you, reflexive: "yourselves" }
 
-pub fn Pronouns.word(self, form: Form) -> Str {
+internal fn Pronouns.word(self, form: Form) -> Str {
   match form {
     :subject => @subject
     :object => @object
@@ -43,6 +43,6 @@ pub fn Pronouns.word(self, form: Form) -> Str {
   }
 }
 
-pub fn Pronouns.has_blank(self) -> Bool {
+internal fn Pronouns.has_blank(self) -> Bool {
   Form.all.any(form => @word(form).is_blank()) or @reflexive.is_blank()
 }

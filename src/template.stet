@@ -17,7 +17,7 @@ pub data Slot {
 pub type Piece = text(Text) | mention(Size) | verb(Verb, Size)
 
 // A marked-up sentence that has been checked, and can be used for any number of events.
-pub type Template { pub readonly pieces: List<Piece>, pub readonly slots: List<Slot> }
+pub type Template { internal pieces: List<Piece>, internal slots: List<Slot> }
 
 // Reads markup such as `{actor:They} [share] {owner:their} folder with {guest:them}.`
 pub fn Template.parse(source: Str) -> Template fails MarkupError {

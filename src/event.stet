@@ -1,0 +1,48 @@
+// Fills a template's roles, and tells the result to each viewer.
+import ./cast { CastError, parties_by_role }
+import ./mention { Mention }
+import ./participant { Participant }
+import ./party { Party }
+import ./template { Piece, Slot, Template }
+import ./wording
+
+// A template with its roles filled, which can be told to any viewer.
+pub type Event { pieces: List<Piece>, mentions: List<Mention> }
+
+// The cast pairs each role with a participant. One participant may have several roles, and a role
+// that's given more than once is filled by all of them together, as in "Dana and Sam".
+pub fn Event.new(template: Template, cast: [(Str, Participant)]) -> Event fails CastError {
+  var parties = Map<Text, Frozen<Party>>()
+  for role, party in parties_by_role(cast) { parties[role] = Frozen.of(party) }
+
+  Event { pieces: template.pieces, mentions: template.slots.map(slot => fill(slot, parties)) }
+}
+
+fn fill(slot: Slot, parties: Map<Text, Frozen<Party>>) -> Mention {
+  Mention {
+    party: party_in(slot.mark.role, parties),
+    form: slot.mark.form,
+    is_capital: slot.mark.is_capital,
+    subject: if slot.subject_role is some(role) { party_in(role, parties) } else { none },
+  }
+}
+
+fn party_in(role: Str, parties: Map<Text, Frozen<Party>>) -> Frozen<Party> {
+  parties.get(role) else fail CastError.missing_role(role)
+}
+
+// Returns the sentence for the viewer who has this id, or with none, for a bystander.
+pub fn Event.text_for(self, viewer: Str?) -> Text {
+  phrases = @mentions.map(mention => wording.phrase(mention, mention.choose(viewer), viewer))
+
+  var text = ""
+  for piece in @pieces {
+    match piece {
+      :text(words) => text.add(words)
+      :mention(slot) => text.add(phrases[slot].text)
+      :verb(verb, slot) => text.add(verb.form_for(phrases[slot].number))
+    }
+  }
+
+  text
+}

@@ -1,0 +1,62 @@
+// Puts a mention into words, once it's been decided what kind of words they are.
+import ./grammar { Form, Number, capitalize }
+import ./mention { Choice, Mention }
+import ./participant { Participant }
+import ./pronouns { singular_you }
+
+// The words and their number are made together, so that a verb can only agree with what's printed.
+pub data Phrase { text: Text, number: Number }
+
+pub fn phrase(mention: Mention, choice: Choice, viewer: Str?) -> Phrase {
+  pronouns = mention.party.pronouns_for(viewer)
+  word = match choice {
+    :name => return named_phrase(mention, viewer)
+    :pronoun => pronouns.word(mention.form)
+    :reflexive => pronouns.reflexive
+  }
+
+  Phrase { text: with_case(word, mention.is_capital), number: pronouns.verb_number }
+}
+
+fn with_case(text: Str, is_capital: Bool) -> Text {
+  if is_capital { capitalize(text) } else { text }
+}
+
+// Lists the party, with any pronouns first, as in "herself, you and Sam".
+fn named_phrase(mention: Mention, viewer: Str?) -> Phrase {
+  has_viewer = mention.party.includes(viewer)
+  subject = mention.reflexive_part()
+  var items = List<Text>()
+  if subject is some(part) { items.push(part.pronouns_for(viewer).reflexive) }
+  if has_viewer and not (subject is some(part) and part.includes(viewer)) {
+    items.push(singular_you.word(mention.form))
+  }
+
+  var can_take_capital = true
+  for at, participant in mention.party.participants {
+    if viewer == participant.id or (subject is some(part) and part.ids.has(participant.id)) {
+      continue
+    }
+
+    if items.is_empty() { can_take_capital = participant.is_description }
+
+    // It's "Dana, Mia and Sam's folder", but "your, Mia's and Sam's folder".
+    takes_ending = has_viewer or at == mention.party.participants.size - 1
+    items.push(participant.name + if takes_ending { ending(participant, mention.form) } else { "" })
+  }
+
+  Phrase {
+    text: with_case(join_with_and(items), mention.is_capital and can_take_capital),
+    number: if has_viewer { :plural } else { mention.party.number() },
+  }
+}
+
+fn ending(participant: Participant, form: Form) -> Str {
+  if form is :subject | :object { return "" }
+  if participant.number is :plural and participant.name.ends_with("s") { "'" } else { "'s" }
+}
+
+fn join_with_and(items: [Text]) -> Text {
+  if items.size <= 2 { return items.join(" and ") }
+  "{items[..items.size - 1].join(", ")} and {items[items.size - 1]}"
+}

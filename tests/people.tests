@@ -1,0 +1,24 @@
+// The participants that the tests share.
+import retell { Event, Participant, Pronouns, Template }
+
+pub const dana = Participant("dana", "Dana", Pronouns.she())
+pub const mia = Participant("mia", "Mia", Pronouns.she())
+pub const sam = Participant("sam", "Sam", Pronouns.he())
+pub const alex = Participant("alex", "Alex", Pronouns.they())
+pub const bot = Participant("bot", "deploy-bot", Pronouns.it())
+pub const files = Participant("files", "the files", Pronouns.they(), :plural).as_description()
+
+// Tells a sentence whose roles are a, b and c.
+pub fn tell(
+  source: Str,
+  viewer: Str?,
+  a: [Participant],
+  b: [Participant] = [],
+  c: [Participant] = [],
+) -> Text {
+  var cast = List<(Str, Participant)>()
+  for participant in a { cast.push(("a", participant)) }
+  for participant in b { cast.push(("b", participant)) }
+  for participant in c { cast.push(("c", participant)) }
+  Event(Template.parse(source), cast).text_for(viewer)
+}
