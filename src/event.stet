@@ -4,7 +4,7 @@ import ./mention { Mention }
 import ./participant { Participant }
 import ./party { Party }
 import ./template { Piece, Slot, Template }
-import ./wording
+import ./wording { Phrase }
 
 // A template with its roles filled, which can be told to any viewer.
 pub type Event { pieces: List<Piece>, mentions: List<Mention> }
@@ -24,6 +24,7 @@ fn fill(slot: Slot, parties: Map<Text, Frozen<Party>>) -> Mention {
     form: slot.mark.form,
     is_capital: slot.mark.is_capital,
     subject: if slot.subject_role is some(role) { party_in(role, parties) } else { none },
+    recent_from: slot.recent_from,
   }
 }
 
@@ -33,7 +34,7 @@ fn party_in(role: Str, parties: Map<Text, Frozen<Party>>) -> Frozen<Party> {
 
 // Returns the sentence for the viewer who has this id, or with none, for a bystander.
 pub fn Event.text_for(self, viewer: Str?) -> Text {
-  phrases = @mentions.map(mention => wording.phrase(mention, mention.choose(viewer), viewer))
+  phrases = List.filled_by(@mentions.size, slot => @phrase_at(slot, viewer))
 
   var text = ""
   for piece in @pieces {
@@ -45,4 +46,9 @@ pub fn Event.text_for(self, viewer: Str?) -> Text {
   }
 
   text
+}
+
+fn Event.phrase_at(self, slot: Size, viewer: Str?) -> Phrase {
+  mention = @mentions[slot]
+  wording.phrase(mention, mention.choose(@mentions[mention.recent_from..slot], viewer), viewer)
 }

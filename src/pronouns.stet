@@ -43,6 +43,11 @@ internal fn Pronouns.word(self, form: Form) -> Str {
   }
 }
 
+// Different sets can have a word in common, as ze/hir and ze/zir do.
+internal fn Pronouns.has(self, word: Str) -> Bool {
+  word == @subject or word == @object or word == @possessive or word == @independent
+}
+
 internal fn Pronouns.has_blank(self) -> Bool {
   Form.all.any(form => @word(form).is_blank()) or @reflexive.is_blank()
 }

@@ -1,0 +1,72 @@
+import retell { Participant, Pronouns }
+import ./people { alex, dana, files, mia, sam, tell }
+
+const shared_folder = `{a:They} [shared] {a:their} folder.`
+const sends = `{a:They} [send] {b:them} {a:their} folder.`
+const says = `{a:They} [say] {a:they} [are] late and [have] to go.`
+
+test "the spec's example" {
+  expect tell(shared_folder, "dana", [dana]) == "You shared your folder."
+  expect tell(shared_folder, "sam", [dana]) == "Dana shared her folder."
+}
+
+test "a pronoun that someone else shares gives way to the name" {
+  expect tell(sends, none, [dana], [sam]) == "Dana sends Sam her folder."
+  expect tell(sends, none, [dana], [mia]) == "Dana sends Mia Dana's folder."
+  expect tell(sends, none, [dana], [dana]) == "Dana sends herself her folder."
+}
+
+test "the viewer shares nobody's pronoun" {
+  expect tell(sends, "mia", [dana], [mia]) == "Dana sends you her folder."
+  expect tell(sends, "mia", [dana], [sam, mia]) == "Dana sends you and Sam her folder."
+}
+
+test "singular and plural they are the same word" {
+  expect tell(sends, none, [alex], [files]) == "Alex sends the files Alex's folder."
+  expect tell(sends, none, [alex], [dana, sam]) == "Alex sends Dana and Sam Alex's folder."
+}
+
+test "everyone in a list has been mentioned" {
+  expect tell(sends, none, [dana], [sam, mia]) == "Dana sends Sam and Mia Dana's folder."
+  expect tell(`{a:They} [like] {b:their} post`, none, [mia, sam], [sam])
+    == "Mia and Sam like his post"
+  expect tell(shared_folder, none, [mia, sam]) == "Mia and Sam shared their folder."
+  expect tell(shared_folder, none, [alex, sam]) == "Alex and Sam shared Alex and Sam's folder."
+}
+
+test "two sets of pronouns clash only in the words that they have in common" {
+  kit = Participant("kit", "Kit", Pronouns("ze", "hir", "hir", "hirs", "hirself"))
+  ren = Participant("ren", "Ren", Pronouns("ze", "zir", "zir", "zirs", "zirself"))
+  expect tell(sends + ` {a:They} [leave].`, none, [kit], [ren])
+    == "Kit sends Ren hir folder. Kit leaves."
+  expect tell(says, none, [kit]) == "Kit says ze is late and has to go."
+}
+
+test "a verb agrees with the word that's printed" {
+  expect tell(says, none, [alex]) == "Alex says they are late and have to go."
+  expect tell(says, none, [dana]) == "Dana says she is late and has to go."
+  expect tell(says, "dana", [dana]) == "You say you are late and have to go."
+
+  tells = `{a:They} [tell] {b:them} {a:they} [were] late.`
+  expect tell(tells, none, [alex], [sam]) == "Alex tells Sam they were late."
+  expect tell(tells, none, [alex], [sam, mia]) == "Alex tells Sam and Mia Alex was late."
+}
+
+test "a mention is recent for its own sentence and the next" {
+  expect tell(`{a:They} met {b:them}. {a:They} sat. {a:They} ate.`, none, [dana], [mia])
+    == "Dana met Mia. Dana sat. She ate."
+  expect tell(`{a:They} sat. Night fell. {a:They} ate.`, none, [dana])
+    == "Dana sat. Night fell. Dana ate."
+}
+
+test "an object isn't reflexive to the subject of another clause" {
+  expect tell(`{a:They} said {b:they} added {a:them}.`, none, [dana], [sam])
+    == "Dana said Sam added her."
+  expect tell(`{a:They} left. An admin removed {a:them}.`, none, [dana])
+    == "Dana left. An admin removed her."
+}
+
+test "a reflexive is used even when its pronouns are shared" {
+  expect tell(`{a:They} said {b:they} added {b:them}.`, none, [mia], [dana])
+    == "Mia said Dana added herself."
+}
