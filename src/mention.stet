@@ -21,20 +21,21 @@ pub fn Mention.choose(self, recent: [Mention], viewer: Str?) -> Choice {
   }
 
   if @party.is_only(viewer) { return :pronoun }
-  is_clear = @has_antecedent(recent) and not recent.any(earlier => @is_rival(earlier.party, viewer))
+  is_clear =
+    @has_antecedent(recent, viewer) and not recent.any(earlier => @is_rival(earlier.party, viewer))
   if is_clear { :pronoun } else { :name }
 }
 
 // A reflexive isn't enough, since it can come before the name: "After adding herself, Dana left".
-fn Mention.has_antecedent(self, recent: [Mention]) -> Bool {
+fn Mention.has_antecedent(self, recent: [Mention], viewer: Str?) -> Bool {
   (@party.participants.size == 1 or recent.any(earlier => earlier.party.ids == @party.ids))
     and @party.participants.all(
-      participant => recent.any(earlier => earlier.identifies(participant.id))
+      participant => recent.any(earlier => earlier.identifies(participant.id, viewer))
     )
 }
 
-fn Mention.identifies(self, id: Str) -> Bool {
-  @party.ids.has(id) and not (@reflexive_part() is some(part) and part.ids.has(id))
+fn Mention.identifies(self, id: Str, viewer: Str?) -> Bool {
+  @party.ids.has(id) and not (@reflexive_part(viewer) is some(part) and part.ids.has(id))
 }
 
 // Whether this mention's pronoun could be taken for the other party, or for someone listed in it.
@@ -51,7 +52,8 @@ fn Mention.is_rival(self, other: Party, viewer: Str?) -> Bool {
 }
 
 // Returns the subject if it's all or part of this object, as in "Dana added herself and Sam".
-pub fn Mention.reflexive_part(self) -> Frozen<Party>? {
+pub fn Mention.reflexive_part(self, viewer: Str?) -> Frozen<Party>? {
   subject = try @subject
-  if @form is :object and @party.ids.has_all(subject.ids) { subject } else { none }
+  is_part = @party.ids.has_all(subject.ids) or (subject.is_only(viewer) and @party.includes(viewer))
+  if @form is :object and is_part { subject } else { none }
 }

@@ -1,4 +1,4 @@
-// A person or thing that takes part in an event.
+// A person, thing or group that takes part in an event.
 import ./grammar { Number }
 import ./pronouns { Pronouns, plural_they }
 
@@ -10,6 +10,7 @@ pub type Participant {
   // The number of a verb that follows the name.
   pub readonly number: Number,
   pub readonly is_description: Bool = false,
+  members: Set<Text> = Set(),
 }
 
 pub fn Participant.new(
@@ -26,13 +27,28 @@ pub fn Participant.new(
   }
 }
 
+// A group whose members, given by id, read "you and the rest of" before its name. The number is
+// that of the name, as in "the team shares" and "the admins share".
+pub fn Participant.group(
+  id: Str,
+  name: Str,
+  pronouns: Pronouns,
+  number: Number,
+  members: [Text],
+) -> Participant {
+  Participant { id, name, number, pronouns: for_many(pronouns), members: Set.of(members) }
+}
+
 // Says that the name is made of ordinary words, such as "the admins" or "someone", so that it takes
 // a capital where a pronoun would. Other names keep their case, since "Dana42" isn't "dana42".
 pub fn Participant.as_description(take self) -> Participant {
   Participant { ..self, is_description: true }
 }
 
-pub fn Participant.includes(self, viewer: Str?) -> Bool { viewer == @id }
+// Whether the viewer is this participant, or one of its members.
+pub fn Participant.includes(self, viewer: Str?) -> Bool {
+  viewer is some(id) and (id == @id or @members.has(id))
+}
 
 fn for_many(pronouns: Pronouns) -> Pronouns {
   if pronouns == Pronouns.they() { plural_they } else { pronouns }

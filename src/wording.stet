@@ -25,7 +25,7 @@ fn with_case(text: Str, is_capital: Bool) -> Text {
 // Lists the party, with any pronouns first, as in "herself, you and Sam".
 fn named_phrase(mention: Mention, viewer: Str?) -> Phrase {
   has_viewer = mention.party.includes(viewer)
-  subject = mention.reflexive_part()
+  subject = mention.reflexive_part(viewer)
   var items = List<Text>()
   if subject is some(part) { items.push(part.pronouns_for(viewer).reflexive) }
   if has_viewer and not (subject is some(part) and part.includes(viewer)) {
@@ -42,7 +42,13 @@ fn named_phrase(mention: Mention, viewer: Str?) -> Phrase {
 
     // It's "Dana, Mia and Sam's folder", but "your, Mia's and Sam's folder".
     takes_ending = has_viewer or at == mention.party.participants.size - 1
-    items.push(participant.name + if takes_ending { ending(participant, mention.form) } else { "" })
+    name = if participant.includes(viewer) {
+      "the rest of {participant.name}"
+    } else {
+      participant.name
+    }
+
+    items.push(name + if takes_ending { ending(participant, mention.form) } else { "" })
   }
 
   Phrase {

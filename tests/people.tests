@@ -8,6 +8,12 @@ pub const alex = Participant("alex", "Alex", Pronouns.they())
 pub const bot = Participant("bot", "deploy-bot", Pronouns.it())
 pub const files = Participant("files", "the files", Pronouns.they(), :plural).as_description()
 
+pub const team = Participant.group("team", "the team", Pronouns.they(), :singular, ["dana", "sam"])
+  .as_description()
+
+pub const admins =
+  Participant.group("admins", "the admins", Pronouns.they(), :plural, ["sam"]).as_description()
+
 // Tells a sentence whose roles are a, b and c.
 pub fn tell(
   source: Str,
