@@ -2,9 +2,10 @@
 import ./participant { Participant }
 import ./party { Party }
 
-// A missing role is given by its name, and a faulty participant by its id.
+// A missing role or value is given by its name, and a faulty participant by its id.
 pub type CastError =
   | missing_role(Text)
+  | missing_value(Text)
   | blank_name(Text)
   | blank_pronoun(Text)
   | conflicting_id(Text)
@@ -13,6 +14,7 @@ pub CastError is Shown {
   fn text(self) -> Text {
     match self {
       :missing_role(role) => "nobody has the role {role}"
+      :missing_value(name) => "no value is named {name}. If it's a role, write \{{name}:they}"
       :blank_name(id) => "participant {id} has a blank name"
       :blank_pronoun(id) => "participant {id} has a blank pronoun"
       :conflicting_id(id) => "two different participants have the id {id}"

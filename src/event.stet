@@ -7,15 +7,25 @@ import ./template { Piece, Slot, Template }
 import ./wording { Phrase }
 
 // A template with its roles filled, which can be told to any viewer.
-pub type Event { pieces: List<Piece>, mentions: List<Mention> }
+pub type Event { pieces: List<Piece>, mentions: List<Mention>, values: Map<Text, Text> }
 
 // The cast pairs each role with a participant. One participant may have several roles, and a role
-// that's given more than once is filled by all of them together, as in "Dana and Sam".
-pub fn Event.new(template: Template, cast: [(Str, Participant)]) -> Event fails CastError {
+// that's given more than once is filled by all of them together, as in "Dana and Sam". Each
+// value is a name and the text to print for it, such as a title.
+pub fn Event.new(template: Template, cast: [(Str, Participant)], values: [(Str, Str)] = []) -> Event
+    fails CastError {
   var parties = Map<Text, Frozen<Party>>()
   for role, party in parties_by_role(cast) { parties[role] = Frozen.of(party) }
 
-  Event { pieces: template.pieces, mentions: template.slots.map(slot => fill(slot, parties)) }
+  var texts = Map<Text, Text>()
+  for (name, text) in values { texts[name] = text }
+
+  for piece in template.pieces {
+    if piece is :value(name) and not texts.has(name) { fail :missing_value(name) }
+  }
+
+  mentions = template.slots.map(slot => fill(slot, parties))
+  Event { pieces: template.pieces, mentions, values: texts }
 }
 
 fn fill(slot: Slot, parties: Map<Text, Frozen<Party>>) -> Mention {
@@ -40,6 +50,7 @@ pub fn Event.text_for(self, viewer: Str?) -> Text {
   for piece in @pieces {
     match piece {
       :text(words) => text.add(words)
+      :value(name) => text.add(@values.get(name) else panic("an event has all of its values"))
       :mention(slot) => text.add(phrases[slot].text)
       :verb(verb, slot) => text.add(verb.form_for(phrases[slot].number))
     }

@@ -20,7 +20,7 @@ pub MarkupError is Shown {
 
 pub data RoleMark { role: Text, form: Form, is_capital: Bool }
 
-pub type Token = text(Text) | mention(RoleMark) | verb(Verb)
+pub type Token = text(Text) | mention(RoleMark) | verb(Verb) | value(Text)
 
 const brackets = ascii_set(`{}[]`)
 
@@ -68,7 +68,7 @@ fn split_mark(source: Str) -> (Token, Str) {
 }
 
 fn read_braces(inside: Str) -> Token {
-  (role, some(keyword)) = inside.cut(':') else fail MarkupProblem.unknown_form
+  (role, some(keyword)) = inside.cut(':') else return :value(read_name(inside))
   for form in Form.all {
     is_capital = keyword == capitalize(form.keyword)
     if is_capital or keyword == form.keyword {

@@ -14,7 +14,7 @@ pub data Slot {
 }
 
 // Each Size is the index of a slot. A verb's is the one that it agrees with.
-pub type Piece = text(Text) | mention(Size) | verb(Verb, Size)
+pub type Piece = text(Text) | mention(Size) | verb(Verb, Size) | value(Text)
 
 // A marked-up sentence that has been checked, and can be used for any number of events.
 pub type Template { internal pieces: List<Piece>, internal slots: List<Slot> }
@@ -41,6 +41,7 @@ type Builder {
 fn Builder.add(edit self, token: Token, at: Size) {
   match token {
     :text(text) => @add_text(text)
+    :value(name) => @pieces.push(:value(name))
     :mention(mark) => @add_mention(mark)
     :verb(verb) => {
       slot = @subject_slot() else fail MarkupError { at, problem: :no_subject }

@@ -1,4 +1,4 @@
-import retell { Participant, Pronouns }
+import retell { CastError, Event, Participant, Pronouns, Template }
 import ./people { alex, bot, dana, files, mia, sam, tell }
 
 const adds = `{a:They} [add] {b:them}.`
@@ -58,3 +58,15 @@ test "a name is printed as it was given, and is never read as markup" {
 }
 
 expect tell(adds, none, [dana]) fails :missing_role("b")
+
+test "a value is printed as it was given, and neither holds marks nor ends a sentence" {
+  template = Template.parse(`{a:They} [assign] {title} to {a:them}.`)
+  title = each("", `Fix {a:them} [now]. Then `)
+  event = Event(template, [("a", dana)], [("title", title)])
+  expect event.text_for(none) == "Dana assigns {title} to herself."
+}
+
+test "a role without its form is refused, with advice" {
+  expect tell(`{a} left`, none, [dana]) fails :missing_value("a")
+  expect "{CastError.missing_value("a")}" == `no value is named a. If it's a role, write {a:they}`
+}
