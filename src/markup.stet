@@ -9,6 +9,7 @@ pub table MarkupProblem | advice: Str {
   unknown_form          | "a role is followed by :they, :them, :their or :theirs"
   bad_verb              | "mark one word as it follows \"they\", like [share], or give both, like [share|shares]"
   no_subject            | "this verb has no subject to agree with"
+  no_earlier_subject    | "this sentence has no earlier subject to go back to"
 }
 
 // `at` is the byte offset of the bracket that begins the faulty mark.
@@ -20,7 +21,15 @@ pub MarkupError is Shown {
 
 pub data RoleMark { role: Text, form: Form, is_capital: Bool }
 
-pub type Token = text(Text) | mention(RoleMark) | verb(Verb) | value(Text)
+pub type Token =
+  | text(Text)
+  | mention(RoleMark)
+  | verb(Verb)
+  | value(Text)
+  // `{>role}` or `{>}` begins a clause whose subject isn't printed by a mark.
+  | begin_clause(Text?)
+  // `{<}` goes back to the subject before.
+  | end_clause
 
 const brackets = ascii_set(`{}[]`)
 
@@ -68,6 +77,10 @@ fn split_mark(source: Str) -> (Token, Str) {
 }
 
 fn read_braces(inside: Str) -> Token {
+  if inside == "<" { return :end_clause }
+  if inside == ">" { return :begin_clause(none) }
+  if inside.strip_prefix(">") is some(role) { return :begin_clause(read_name(role)) }
+
   (role, some(keyword)) = inside.cut(':') else return :value(read_name(inside))
   for form in Form.all {
     is_capital = keyword == capitalize(form.keyword)

@@ -27,12 +27,16 @@ pub fn Template.parse(source: Str) -> Template fails MarkupError {
   Template { pieces: builder.pieces, slots: builder.slots }
 }
 
+// The role that a clause's reflexives refer to, and the slot that its verbs agree with.
+type Clause { role: Text?, slot: Size? }
+
 type Builder {
   pieces: List<Piece> = [],
   slots: List<Slot> = [],
-  subject_role: Text? = none,
-  // For each role, the slot that its verbs would agree with.
-  agreeing_slots: Map<Text, Size> = Map(),
+  // The clauses of this sentence that haven't been ended. The last is the current one.
+  clauses: List<Clause> = [],
+  // Where each role was last a subject or an object.
+  latest_slots: Map<Text, Size> = Map(),
   // The index of the first slot in this sentence, and in the one before.
   sentence_from: Size = 0,
   recent_from: Size = 0,
@@ -44,18 +48,22 @@ fn Builder.add(edit self, token: Token, at: Size) {
     :value(name) => @pieces.push(:value(name))
     :mention(mark) => @add_mention(mark)
     :verb(verb) => {
-      slot = @subject_slot() else fail MarkupError { at, problem: :no_subject }
+      slot = @clauses.last()?.slot else fail MarkupError { at, problem: :no_subject }
       @pieces.push(:verb(verb, slot))
+    }
+    :begin_clause(some(role)) => @clauses.push(Clause { role, slot: @latest_slots.get(role) })
+    :begin_clause(none) => @clauses.push(Clause { role: none, slot: none })
+    :end_clause => {
+      if @clauses.size < 2 { fail MarkupError { at, problem: :no_earlier_subject } }
+      _ = @clauses.pop()
     }
   }
 }
 
-fn Builder.subject_slot(self) -> Size? { @agreeing_slots.get(try @subject_role) }
-
 fn Builder.add_text(edit self, text: Str) {
   @pieces.push(:text(text))
   for _ in 0..sentences.count_ends(text) {
-    @subject_role = none
+    @clauses.clear()
     @recent_from = @sentence_from
     @sentence_from = @slots.size
   }
@@ -63,11 +71,9 @@ fn Builder.add_text(edit self, text: Str) {
 
 fn Builder.add_mention(edit self, mark: RoleMark) {
   slot = @slots.size
-  if mark.form is :subject {
-    @subject_role = mark.role
-    @agreeing_slots[mark.role] = slot
-  }
+  if mark.form is :subject { @clauses.push(Clause { role: mark.role, slot }) }
+  if mark.form is :subject | :object { @latest_slots[mark.role] = slot }
 
   @pieces.push(:mention(slot))
-  @slots.push(Slot { mark, subject_role: @subject_role, recent_from: @recent_from })
+  @slots.push(Slot { mark, subject_role: @clauses.last()?.role, recent_from: @recent_from })
 }
