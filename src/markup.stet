@@ -25,6 +25,8 @@ pub type Token =
   | text(Text)
   | mention(RoleMark)
   | verb(Verb)
+  // `[have>]` comes before its subject.
+  | inverted_verb(Verb)
   | value(Text)
   // `{>role}` or `{>}` begins a clause whose subject isn't printed by a mark.
   | begin_clause(Text?)
@@ -73,6 +75,7 @@ fn split_mark(source: Str) -> (Token, Str) {
 
   opened = source.strip_prefix("[") else fail MarkupProblem.stray_bracket
   (inside, some(rest)) = opened.cut(']') else fail MarkupProblem.unclosed_mark
+  if inside.strip_suffix(">") is some(verb) { return (:inverted_verb(read_verb(verb)), rest) }
   (:verb(read_verb(inside)), rest)
 }
 

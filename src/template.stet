@@ -1,6 +1,6 @@
 // Works out a sentence's structure, which is the same for every cast and every viewer: the subject
 // of each verb and each object, and which mentions are recent.
-import ./markup { MarkupError, RoleMark, Token }
+import ./markup { MarkupError, MarkupProblem, RoleMark, Token }
 import ./sentences
 import ./verbs { Verb }
 
@@ -21,8 +21,12 @@ pub type Template { internal pieces: List<Piece>, internal slots: List<Slot> }
 
 // Reads markup such as `{actor:They} [share] {owner:their} folder with {guest:them}.`
 pub fn Template.parse(source: Str) -> Template fails MarkupError {
+  located = markup.tokenize(source)
+  tokens = located.map(((_, token)) => token)
   var builder = Builder {}
-  for (at, token) in markup.tokenize(source) { builder.add(token, at) }
+  for index, (at, token) in located {
+    builder.add(token, tokens[index + 1..]) catch problem { fail MarkupError { at, problem } }
+  }
 
   Template { pieces: builder.pieces, slots: builder.slots }
 }
@@ -42,19 +46,23 @@ type Builder {
   recent_from: Size = 0,
 }
 
-fn Builder.add(edit self, token: Token, at: Size) {
+fn Builder.add(edit self, token: Token, after: [Token]) {
   match token {
     :text(text) => @add_text(text)
     :value(name) => @pieces.push(:value(name))
     :mention(mark) => @add_mention(mark)
     :verb(verb) => {
-      slot = @clauses.last()?.slot else fail MarkupError { at, problem: :no_subject }
+      slot = @clauses.last()?.slot else fail MarkupProblem.no_subject
       @pieces.push(:verb(verb, slot))
+    }
+    :inverted_verb(verb) => {
+      skipped = mentions_before_subject(after) else fail MarkupProblem.no_subject
+      @pieces.push(:verb(verb, @slots.size + skipped))
     }
     :begin_clause(some(role)) => @clauses.push(Clause { role, slot: @latest_slots.get(role) })
     :begin_clause(none) => @clauses.push(Clause { role: none, slot: none })
     :end_clause => {
-      if @clauses.size < 2 { fail MarkupError { at, problem: :no_earlier_subject } }
+      if @clauses.size < 2 { fail MarkupProblem.no_earlier_subject }
       _ = @clauses.pop()
     }
   }
@@ -77,3 +85,15 @@ fn Builder.add_mention(edit self, mark: RoleMark) {
   @pieces.push(:mention(slot))
   @slots.push(Slot { mark, subject_role: @clauses.last()?.role, recent_from: @recent_from })
 }
+
+// Counts the mentions before the next subject. Returns none if the sentence ends without one.
+fn mentions_before_subject(tokens: [Token]) -> Size? {
+  for at, token in tokens {
+    if is_subject(token) { return tokens[..at].count(earlier => earlier is :mention(_)) }
+    if token is :text(text) and sentences.count_ends(text) > 0 { break }
+  }
+
+  none
+}
+
+fn is_subject(token: Token) -> Bool { token is :mention(mark) and mark.form is :subject }

@@ -36,3 +36,14 @@ expect Template.parse(`{>a}[go]`) fails MarkupError { at: 4, problem: :no_subjec
 expect Template.parse(`{a:They}{>}[go]`) fails MarkupError { at: 11, problem: :no_subject }
 expect Template.parse(`{a:They}{<}`) fails MarkupError { at: 8, problem: :no_earlier_subject }
 expect tell(`{a:They} tried {>z}to add {a:them}`, none, [dana]) fails :missing_role("z")
+
+test "a verb can come before its subject" {
+  source = `[Have>] {a:they} left? {a:They} [know], [don't>] {a:they}?`
+  expect tell(source, none, [alex]) == "Has Alex left? They know, don't they?"
+  expect tell(source, none, [sam]) == "Has Sam left? He knows, doesn't he?"
+  expect tell(source, "sam", [sam]) == "Have you left? You know, don't you?"
+  expect tell(`With it [come>], for {b:them}, {a:they}`, "sam", [dana], [sam])
+    == "With it comes, for you, Dana"
+}
+
+expect Template.parse(`[Are>] we? {a:They} left`) fails MarkupError { at: 0, problem: :no_subject }
