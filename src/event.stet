@@ -1,5 +1,6 @@
 // Fills a template's roles, and tells the result to each viewer.
 import ./cast { CastError, parties_by_role }
+import ./grammar { Number }
 import ./mention { Mention }
 import ./participant { Participant }
 import ./party { Party }
@@ -33,6 +34,7 @@ fn fill(slot: Slot, parties: Map<Text, Frozen<Party>>) -> Mention {
     party: party_in(slot.mark.role, parties),
     form: slot.mark.form,
     is_capital: slot.mark.is_capital,
+    is_joined: slot.is_joined,
     subject: if slot.subject_role is some(role) { party_in(role, parties) } else { none },
     recent_from: slot.recent_from,
   }
@@ -52,7 +54,10 @@ pub fn Event.text_for(self, viewer: Str?) -> Text {
       :text(words) => text.add(words)
       :value(name) => text.add(@values.get(name) else panic("an event has all of its values"))
       :mention(slot) => text.add(phrases[slot].text)
-      :verb(verb, slot) => text.add(verb.form_for(phrases[slot].number))
+      :verb(verb, slot) => {
+        number = if @mentions[slot].is_joined { Number.plural } else { phrases[slot].number }
+        text.add(verb.form_for(number))
+      }
     }
   }
 

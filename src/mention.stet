@@ -7,6 +7,7 @@ pub data Mention {
   party: Frozen<Party>,
   form: Form,
   is_capital: Bool,
+  is_joined: Bool,
   // The subject of this clause, if it's a participant.
   subject: Frozen<Party>?,
   // The index of the earliest mention that's still recent.

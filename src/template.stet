@@ -9,6 +9,8 @@ pub data Slot {
   mark: RoleMark,
   // The role that's the subject of this clause, if one is.
   subject_role: Text?,
+  // Whether this is just part of a subject, whose verb is then plural: "Dana and her team share".
+  is_joined: Bool,
   // The index of the first slot in the sentence before this one, or else in this one.
   recent_from: Size,
 }
@@ -25,7 +27,9 @@ pub fn Template.parse(source: Str) -> Template fails MarkupError {
   tokens = located.map(((_, token)) => token)
   var builder = Builder {}
   for index, (at, token) in located {
-    builder.add(token, tokens[index + 1..]) catch problem { fail MarkupError { at, problem } }
+    builder.add(tokens[..index], token, tokens[index + 1..]) catch problem {
+      fail MarkupError { at, problem }
+    }
   }
 
   Template { pieces: builder.pieces, slots: builder.slots }
@@ -46,11 +50,11 @@ type Builder {
   recent_from: Size = 0,
 }
 
-fn Builder.add(edit self, token: Token, after: [Token]) {
+fn Builder.add(edit self, before: [Token], token: Token, after: [Token]) {
   match token {
     :text(text) => @add_text(text)
     :value(name) => @pieces.push(:value(name))
-    :mention(mark) => @add_mention(mark)
+    :mention(mark) => @add_mention(mark, mark.form is :subject and is_joined_by_and(before, after))
     :verb(verb) => {
       slot = @clauses.last()?.slot else fail MarkupProblem.no_subject
       @pieces.push(:verb(verb, slot))
@@ -77,13 +81,21 @@ fn Builder.add_text(edit self, text: Str) {
   }
 }
 
-fn Builder.add_mention(edit self, mark: RoleMark) {
+fn Builder.add_mention(edit self, mark: RoleMark, is_joined: Bool) {
   slot = @slots.size
-  if mark.form is :subject { @clauses.push(Clause { role: mark.role, slot }) }
+  if mark.form is :subject {
+    @clauses.push(Clause { role: if is_joined { none } else { mark.role }, slot })
+  }
+
   if mark.form is :subject | :object { @latest_slots[mark.role] = slot }
 
   @pieces.push(:mention(slot))
-  @slots.push(Slot { mark, subject_role: @clauses.last()?.role, recent_from: @recent_from })
+  @slots.push(Slot {
+    mark,
+    is_joined,
+    subject_role: @clauses.last()?.role,
+    recent_from: @recent_from,
+  })
 }
 
 // Counts the mentions before the next subject. Returns none if the sentence ends without one.
@@ -97,3 +109,17 @@ fn mentions_before_subject(tokens: [Token]) -> Size? {
 }
 
 fn is_subject(token: Token) -> Bool { token is :mention(mark) and mark.form is :subject }
+
+// Judges a subject by the tokens on either side of it.
+fn is_joined_by_and(before: [Token], after: [Token]) -> Bool {
+  if after is [:text(text), ..] and text.words().first() == "and" { return true }
+  [.., previous, :text(between)] = before else return false
+  if not is_subject(previous) { return false }
+
+  match between.words().list() {
+    ["and"] => true
+    // Unless it ends a list, a comma joins two clauses: "So did Dana, and Sam knows".
+    [",", "and"] => before is [.., :text(text), _, _] and text.trim() == ","
+    else => false
+  }
+}

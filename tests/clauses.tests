@@ -47,3 +47,19 @@ test "a verb can come before its subject" {
 }
 
 expect Template.parse(`[Are>] we? {a:They} left`) fails MarkupError { at: 0, problem: :no_subject }
+
+test "subjects that are joined by and take a plural verb" {
+  (source, expected) = each(
+    (`{a:They} and {b:they} [agree]`, "Dana and Sam agree"),
+    (`{a:They} and {a:their} team [agree]`, "Dana and her team agree"),
+    (`{a:They}, {b:they} and {c:they} [agree]`, "Dana, Sam and Alex agree"),
+    (`{a:They}, {b:they}, and {c:they} [agree]`, "Dana, Sam, and Alex agree"),
+    (`[Do>] {a:they} and {b:they} agree?`, "Do Dana and Sam agree?"),
+    (`{a:They} and {b:they} [vote] for {b:them}`, "Dana and Sam vote for him"),
+    (`{a:They} or {b:they} [agree]`, "Dana or Sam agrees"),
+    (`{a:They} [ask] {c:them} and {b:they} [agree]`, "Dana asks Alex and Sam agrees"),
+    (`So [do>] {a:they}, and {b:they} [agree]`, "So does Dana, and Sam agrees"),
+  )
+
+  expect tell(source, none, [dana], [sam], [alex]) == expected
+}
