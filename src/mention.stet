@@ -1,6 +1,7 @@
 // Decides whether a mention is a name, a pronoun or a reflexive.
 import ./grammar { Form }
 import ./party { Party }
+import ./pronouns { Pronouns }
 
 // A template's slot, with its roles filled.
 pub data Mention {
@@ -17,6 +18,46 @@ pub data Mention {
 pub type Choice = name | pronoun | reflexive
 
 pub fn Mention.choose(self, recent: [Mention], viewer: Str?) -> Choice {
+  // An object is reflexive when it's the subject of its clause, and only then.
+  claim (result is :reflexive)
+    == (@form is :object and @subject is some(subject) and subject.ids == @party.ids)
+
+  // The viewer is never named.
+  claim if @party.participants is [only] and viewer == only.id { result is not :name }
+
+  // No other recent participant or list goes by a third-person pronoun, in any of its forms.
+  claim if result is :pronoun and not @party.includes(viewer) {
+    every earlier in recent {
+      not shares(earlier.party, @party.pronouns_for(viewer).word(@form), @party, viewer)
+    }
+  }
+
+  // A pronoun only stands for the viewer, or for those who have just been mentioned.
+  claim if result is :pronoun and not @party.is_only(viewer) {
+    every participant in @party.participants {
+      any earlier in recent { earlier.party.ids.has(participant.id) }
+    }
+  }
+
+  // A group is only a bare "you" if nothing else that's recent is "you" too.
+  claim if result is :pronoun and @party.includes(viewer) and not @party.is_only(viewer) {
+    every earlier in recent {
+      earlier.party.ids == @party.ids or not earlier.party.includes(viewer)
+    }
+  }
+
+  // A recent subject or owner isn't named again, unless their pronoun is shared.
+  claim if @party.participants is [only]
+      and not only.includes(viewer)
+      and result is :name
+      and (any earlier in recent {
+        earlier.party.ids.has(only.id) and earlier.form is not :object
+      }) {
+    any earlier in recent {
+      shares(earlier.party, only.pronouns.word(@form), @party, viewer)
+    }
+  }
+
   if @form is :object and @subject is some(subject) and subject.ids == @party.ids {
     return :reflexive
   }
@@ -57,4 +98,19 @@ pub fn Mention.reflexive_part(self, viewer: Str?) -> Frozen<Party>? {
   subject = try @subject
   is_part = @party.ids.has_all(subject.ids) or (subject.is_only(viewer) and @party.includes(viewer))
   if @form is :object and is_part { subject } else { none }
+}
+
+// Whether a word that's meant for one party is also a pronoun of another, or of anyone in it. Those
+// who are "you" to this viewer don't count.
+spec fn shares(other: Party, word: Str, meant: Party, viewer: Str?) -> Bool {
+  (other.ids != meant.ids and goes_by(other.pronouns_for(viewer), word))
+    or any participant in other.participants {
+      goes_by(participant.pronouns, word)
+        and not participant.includes(viewer)
+        and not (meant.participants is [only] and only.id == participant.id)
+    }
+}
+
+spec fn goes_by(pronouns: Pronouns, word: Str) -> Bool {
+  any form in Form.all { pronouns.word(form) == word }
 }

@@ -19,6 +19,8 @@ pub fn Participant.new(
   pronouns: Pronouns,
   number: Number = :singular,
 ) -> Participant {
+  claim every viewer: Text { result.includes(viewer) == (viewer == id) }
+
   Participant {
     id,
     name,
@@ -36,6 +38,10 @@ pub fn Participant.group(
   number: Number,
   members: [Text],
 ) -> Participant {
+  claim every viewer: Text {
+    result.includes(viewer) == (viewer == id or members.has(viewer))
+  }
+
   Participant { id, name, number, pronouns: for_many(pronouns), members: Set.of(members) }
 }
 

@@ -8,6 +8,9 @@ pub type Party {
   // Two parties are the same if these are, whatever their order.
   pub readonly ids: Set<Text>,
 } where participants.size > 0
+  claim every id: Text {
+    @ids.has(id) == any participant in @participants { participant.id == id }
+  }
 
 pub fn Party.new(first: Participant) -> Party {
   Party { participants: [first], ids: Set.of([first.id]) }
@@ -34,6 +37,19 @@ pub fn Party.number(self) -> Number {
 }
 
 pub fn Party.pronouns_for(self, viewer: Str?) -> read Pronouns {
+  claim if @includes(viewer) {
+    result.subject == "you"
+      and result.object == "you"
+      and result.possessive == "your"
+      and result.independent == "yours"
+      and result.reflexive is "yourself" | "yourselves"
+      and result.verb_number is :plural
+  } else if @participants is [only] {
+    result == only.pronouns
+  } else {
+    result.subject == "they" and result.verb_number is :plural
+  }
+
   if @includes(viewer) {
     return if @is_only(viewer) and @number() is :singular { singular_you } else { plural_you }
   }

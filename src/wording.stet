@@ -8,6 +8,24 @@ import ./pronouns { singular_you }
 pub data Phrase { text: Text, number: Number }
 
 pub fn phrase(mention: Mention, choice: Choice, viewer: Str?) -> Phrase {
+  spec words = mention.party.pronouns_for(viewer)
+
+  // A pronoun brings its own number, whatever the number of the name that it stands for.
+  claim if choice is :pronoun {
+    result.number == words.verb_number
+      and result.text == with_case(words.word(mention.form), mention.is_capital)
+  }
+
+  claim if choice is :reflexive {
+    result.text == with_case(words.reflexive, mention.is_capital)
+  }
+
+  // A name brings its own too. "You" is plural, and so is a list.
+  claim if mention.party.includes(viewer) { result.number is :plural }
+  claim if choice is :name and not mention.party.includes(viewer) {
+    result.number == if mention.party.participants is [only] { only.number } else { :plural }
+  }
+
   pronouns = mention.party.pronouns_for(viewer)
   word = match choice {
     :name => return named_phrase(mention, viewer)
