@@ -63,21 +63,21 @@ pub fn Mention.choose(self, recent: [Mention], viewer: Str?) -> Choice {
   }
 
   if @party.is_only(viewer) { return :pronoun }
-  is_clear =
-    @has_antecedent(recent, viewer) and not recent.any(earlier => @is_rival(earlier.party, viewer))
+  is_clear = @has_antecedent(recent) and not recent.any(earlier => @is_rival(earlier.party, viewer))
   if is_clear { :pronoun } else { :name }
 }
 
 // A reflexive isn't enough, since it can come before the name: "After adding herself, Dana left".
-fn Mention.has_antecedent(self, recent: [Mention], viewer: Str?) -> Bool {
+fn Mention.has_antecedent(self, recent: [Mention]) -> Bool {
   (@party.participants.size == 1 or recent.any(earlier => earlier.party.ids == @party.ids))
     and @party.participants.all(
-      participant => recent.any(earlier => earlier.identifies(participant.id, viewer))
+      participant => recent.any(earlier => earlier.identifies(participant.id))
     )
 }
 
-fn Mention.identifies(self, id: Str, viewer: Str?) -> Bool {
-  @party.ids.has(id) and not (@reflexive_part(viewer) is some(part) and part.ids.has(id))
+fn Mention.identifies(self, id: Str) -> Bool {
+  @party.ids.has(id)
+    and not (@form is :object and @subject is some(subject) and subject.ids.has(id))
 }
 
 // Whether this mention's pronoun could be taken for the other party, or for someone listed in it.

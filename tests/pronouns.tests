@@ -70,3 +70,9 @@ test "a reflexive is used even when its pronouns are shared" {
   expect tell(`{a:They} said {b:they} added {b:them}.`, none, [mia], [dana])
     == "Mia said Dana added herself."
 }
+
+// This would run out of time if the work grew with the square of the crowd.
+test "a crowd in one role gets a pronoun too" {
+  crowd = List.filled_by(50_000, at => Participant("{at}", "Fan {at}", Pronouns.he()))
+  expect tell(shared_folder, none, crowd).ends_with(" and Fan 49999 shared their folder.")
+}
