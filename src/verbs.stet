@@ -15,6 +15,17 @@ pub fn Verb.form_for(self, number: Number) -> Str {
 // Conjugates one word, written as it would be after "they". Returns none for anything else, such as
 // "sign up" or "shares", which would otherwise be printed as "sign ups" and "shareses".
 pub fn conjugate(word: Str) -> Verb? {
+  if not is_shouted(word) { return conjugate_as_written(word) }
+  verb = try conjugate_as_written(word.lower_ascii())
+  Verb { plural: verb.plural.upper_ascii(), singular: verb.singular.upper_ascii() }
+}
+
+// Capitals without a vowel are initials, which take a small ending, as in "DMs".
+fn is_shouted(word: Str) -> Bool {
+  word == word.upper_ascii() and word.chars.any(c => c is 'A' | 'E' | 'I' | 'O' | 'U' | 'Y')
+}
+
+fn conjugate_as_written(word: Str) -> Verb? {
   // Only the last part of "co-own" changes.
   start = if word.find_last('-') is some(hyphen) { hyphen + 1 } else { 0 }
   if start == word.size or not word.chars.all(is_word_char) { return none }

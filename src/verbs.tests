@@ -5,7 +5,7 @@ test "a verb in the present gets its singular" {
     quiz/quizzes stomach/stomachs alias/aliases have/has behave/behaves do/does are/is
     need/needs succeed/succeeds embed/embeds present/presents relent/relents put/puts
     co-own/co-owns re-do/re-does sauté/sautés DM/DMs Are/Is Reply/Replies Go/Goes
-    don't/doesn't aren't/isn't haven’t/hasn’t Don't/Doesn't
+    don't/doesn't aren't/isn't haven’t/hasn’t Don't/Doesn't SHARE/SHARES TRY/TRIES AREN'T/ISN'T
     """
 
   for pair in pairs.words() {
