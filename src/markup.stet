@@ -39,6 +39,9 @@ const brackets = ascii_set(`{}[]`)
 pub fn tokenize(source: Str) -> List<(Size, Token)> {
   var tokens = List<(Size, Token)>(), rest = source
   while not rest.is_empty() {
+    invariant rest.size <= source.size
+    decreases rest.size
+
     at = source.size - rest.size
     (text, after_text) = split_text(rest)
     if text.is_empty() {
@@ -56,8 +59,12 @@ pub fn tokenize(source: Str) -> List<(Size, Token)> {
 
 // Reads up to the first bracket that isn't doubled, and returns the text and what's left.
 fn split_text(source: Str) -> (Text, Str) {
+  claim result.0.size + result.1.size <= source.size
+
   var text = "", rest = source
   while rest.find_in(brackets) is some(at) {
+    invariant text.size + rest.size <= source.size
+
     if rest.get(at + 1) != rest[at] { return (text + rest[..at], rest[at..]) }
     text.add(rest[..at + 1])
     rest = rest[at + 2..]
@@ -68,6 +75,8 @@ fn split_text(source: Str) -> (Text, Str) {
 
 // Reads the mark at the start, and returns it and what's left.
 fn split_mark(source: Str) -> (Token, Str) {
+  claim if succeeds { result.1.size < source.size }
+
   if source.strip_prefix(`{`) is some(opened) {
     (inside, some(rest)) = opened.cut('}') else fail MarkupProblem.unclosed_mark
     return (read_braces(inside), rest)

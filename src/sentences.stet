@@ -1,7 +1,7 @@
 // Finds where sentences end in the plain text between two marks.
 import unicode
 
-const closers = `"')”’`
+const closers = ascii_set(`"')`)
 
 const abbreviations: List<Text> = [
   "Mr", "Mrs", "Ms", "Mx", "Dr", "Prof", "St", "No", "vs", "e.g", "i.e",
@@ -25,12 +25,15 @@ pub fn count_ends(text: Str) -> Size {
 }
 
 fn is_last_word(word: Str) -> Bool {
-  (bare, _) = unicode.split_suffix_where(word, c => closers.chars.has(c))
+  straight = word.replace("”", `"`).replace("’", "'")
+  bare = straight.trim_chars(closers)
   stem = bare.strip_suffix(".") else return bare.ends_with("!") or bare.ends_with("?")
   is_initial = stem.char_count() == 1 and stem.chars.all(unicode.is_upper)
   not is_initial and not abbreviations.has(stem)
 }
 
-expect count_ends(each(". ", "!\n", " it. Then ", ` "Why?" `, " notes.txt. 3 people ")) == 1
+expect count_ends(each(". ", "!\n", " it. Then ", ` "Why?" `, " “Go.” ", " notes.txt. 3 people "))
+  == 1
+
 expect count_ends(" left. It rained! (Hard.) Then ") == 3
 expect count_ends(each("", ".", " Dr. ", " J. Smith ", " on Jan. 5 ", ` "Hi!" to `, " v1.2 ")) == 0
