@@ -13,3 +13,15 @@
 4. A verb agrees with the word that I see: "you share", "Alex shares", "they share".
 5. An object is reflexive when it's the subject of its clause, and only then.
 6. The author's words and the caller's names reach me as they were written. A mistake in the markup or the cast is refused, and never printed.
+
+## Other rules
+- A sentence ends at `.`, `!` or `?` and a space in the author's text, unless a small letter follows, or the word is an initial or a common abbreviation such as "Dr.". Names and values never end one.
+- Pronouns are shared word by word. Singular and plural "they" clash, and ze/hir and ze/zir clash only in "ze".
+- Mentioning a list such as "Dana and Sam" mentions each of them too. Mentioning a group doesn't mention its members.
+- A group that includes the viewer is spelled out again if the viewer, or another of their groups, was recently mentioned.
+- A group's members are viewers' ids, so groups don't nest. The list may be partial, so a group of one still reads "you and the rest of".
+- In a list, a reflexive comes first, then "you", then names in the order given, with no comma before "and".
+- One person who goes by "they" is "themself". A group or a plural is "themselves".
+- A plural name that ends in s takes `'`, and every other name takes `'s`, as in "James's".
+- A verb whose past is spelled like its present, such as `[put]` or `[read]`, is taken as the present. `[found]` and `[saw]` are taken as the past. A past tense needn't be marked, apart from `[were]`.
+- Roles and values that a template doesn't use are allowed. If a value is given twice, the last one counts.
