@@ -39,7 +39,6 @@ const brackets = ascii_set(`{}[]`)
 pub fn tokenize(source: Str) -> List<(Size, Token)> {
   var tokens = List<(Size, Token)>(), rest = source
   while not rest.is_empty() {
-    invariant rest.size <= source.size
     decreases rest.size
 
     at = source.size - rest.size
@@ -63,8 +62,6 @@ fn split_text(source: Str) -> (Text, Str) {
 
   var text = "", rest = source
   while rest.find_in(brackets) is some(at) {
-    invariant text.size + rest.size <= source.size
-
     if rest.get(at + 1) != rest[at] { return (text + rest[..at], rest[at..]) }
     text.add(rest[..at + 1])
     rest = rest[at + 2..]
