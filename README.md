@@ -68,7 +68,7 @@ Telling an event takes about a microsecond, even with a million members in a gro
 ## What's proved
 Given a mention, the subject of its clause and the mentions that are recent:
 - A mention of the viewer alone is always a form of "you". A pronoun for a group or list that includes the viewer is one too, and any other participant's is their own.
-- A third-person pronoun is only chosen for those who were recently mentioned, and never if another recent participant has that word among their pronouns. Reflexives are exempt.
+- A third-person pronoun is only chosen for those who were recently mentioned, and never if another recent participant has that word among their pronouns. Those who are "you" don't count, and reflexives are exempt.
 - A group is only a bare "you" if no other recent mention includes the viewer.
 - A lone third party who was recently a subject or an owner isn't named again unless their pronoun is shared.
 - An object is replaced by a reflexive exactly when it's the subject of its clause.
@@ -77,7 +77,7 @@ Given a mention, the subject of its clause and the mentions that are recent:
 ## What's only tested
 - Reading the markup, finding each clause's subject and where sentences end, and so which mentions are recent.
 - Conjugating verbs, checking the cast, and putting the sentence together.
-- The wording of names, possessives and lists, including the "you" in "you and the rest of the team" and the reflexive in "herself and Sam".
+- Capitals, and the wording of names, possessives and lists, including the "you" in "you and the rest of the team" and the reflexive in "herself and Sam".
 - That a name comes before its pronoun even in "After adding herself, Dana left".
 
 Besides examples, generated stories are compared with a plain model for every viewer, and generated markup is checked never to name the viewer. The indexes that tie an event's parts together are checked at run time.
