@@ -20,6 +20,15 @@ test "a verb after who agrees with the word before it" {
   expect tell(source, "sam", [dana], [sam]) == "Dana invited you, who own it."
 }
 
+test "an understood subject's verb agrees with its last subject or object, never a possessive" {
+  source = `{a:They} [open] {a:their} file {>a}and [edit] it.`
+  expect tell(source, none, [alex]) == "Alex opens their file and edits it."
+
+  expect tell(`{a:They} [say] {a:they} [agree] {>a}and [sign].`, none, [alex])
+    == "Alex says they agree and sign."
+  expect Template.parse(`{a:Their} {>a}[go]`) fails MarkupError { at: 14, problem: :no_subject }
+}
+
 test "after an inner clause, a verb agrees with the outer subject as it was printed" {
   source = `{a:They} [open] a file that {b:they} [own]{<} and [edit] it.`
   expect tell(source, none, [alex], [alex]) == "Alex opens a file that they own and edits it."

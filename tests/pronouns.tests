@@ -1,5 +1,5 @@
 import retell { Participant, Pronouns }
-import ./people { alex, dana, files, mia, sam, tell }
+import ./people { alex, bot, dana, files, mia, sam, tell }
 
 const shared_folder = `{a:They} [shared] {a:their} folder.`
 const sends = `{a:They} [send] {b:them} {a:their} folder.`
@@ -75,4 +75,32 @@ test "a reflexive is used even when its pronouns are shared" {
 test "a crowd in one role gets a pronoun too" {
   crowd = List.filled_by(50_000, at => Participant("{at}", "Fan {at}", Pronouns.he()))
   expect tell(shared_folder, none, crowd).ends_with(" and Fan 49999 shared their folder.")
+}
+
+test "a list is only they once its people have been mentioned together" {
+  source = `{a:They} [send] {b:them} {c:their} plan.`
+  expect tell(source, none, [dana], [sam], [dana, sam]) == "Dana sends Sam Dana and Sam's plan."
+  expect tell(source, none, [dana], [sam, mia], [mia, sam]) == "Dana sends Sam and Mia their plan."
+}
+
+test "custom pronouns bring their own verb number" {
+  plural = Participant("kit", "Kit", Pronouns("ey", "em", "eir", "eirs", "emself", :plural))
+  expect tell(says, none, [plural]) == "Kit says ey are late and have to go."
+
+  singular = Participant("kit", "Kit", Pronouns("they", "them", "their", "theirs", "themself"))
+  expect tell(says, none, [singular]) == "Kit says they is late and has to go."
+}
+
+test "every form of the usual pronouns" {
+  source = `{a:They} sat. {a:They} took {a:their} seat, as {>}it suited {a:them} and was {a:theirs}`
+  (who, expected) = each(
+    (dana, "Dana sat. She took her seat, as it suited her and was hers"),
+    (sam, "Sam sat. He took his seat, as it suited him and was his"),
+    (alex, "Alex sat. They took their seat, as it suited them and was theirs"),
+    (bot, "deploy-bot sat. It took its seat, as it suited it and was its own"),
+  )
+
+  expect tell(source, none, [who]) == expected
+  expect tell(source, who.id, [who])
+    == "You sat. You took your seat, as it suited you and was yours"
 }

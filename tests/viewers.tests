@@ -52,6 +52,19 @@ test "possessives" {
   expect tell(`It's {a:theirs}`, none, [dana]) == "It's Dana's"
 }
 
+test "only a plural name that ends in s takes a bare apostrophe, description or not" {
+  source = `{a:their} turn`
+  expect tell(source, none, [Participant("b", "the boss", Pronouns.he()).as_description()])
+    == "the boss's turn"
+  expect tell(source, none, [Participant("o", "Owls", Pronouns.they(), :plural)]) == "Owls' turn"
+}
+
+test "a list takes a capital only if its first name is a description" {
+  expect tell(adds, none, [bot, files], [sam]) == "deploy-bot and the files add Sam."
+  expect tell(adds, none, [files, bot], [sam]) == "The files and deploy-bot add Sam."
+  expect tell(adds, "bot", [bot, files], [sam]) == "You and the files add Sam."
+}
+
 test "a name is printed as it was given, and is never read as markup" {
   name = each("bell hooks", `{b:them} [add]`, "李. Ó")
   expect tell(adds, none, [Participant("x", name, Pronouns.she())], [sam]) == "{name} adds Sam."
@@ -64,6 +77,11 @@ test "a value is printed as it was given, and neither holds marks nor ends a sen
   title = each("", `Fix {a:them} [now]. Then `)
   event = Event(template, [("a", dana)], [("title", title)])
   expect event.text_for(none) == "Dana assigns {title} to herself."
+}
+
+test "of a value that's given twice, the last counts" {
+  values = [("title", "Draft"), ("unused", "Memo"), ("title", "Final")]
+  expect Event(Template.parse(`{title}`), [], values).text_for(none) == "Final"
 }
 
 test "a role without its form is refused, with advice" {
