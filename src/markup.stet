@@ -114,7 +114,13 @@ fn read_verb(inside: Str) -> Verb {
 
   match inside.split('|').list() {
     [word] => verbs.conjugate(word) else fail MarkupProblem.bad_verb
-    [plural, singular] => Verb { plural, singular }
+    [plural, singular] if is_verb_form(plural) and is_verb_form(singular) => Verb {
+      plural,
+      singular,
+    }
     else => fail MarkupProblem.bad_verb
   }
 }
+
+// A blank form would leave a hole in the sentence, and a misplaced > would be printed.
+fn is_verb_form(form: Str) -> Bool { not form.is_blank() and not form.has('>') }

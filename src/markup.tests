@@ -11,6 +11,7 @@ test "markup is split into text and marks" {
 expect tokenize("").is_empty()
 expect tokenize(`é {{a}} [[b]]`) == [(0, :text(`é {a} [b]`))]
 expect tokenize("[found|founds]") == [(0, :verb(Verb { plural: "found", singular: "founds" }))]
+expect tokenize("['re| is]") == [(0, :verb(Verb { plural: "'re", singular: " is" }))]
 
 test "a faulty mark is refused, with where and why" {
   (mark, problem) = each(
@@ -26,6 +27,10 @@ test "a faulty mark is refused, with where and why" {
     ("[]", MarkupProblem.bad_verb),
     ("[shares]", MarkupProblem.bad_verb),
     ("[a|b|c]", MarkupProblem.bad_verb),
+    ("[share|]", MarkupProblem.bad_verb),
+    ("[|shares]", MarkupProblem.bad_verb),
+    ("[share| >]", MarkupProblem.bad_verb),
+    ("[have>|has]", MarkupProblem.bad_verb),
   )
 
   expect tokenize("So {mark}") fails MarkupError { at: 3, problem }
