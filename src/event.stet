@@ -1,9 +1,9 @@
 // Fills a template's roles, and tells the result to each viewer.
 import ./cast { CastError, parties_by_role }
-import ./grammar { Number }
-import ./mention { Mention }
+import ./mention { Joined, Mention }
 import ./participant { Participant }
 import ./party { Party }
+import ./series { Series }
 import ./template { Piece, Slot, Template }
 import ./wording { Phrase }
 
@@ -25,17 +25,30 @@ pub fn Event.new(template: Template, cast: [(Str, Participant)], values: [(Str, 
     if piece is :value(name) and not texts.has(name) { fail :missing_value(name) }
   }
 
-  mentions = template.slots.map(slot => fill(slot, parties))
+  joined = template.series.map(series => join(series, parties))
+  mentions = template.slots.map(slot => fill(slot, parties, joined))
   Event { pieces: template.pieces, mentions, values: texts }
 }
 
-fn fill(slot: Slot, parties: Map<Text, Frozen<Party>>) -> Mention {
+fn join(series: Series, parties: Map<Text, Frozen<Party>>) -> Joined {
+  var party = Party(party_in(series.roles[0], parties).participants[0])
+  for role in series.roles {
+    for participant in party_in(role, parties).participants { party.add(participant) }
+  }
+
+  Joined { party: Frozen.of(party), has_others: series.has_others }
+}
+
+fn fill(slot: Slot, parties: Map<Text, Frozen<Party>>, joined: [Joined]) -> Mention {
   Mention {
     party: party_in(slot.mark.role, parties),
     form: slot.mark.form,
     is_capital: slot.mark.is_capital,
-    is_joined: slot.is_joined,
-    subject: if slot.subject_role is some(role) { party_in(role, parties) } else { none },
+    subject: match slot.subject {
+      some(:role(role)) => party_in(role, parties)
+      some(:series(index)) if not joined[index].has_others => joined[index].party
+      else => none
+    },
     recent_from: slot.recent_from,
   }
 }
@@ -54,10 +67,8 @@ pub fn Event.text_for(self, viewer: Str?) -> Text {
       :text(words) => text.add(words)
       :value(name) => text.add(@values.get(name) else panic("an event has all of its values"))
       :mention(slot) => text.add(phrases[slot].text)
-      :verb(verb, slot) => {
-        number = if @mentions[slot].is_joined { Number.plural } else { phrases[slot].number }
-        text.add(verb.form_for(number))
-      }
+      :verb(verb, :slot(slot)) => text.add(verb.form_for(phrases[slot].number))
+      :verb(verb, :series) => text.add(verb.plural)
     }
   }
 

@@ -8,12 +8,14 @@ pub data Mention {
   party: Frozen<Party>,
   form: Form,
   is_capital: Bool,
-  is_joined: Bool,
-  // The subject of this clause, if it's a participant.
+  // The subject of this clause, if it's made up of participants.
   subject: Frozen<Party>?,
   // The index of the earliest mention that's still recent.
   recent_from: Size,
 }
+
+// A template's series, with its roles filled.
+pub data Joined { party: Frozen<Party>, has_others: Bool }
 
 pub type Choice = name | pronoun | reflexive
 

@@ -1,42 +1,54 @@
 // Works out a sentence's structure, which is the same for every cast and every viewer: the subject
 // of each verb and each object, and which mentions are recent.
-import ./markup { MarkupError, MarkupProblem, RoleMark, Token }
-import ./sentences
+import ./markup { MarkupError, MarkupProblem, RoleMark }
+import ./series { Series, find_all }
+import ./steps { Place, Step, annotate }
 import ./verbs { Verb }
 
 // A place where the sentence mentions a role.
 pub data Slot {
   mark: RoleMark,
-  // The role that's the subject of this clause, if one is.
-  subject_role: Text?,
-  // Whether this is just part of a subject, whose verb is then plural: "Dana and her team share".
-  is_joined: Bool,
+  // The subject of this clause, if it's marked.
+  subject: Subject?,
   // The index of the first slot in the sentence before this one, or else in this one.
   recent_from: Size,
 }
 
-// Each Size is the index of a slot. A verb's is the one that it agrees with.
-pub type Piece = text(Text) | mention(Size) | verb(Verb, Size) | value(Text)
+// A series is given by its index.
+pub type Subject = role(Text) | series(Size)
+
+// A verb agrees with the slot that has this index, or else with a series, which is plural.
+pub type Agreement = slot(Size) | series
+
+// A mention's Size is the index of its slot.
+pub type Piece = text(Text) | mention(Size) | verb(Verb, Agreement) | value(Text)
 
 // A marked-up sentence that has been checked, and can be used for any number of events.
-pub type Template { internal pieces: List<Piece>, internal slots: List<Slot> }
+pub type Template {
+  internal pieces: List<Piece>,
+  internal slots: List<Slot>,
+  internal series: List<Series>,
+}
 
 // Reads markup such as `{actor:They} [share] {owner:their} folder with {guest:them}.`
 pub fn Template.parse(source: Str) -> Template fails MarkupError {
   located = markup.tokenize(source)
   tokens = located.map(((_, token)) => token)
+  series = find_all(tokens)
+  steps = annotate(tokens, series)
+
   var builder = Builder {}
-  for index, (at, token) in located {
-    builder.add(tokens[..index], token, tokens[index + 1..]) catch problem {
-      fail MarkupError { at, problem }
+  for index, step in steps {
+    builder.add(step, steps[index + 1..]) catch problem {
+      fail MarkupError { at: located[index].0, problem }
     }
   }
 
-  Template { pieces: builder.pieces, slots: builder.slots }
+  Template { pieces: builder.pieces, slots: builder.slots, series }
 }
 
-// The role that a clause's reflexives refer to, and the slot that its verbs agree with.
-type Clause { role: Text?, slot: Size? }
+// What a clause's reflexives refer to, and what its verbs agree with.
+type Clause { subject: Subject?, agreement: Agreement? }
 
 type Builder {
   pieces: List<Piece> = [],
@@ -50,21 +62,24 @@ type Builder {
   recent_from: Size = 0,
 }
 
-fn Builder.add(edit self, before: [Token], token: Token, after: [Token]) {
-  match token {
-    :text(text) => @add_text(text)
+fn Builder.add(edit self, step: Step, after: [Step]) {
+  match step.token {
+    :text(text) => @add_text(text, step.sentence_ends)
     :value(name) => @pieces.push(:value(name))
-    :mention(mark) => @add_mention(mark, mark.form is :subject and is_joined_by_and(before, after))
+    :mention(mark) => @add_mention(mark, step.place)
     :verb(verb) => {
-      slot = @clauses.last()?.slot else fail MarkupProblem.no_subject
-      @pieces.push(:verb(verb, slot))
+      agreement = @clauses.last()?.agreement else fail MarkupProblem.no_subject
+      @pieces.push(:verb(verb, agreement))
     }
     :inverted_verb(verb) => {
-      skipped = mentions_before_subject(after) else fail MarkupProblem.no_subject
-      @pieces.push(:verb(verb, @slots.size + skipped))
+      agreement = next_subject(after, @slots.size) else fail MarkupProblem.no_subject
+      @pieces.push(:verb(verb, agreement))
     }
-    :begin_clause(some(role)) => @clauses.push(Clause { role, slot: @latest_slots.get(role) })
-    :begin_clause(none) => @clauses.push(Clause { role: none, slot: none })
+    :begin_clause(some(role)) => {
+      agreement = @latest_slots.get(role).map(slot => Agreement.slot(slot))
+      @clauses.push(Clause { subject: :role(role), agreement })
+    }
+    :begin_clause(none) => @clauses.push(Clause { subject: none, agreement: none })
     :end_clause => {
       if @clauses.size < 2 { fail MarkupProblem.no_earlier_subject }
       _ = @clauses.pop()
@@ -72,54 +87,46 @@ fn Builder.add(edit self, before: [Token], token: Token, after: [Token]) {
   }
 }
 
-fn Builder.add_text(edit self, text: Str) {
+fn Builder.add_text(edit self, text: Str, sentence_ends: Size) {
   @pieces.push(:text(text))
-  for _ in 0..sentences.count_ends(text) {
+  for _ in 0..sentence_ends {
     @clauses.clear()
     @recent_from = @sentence_from
     @sentence_from = @slots.size
   }
 }
 
-fn Builder.add_mention(edit self, mark: RoleMark, is_joined: Bool) {
+fn Builder.add_mention(edit self, mark: RoleMark, place: Place) {
   slot = @slots.size
   if mark.form is :subject {
-    @clauses.push(Clause { role: if is_joined { none } else { mark.role }, slot })
+    match place {
+      :alone => @clauses.push(Clause { subject: :role(mark.role), agreement: :slot(slot) })
+      :first_in(series) => @clauses.push(Clause { subject: :series(series), agreement: :series })
+      :later => {}
+    }
   }
 
   if mark.form is :subject | :object { @latest_slots[mark.role] = slot }
 
   @pieces.push(:mention(slot))
-  @slots.push(Slot {
-    mark,
-    is_joined,
-    subject_role: @clauses.last()?.role,
-    recent_from: @recent_from,
-  })
+  @slots.push(Slot { mark, subject: @clauses.last()?.subject, recent_from: @recent_from })
 }
 
-// Counts the mentions before the next subject. Returns none if the sentence ends without one.
-fn mentions_before_subject(tokens: [Token]) -> Size? {
-  for at, token in tokens {
-    if is_subject(token) { return tokens[..at].count(earlier => earlier is :mention(_)) }
-    if token is :text(text) and sentences.count_ends(text) > 0 { break }
+// Finds the first subject in these steps, whose first mention will have the index `first_slot`.
+// Returns none if the sentence ends without one.
+fn next_subject(steps: [Step], first_slot: Size) -> Agreement? {
+  var slot = first_slot
+  for step in steps {
+    if step.token is :mention(mark) {
+      if mark.form is :subject {
+        return if step.place is :alone { :slot(slot) } else { :series }
+      }
+
+      slot += 1
+    }
+
+    if step.sentence_ends > 0 { break }
   }
 
   none
-}
-
-fn is_subject(token: Token) -> Bool { token is :mention(mark) and mark.form is :subject }
-
-// Judges a subject by the tokens on either side of it.
-fn is_joined_by_and(before: [Token], after: [Token]) -> Bool {
-  if after is [:text(text), ..] and text.words().first() == "and" { return true }
-  [.., previous, :text(between)] = before else return false
-  if not is_subject(previous) { return false }
-
-  match between.words().list() {
-    ["and"] => true
-    // Unless it ends a list, a comma joins two clauses: "So did Dana, and Sam knows".
-    [",", "and"] => before is [.., :text(text), _, _] and text.trim() == ","
-    else => false
-  }
 }

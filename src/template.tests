@@ -1,6 +1,6 @@
 fn subjects_of_verbs(source: Str) -> List<Size> {
   Template.parse(source).pieces
-    .filter_map(piece => if piece is :verb(_, slot) { slot } else { none })
+    .filter_map(piece => if piece is :verb(_, :slot(slot)) { slot } else { none })
 }
 
 test "a verb belongs to the latest subject" {
@@ -17,7 +17,8 @@ test "a verb needs a subject in its own sentence" {
 
 test "a subject lasts until the next one, or the end of its sentence" {
   slots = Template.parse(`{a:They} met {b:them} as {c:they} met {b:them}. Ask {c:them}`).slots
-  expect slots.map(slot => slot.subject_role else "-").join("") == "aacc-"
+  expect slots.map(slot => if slot.subject is some(:role(role)) { role } else { "-" }).join("")
+    == "aacc-"
 }
 
 test "mentions are recent for this sentence and the next" {

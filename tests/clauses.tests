@@ -64,6 +64,9 @@ test "subjects that are joined by and take a plural verb" {
     (`{a:They}, {b:they} and {c:they} [agree]`, "Dana, Sam and Alex agree"),
     (`{a:They}, {b:they}, and {c:they} [agree]`, "Dana, Sam, and Alex agree"),
     (`[Do>] {a:they} and {b:they} agree?`, "Do Dana and Sam agree?"),
+    (`[Do>] {a:they}, {b:they} and {c:they} agree?`, "Do Dana, Sam and Alex agree?"),
+    (`{a:They}, {b:they}, and the admins [agree]`, "Dana, Sam, and the admins agree"),
+    (`Here [come>] {a:they} and [wave]`, "Here comes Dana and waves"),
     (`{a:They} and {b:they} [vote] for {b:them}`, "Dana and Sam vote for him"),
     (`{a:They} or {b:they} [agree]`, "Dana or Sam agrees"),
     (`{a:They} [ask] {c:them} and {b:they} [agree]`, "Dana asks Alex and Sam agrees"),
@@ -71,4 +74,33 @@ test "subjects that are joined by and take a plural verb" {
   )
 
   expect tell(source, none, [dana], [sam], [alex]) == expected
+}
+
+test "joined subjects are one clause, and one of them alone has their own number" {
+  expect tell(
+    `{c:They} [say] {a:they} and {b:they} [agree]{<}, and [sign]`,
+    none,
+    [dana],
+    [sam],
+    [alex],
+  ) == "Alex says Dana and Sam agree, and signs"
+  expect tell(`{a:They} and {b:they}, who {>b}[own] it{<}, [agree]`, none, [dana], [sam])
+    == "Dana and Sam, who owns it, agree"
+  expect Template.parse(`{a:They} and {b:they}{<}`) fails MarkupError {
+    at: 21,
+    problem: :no_earlier_subject,
+  }
+}
+
+test "an object is reflexive when it's all of the joined subjects" {
+  source = `{a:They} and {b:they} [add] {c:them}.`
+  expect tell(source, none, [dana], [sam], [sam, dana]) == "Dana and Sam add themselves."
+  expect tell(source, "dana", [dana], [sam], [dana, sam]) == "You and Sam add yourselves."
+  expect tell(source, none, [dana], [sam], [mia, dana, sam])
+    == "Dana and Sam add themselves and Mia."
+  expect tell(source, none, [dana, mia], [sam], [mia, dana, sam])
+    == "Dana and Mia and Sam add themselves."
+  expect tell(source, none, [dana], [sam], [dana]) == "Dana and Sam add her."
+  expect tell(`{a:They} and the admins [add] {a:them}.`, none, [dana])
+    == "Dana and the admins add her."
 }

@@ -1,0 +1,79 @@
+// Finds the marks that an author has joined with "and", as in `{a:They}, {b:they} and {c:they}`.
+import ./grammar { Form }
+import ./markup { Token }
+
+pub data Series {
+  roles: List<Text>,
+  // Whether it goes on in unmarked words, as "Dana and the admins" and "Dana and her team" do.
+  has_others: Bool,
+  // The indexes of the tokens that are its first and last marks. "Her" is the last mark of "Dana
+  // and her team", though its role isn't one of the series.
+  first: Size,
+  last: Size,
+}
+
+// Returns them in order. No mark is in two.
+pub fn find_all(tokens: [Token]) -> List<Series> {
+  var all = List<Series>(), unread_from: Size = 0
+  for at, token in tokens {
+    :mention(mark) = token else continue
+    if at < unread_from { continue }
+
+    (found, last_read) = read_from(tokens, at, mark.form)
+    if found is some(series) { all.push(series) }
+    unread_from = last_read + 1
+  }
+
+  all
+}
+
+// Follows the commas and "and"s from one mark. Returns the series, if there's an "and" to make it
+// one, and the index of the last mark that was reached.
+fn read_from(tokens: [Token], first: Size, form: Form) -> (Series?, Size) {
+  var last = first, last_joined = first
+  for at in first + 1..tokens.size by 2 {
+    :text(text) = tokens[at] else break
+    link = read_link(text) else break
+
+    // Unless it ends a list, a comma joins two clauses: "So did Dana, and Sam knows".
+    if link.has_comma and link.has_and and form is :subject and last == last_joined { break }
+
+    next = if link.has_more { none } else { tokens.get(at + 1) }
+    if next is some(:mention(mark)) and mark.form == form {
+      last = at + 1
+      if link.has_and { last_joined = last }
+      continue
+    }
+
+    if not link.has_and or next is some(:verb(_) | :inverted_verb(_)) { break }
+
+    // Other words only add to a subject, since "Dana met Sam and the admins left" is two clauses.
+    is_owned = next is some(:mention(mark)) and mark.form is :possessive
+    if not (is_owned or form is :subject) { break }
+
+    end = if is_owned { at + 1 } else { last }
+    return (Series { roles: roles_in(tokens[first..at]), has_others: true, first, last: end }, end)
+  }
+
+  if last_joined == first { return (none, last) }
+  roles = roles_in(tokens[first..last_joined + 1])
+  (Series { roles, has_others: false, first, last: last_joined }, last)
+}
+
+fn roles_in(tokens: [Token]) -> List<Text> {
+  tokens.filter_map(token => if token is :mention(mark) { mark.role } else { none })
+}
+
+// A comma, an "and" or both, at the start of some text, and whether more words follow.
+type Link { has_comma: Bool, has_and: Bool, has_more: Bool }
+
+fn read_link(text: Str) -> Link? {
+  has_comma = text.trim_start().starts_with(",")
+  words = text.trim_start().trim_prefix(",").words().list()
+  [word, ..] = words else {
+    return if has_comma { Link { has_comma, has_and: false, has_more: false } } else { none }
+  }
+
+  if not (word.equals_no_case_ascii("and") or word == "&") { return none }
+  Link { has_comma, has_and: true, has_more: words.size > 1 }
+}

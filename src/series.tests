@@ -1,0 +1,33 @@
+import ./markup
+
+// Writes each series as its roles, with a + if it has others.
+fn found_in(source: Str) -> Text {
+  tokens = markup.tokenize(source).map(((_, token)) => token)
+  find_all(tokens)
+    .map(series => series.roles.join("") + if series.has_others { "+" } else { "" })
+    .join(" ")
+}
+
+test found_in {
+  `{a:They} and {b:they} see {c:them} & {d:them}` => "ab cd"
+  `{a:They}, {b:they} AND {c:they}`               => "abc"
+  `{a:They}, {b:they}, and {c:they}`              => "abc"
+  `{a:They} and {b:they} and {c:they}`            => "abc"
+  `{a:their} and {b:their} plan`                  => "ab"
+  `{a:them}, and {b:them}`                        => "ab"
+  `{a:they} and {b:they}, {c:they} said`          => "ab"
+  `{a:they} and {b:they}, and {c:they} said`      => "ab"
+  `{a:They} and the admins`                       => "a+"
+  `{a:They} and {title}`                          => "a+"
+  `{a:They}, {b:they}, and the admins`            => "ab+"
+  `{a:them} and {b:their} team`                   => "a+"
+  `{a:they}, {b:they}`                            => ""
+  `{a:they} {b:they}`                             => ""
+  `{a:they} or {b:they}`                          => ""
+  `{a:they}, and {b:they}`                        => ""
+  `{a:them} and {b:they}`                         => ""
+  `{a:them} and the admins`                       => ""
+  `{a:they} android`                              => ""
+  `{a:they} and [wave]`                           => ""
+  `{a:they}{>} and why`                           => ""
+}

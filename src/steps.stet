@@ -1,0 +1,28 @@
+// Adds to each token what the unmarked words around it seem to say. This is where the package
+// guesses, by spelling, and what's made of the steps afterward is exact.
+import ./markup { Token }
+import ./sentences
+import ./series { Series }
+
+pub data Step {
+  token: Token,
+  // How many sentences end in this token.
+  sentence_ends: Size,
+  place: Place = :alone,
+}
+
+// Where a mark stands in a series. The Size is the series' index.
+pub type Place = alone | first_in(Size) | later
+
+pub fn annotate(tokens: [Token], all_series: [Series]) -> List<Step> {
+  var steps = tokens.map(token => {
+    Step { token, sentence_ends: if token is :text(text) { sentences.count_ends(text) } else { 0 } }
+  })
+
+  for index, series in all_series {
+    steps[series.first].place = :first_in(index)
+    for at in series.first + 1..series.last + 1 { steps[at].place = :later }
+  }
+
+  steps
+}
