@@ -49,6 +49,7 @@ fn fill(slot: Slot, parties: Map<Text, Frozen<Party>>, joined: [Joined]) -> Ment
       some(:series(index)) if not joined[index].has_others => joined[index].party
       else => none
     },
+    joined: slot.ends_series.map(index => joined[index]),
     recent_from: slot.recent_from,
   }
 }

@@ -9,6 +9,8 @@ pub data Step {
   // How many sentences end in this token.
   sentence_ends: Size,
   place: Place = :alone,
+  // The index of the series whose last mark this is.
+  ends_series: Size? = none,
 }
 
 // Where a mark stands in a series. The Size is the series' index.
@@ -22,6 +24,7 @@ pub fn annotate(tokens: [Token], all_series: [Series]) -> List<Step> {
   for index, series in all_series {
     steps[series.first].place = :first_in(index)
     for at in series.first + 1..series.last + 1 { steps[at].place = :later }
+    steps[series.last].ends_series = index
   }
 
   steps

@@ -2,7 +2,7 @@
 // of each verb and each object, and which mentions are recent.
 import ./markup { MarkupError, MarkupProblem, RoleMark }
 import ./series { Series, find_all }
-import ./steps { Place, Step, annotate }
+import ./steps { Step, annotate }
 import ./verbs { Verb }
 
 // A place where the sentence mentions a role.
@@ -10,6 +10,8 @@ pub data Slot {
   mark: RoleMark,
   // The subject of this clause, if it's marked.
   subject: Subject?,
+  // The index of the series whose last mark this is.
+  ends_series: Size?,
   // The index of the first slot in the sentence before this one, or else in this one.
   recent_from: Size,
 }
@@ -66,7 +68,7 @@ fn Builder.add(edit self, step: Step, after: [Step]) {
   match step.token {
     :text(text) => @add_text(text, step.sentence_ends)
     :value(name) => @pieces.push(:value(name))
-    :mention(mark) => @add_mention(mark, step.place)
+    :mention(mark) => @add_mention(mark, step)
     :verb(verb) => {
       agreement = @clauses.last()?.agreement else fail MarkupProblem.no_subject
       @pieces.push(:verb(verb, agreement))
@@ -96,10 +98,10 @@ fn Builder.add_text(edit self, text: Str, sentence_ends: Size) {
   }
 }
 
-fn Builder.add_mention(edit self, mark: RoleMark, place: Place) {
+fn Builder.add_mention(edit self, mark: RoleMark, step: Step) {
   slot = @slots.size
   if mark.form is :subject {
-    match place {
+    match step.place {
       :alone => @clauses.push(Clause { subject: :role(mark.role), agreement: :slot(slot) })
       :first_in(series) => @clauses.push(Clause { subject: :series(series), agreement: :series })
       :later => {}
@@ -109,7 +111,12 @@ fn Builder.add_mention(edit self, mark: RoleMark, place: Place) {
   if mark.form is :subject | :object { @latest_slots[mark.role] = slot }
 
   @pieces.push(:mention(slot))
-  @slots.push(Slot { mark, subject: @clauses.last()?.subject, recent_from: @recent_from })
+  @slots.push(Slot {
+    mark,
+    subject: @clauses.last()?.subject,
+    ends_series: step.ends_series,
+    recent_from: @recent_from,
+  })
 }
 
 // Finds the first subject in these steps, whose first mention will have the index `first_slot`.

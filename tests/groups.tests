@@ -47,3 +47,10 @@ test "a group only shares they for those outside it" {
   expect tell(source, "sam", [alex], [team])
     == "Alex sends you and the rest of the team their plan."
 }
+
+test "a group isn't a bare you when that could mean a series that it's in" {
+  expect tell(`{a:They} and {b:they} [send] {a:their} plan.`, "sam", [team], [mia])
+    .ends_with(" and Mia send your and the rest of the team's plan.")
+  expect tell(`{a:They} and others [send] {a:their} plan.`, "sam", [team])
+    .ends_with(" and others send your and the rest of the team's plan.")
+}
