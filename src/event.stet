@@ -40,18 +40,14 @@ fn join(series: Series, parties: Map<Text, Frozen<Party>>) -> Joined {
 }
 
 fn fill(slot: Slot, parties: Map<Text, Frozen<Party>>, joined: [Joined]) -> Mention {
-  Mention {
-    party: party_in(slot.mark.role, parties),
-    form: slot.mark.form,
-    is_capital: slot.mark.is_capital,
-    subject: match slot.subject {
-      some(:role(role)) => party_in(role, parties)
-      some(:series(index)) if not joined[index].has_others => joined[index].party
-      else => none
-    },
-    joined: slot.ends_series.map(index => joined[index]),
-    recent_from: slot.recent_from,
+  party = party_in(slot.mark.role, parties)
+  subject = match slot.subject {
+    some(:role(role)) => party_in(role, parties)
+    some(:series(index)) if not joined[index].has_others => joined[index].party
+    else => none
   }
+
+  Mention(slot, party, subject, slot.ends_series.map(index => joined[index]))
 }
 
 fn party_in(role: Str, parties: Map<Text, Frozen<Party>>) -> Frozen<Party> {

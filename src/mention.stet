@@ -1,66 +1,70 @@
 // Decides whether a mention is a name, a pronoun or a reflexive.
 import ./grammar { Form }
 import ./party { Party }
-import ./pronouns { Pronouns, plural_they }
+import ./pronouns { plural_they }
+import ./rules
+import ./template { Slot }
 
 // A template's slot, with its roles filled.
-pub data Mention {
-  party: Frozen<Party>,
-  form: Form,
-  is_capital: Bool,
+pub type Mention {
+  pub readonly party: Frozen<Party>,
+  pub readonly form: Form,
+  pub readonly is_capital: Bool,
   // The subject of this clause, if it's made up of participants.
-  subject: Frozen<Party>?,
+  pub readonly subject: Frozen<Party>?,
   // The series that this mention ends. From here on, its people have been mentioned together.
-  joined: Joined?,
+  pub readonly joined: Joined?,
   // The index of the earliest mention that's still recent.
-  recent_from: Size,
+  pub readonly recent_from: Size,
+  // This is worked out once, since it takes as long as the subject is large.
+  holds_subject: Bool,
 }
+  claim @holds_subject
+    == (@form is :object and @subject is some(subject) and @party.ids.has_all(subject.ids))
 
 // A template's series, with its roles filled.
 pub data Joined { party: Frozen<Party>, has_others: Bool }
 
 pub type Choice = name | pronoun | reflexive
 
+pub fn Mention.new(
+  slot: Slot,
+  take party: Frozen<Party>,
+  take subject: Frozen<Party>?,
+  take joined: Joined?,
+) -> Mention {
+  form = slot.mark.form
+  holds_subject = form is :object and subject is some(part) and party.ids.has_all(part.ids)
+  Mention {
+    party,
+    form,
+    is_capital: slot.mark.is_capital,
+    subject,
+    joined,
+    recent_from: slot.recent_from,
+    holds_subject,
+  }
+}
+
 pub fn Mention.choose(self, recent: [Mention], viewer: Str?) -> Choice {
   // An object is reflexive when it's the subject of its clause, and only then.
-  claim (result is :reflexive)
-    == (@form is :object and @subject is some(subject) and subject.ids == @party.ids)
+  claim (result is :reflexive) == rules.is_reflexive(self)
 
   // The viewer is never named.
   claim if @party.participants is [only] and viewer == only.id { result is not :name }
 
-  // No other recent participant or list goes by a third-person pronoun, in any of its forms.
-  claim if result is :pronoun and not @party.includes(viewer) {
+  // Any other mention is a pronoun if that would be clear, and only then.
+  claim if result is not :reflexive { (result is :pronoun) == rules.is_clear(self, recent, viewer) }
+
+  // Whatever the rule says, "she" is never used with another "she" close by.
+  claim if result is :pronoun and @party.participants is [meant] and not meant.includes(viewer) {
     every earlier in recent {
-      not shares(earlier, @party.pronouns_for(viewer).word(@form), @party, viewer)
+      every other in earlier.party.participants {
+        other.id == meant.id
+          or other.includes(viewer)
+          or other.pronouns.word(@form) != meant.pronouns.word(@form)
+      }
     }
-  }
-
-  // A pronoun only stands for the viewer, or for those who have just been mentioned.
-  claim if result is :pronoun and not @party.is_only(viewer) {
-    every participant in @party.participants {
-      any earlier in recent { earlier.party.ids.has(participant.id) }
-    }
-  }
-
-  // A group is only a bare "you" if nothing else that's recent is "you" too.
-  claim if result is :pronoun and @party.includes(viewer) and not @party.is_only(viewer) {
-    every earlier in recent {
-      (earlier.party.ids == @party.ids or not earlier.party.includes(viewer))
-        and if earlier.joined is some(joined) and joined.party.includes(viewer) {
-          joined.party.ids == @party.ids and not joined.has_others
-        }
-    }
-  }
-
-  // A recent subject or owner isn't named again, unless their pronoun is shared.
-  claim if @party.participants is [only]
-      and not only.includes(viewer)
-      and result is :name
-      and (any earlier in recent {
-        earlier.party.ids.has(only.id) and earlier.form is not :object
-      }) {
-    any earlier in recent { shares(earlier, only.pronouns.word(@form), @party, viewer) }
   }
 
   if @form is :object and @subject is some(subject) and subject.ids == @party.ids {
@@ -74,6 +78,8 @@ pub fn Mention.choose(self, recent: [Mention], viewer: Str?) -> Choice {
 
 // A reflexive isn't enough, since it can come before the name: "After adding herself, Dana left".
 fn Mention.has_antecedent(self, recent: [Mention]) -> Bool {
+  claim result == rules.is_known(@party, recent)
+
   (@party.participants.size == 1 or recent.any(earlier => earlier.lists(@party)))
     and @party.participants.all(
       participant => recent.any(earlier => earlier.identifies(participant.id))
@@ -86,26 +92,37 @@ fn Mention.lists(self, party: Party) -> Bool {
 }
 
 fn Mention.identifies(self, id: Str) -> Bool {
-  @party.ids.has(id)
-    and not (@form is :object and @subject is some(subject) and subject.ids.has(id))
+  @party.ids.has(id) and not (@holds_subject and @subject is some(subject) and subject.ids.has(id))
 }
 
 fn Mention.has_rival_in(self, earlier: Mention, viewer: Str?) -> Bool {
+  claim result == rules.is_confusing(earlier, self, viewer)
+
   if @is_rival(earlier.party, viewer) { return true }
   joined = earlier.joined else return false
   if not joined.has_others { return @is_rival(joined.party, viewer) }
 
   // "Dana and the admins" are "they", or else "you", and no role stands for them.
   if joined.party.includes(viewer) { return @party.includes(viewer) }
-  plural_they.has(@party.pronouns_for(viewer).word(@form))
+  not @party.includes(viewer) and plural_they.has(@party.pronouns_for(viewer).word(@form))
 }
 
 // Whether this mention's pronoun could be taken for the other party, or for someone listed in it.
 fn Mention.is_rival(self, other: Party, viewer: Str?) -> Bool {
+  claim if not @party.includes(viewer) {
+    result == rules.party_shares(
+      other,
+      rules.word_for(rules.third_person(@party), @form),
+      @party,
+      viewer,
+    )
+  }
+
   if @party.includes(viewer) { return other.includes(viewer) and other.ids != @party.ids }
 
   word = @party.pronouns_for(viewer).word(@form)
-  if other.ids != @party.ids and other.pronouns_for(viewer).has(word) { return true }
+  is_third_party = other.ids != @party.ids and not other.includes(viewer)
+  if is_third_party and other.pronouns_for(viewer).has(word) { return true }
   other.participants.any(participant => {
     not @party.is_only(participant.id)
       and not participant.includes(viewer)
@@ -116,32 +133,6 @@ fn Mention.is_rival(self, other: Party, viewer: Str?) -> Bool {
 // Returns the subject if it's all or part of this object, as in "Dana added herself and Sam".
 pub fn Mention.reflexive_part(self, viewer: Str?) -> Frozen<Party>? {
   subject = try @subject
-  is_part = @party.ids.has_all(subject.ids) or (subject.is_only(viewer) and @party.includes(viewer))
-  if @form is :object and is_part { subject } else { none }
-}
-
-// Whether a word that's meant for one party is also a pronoun of anyone else in an earlier mention,
-// or in the series that it ends.
-spec fn shares(earlier: Mention, word: Str, meant: Party, viewer: Str?) -> Bool {
-  party_shares(earlier.party, word, meant, viewer)
-    or (earlier.joined is some(joined)
-      and if joined.has_others {
-        not joined.party.includes(viewer) and goes_by(plural_they, word)
-      } else {
-        party_shares(joined.party, word, meant, viewer)
-      })
-}
-
-// Those who are "you" to this viewer don't count.
-spec fn party_shares(other: Party, word: Str, meant: Party, viewer: Str?) -> Bool {
-  (other.ids != meant.ids and goes_by(other.pronouns_for(viewer), word))
-    or any participant in other.participants {
-      goes_by(participant.pronouns, word)
-        and not participant.includes(viewer)
-        and not (meant.participants is [only] and only.id == participant.id)
-    }
-}
-
-spec fn goes_by(pronouns: Pronouns, word: Str) -> Bool {
-  any form in Form.all { pronouns.word(form) == word }
+  is_own_group = @form is :object and subject.is_only(viewer) and @party.includes(viewer)
+  if @holds_subject or is_own_group { subject } else { none }
 }

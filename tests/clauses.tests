@@ -104,3 +104,8 @@ test "an object is reflexive when it's all of the joined subjects" {
   expect tell(`{a:They} and the admins [add] {a:them}.`, none, [dana])
     == "Dana and the admins add her."
 }
+
+test "one of an understood subject is named as an object, and so isn't named again" {
+  expect tell(`{>a}After adding {b:them}, {b:they} left.`, none, [dana, sam], [dana])
+    == "After adding Dana, she left."
+}

@@ -139,3 +139,9 @@ test "a series that goes on in unmarked words is a they too, once it's over" {
   expect tell(`{a:They} and the admins [send] {a:their} plan.`, none, [dana, sam])
     == "Dana and Sam and the admins send Dana and Sam's plan."
 }
+
+test "a crowd is as quick when its reflexive comes first" {
+  crowd = List.filled_by(50_000, at => Participant("{at}", "Fan {at}", Pronouns.he()))
+  expect tell(`{>a}To amuse {a:them}, {a:they} sang {a:their} song.`, none, crowd)
+    .ends_with(" and Fan 49999 sang their song.")
+}

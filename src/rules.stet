@@ -1,0 +1,96 @@
+// The rules of NOTES.md, as terms for claims. Nothing here runs, and it's kept apart from the code
+// that it judges, so that one slip can't change both.
+import ./grammar { Form }
+import ./mention { Mention }
+import ./party { Party }
+import ./pronouns { Pronouns, plural_they }
+
+pub spec fn is_reflexive(mention: Mention) -> Bool {
+  mention.form is :object and mention.subject is some(subject) and subject.ids == mention.party.ids
+}
+
+// Whether the viewer could tell who a pronoun meant.
+pub spec fn is_clear(mention: Mention, recent: [Mention], viewer: Str?) -> Bool {
+  meant = mention.party
+  if meant.participants is [only] and viewer == only.id { return true }
+  is_known(meant, recent) and every earlier in recent { not is_confusing(earlier, mention, viewer) }
+}
+
+// Whether an earlier mention has someone else that this one's pronoun could be taken for.
+pub spec fn is_confusing(earlier: Mention, mention: Mention, viewer: Str?) -> Bool {
+  meant = mention.party
+  if has_viewer(meant, viewer) { return is_another_you(earlier, meant, viewer) }
+  shares(earlier, word_for(third_person(meant), mention.form), meant, viewer)
+}
+
+// Each of them has to have been mentioned, and a list has to have been mentioned as a whole.
+pub spec fn is_known(meant: Party, recent: [Mention]) -> Bool {
+  (every participant in meant.participants {
+    any earlier in recent { introduces(earlier, participant.id) }
+  })
+    and (meant.participants.size == 1 or any earlier in recent {
+      earlier.party.ids == meant.ids
+        or (earlier.joined is some(joined)
+          and not joined.has_others
+          and joined.party.ids == meant.ids)
+    })
+}
+
+// A mention introduces all of its people, apart from any that a reflexive stands for.
+pub spec fn introduces(mention: Mention, id: Str) -> Bool {
+  mention.party.ids.has(id)
+    and not (mention.form is :object
+      and mention.subject is some(subject)
+      and mention.party.ids.has_all(subject.ids)
+      and subject.ids.has(id))
+}
+
+// Whether "you" could also mean an earlier mention, or the series that it ends.
+spec fn is_another_you(earlier: Mention, meant: Party, viewer: Str?) -> Bool {
+  (has_viewer(earlier.party, viewer) and earlier.party.ids != meant.ids)
+    or (earlier.joined is some(joined)
+      and has_viewer(joined.party, viewer)
+      and (joined.has_others or joined.party.ids != meant.ids))
+}
+
+// Whether a word that's meant for one party is also a pronoun of anyone else in an earlier mention,
+// or in the series that it ends. Those who are "you" to this viewer don't count.
+spec fn shares(earlier: Mention, word: Str, meant: Party, viewer: Str?) -> Bool {
+  party_shares(earlier.party, word, meant, viewer)
+    or (earlier.joined is some(joined)
+      and if joined.has_others {
+        not has_viewer(joined.party, viewer) and goes_by(plural_they, word)
+      } else {
+        party_shares(joined.party, word, meant, viewer)
+      })
+}
+
+pub spec fn party_shares(other: Party, word: Str, meant: Party, viewer: Str?) -> Bool {
+  (other.ids != meant.ids and not has_viewer(other, viewer) and goes_by(third_person(other), word))
+    or any participant in other.participants {
+      goes_by(participant.pronouns, word)
+        and not participant.includes(viewer)
+        and not (meant.participants is [only] and only.id == participant.id)
+    }
+}
+
+pub spec fn has_viewer(party: Party, viewer: Str?) -> Bool {
+  any participant in party.participants { participant.includes(viewer) }
+}
+
+pub spec fn third_person(party: Party) -> Pronouns {
+  if party.participants is [only] { only.pronouns } else { plural_they }
+}
+
+pub spec fn word_for(pronouns: Pronouns, form: Form) -> Str {
+  match form {
+    :subject => pronouns.subject
+    :object => pronouns.object
+    :possessive => pronouns.possessive
+    :independent => pronouns.independent
+  }
+}
+
+spec fn goes_by(pronouns: Pronouns, word: Str) -> Bool {
+  any form in Form.all { word_for(pronouns, form) == word }
+}
