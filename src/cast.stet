@@ -8,6 +8,7 @@ pub type CastError =
   | missing_value(Text)
   | blank_name(Text)
   | blank_pronoun(Text)
+  | you_as_pronoun(Text)
   | conflicting_id(Text)
 
 pub CastError is Shown {
@@ -17,6 +18,7 @@ pub CastError is Shown {
       :missing_value(name) => "no value is named {name}. If it's a role, write \{{name}:they}"
       :blank_name(id) => "participant {id} has a blank name"
       :blank_pronoun(id) => "participant {id} has a blank pronoun"
+      :you_as_pronoun(id) => "participant {id} has a form of \"you\" as a pronoun"
       :conflicting_id(id) => "two different participants have the id {id}"
     }
   }
@@ -28,6 +30,9 @@ pub fn parties_by_role(cast: [(Str, Participant)]) -> Map<Text, Party> fails Cas
     id = participant.id
     if participant.name.is_blank() { fail :blank_name(id) }
     if participant.pronouns.has_blank() { fail :blank_pronoun(id) }
+
+    // Every other viewer would take it to mean themself.
+    if participant.pronouns.has_you() { fail :you_as_pronoun(id) }
 
     // If user 7 and folder 7 were let through, the user would read "You shared yourself".
     if by_id.get_or_insert(id, participant) != participant { fail :conflicting_id(id) }

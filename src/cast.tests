@@ -21,3 +21,14 @@ test "a blank word would leave a hole in the sentence" {
     each(Pronouns("xe", "", "xyr", "xyrs", "xemself"), Pronouns("xe", "xem", "xyr", "xyrs", ""))
   expect parties_by_role([("a", Participant("x", "Kit", pronouns))]) fails :blank_pronoun("x")
 }
+
+test "nobody can go by you" {
+  pronouns = each(
+    Pronouns("You", "xem", "xyr", "xyrs", "xemself"),
+    Pronouns("xe", "xem", "xyr", "yours", "xemself"),
+    Pronouns("xe", "xem", "xyr", "xyrs", "yourself"),
+    Pronouns("xe", "xem", "xyr", "xyrs", "yourselves"),
+  )
+
+  expect parties_by_role([("a", Participant("x", "Kit", pronouns))]) fails :you_as_pronoun("x")
+}

@@ -43,9 +43,19 @@ internal fn Pronouns.word(self, form: Form) -> Str {
   }
 }
 
-// Different sets can have a word in common, as ze/hir and ze/zir do.
+// Different sets can have a word in common, as ze/hir and ze/zir do. A reader can't tell "Her"
+// from "her".
 internal fn Pronouns.has(self, word: Str) -> Bool {
-  word == @subject or word == @object or word == @possessive or word == @independent
+  word.equals_no_case_ascii(@subject)
+    or word.equals_no_case_ascii(@object)
+    or word.equals_no_case_ascii(@possessive)
+    or word.equals_no_case_ascii(@independent)
+}
+
+internal fn Pronouns.has_you(self) -> Bool {
+  Form.all.any(form => singular_you.has(@word(form)))
+    or @reflexive.equals_no_case_ascii(singular_you.reflexive)
+    or @reflexive.equals_no_case_ascii(plural_you.reflexive)
 }
 
 internal fn Pronouns.has_blank(self) -> Bool {

@@ -92,5 +92,5 @@ pub spec fn word_for(pronouns: Pronouns, form: Form) -> Str {
 }
 
 spec fn goes_by(pronouns: Pronouns, word: Str) -> Bool {
-  any form in Form.all { word_for(pronouns, form) == word }
+  any form in Form.all { word.equals_no_case_ascii(word_for(pronouns, form)) }
 }

@@ -42,6 +42,12 @@ test "two sets of pronouns clash only in the words that they have in common" {
   expect tell(says, none, [kit]) == "Kit says ze is late and has to go."
 }
 
+test "pronouns clash whatever their case" {
+  ren = Participant("ren", "Ren", Pronouns("She", "Her", "Her", "Hers", "Herself"))
+  expect tell(sends, none, [dana], [ren]) == "Dana sends Ren Dana's folder."
+  expect tell(sends, none, [ren], [dana]) == "Ren sends Dana Ren's folder."
+}
+
 test "a verb agrees with the word that's printed" {
   expect tell(says, none, [alex]) == "Alex says they are late and have to go."
   expect tell(says, none, [dana]) == "Dana says she is late and has to go."
