@@ -99,12 +99,16 @@ fn Mention.has_rival_in(self, earlier: Mention, viewer: Str?) -> Bool {
   claim result == rules.is_confusing(earlier, self, viewer)
 
   if @is_rival(earlier.party, viewer) { return true }
-  joined = earlier.joined else return false
-  if not joined.has_others { return @is_rival(joined.party, viewer) }
 
-  // "Dana and the admins" are "they", or else "you", and no role stands for them.
-  if joined.party.includes(viewer) { return @party.includes(viewer) }
-  not @party.includes(viewer) and plural_they.has(@party.pronouns_for(viewer).word(@form))
+  // A series is "they", or else "you". Those who are in it have mentions of their own.
+  joined = earlier.joined else return false
+  is_same_word = if @party.includes(viewer) {
+    joined.party.includes(viewer)
+  } else {
+    plural_they.has(@party.pronouns_for(viewer).word(@form)) and not joined.party.includes(viewer)
+  }
+
+  is_same_word and (joined.has_others or joined.party.ids != @party.ids)
 }
 
 // Whether this mention's pronoun could be taken for the other party, or for someone listed in it.

@@ -54,15 +54,13 @@ spec fn is_another_you(earlier: Mention, meant: Party, viewer: Str?) -> Bool {
 }
 
 // Whether a word that's meant for one party is also a pronoun of anyone else in an earlier mention,
-// or in the series that it ends. Those who are "you" to this viewer don't count.
+// or of the series that it ends. Those who are "you" to this viewer don't count.
 spec fn shares(earlier: Mention, word: Str, meant: Party, viewer: Str?) -> Bool {
   party_shares(earlier.party, word, meant, viewer)
     or (earlier.joined is some(joined)
-      and if joined.has_others {
-        not has_viewer(joined.party, viewer) and goes_by(plural_they, word)
-      } else {
-        party_shares(joined.party, word, meant, viewer)
-      })
+      and (joined.has_others or joined.party.ids != meant.ids)
+      and not has_viewer(joined.party, viewer)
+      and goes_by(plural_they, word))
 }
 
 pub spec fn party_shares(other: Party, word: Str, meant: Party, viewer: Str?) -> Bool {
