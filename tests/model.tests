@@ -1,93 +1,255 @@
 // Compares the package with a plain model of the rules in SPEC.md and NOTES.md. The model works
 // from a story's structure, and the package from the same story written out as markup.
-import retell { Event, Participant, Template }
+import retell { Event, Participant, Pronouns, Template }
 import ./people { admins, alex, bot, dana, files, mia, sam, team }
-
-table Who | label: Str   | owner: Str    | words: Str                          | is_plural: Bool | members: Str {
-  dana    | "Dana"       | "Dana's"      | "she her her hers herself"          | false           | ""
-  mia     | "Mia"        | "Mia's"       | "she her her hers herself"          | false           | ""
-  sam     | "Sam"        | "Sam's"       | "he him his his himself"            | false           | ""
-  alex    | "Alex"       | "Alex's"      | "they them their theirs themself"   | false           | ""
-  files   | "the files"  | "the files'"  | "they them their theirs themselves" | true            | ""
-  team    | "the team"   | "the team's"  | "they them their theirs themselves" | false           | "dana sam"
-  admins  | "the admins" | "the admins'" | "they them their theirs themselves" | true            | "sam"
-}
+import ./stories { Clause, Inner, Noun, Role, Story, Who, story }
 
 // These are in the order of a Who's words.
 type Case = they | them | their | theirs
 
-// "SUBJECT hand OBJECT OWNER's key", or without the key, "SUBJECT hand OBJECT OWNER's".
-type Clause { subject: Who, object: Who, owner: Who, has_key: Bool, ends_sentence: Bool }
+// Part of a story, as its author writes it and as the viewer reads it.
+type Told { markup: Text = "", text: Text = "" }
 
-fn markup(story: [Clause]) -> Text {
-  var text = "Now "
-  for clause in story {
-    text.add("\{{clause.subject.name}:they} [hand] \{{clause.object.name}:them} ")
-    text.add("\{{clause.owner.name}:{if clause.has_key { "their} key" } else { "theirs}" }}")
-    text.add(if clause.ends_sentence { ". Now " } else { " while " })
+fn Told.add(edit self, other: Told) {
+  @markup.add(other.markup)
+  @text.add(other.text)
+}
+
+fn plain(text: Str) -> Told { Told { markup: text, text } }
+fn silent(markup: Str) -> Told { Told { markup } }
+
+fn all_of(parts: [Told]) -> Told {
+  var told = Told {}
+  for part in parts { told.add(part) }
+  told
+}
+
+// A verb is chosen from the printed words alone.
+fn verb(markup: Str, plural: Str, singular: Str, subject: Str) -> Told {
+  is_plural = subject.contains(" and ")
+    or (subject.lower_ascii() is "you" | "yourself" | "yourselves" | "the files" | "the admins")
+    or (subject.lower_ascii() is "they" | "them" | "themself" | "themselves")
+    or (subject.lower_ascii() is "owls" | "ey" | "em" | "emselves")
+  Told { markup, text: if is_plural { plural } else { singular } }
+}
+
+fn capital(text: Str) -> Text { text[..1].upper_ascii() + text[1..] }
+fn role_name(role: Role) -> Text { role.map(who => who.name).join("_") }
+fn has_all(whole: Role, part: Role) -> Bool { part.all(who => whole.has(who)) }
+fn is_same(a: Role, b: Role) -> Bool { has_all(a, b) and has_all(b, a) }
+
+// Everyone in a noun, or nobody if the noun has others who aren't known.
+fn known_people(noun: Noun) -> Role {
+  if noun.others is :nobody { noun.roles.flat_map(role => role) } else { [] }
+}
+
+// Something that a pronoun could mean. `words` are those that this viewer might read for it.
+type Meaning { people: Role, words: List<Text>, is_introduced: Bool }
+
+type Model {
+  viewer: Who?,
+  last_sentence: List<Meaning> = [],
+  this_sentence: List<Meaning> = [],
+  // The words that each role last had as a subject or an object.
+  latest: Map<Text, Text> = Map(),
+  roles: List<Role> = [],
+}
+
+fn Model.is_you(self, role: Role) -> Bool {
+  @viewer is some(viewer) and role.any(who => viewer == who or who.members.contains(viewer.name))
+}
+
+fn Model.is_viewer(self, role: Role) -> Bool { role is [only] and @viewer == only }
+
+fn Model.words(self, role: Role) -> List<Text> {
+  words = if @is_viewer(role) and role[0] is not :owls | :files | :admins {
+    "you you your yours yourself"
+  } else if @is_you(role) {
+    "you you your yours yourselves"
+  } else if role is [only] {
+    only.words
+  } else {
+    "they them their theirs themselves"
   }
 
-  text
+  words.words().map(word => word.replace("_", " "))
 }
 
-type Model { viewer: Who?, last_sentence: List<Who> = [], this_sentence: List<Who> = [] }
-
-fn Model.is_you(self, who: Who) -> Bool {
-  @viewer is some(viewer) and (viewer == who or who.members.contains(viewer.name))
-}
-
-fn Model.words(self, who: Who) -> List<Str> {
-  if not @is_you(who) { return who.words.words().list() }
-  reflexive = if @viewer == who and not who.is_plural { "yourself" } else { "yourselves" }
-  ["you", "you", "your", "yours", reflexive]
-}
-
-fn Model.refer_to(self, who: Who, case: Case, subject: Who) -> Text {
-  word = @words(who)[Int(case)]
-  if case == :them and who == subject { return @words(who)[4] }
-  if @viewer == who { return word }
-
+fn Model.is_clear(self, role: Role, word: Str) -> Bool {
   recent = @last_sentence + @this_sentence
-  if recent.has(who) and recent.all(other => other == who or not @words(other).has(word)) {
-    return word
+  recent.any(meaning => is_same(meaning.people, role))
+    and role.all(who => recent.any(meaning => meaning.people == [who] and meaning.is_introduced))
+    and recent.all(meaning => is_same(meaning.people, role) or not meaning.words.has(word))
+}
+
+// Returns the part of an object that its subject makes reflexive.
+fn Model.own_part(self, role: Role, subject: Role) -> Role {
+  var part = Role()
+  for who in subject { part.push_unique(who) }
+  if has_all(role, part) or (@is_viewer(part) and @is_you(role)) { part } else { [] }
+}
+
+fn Model.refer_to(self, role: Role, case: Case, own: Role, is_capital: Bool) -> Text {
+  word = @words(role)[Int(case)]
+  if not is_same(role, own) and (@is_viewer(role) or @is_clear(role, word)) {
+    return if is_capital { capital(word) } else { word }
   }
 
-  name = if case is :they | :them { who.label } else { who.owner }
-  if not @is_you(who) { return name }
-  "{if case == :them and @viewer == subject { "yourself" } else { word }} and the rest of {name}"
-}
+  var items = List<Text>()
+  if not own.is_empty() { items.push(@words(own)[4]) }
+  if @is_you(role) and not @is_you(own) { items.push(word) }
 
-fn Model.say(edit self, who: Who, case: Case, subject: Who) -> Text {
-  text = @refer_to(who, case, subject)
-  @this_sentence.push(who)
-  text
-}
-
-fn modeled(story: [Clause], viewer: Who?) -> Text {
-  var model = Model { viewer }, text = "Now "
-  for clause in story {
-    subject = model.say(clause.subject, :they, clause.subject)
-    object = model.say(clause.object, :them, clause.subject)
-    owner = model.say(clause.owner, if clause.has_key { :their } else { :theirs }, clause.subject)
-
-    // The verb is chosen from the printed words alone.
-    is_plural = subject.starts_with("you") or subject is "they" | "the files" | "the admins"
-    text.add("{subject} {if is_plural { "hand" } else { "hands" }} {object} {owner}")
-    if clause.has_key { text.add(" key") }
-    text.add(if clause.ends_sentence { ". Now " } else { " while " })
-    if clause.ends_sentence { model.last_sentence = replace(edit model.this_sentence, []) }
+  named = role.filter(who => @viewer != who and not own.has(who))
+  can_take_capital = not items.is_empty() or named[0].is_description
+  for who in named {
+    is_owner = case is :their | :theirs and (@is_you(role) or who == named.last())
+    name = if is_owner { who.owner } else { who.label }
+    items.push(if @is_you([who]) { "the rest of {name}" } else { name })
   }
 
-  text
+  last = items.pop() else panic("somebody is mentioned")
+  text = if items.is_empty() { last } else { "{items.join(", ")} and {last}" }
+  if is_capital and can_take_capital { capital(text) } else { text }
 }
 
-const everyone: List<Participant> = [dana, mia, sam, alex, bot, files, team, admins]
+fn Model.mark(edit self, role: Role, case: Case, subject: Role, is_capital: Bool = false) -> Told {
+  own = if case is :them { @own_part(role, subject) } else { [] }
+  text = @refer_to(role, case, own, is_capital)
 
-test "every viewer reads what the model says" (story: List<Clause>) {
+  @this_sentence.push(Meaning { people: role, words: @words(role), is_introduced: false })
+  for who in role {
+    // One who's in a list can't be picked out of it by "you".
+    words = if @is_you([who]) { [] } else { @words([who]) }
+    @this_sentence.push(Meaning { people: [who], words, is_introduced: not own.has(who) })
+  }
+
+  if case is :they | :them { @latest[role_name(role)] = text }
+  @roles.push_unique(role)
+  keyword = if is_capital { capital(case.name) } else { case.name }
+  Told { markup: "\{{role_name(role)}:{keyword}}", text }
+}
+
+fn Model.noun(edit self, noun: Noun, case: Case, subject: Role, is_capital: Bool = false) -> Told {
+  var parts = List<Told>()
+  for role in noun.roles {
+    parts.push(@mark(role, case, subject, is_capital and parts.is_empty()))
+  }
+
+  match noun.others {
+    :nobody => {}
+    :strangers => parts.push(plain("some strangers"))
+    :pals_of(role) => parts.push(all_of([@mark(role, :their, subject), plain(" pals")]))
+  }
+
+  if parts is [only] { return only }
+
+  words: List<Text> = if noun.roles.any(role => @is_you(role)) {
+    ["you", "your", "yours"]
+  } else {
+    ["they", "them", "their", "theirs"]
+  }
+
+  @this_sentence.push(Meaning { people: known_people(noun), words, is_introduced: false })
+
+  last_link = if noun.has_last_comma and parts.size > 2 { ", and " } else { " and " }
+  var told = Told {}
+  for at, part in parts {
+    if at > 0 {
+      told.add(plain(if at == parts.size - 1 { last_link } else { ", " }))
+    }
+
+    told.add(part)
+  }
+
+  told
+}
+
+fn Model.clause(edit self, clause: Clause) -> Told {
+  actors = known_people(clause.subject)
+  subject = @noun(clause.subject, :they, [], clause.is_capital)
+  var told = if clause.is_question {
+    all_of([verb("[do>]", "do", "does", subject.text), plain(" "), subject, plain(" hand ")])
+  } else {
+    all_of([subject, plain(" "), verb("[hand]", "hand", "hands", subject.text), plain(" ")])
+  }
+
+  told.add(@noun(clause.object, :them, actors))
+  told.add(plain(if clause.has_key { " all of " } else { " what is " }))
+  told.add(@noun(clause.owner, if clause.has_key { :their } else { :theirs }, actors))
+  if clause.has_key { told.add(plain(" keys")) }
+
+  if clause.inner is some(inner) {
+    told.add(@inner(inner))
+    told.add(all_of([plain(", then "), verb("[ask]", "ask", "asks", subject.text), plain(" ")]))
+    told.add(@mark(inner.last_object, :them, actors, clause.is_capital))
+  }
+
+  told
+}
+
+fn Model.inner(edit self, inner: Inner) -> Told {
+  words = match inner.kind {
+    :stated(clause) => all_of([plain(" as "), @clause(clause)])
+    :impersonal(object) =>
+      all_of([silent(`{>}`), plain(" as rain hits "), @noun(object, :them, [])])
+    :understood(role, object) => {
+      @roles.push_unique(role)
+      action = match @latest.get(role_name(role)) {
+        some(printed) => all_of([plain(" who "), verb("[see]", "see", "sees", printed), plain(" ")])
+        none => plain(" to see ")
+      }
+
+      all_of([silent("\{>{role_name(role)}}"), action, @noun(object, :them, role)])
+    }
+  }
+
+  all_of([words, silent(`{<}`)])
+}
+
+fn Model.tell(edit self, story: Story) -> Told {
+  var told = Told {}
+  for sentence in story {
+    told.add(plain("Now"))
+    for clause in sentence { told.add(all_of([plain(" while "), @clause(clause)])) }
+    told.add(plain(". "))
+    @last_sentence = replace(edit @this_sentence, [])
+  }
+
+  told
+}
+
+// These are in the order of Who.
+const everyone: List<Participant> = [
+  dana,
+  mia,
+  sam,
+  alex,
+  bot,
+  Participant("kit", "Kit", Pronouns("ze", "hir", "hir", "hirs", "hirself")),
+  Participant("boss", "the boss", Pronouns("ze", "zir", "zir", "zirs", "zirself")).as_description(),
+  Participant("owls", "Owls", Pronouns("ey", "em", "eir", "eirs", "emselves", :plural), :plural),
+  files,
+  team,
+  admins,
+]
+
+test "every viewer reads what the model says" (seed: u64) {
+  set_time_limit(120s)
+  sentences = story(seed)
+  var bystander = Model { viewer: none }
+  told = bystander.tell(sentences)
+
+  names = bystander.roles.map(role_name)
   var cast = List<(Str, Participant)>()
-  for participant in everyone { cast.push((participant.id, participant)) }
+  for at, role in bystander.roles {
+    for who in role { cast.push((names[at], everyone[Int(who)])) }
+  }
 
-  event = Event(Template.parse(markup(story)), cast)
-  expect event.text_for(none) == modeled(story, none)
-  for viewer in Who.all { expect event.text_for(viewer.name) == modeled(story, viewer) }
+  // The markup is compared too, so that a failure shows it.
+  event = Event(Template.parse(told.markup), cast)
+  expect Told { ..told, text: event.text_for(none) } == told
+  for viewer in Who.all {
+    var model = Model { viewer }
+    expect Told { ..told, text: event.text_for(viewer.name) } == model.tell(sentences)
+  }
 }

@@ -1,0 +1,97 @@
+// Makes up stories that use every kind of mark, for the model to retell.
+import random
+
+pub table Who | label: Str   | owner: Str     | words: Str                          | is_description: Bool | members: Str {
+  dana        | "Dana"       | "Dana's"       | "she her her hers herself"          | false                | ""
+  mia         | "Mia"        | "Mia's"        | "she her her hers herself"          | false                | ""
+  sam         | "Sam"        | "Sam's"        | "he him his his himself"            | false                | ""
+  alex        | "Alex"       | "Alex's"       | "they them their theirs themself"   | false                | ""
+  bot         | "deploy-bot" | "deploy-bot's" | "it it its its_own itself"          | false                | ""
+  kit         | "Kit"        | "Kit's"        | "ze hir hir hirs hirself"           | false                | ""
+  boss        | "the boss"   | "the boss's"   | "ze zir zir zirs zirself"           | true                 | ""
+  owls        | "Owls"       | "Owls'"        | "ey em eir eirs emselves"           | false                | ""
+  files       | "the files"  | "the files'"   | "they them their theirs themselves" | true                 | ""
+  team        | "the team"   | "the team's"   | "they them their theirs themselves" | true                 | "dana sam"
+  admins      | "the admins" | "the admins'"  | "they them their theirs themselves" | true                 | "sam"
+}
+
+// Those who fill a role. None is there twice.
+pub type Role = List<Who>
+
+// One mark, or several that are joined by "and".
+pub data Noun { roles: List<Role>, has_last_comma: Bool, others: Others }
+pub type Others = nobody | strangers | pals_of(Role)
+
+// "SUBJECT hand OBJECT the OWNER's key", or "do SUBJECT hand OBJECT what is OWNER's".
+pub data Clause {
+  subject: Noun,
+  object: Noun,
+  owner: Noun,
+  has_key: Bool,
+  is_capital: Bool,
+  is_question: Bool,
+  inner: Inner?,
+}
+
+// Each is followed by one more verb and object for the outer subject.
+pub data Inner { kind: InnerKind, last_object: Role }
+pub type InnerKind = stated(Clause) | understood(Role, Noun) | impersonal(Noun)
+
+// A sentence is a list of clauses, which may be empty.
+pub type Story = List<List<Clause>>
+
+// A story has few people, as a rule, so that they often meet themselves.
+pub fn story(seed: u64) -> Story {
+  var author = Author { rng: random.new(seed), people: copy Who.all }
+  author.rng.shuffle(edit author.people)
+  author.people.truncate(if author.one_in(8) { Who.all.size } else { 2 + author.rng.below(3) })
+
+  var sentences = Story()
+  for _ in 0..1 + author.rng.below(5) {
+    var clauses = List<Clause>()
+    for _ in 0..author.rng.below(3) { clauses.push(author.clause(2)) }
+    sentences.push(clauses)
+  }
+
+  sentences
+}
+
+type Author { rng: random.Rng, people: List<Who> }
+
+fn Author.one_in(edit self, odds: Int) -> Bool { @rng.below(odds) == 0 }
+
+fn Author.role(edit self) -> Role {
+  var role = Role()
+  while role.is_empty() or @one_in(3) { role.push_unique(@people[@rng.below(@people.size)]) }
+  role
+}
+
+fn Author.noun(edit self, others: Others) -> Noun {
+  var roles = List<Role>()
+  while roles.is_empty() or @one_in(4) { roles.push(@role()) }
+  Noun { roles, has_last_comma: @one_in(2), others: if @one_in(6) { others } else { :nobody } }
+}
+
+fn Author.clause(edit self, depth: Int) -> Clause {
+  pals = Others.pals_of(@role())
+  with_subject = if @one_in(2) { pals } else { :strangers }
+  Clause {
+    subject: @noun(with_subject),
+    object: @noun(pals),
+    owner: @noun(:nobody),
+    has_key: @one_in(2),
+    is_capital: @one_in(3),
+    is_question: @one_in(4),
+    inner: if depth > 0 and @one_in(2) { @inner(depth - 1) } else { none },
+  }
+}
+
+fn Author.inner(edit self, depth: Int) -> Inner {
+  kind: InnerKind = match @rng.below(4) {
+    0 => :stated(@clause(depth))
+    1 => :impersonal(@noun(:nobody))
+    else => :understood(@role(), @noun(:nobody))
+  }
+
+  Inner { kind, last_object: @role() }
+}
