@@ -3,6 +3,7 @@ import ./cast { CastError, parties_by_role }
 import ./mention { Joined, Mention }
 import ./participant { Participant }
 import ./party { Party }
+import ./rules
 import ./series { Series }
 import ./template { Piece, Slot, Template }
 import ./wording { Phrase }
@@ -56,10 +57,14 @@ fn party_in(role: Str, parties: Map<Text, Frozen<Party>>) -> Frozen<Party> {
 
 // Returns the sentence for the viewer who has this id, or with none, for a bystander.
 pub fn Event.text_for(self, viewer: Str?) -> Text {
-  phrases = List.filled_by(@mentions.size, slot => @phrase_at(slot, viewer))
+  // It's the pieces in order, and nothing else.
+  claim result == told(@pieces, @values, @phrases_for(viewer))
 
+  phrases = @phrases_for(viewer)
   var text = ""
-  for piece in @pieces {
+  for at, piece in @pieces {
+    invariant text == told(@pieces[..at], @values, phrases)
+
     match piece {
       :text(words) => text.add(words)
       :value(name) => text.add(@values.get(name) else panic("an event has all of its values"))
@@ -72,7 +77,39 @@ pub fn Event.text_for(self, viewer: Str?) -> Text {
   text
 }
 
+fn Event.phrases_for(self, viewer: Str?) -> List<Phrase> {
+  claim result.size == @mentions.size
+  claim every slot, mention in @mentions {
+    rules.is_right(result[slot], mention, @mentions[mention.recent_from..slot], viewer)
+  }
+
+  List.filled_by(@mentions.size, slot => @phrase_at(slot, viewer))
+}
+
 fn Event.phrase_at(self, slot: Size, viewer: Str?) -> Phrase {
+  claim rules.is_right(
+    result,
+    @mentions[slot],
+    @mentions[@mentions[slot].recent_from..slot],
+    viewer,
+  )
+
   mention = @mentions[slot]
   wording.phrase(mention, mention.choose(@mentions[mention.recent_from..slot], viewer), viewer)
+}
+
+spec fn told(pieces: [Piece], values: Map<Text, Text>, phrases: [Phrase]) -> [u8] {
+  last = pieces.last() else return []
+  told(pieces[..pieces.size - 1], values, phrases) + printed(last, values, phrases)
+}
+
+// A verb has the number of the very phrase that's printed for its subject.
+spec fn printed(piece: Piece, values: Map<Text, Text>, phrases: [Phrase]) -> [u8] {
+  match piece {
+    :text(words) => words.bytes
+    :value(name) => if values.get(name) is some(value) { value.bytes } else { [] }
+    :mention(slot) => if phrases.get(slot) is some(phrase) { phrase.text.bytes } else { [] }
+    :verb(verb, :slot(slot)) if phrases.get(slot)?.number == :singular => verb.singular.bytes
+    :verb(verb, _) => verb.plural.bytes
+  }
 }

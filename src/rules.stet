@@ -1,9 +1,74 @@
 // The rules of NOTES.md, as terms for claims. Nothing here runs, and it's kept apart from the code
 // that it judges, so that one slip can't change both.
-import ./grammar { Form }
+import ./grammar { Form, Number, capitalize }
 import ./mention { Mention }
+import ./participant { Participant }
 import ./party { Party }
 import ./pronouns { Pronouns, plural_they }
+import ./wording { Phrase }
+
+// What a viewer has to read for a mention, and the number that those words give a verb.
+pub spec fn is_right(phrase: Phrase, mention: Mention, recent: [Mention], viewer: Str?) -> Bool {
+  if is_reflexive(mention) { return is_reflexive_for(phrase, mention, viewer) }
+  if is_clear(mention, recent, viewer) { return is_pronoun_for(phrase, mention, viewer) }
+  is_name_for(phrase, mention, viewer)
+}
+
+pub spec fn is_reflexive_for(phrase: Phrase, mention: Mention, viewer: Str?) -> Bool {
+  if has_viewer(mention.party, viewer) {
+    is_alone =
+      mention.party.participants is [only] and viewer == only.id and only.number is :singular
+    return is_word(
+      phrase,
+      if is_alone { "yourself" } else { "yourselves" },
+      :plural,
+      mention.is_capital,
+    )
+  }
+
+  pronouns = third_person(mention.party)
+  is_word(phrase, pronouns.reflexive, pronouns.verb_number, mention.is_capital)
+}
+
+// A pronoun brings its own number, whatever the number of the name that it stands for.
+pub spec fn is_pronoun_for(phrase: Phrase, mention: Mention, viewer: Str?) -> Bool {
+  if has_viewer(mention.party, viewer) {
+    return is_word(phrase, you(mention.form), :plural, mention.is_capital)
+  }
+
+  pronouns = third_person(mention.party)
+  is_word(phrase, word_for(pronouns, mention.form), pronouns.verb_number, mention.is_capital)
+}
+
+// This only gives the number of a list, of a group that has the viewer in it, or of a description
+// that takes a capital.
+pub spec fn is_name_for(phrase: Phrase, mention: Mention, viewer: Str?) -> Bool {
+  [only] = mention.party.participants else return phrase.number is :plural
+  if only.includes(viewer) { return phrase.number is :plural }
+
+  keeps_case = not (mention.is_capital and only.is_description)
+  phrase.number == only.number
+    and if keeps_case { phrase.text == only.name + ending(only, mention.form) }
+}
+
+spec fn ending(owner: Participant, form: Form) -> Str {
+  match form {
+    :subject | :object => ""
+    else => if owner.number is :plural and owner.name.ends_with("s") { "'" } else { "'s" }
+  }
+}
+
+spec fn is_word(phrase: Phrase, word: Str, number: Number, is_capital: Bool) -> Bool {
+  phrase.number == number and phrase.text == if is_capital { capitalize(word) } else { word }
+}
+
+spec fn you(form: Form) -> Str {
+  match form {
+    :subject | :object => "you"
+    :possessive => "your"
+    :independent => "yours"
+  }
+}
 
 pub spec fn is_reflexive(mention: Mention) -> Bool {
   mention.form is :object and mention.subject is some(subject) and subject.ids == mention.party.ids

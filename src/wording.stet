@@ -3,27 +3,16 @@ import ./grammar { Form, Number, capitalize }
 import ./mention { Choice, Mention }
 import ./participant { Participant }
 import ./pronouns { singular_you }
+import ./rules
 
 // The words and their number are made together, so that a verb can only agree with what's printed.
 pub data Phrase { text: Text, number: Number }
 
 pub fn phrase(mention: Mention, choice: Choice, viewer: Str?) -> Phrase {
-  spec words = mention.party.pronouns_for(viewer)
-
-  // A pronoun brings its own number, whatever the number of the name that it stands for.
-  claim if choice is :pronoun {
-    result.number == words.verb_number
-      and result.text == with_case(words.word(mention.form), mention.is_capital)
-  }
-
-  claim if choice is :reflexive {
-    result.text == with_case(words.reflexive, mention.is_capital)
-  }
-
-  // A name brings its own too. "You" is plural, and so is a list.
-  claim if mention.party.includes(viewer) { result.number is :plural }
-  claim if choice is :name and not mention.party.includes(viewer) {
-    result.number == if mention.party.participants is [only] { only.number } else { :plural }
+  claim if choice is :reflexive { rules.is_reflexive_for(result, mention, viewer) }
+  claim if choice is :pronoun { rules.is_pronoun_for(result, mention, viewer) }
+  claim if choice is :name and not rules.is_reflexive(mention) {
+    rules.is_name_for(result, mention, viewer)
   }
 
   pronouns = mention.party.pronouns_for(viewer)
@@ -42,8 +31,17 @@ fn with_case(text: Str, is_capital: Bool) -> Text {
 
 // Lists the party, with any pronouns first, as in "herself, you and Sam".
 fn named_phrase(mention: Mention, viewer: Str?) -> Phrase {
+  claim if not rules.is_reflexive(mention) { rules.is_name_for(result, mention, viewer) }
+
   has_viewer = mention.party.includes(viewer)
   subject = mention.reflexive_part(viewer)
+  spec first = mention.party.participants[0]
+  spec is_lone =
+    mention.party.participants.size == 1 and not has_viewer and not rules.is_reflexive(mention)
+  prove if is_lone { subject is none } by {
+    if mention.subject is some(part) { prove part.ids.has(part.participants[0].id) }
+  }
+
   var items = List<Text>()
   if subject is some(part) { items.push(part.pronouns_for(viewer).reflexive) }
   if has_viewer and not (subject is some(part) and part.includes(viewer)) {
@@ -52,6 +50,12 @@ fn named_phrase(mention: Mention, viewer: Str?) -> Phrase {
 
   var can_take_capital = true
   for at, participant in mention.party.participants {
+    invariant if is_lone { items.size == at }
+    invariant if is_lone and at == 1 {
+      items[0] == first.name + ending(first, mention.form)
+        and can_take_capital == first.is_description
+    }
+
     if viewer == participant.id or (subject is some(part) and part.ids.has(participant.id)) {
       continue
     }
