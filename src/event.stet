@@ -71,6 +71,7 @@ pub fn Event.text_for(self, viewer: Str?) -> Text {
       :mention(slot) => text.add(phrases[slot].text)
       :verb(verb, :slot(slot)) => text.add(verb.form_for(phrases[slot].number))
       :verb(verb, :series) => text.add(verb.plural)
+      :nothing => {}
     }
   }
 
@@ -111,5 +112,6 @@ spec fn printed(piece: Piece, values: Map<Text, Text>, phrases: [Phrase]) -> [u8
     :mention(slot) => if phrases.get(slot) is some(phrase) { phrase.text.bytes } else { [] }
     :verb(verb, :slot(slot)) if phrases.get(slot)?.number == :singular => verb.singular.bytes
     :verb(verb, _) => verb.plural.bytes
+    :nothing => []
   }
 }

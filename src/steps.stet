@@ -6,19 +6,22 @@ import ./series { Series }
 
 pub data Step {
   token: Token,
+  // The token's byte offset in the markup.
+  offset: Size,
   // How many sentences end in this token.
   sentence_ends: Size,
   place: Place = :alone,
   // The index of the series whose last mark this is.
   ends_series: Size? = none,
-}
+} where sentence_ends == 0 or token is :text(_)
 
 // Where a mark stands in a series. The Size is the series' index.
 pub type Place = alone | first_in(Size) | later
 
-pub fn annotate(tokens: [Token], all_series: [Series]) -> List<Step> {
-  var steps = tokens.map(token => {
-    Step { token, sentence_ends: if token is :text(text) { sentences.count_ends(text) } else { 0 } }
+pub fn annotate(located: [(Size, Token)], all_series: [Series]) -> List<Step> {
+  var steps = located.map(((offset, token)) => {
+    sentence_ends = if token is :text(text) { sentences.count_ends(text) } else { 0 }
+    Step { token, offset, sentence_ends }
   })
 
   for index, series in all_series {

@@ -3,6 +3,7 @@
 import ./markup { MarkupError, MarkupProblem, RoleMark }
 import ./series { Series, find_all }
 import ./steps { Step, annotate }
+import ./structure
 import ./verbs { Verb }
 
 // A place where the sentence mentions a role.
@@ -22,8 +23,8 @@ pub type Subject = role(Text) | series(Size)
 // A verb agrees with the slot that has this index, or else with a series, which is plural.
 pub type Agreement = slot(Size) | series
 
-// A mention's Size is the index of its slot.
-pub type Piece = text(Text) | mention(Size) | verb(Verb, Agreement) | value(Text)
+// A mention's Size is the index of its slot. A mark that begins or ends a clause prints nothing.
+pub type Piece = text(Text) | mention(Size) | verb(Verb, Agreement) | value(Text) | nothing
 
 // A marked-up sentence that has been checked, and can be used for any number of events.
 pub type Template {
@@ -35,25 +36,41 @@ pub type Template {
 // Reads markup such as `{actor:They} [share] {owner:their} folder with {guest:them}.`
 pub fn Template.parse(source: Str) -> Template fails MarkupError {
   located = markup.tokenize(source)
-  tokens = located.map(((_, token)) => token)
-  series = find_all(tokens)
-  steps = annotate(tokens, series)
+  series = find_all(located.map(((_, token)) => token))
+  assemble(annotate(located, series), series)
+}
 
-  var builder = Builder {}
-  for index, step in steps {
-    builder.add(step, steps[index + 1..]) catch problem {
-      fail MarkupError { at: located[index].0, problem }
-    }
+fn assemble(steps: [Step], take series: List<Series>) -> Template {
+  claim fails == any at in 0..steps.size { structure.is_faulty(steps, at) }
+  claim if succeeds {
+    result.pieces.size == steps.size
+      and result.slots.size == structure.mention_count(steps)
+      and result.series == series
+      and every at, piece in result.pieces {
+        structure.is_piece_for(piece, result.slots, steps, at)
+      }
   }
 
-  Template { pieces: builder.pieces, slots: builder.slots, series }
+  var builder = Builder {}, pieces = List<Piece>()
+  for at, step in steps {
+    invariant builder.has_read(steps[..at]) and pieces.size == at
+    invariant every done, piece in pieces {
+      structure.is_piece_for(piece, builder.slots, steps, done)
+    }
+
+    invariant every done in 0..at { not structure.is_faulty(steps, done) }
+
+    piece = builder.read(steps, at) catch problem { fail MarkupError { at: step.offset, problem } }
+    pieces.push(piece)
+  }
+
+  Template { pieces, slots: builder.slots, series }
 }
 
 // What a clause's reflexives refer to, and what its verbs agree with.
 type Clause { subject: Subject?, agreement: Agreement? }
 
 type Builder {
-  pieces: List<Piece> = [],
   slots: List<Slot> = [],
   // The clauses of this sentence that haven't been ended. The last is the current one.
   clauses: List<Clause> = [],
@@ -64,41 +81,83 @@ type Builder {
   recent_from: Size = 0,
 }
 
-fn Builder.add(edit self, step: Step, after: [Step]) {
-  match step.token {
-    :text(text) => @add_text(text, step.sentence_ends)
-    :value(name) => @pieces.push(:value(name))
-    :mention(mark) => @add_mention(mark, step)
-    :verb(verb) => {
-      agreement = @clauses.last()?.agreement else fail MarkupProblem.no_subject
-      @pieces.push(:verb(verb, agreement))
+spec fn Builder.has_read(self, steps: [Step]) -> Bool {
+  @slots.size == structure.mention_count(steps)
+    and @sentence_from == structure.mentions_before_end(steps, 1)
+    and @recent_from == structure.mentions_before_end(steps, 2)
+    and (every role: Text {
+      @latest_slots.get(role) == structure.latest_slot(steps, role)
+    })
+    and are_clauses_after(@clauses, steps)
+}
+
+spec fn are_clauses_after(clauses: [Clause], steps: [Step]) -> Bool {
+  every depth in 0..clauses.size + 2 { is_clause_at(clauses, steps, depth) }
+}
+
+spec fn is_clause_at(clauses: [Clause], steps: [Step], depth: Int) -> Bool {
+  opener = structure.opener(steps, depth)
+  clause = clauses.get(clauses.size - 1 - depth) else return opener is none
+  opener is not none
+    and structure.is_subject(clause.subject, opener)
+    and structure.is_agreement(clause.agreement, opener)
+}
+
+fn Builder.read(edit self, steps: [Step], at: Size) -> Piece {
+  proved require at < steps.size and @has_read(steps[..at])
+  claim fails == structure.is_faulty(steps, at)
+  claim if succeeds { @has_read(steps[..at + 1]) }
+  claim if succeeds { structure.is_piece_for(result, @slots, steps, at) }
+  claim (old @slots).is_prefix_of(@slots)
+
+  spec clauses_before = @clauses
+  step = steps[at]
+  piece: Piece = match step.token {
+    :text(text) => {
+      @end_sentences(step.sentence_ends)
+      :text(text)
     }
-    :inverted_verb(verb) => {
-      agreement = next_subject(after, @slots.size) else fail MarkupProblem.no_subject
-      @pieces.push(:verb(verb, agreement))
-    }
+    :value(name) => :value(name)
+    :mention(mark) => :mention(@add_slot(mark, step))
+    :verb(verb) => :verb(verb, @clauses.last()?.agreement else fail MarkupProblem.no_subject)
+    :inverted_verb(verb) =>
+      :verb(verb, next_subject(steps[at + 1..], @slots.size) else fail MarkupProblem.no_subject)
     :begin_clause(some(role)) => {
       agreement = @latest_slots.get(role).map(slot => Agreement.slot(slot))
       @clauses.push(Clause { subject: :role(role), agreement })
+      :nothing
     }
-    :begin_clause(none) => @clauses.push(Clause { subject: none, agreement: none })
+    :begin_clause(none) => {
+      @clauses.push(Clause { subject: none, agreement: none })
+      :nothing
+    }
     :end_clause => {
       if @clauses.size < 2 { fail MarkupProblem.no_earlier_subject }
       _ = @clauses.pop()
+      :nothing
     }
   }
-}
 
-fn Builder.add_text(edit self, text: Str, sentence_ends: Size) {
-  @pieces.push(:text(text))
-  for _ in 0..sentence_ends {
-    @clauses.clear()
-    @recent_from = @sentence_from
-    @sentence_from = @slots.size
+  prove steps[..at + 1][..at] == steps[..at]
+  prove every depth in 0..@clauses.size + 2 { is_clause_at(@clauses, steps[..at + 1], depth) } by {
+    spec earlier = depth + clauses_before.size - @clauses.size
+    prove if step.sentence_ends == 0 and earlier >= 0 {
+      is_clause_at(clauses_before, steps[..at], earlier)
+    }
   }
+
+  piece
 }
 
-fn Builder.add_mention(edit self, mark: RoleMark, step: Step) {
+fn Builder.end_sentences(edit self, count: Size) {
+  if count == 0 { return }
+  @clauses.clear()
+  @recent_from = if count == 1 { @sentence_from } else { @slots.size }
+  @sentence_from = @slots.size
+}
+
+// Returns the new slot's index.
+fn Builder.add_slot(edit self, mark: RoleMark, step: Step) -> Size {
   slot = @slots.size
   if mark.form is :subject {
     match step.place {
@@ -110,20 +169,26 @@ fn Builder.add_mention(edit self, mark: RoleMark, step: Step) {
 
   if mark.form is :subject | :object { @latest_slots[mark.role] = slot }
 
-  @pieces.push(:mention(slot))
   @slots.push(Slot {
     mark,
     subject: @clauses.last()?.subject,
     ends_series: step.ends_series,
     recent_from: @recent_from,
   })
+
+  slot
 }
 
 // Finds the first subject in these steps, whose first mention will have the index `first_slot`.
 // Returns none if the sentence ends without one.
 fn next_subject(steps: [Step], first_slot: Size) -> Agreement? {
+  claim structure.is_agreement(result, structure.next_opener(steps, first_slot))
+  claim (result is none) == (structure.next_opener(steps, first_slot) is none)
+
   var slot = first_slot
-  for step in steps {
+  for at, step in steps {
+    invariant structure.next_opener(steps[at..], slot) == structure.next_opener(steps, first_slot)
+
     if step.token is :mention(mark) {
       if mark.form is :subject {
         return if step.place is :alone { :slot(slot) } else { :series }
