@@ -24,9 +24,47 @@ pub CastError is Shown {
   }
 }
 
-pub fn parties_by_role(cast: [(Str, Participant)]) -> Map<Text, Party> fails CastError {
+// The caller's list of roles and participants, indexed by role.
+pub type Cast { pub readonly entries: [(Str, Participant)], parties: Map<Text, Frozen<Party>> }
+  claim every role, party in @parties { is_cast_as(party, [role], @entries) }
+
+pub fn Cast.new(entries: [(Str, Participant)]) -> Cast fails CastError {
+  claim if succeeds { identical(result.entries, entries) }
+
+  var parties = Map<Text, Frozen<Party>>()
+  for role, party in take parties_by_role(entries) { parties[role] = Frozen.of(party) }
+  Cast { entries, parties }
+}
+
+pub fn Cast.party_in(self, role: Str) -> Frozen<Party> fails CastError {
+  claim if succeeds { is_cast_as(result, [role], @entries) }
+
+  @parties.get(role) else fail :missing_role(role)
+}
+
+pub fn Cast.party_in_all(self, roles: [Text]) -> Party fails CastError {
+  claim if succeeds { is_cast_as(result, roles, @entries) }
+
+  var party = Party(@party_in(roles[0]).participants[0])
+  for at, role in roles {
+    invariant has_all_in(party, roles[..at], @entries) and has_only_in(party, roles, @entries)
+
+    party.add_all(@party_in(role))
+  }
+
+  party
+}
+
+fn parties_by_role(cast: [(Str, Participant)]) -> Map<Text, Party> fails CastError {
+  claim if succeeds {
+    every role, party in result { is_cast_as(party, [role], cast) }
+  }
+
   var parties = Map<Text, Party>(), by_id = Map<Text, Participant>()
-  for (role, participant) in cast {
+  for at, (role, participant) in cast {
+    invariant every name, party in parties { is_cast_as(party, [name], cast[..at]) }
+    invariant every entry in cast[..at] { parties.has(entry.0) }
+
     id = participant.id
     if participant.name.is_blank() { fail :blank_name(id) }
     if participant.pronouns.has_blank() { fail :blank_pronoun(id) }
@@ -41,4 +79,21 @@ pub fn parties_by_role(cast: [(Str, Participant)]) -> Map<Text, Party> fails Cas
   }
 
   parties
+}
+
+// Whether a party is everyone that the cast puts in these roles, and nobody else.
+pub spec fn is_cast_as(party: Party, roles: [Text], cast: [(Str, Participant)]) -> Bool {
+  has_all_in(party, roles, cast) and has_only_in(party, roles, cast)
+}
+
+spec fn has_all_in(party: Party, roles: [Text], cast: [(Str, Participant)]) -> Bool {
+  every entry in cast {
+    if roles.has(entry.0) { party.ids.has(entry.1.id) }
+  }
+}
+
+spec fn has_only_in(party: Party, roles: [Text], cast: [(Str, Participant)]) -> Bool {
+  every participant in party.participants {
+    any entry in cast { roles.has(entry.0) and identical(entry.1, participant) }
+  }
 }

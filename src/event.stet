@@ -1,8 +1,7 @@
 // Fills a template's roles, and tells the result to each viewer.
-import ./cast { CastError, parties_by_role }
+import ./cast { Cast, CastError, is_cast_as }
 import ./mention { Joined, Mention }
 import ./participant { Participant }
-import ./party { Party }
 import ./rules
 import ./series { Series }
 import ./template { Piece, Slot, Template }
@@ -16,43 +15,58 @@ pub type Event { pieces: List<Piece>, mentions: List<Mention>, values: Map<Text,
 // value is a name and the text to print for it, such as a title.
 pub fn Event.new(template: Template, cast: [(Str, Participant)], values: [(Str, Str)] = []) -> Event
     fails CastError {
-  var parties = Map<Text, Frozen<Party>>()
-  for role, party in parties_by_role(cast) { parties[role] = Frozen.of(party) }
+  claim if succeeds {
+    result.pieces == template.pieces
+      and result.mentions.size == template.slots.size
+      and every at, slot in template.slots {
+        is_filled(result.mentions[at], slot, template.series, cast)
+      }
+  }
 
+  // Of a value that's given twice, the last counts.
+  claim if succeeds {
+    every name: Text { result.values.get(name) == last_value(values, name) }
+  }
+
+  roles = Cast(cast)
   var texts = Map<Text, Text>()
-  for (name, text) in values { texts[name] = text }
+  for at, (name, text) in values {
+    invariant every other: Text { texts.get(other) == last_value(values[..at], other) }
+
+    texts[name] = text
+  }
 
   for piece in template.pieces {
     if piece is :value(name) and not texts.has(name) { fail :missing_value(name) }
   }
 
-  joined = template.series.map(series => join(series, parties))
-  mentions = template.slots.map(slot => fill(slot, parties, joined))
+  joined = template.series.map(series => join(series, roles))
+  prove are_joined(joined, template.series, cast)
+  mentions = template.slots.map(slot => fill(slot, roles, joined))
   Event { pieces: template.pieces, mentions, values: texts }
 }
 
-fn join(series: Series, parties: Map<Text, Frozen<Party>>) -> Joined {
-  var party = Party(party_in(series.roles[0], parties).participants[0])
-  for role in series.roles {
-    for participant in party_in(role, parties).participants { party.add(participant) }
-  }
+fn join(series: Series, cast: Cast) -> Joined {
+  claim if succeeds { is_joined(result, series, cast.entries) }
 
-  Joined { party: Frozen.of(party), has_others: series.has_others }
+  Joined { party: Frozen.of(cast.party_in_all(series.roles)), has_others: series.has_others }
 }
 
-fn fill(slot: Slot, parties: Map<Text, Frozen<Party>>, joined: [Joined]) -> Mention {
-  party = party_in(slot.mark.role, parties)
+fn fill(slot: Slot, cast: Cast, joined: [Joined]) -> Mention {
+  claim every series: List<Series> {
+    if succeeds and are_joined(joined, series, cast.entries) {
+      is_filled(result, slot, series, cast.entries)
+    }
+  }
+
+  party = cast.party_in(slot.mark.role)
   subject = match slot.subject {
-    some(:role(role)) => party_in(role, parties)
+    some(:role(role)) => cast.party_in(role)
     some(:series(index)) if not joined[index].has_others => joined[index].party
     else => none
   }
 
   Mention(slot, party, subject, slot.ends_series.map(index => joined[index]))
-}
-
-fn party_in(role: Str, parties: Map<Text, Frozen<Party>>) -> Frozen<Party> {
-  parties.get(role) else fail CastError.missing_role(role)
 }
 
 // Returns the sentence for the viewer who has this id, or with none, for a bystander.
@@ -97,6 +111,48 @@ fn Event.phrase_at(self, slot: Size, viewer: Str?) -> Phrase {
 
   mention = @mentions[slot]
   wording.phrase(mention, mention.choose(@mentions[mention.recent_from..slot], viewer), viewer)
+}
+
+spec fn last_value(values: [(Str, Str)], name: Str) -> Str? {
+  last = values.last() else return none
+  if last.0 == name { last.1 } else { last_value(values[..values.size - 1], name) }
+}
+
+// Whether a mention is its slot, with the cast's participants in place of each role.
+spec fn is_filled(
+  mention: Mention,
+  slot: Slot,
+  series: [Series],
+  cast: [(Str, Participant)],
+) -> Bool {
+  has_subject = match slot.subject {
+    some(:role(role)) => mention.subject is some(party) and is_cast_as(party, [role], cast)
+    some(:series(index)) if series.get(index) is some(marks) and not marks.has_others =>
+      mention.subject is some(party) and is_cast_as(party, marks.roles, cast)
+    else => mention.subject is none
+  }
+
+  has_series = match slot.ends_series {
+    some(index) => mention.joined is some(joined)
+      and series.get(index) is some(marks)
+      and is_joined(joined, marks, cast)
+    none => mention.joined is none
+  }
+
+  is_cast_as(mention.party, [slot.mark.role], cast)
+    and mention.form == slot.mark.form
+    and mention.is_capital == slot.mark.is_capital
+    and mention.recent_from == slot.recent_from
+    and has_subject
+    and has_series
+}
+
+spec fn is_joined(joined: Joined, series: Series, cast: [(Str, Participant)]) -> Bool {
+  joined.has_others == series.has_others and is_cast_as(joined.party, series.roles, cast)
+}
+
+spec fn are_joined(joined: [Joined], series: [Series], cast: [(Str, Participant)]) -> Bool {
+  joined.size == series.size and every at, marks in series { is_joined(joined[at], marks, cast) }
 }
 
 spec fn told(pieces: [Piece], values: Map<Text, Text>, phrases: [Phrase]) -> [u8] {

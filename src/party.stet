@@ -23,6 +23,16 @@ pub fn Party.add(edit self, participant: Participant) {
   @participants.push(participant)
 }
 
+pub fn Party.add_all(edit self, other: Party) {
+  claim every id: Text { @ids.has(id) == ((old @ids).has(id) or other.ids.has(id)) }
+  claim every participant in @participants {
+    (any kept in old @participants { identical(kept, participant) })
+      or any added in other.participants { identical(added, participant) }
+  }
+
+  for participant in other.participants { @add(participant) }
+}
+
 pub fn Party.is_only(self, id: Str?) -> Bool {
   @participants.size == 1 and id == @participants[0].id
 }
