@@ -98,10 +98,22 @@ fn Event.phrases_for(self, viewer: Str?) -> List<Phrase> {
     rules.is_right(result[slot], mention, @mentions[mention.recent_from..slot], viewer)
   }
 
+  // Whatever the rules say, nobody but the viewer gets a pronoun before they've been named.
+  claim every slot, mention in @mentions {
+    every participant in mention.party.participants {
+      if rules.introduces(mention, participant.id) and viewer != participant.id {
+        rules.is_named_by(@mentions, slot, participant.id, viewer)
+      }
+    }
+  } by {
+    rules.name_comes_first(@mentions, slot, participant.id, viewer)
+  }
+
   List.filled_by(@mentions.size, slot => @phrase_at(slot, viewer))
 }
 
 fn Event.phrase_at(self, slot: Size, viewer: Str?) -> Phrase {
+  claim @mentions[slot].recent_from <= slot
   claim rules.is_right(
     result,
     @mentions[slot],

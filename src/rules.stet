@@ -110,6 +110,31 @@ pub spec fn introduces(mention: Mention, id: Str) -> Bool {
       and subject.ids.has(id))
 }
 
+// Whether this mention or an earlier one spells out the participant who has this id.
+pub spec fn is_named_by(mentions: [Mention], slot: Int, id: Str, viewer: Str?) -> Bool {
+  any at, mention in mentions {
+    at <= slot
+      and mention.recent_from <= at
+      and introduces(mention, id)
+      and not is_reflexive(mention)
+      and not is_clear(mention, mentions[mention.recent_from..at], viewer)
+  }
+}
+
+// A pronoun follows an earlier mention, so a chain of them has to begin with a name.
+pub proof fn name_comes_first(mentions: [Mention], slot: Int, id: Str, viewer: Str?) {
+  require every at, mention in mentions { mention.recent_from <= at }
+  require 0 <= slot < mentions.size and introduces(mentions[slot], id) and viewer != id
+  claim is_named_by(mentions, slot, id, viewer)
+  decreases slot
+
+  from = mentions[slot].recent_from
+  recent = mentions[from..slot]
+  if recent.find_where(earlier => introduces(earlier, id)) is some(at) {
+    name_comes_first(mentions, from + at, id, viewer)
+  }
+}
+
 // Whether "you" could also mean an earlier mention, or the series that it ends.
 spec fn is_another_you(earlier: Mention, meant: Party, viewer: Str?) -> Bool {
   (has_viewer(earlier.party, viewer) and earlier.party.ids != meant.ids)
