@@ -10,15 +10,21 @@ test "a role holds each of its participants once, in the order given" {
 }
 
 test "two participants can't share an id" {
-  folder = Participant("dana", "Reports", Pronouns.it())
-  expect parties_by_role([("a", dana), (each("a", "b"), folder)]) fails :conflicting_id("dana")
+  other = each(
+    Participant("dana", "Reports", Pronouns.it()),
+    Participant("dana", "Dana", Pronouns.they()),
+    Participant.group("dana", "Dana", Pronouns.she(), :singular, ["sam"]),
+  )
+
+  expect parties_by_role([("a", dana), (each("a", "b"), other)]) fails :conflicting_id("dana")
 }
 
 test "a blank word would leave a hole in the sentence" {
   expect parties_by_role([("a", Participant("x", " ", Pronouns.he()))]) fails :blank_name("x")
 
-  pronouns =
-    each(Pronouns("xe", "", "xyr", "xyrs", "xemself"), Pronouns("xe", "xem", "xyr", "xyrs", ""))
+  var words: List<Text> = ["xe", "xem", "xyr", "xyrs", "xemself"]
+  words[each(0..5)] = each("", " ")
+  pronouns = Pronouns(words[0], words[1], words[2], words[3], words[4])
   expect parties_by_role([("a", Participant("x", "Kit", pronouns))]) fails :blank_pronoun("x")
 }
 

@@ -22,6 +22,8 @@ test "a faulty mark is refused, with where and why" {
     ("]", MarkupProblem.stray_bracket),
     (`{:they}`, MarkupProblem.bad_name),
     (`{a b:they}`, MarkupProblem.bad_name),
+    (`{>a:they}`, MarkupProblem.bad_name),
+    (`{a b}`, MarkupProblem.bad_name),
     (`{a:thier}`, MarkupProblem.unknown_form),
     (`{a:THEY}`, MarkupProblem.unknown_form),
     ("[]", MarkupProblem.bad_verb),

@@ -37,3 +37,7 @@ expect count_ends(each(". ", "!\n", " it. Then ", ` "Why?" `, " “Go.” ", " n
 
 expect count_ends(" left. It rained! (Hard.) Then ") == 3
 expect count_ends(each("", ".", " Dr. ", " J. Smith ", " on Jan. 5 ", ` "Hi!" to `, " v1.2 ")) == 0
+expect count_ends(each(" ‘Go.’ ", " on line 5. ", " in column x. ")) == 1
+
+expect count_ends(" {each("Mr", "Mrs", "Ms", "Mx", "Prof", "St", "vs", "e.g", "Sept", "Dec")}. ")
+  == 0

@@ -29,5 +29,13 @@ test found_in {
   `{a:them} and the admins`                       => ""
   `{a:they} android`                              => ""
   `{a:they} and [wave]`                           => ""
+  `{a:they} and [do>] {a:they}`                   => ""
+  `{a:them} and {b:theirs}`                       => ""
+  `{a:they} and {b:their} and {c:their} teams`    => "a+"
   `{a:they}{>} and why`                           => ""
+}
+
+test "a subject after a series and a comma is its own" {
+  tokens = markup.tokenize(`{a:they} and {b:they}, {c:they}`).map(((_, token)) => token)
+  expect find_all(tokens) == [Series { roles: ["a", "b"], has_others: false, first: 0, last: 2 }]
 }

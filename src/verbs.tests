@@ -2,6 +2,7 @@ test "a verb in the present gets its singular" {
   pairs = """
     share/shares push/pushes watch/watches fix/fixes pass/passes buzz/buzzes focus/focuses
     reply/replies play/plays buy/buys go/goes undo/undoes veto/vetoes demo/demos boo/boos
+    obey/obeys deploy/deploys
     quiz/quizzes stomach/stomachs alias/aliases have/has behave/behaves do/does are/is
     need/needs succeed/succeeds embed/embeds present/presents relent/relents put/puts
     co-own/co-owns re-do/re-does sauté/sautés DM/DMs Are/Is Reply/Replies Go/Goes

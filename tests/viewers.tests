@@ -49,6 +49,7 @@ test "possessives" {
   expect tell(source, none, [dana, mia, sam]) == "Dana, Mia and Sam's turn"
   expect tell(source, "sam", [dana, mia, sam]) == "Your, Dana's and Mia's turn"
   expect tell(`It's {a:theirs}`, "dana", [dana]) == "It's yours"
+  expect tell(`{a:Theirs} won`, "dana", [dana]) == "Yours won"
   expect tell(`It's {a:theirs}`, none, [dana]) == "It's Dana's"
 }
 
