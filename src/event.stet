@@ -30,18 +30,13 @@ pub fn Event.new(template: Template, cast: [(Str, Participant)], values: [(Str, 
 
   roles = Cast(cast)
   var texts = Map<Text, Text>()
-  for at, (name, text) in values {
-    invariant every other: Text { texts.get(other) == last_value(values[..at], other) }
-
-    texts[name] = text
-  }
+  for (name, text) in values { texts[name] = text }
 
   for piece in template.pieces {
     if piece is :value(name) and not texts.has(name) { fail :missing_value(name) }
   }
 
   joined = template.series.map(series => join(series, roles))
-  prove are_joined(joined, template.series, cast)
   mentions = template.slots.map(slot => fill(slot, roles, joined))
   Event { pieces: template.pieces, mentions, values: texts }
 }

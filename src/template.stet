@@ -53,12 +53,8 @@ fn assemble(steps: [Step], take series: List<Series>) -> Template {
 
   var builder = Builder {}, pieces = List<Piece>()
   for at, step in steps {
-    invariant builder.has_read(steps[..at]) and pieces.size == at
-    invariant every done, piece in pieces {
-      structure.is_piece_for(piece, builder.slots, steps, done)
-    }
-
-    invariant every done in 0..at { not structure.is_faulty(steps, done) }
+    // The builder holds just what looking back over the earlier steps would find.
+    invariant builder.has_read(steps[..at])
 
     piece = builder.read(steps, at) catch problem { fail MarkupError { at: step.offset, problem } }
     pieces.push(piece)
@@ -91,6 +87,7 @@ spec fn Builder.has_read(self, steps: [Step]) -> Bool {
     and are_clauses_after(@clauses, steps)
 }
 
+// This goes two past the outermost clause, since a `{<}` is judged by the second one out.
 spec fn are_clauses_after(clauses: [Clause], steps: [Step]) -> Bool {
   every depth in 0..clauses.size + 2 { is_clause_at(clauses, steps, depth) }
 }
@@ -110,7 +107,6 @@ fn Builder.read(edit self, steps: [Step], at: Size) -> Piece {
   claim if succeeds { structure.is_piece_for(result, @slots, steps, at) }
   claim (old @slots).is_prefix_of(@slots)
 
-  spec clauses_before = @clauses
   step = steps[at]
   piece: Piece = match step.token {
     :text(text) => {
@@ -138,13 +134,7 @@ fn Builder.read(edit self, steps: [Step], at: Size) -> Piece {
     }
   }
 
-  prove steps[..at + 1][..at] == steps[..at]
-  prove every depth in 0..@clauses.size + 2 { is_clause_at(@clauses, steps[..at + 1], depth) } by {
-    spec earlier = depth + clauses_before.size - @clauses.size
-    prove if step.sentence_ends == 0 and earlier >= 0 {
-      is_clause_at(clauses_before, steps[..at], earlier)
-    }
-  }
+  prove every depth in 0..@clauses.size + 2 { is_clause_at(@clauses, steps[..at + 1], depth) }
 
   piece
 }

@@ -50,7 +50,6 @@ fn named_phrase(mention: Mention, viewer: Str?) -> Phrase {
 
   var can_take_capital = true
   for at, participant in mention.party.participants {
-    invariant if is_lone { items.size == at }
     invariant if is_lone and at == 1 {
       items[0] == first.name + ending(first, mention.form)
         and can_take_capital == first.is_description
