@@ -5,6 +5,7 @@
 - **Is a reflexive held back when someone else shares it?** Two rules of the spec meet in "Mia said Dana added herself". The reflexive wins, since it can only mean the subject.
 - **Do the viewer's own pronouns count as shared?** Taken as no, since the viewer is only ever "you". Mia reads "Dana sent you her folder".
 - **What does a member of a mentioned group read?** Taken as "you and the rest of the design team", and then a plural "you".
+- **Are joined objects reflexive if together they're the subject?** Taken as no, since "themselves" would drop the author's "and". With Dana and Sam in c, `{c:They} [add] {a:them} and {b:them}` reads "Dana and Sam add her and him". One role for both objects gives "themselves".
 
 ## Rules that must always hold
 1. I'm always "you", never my name or "she", even when I'm only mentioned as one of a group. Nobody else is "you".
@@ -16,12 +17,17 @@
 
 ## Other rules
 - A sentence ends at `.`, `!` or `?` and a space in the author's text, unless a small letter follows, or the word is an initial or a common abbreviation such as "Dr.". Names and values never end one.
-- Pronouns are shared word by word. Singular and plural "they" clash, and ze/hir and ze/zir clash only in "ze".
+- Pronouns are shared word by word. Singular and plural "they" clash, and ze/hir and ze/zir clash only in "ze". The case of ASCII letters is ignored.
+- A cast is refused if anyone's pronouns have a form of "you".
 - Mentioning a list such as "Dana and Sam" mentions each of them too. Mentioning a group doesn't mention its members.
+- A reflexive isn't enough to earn a later pronoun: "After adding herself, Dana left".
+- A series counts as mentioned from its last mark on, so "Alex and their team" keeps its pronoun. One that ends in unmarked words is never a reflexive's subject.
+- Between two subjects, ", and" begins a new clause, unless it ends a list with commas.
 - A group that includes the viewer is spelled out again if the viewer, or another of their groups, was recently mentioned.
 - A group's members are viewers' ids, so groups don't nest. The list may be partial, so a group of one still reads "you and the rest of".
 - In a list, a reflexive comes first, then "you", then names in the order given, with no comma before "and".
 - One person who goes by "they" is "themself". A group or a plural is "themselves".
 - A plural name that ends in s takes `'`, and every other name takes `'s`, as in "James's".
 - A verb whose past is spelled like its present, such as `[put]` or `[read]`, is taken as the present. `[found]` and `[saw]` are taken as the past. A past tense needn't be marked, apart from `[were]`.
+- A verb that's given both of its forms is refused if either is blank or has a `>`.
 - Roles and values that a template doesn't use are allowed. If a value is given twice, the last one counts.

@@ -50,7 +50,9 @@ A subject lasts until the next one, or the end of its sentence. The package does
 | `{>}` | No participant | `{a:They} said {>}a virus hit {a:them}` | Dana said a virus hit her |
 | `{<}` | The one before | `{a:They} [open] a file {b:they} [own]{<} and [edit] it` | You open a file Sam owns and edit it |
 
-A verb is plural after `{a:They} and {b:they}` or `{a:They} and the admins`. If the subject begins with unmarked words, as `The admins and {a:they} agree` does, leave the verb unmarked.
+Marks of one form that are joined by "and" or "&", with any commas, are a series, which counts as a list in one role does. It takes a plural verb, it goes by "they", and `{a:They} and {b:they} [add] {c:them}` reads "Dana and Sam add themselves" if c is both of them. A series may also end in unmarked words, as in `{a:They} and the admins` or `{a:them} and {a:their} team`.
+
+If a subject has unmarked words before one of its marks, as `The admins and {a:they} agree` does, leave the verb unmarked. If an "and" after a subject begins another clause, put `{>}` before it: `Where [are>] {a:they}{>} and why?`
 
 ## Calls
 | Call | What it does |
@@ -66,18 +68,34 @@ A verb is plural after `{a:They} and {b:they}` or `{a:They} and the admins`. If 
 Telling an event takes about a microsecond, even with a million members in a group. The time grows with the square of the marks in a single sentence, and reaches a second at about 9,000.
 
 ## What's proved
-Given a mention, the subject of its clause and the mentions that are recent:
-- A mention of the viewer alone is always a form of "you". A pronoun for a group or list that includes the viewer is one too, and any other participant's is their own.
-- A third-person pronoun is only chosen for those who were recently mentioned, and never if another recent participant has that word among their pronouns. Those who are "you" don't count, and reflexives are exempt.
-- A group is only a bare "you" if no other recent mention includes the viewer.
-- A lone third party who was recently a subject or an owner isn't named again unless their pronoun is shared.
-- An object is replaced by a reflexive exactly when it's the subject of its clause.
-- The number that a mention gives its verb is the pronoun's if a pronoun is printed, and the name's if a name is. It's plural for "you" and for a list.
+The proofs start once the markup has been split into marks, and its sentence ends and series have been found. From there they cover each stage up to the text that `text_for` returns. src/structure.stet and src/rules.stet state the rules.
+
+**`Template.parse`**
+- It keeps every run of text, value, mention and verb, in order.
+- A mention's clause, and a verb's, is the latest one in its sentence that `{<}` hasn't ended. A verb that comes first takes the next subject in its sentence. One after `{>role}` takes that role's latest subject or object.
+- The mentions that are recent are the earlier ones in this sentence, and those in the sentence before.
+- Well-formed marks are refused exactly when a verb has no subject, or a `{<}` has none to go back to.
+
+**`Event`, if it accepts the cast**
+- Each mention, subject and series is made up of exactly those whom the cast puts in its roles.
+- Of a value that's given twice, the last counts.
+
+**`text_for`**
+- It returns the author's text, the values, the mentions and the verbs, in order, and nothing else.
+- A mention of the viewer alone is always a form of "you", and so is a pronoun for a group or list that includes them. Any other pronoun is the participant's own, or "they" for a list.
+- An object is replaced by a reflexive exactly when it's the same people as the subject of its clause.
+- Any other mention is a pronoun exactly when that's clear. That takes a recent mention of each of its people, other than by a reflexive, and for a list, a mention of them together. No other recent participant, list or series may go by the word, in any of its forms, and those who are "you" don't count. A group is only a bare "you" if nothing else that's recent includes the viewer.
+- Apart from reflexives, nobody but the viewer gets a pronoun before a mention that names them.
+- A lone third party's name is printed as it was given, with `'s` or `'` for a possessive. This leaves out a description that takes a capital.
+- A verb has the number of the words that are printed for its subject: the pronoun's if that's a pronoun, and the name's if it's a name. It's plural for "you", a list or a series.
 
 ## What's only tested
-- Reading the markup, finding each clause's subject and where sentences end, and so which mentions are recent.
-- Conjugating verbs, checking the cast, and putting the sentence together.
-- Capitals, and the wording of names, possessives and lists, including the "you" in "you and the rest of the team" and the reflexive in "herself and Sam".
-- That a name comes before its pronoun even in "After adding herself, Dana left".
+- Splitting the markup into marks, refusing a malformed one, and where a `MarkupError` points.
+- Finding sentence ends and series, and working out a verb's two forms. These go by spelling, so they can be wrong for text that the tests don't have.
+- Which casts are accepted and which are refused. That includes refusing a pronoun that's a form of "you", on which it depends that nobody else is "you".
+- The words of a list or a group that's spelled out: its names, the "you" in "you and the rest of the team", leaving out the viewer's own name, and the reflexive in "herself and Sam".
+- Making a letter a capital, the words in the usual sets of pronouns, and that a participant keeps the name, number and pronouns that it was given, or its members after `as_description`.
 
-Besides examples, generated stories are compared with a plain model for every viewer, and generated markup is checked never to name the viewer. The indexes that tie an event's parts together are checked at run time.
+Besides examples, generated stories are compared with a plain model for every viewer. They have lists, series, inner clauses, questions, capitals and custom pronouns. Generated markup is checked never to name the viewer.
+
+The indexes that tie an event's parts together are checked at run time, so the proofs are about calls that return.

@@ -66,6 +66,7 @@ test "subjects that are joined by and take a plural verb" {
     (`[Do>] {a:they} and {b:they} agree?`, "Do Dana and Sam agree?"),
     (`[Do>] {a:they}, {b:they} and {c:they} agree?`, "Do Dana, Sam and Alex agree?"),
     (`{a:They}, {b:they}, and the admins [agree]`, "Dana, Sam, and the admins agree"),
+    (`Where [are>] {a:they}{>} and why?`, "Where is Dana and why?"),
     (`Here [come>] {a:they} and [wave]`, "Here comes Dana and waves"),
     (`{a:They} and {b:they} [vote] for {b:them}`, "Dana and Sam vote for him"),
     (`{a:They} or {b:they} [agree]`, "Dana or Sam agrees"),
@@ -101,6 +102,8 @@ test "an object is reflexive when it's all of the joined subjects" {
   expect tell(source, none, [dana, mia], [sam], [mia, dana, sam])
     == "Dana and Mia and Sam add themselves."
   expect tell(source, none, [dana], [sam], [dana]) == "Dana and Sam add her."
+  expect tell(`{c:They} [add] {a:them} and {b:them}.`, none, [dana], [sam], [dana, sam])
+    == "Dana and Sam add her and him."
   expect tell(`{a:They} and the admins [add] {a:them}.`, none, [dana])
     == "Dana and the admins add her."
 }
