@@ -92,9 +92,20 @@ test "a list is only they once its people have been mentioned together" {
 test "custom pronouns bring their own verb number" {
   plural = Participant("kit", "Kit", Pronouns("ey", "em", "eir", "eirs", "emself", :plural))
   expect tell(says, none, [plural]) == "Kit says ey are late and have to go."
+}
 
-  singular = Participant("kit", "Kit", Pronouns("they", "them", "their", "theirs", "themself"))
-  expect tell(says, none, [singular]) == "Kit says they is late and has to go."
+test "the usual pronouns have their own number, however they were made" {
+  typed = Pronouns("they", "them", "their", "theirs", "themself")
+  expect tell(says, none, [Participant("kit", "Kit", typed)])
+    == "Kit says they are late and have to go."
+
+  mixed = Pronouns { ..Pronouns.they(), subject: "She" }
+  expect tell(says, none, [Participant("kit", "Kit", mixed)])
+    == "Kit says She is late and has to go."
+
+  ops = Participant.group("ops", "Ops", typed, :singular, [])
+  expect tell(`{a:They} [say] {a:they} [blame] {a:them}.`, none, [ops])
+    == "Ops says they blame themselves."
 }
 
 test "every form of the usual pronouns" {
