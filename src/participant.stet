@@ -12,6 +12,11 @@ pub type Participant {
   pub readonly is_description: Bool = false,
   members: Set<Text> = Set(),
 }
+  // Whatever the caller passes, nobody reads "they is" or "she are".
+  claim if @pronouns.subject.equals_no_case_ascii("they") { @pronouns.verb_number is :plural }
+  claim every word in ["she", "he", "it"] {
+    if @pronouns.subject.equals_no_case_ascii(word) { @pronouns.verb_number is :singular }
+  }
 
 pub fn Participant.new(
   id: Str,
