@@ -61,7 +61,7 @@ If a subject has unmarked words before one of its marks, as `The admins and {a:t
 | `Participant(id, name, pronouns, number = :singular)` | A person or thing. Ids have to differ between people, things and groups |
 | `Participant.group(id, name, pronouns, number, members)` | A group, with its members' ids. It's enough to list those who will be viewers |
 | `participant.as_description()` | Lets a name such as "the admins" take a capital. Other names keep their case |
-| `Pronouns.she()`, `.he()`, `.they()`, `.it()` | The usual pronouns. For others, write `Pronouns("xe", "xem", "xyr", "xyrs", "xemself")` |
+| `Pronouns.she()`, `.he()`, `.they()`, `.it()` | The usual pronouns. For others, write `Pronouns("xe", "xem", "xyr", "xyrs", "xemself")`, and add `:plural` for "xe are". "They", "she", "he" and "it" always have their own number |
 | `Event(template, cast, values = [])` | Fills the roles and values, or fails with a `CastError`. Give a role more than once for "Dana and Sam", which Sam reads as "you and Dana" |
 | `event.text_for(viewer)` | The sentence for the viewer with that id, or with `none`, for a bystander. It's plain text, so escape it before you put it in HTML |
 

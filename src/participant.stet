@@ -26,12 +26,7 @@ pub fn Participant.new(
 ) -> Participant {
   claim every viewer: Text { result.includes(viewer) == (viewer == id) }
 
-  Participant {
-    id,
-    name,
-    number,
-    pronouns: if number is :plural { for_many(pronouns) } else { pronouns },
-  }
+  Participant { id, name, number, pronouns: normalize(pronouns, number) }
 }
 
 // A group whose members, given by id, read "you and the rest of" before its name. The number is
@@ -47,7 +42,7 @@ pub fn Participant.group(
     result.includes(viewer) == (viewer == id or members.has(viewer))
   }
 
-  Participant { id, name, number, pronouns: for_many(pronouns), members: Set.of(members) }
+  Participant { id, name, number, pronouns: normalize(pronouns, :plural), members: Set.of(members) }
 }
 
 // Says that the name is made of ordinary words, such as "the admins" or "someone", so that it takes
@@ -61,6 +56,17 @@ pub fn Participant.includes(self, viewer: Str?) -> Bool {
   viewer is some(id) and (id == @id or @members.has(id))
 }
 
-fn for_many(pronouns: Pronouns) -> Pronouns {
-  if pronouns == Pronouns.they() { plural_they } else { pronouns }
+// Corrects the parts that follow from the words. `referent` is how many the words stand for.
+fn normalize(given: Pronouns, referent: Number) -> Pronouns {
+  is_themselves = referent is :plural and given.reflexive.equals_no_case_ascii("themself")
+  Pronouns {
+    ..given,
+    reflexive: if is_themselves { plural_they.reflexive } else { given.reflexive },
+    verb_number: usual_number(given.subject) else given.verb_number,
+  }
+}
+
+fn usual_number(subject: Str) -> Number? {
+  if subject.equals_no_case_ascii("they") { return :plural }
+  if ["she", "he", "it"].any(word => subject.equals_no_case_ascii(word)) { :singular } else { none }
 }

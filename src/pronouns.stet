@@ -7,7 +7,8 @@ pub data Pronouns {
   possessive: Text,
   independent: Text,
   reflexive: Text,
-  // The number of a verb that follows `subject`. It's plural for "they", even of one person.
+  // The number of a verb that follows `subject`. It only counts for custom words, since "they" is
+  // always plural, even of one person, and "she", "he" and "it" are always singular.
   verb_number: Number,
 }
 
