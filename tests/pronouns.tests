@@ -48,6 +48,18 @@ test "pronouns clash whatever their case" {
   expect tell(sends, none, [ren], [dana]) == "Ren sends Dana Ren's folder."
 }
 
+test "pronouns clash whatever their alphabet, and whatever spaces are around them" {
+  kit = Participant("kit", "Kit", Pronouns("æ", "ær", "ær", "ærs", "ærself"))
+  ren = Participant("ren", "Ren", Pronouns("Æ", "Ær", "Ær", "Ærs", "Ærself"))
+  expect tell(sends, none, [kit], [ren]) == "Kit sends Ren Kit's folder."
+
+  jo = Participant("jo", "Jo", Pronouns("she ", " her ", " her ", " hers ", " herself"))
+  expect tell(sends, none, [dana], [jo]) == "Dana sends Jo Dana's folder."
+
+  spoof = Participant("jo", "Jo", Pronouns("you ", "you ", "your ", "yours ", "yourself "))
+  expect tell(shared_folder, none, [spoof]) fails :you_as_pronoun("jo")
+}
+
 test "a verb agrees with the word that's printed" {
   expect tell(says, none, [alex]) == "Alex says they are late and have to go."
   expect tell(says, none, [dana]) == "Dana says she is late and has to go."
