@@ -17,7 +17,7 @@
 
 ## Other rules
 - A sentence ends at `.`, `!` or `?` and a space in the author's text, unless a small letter follows, or the word is an initial or a common abbreviation such as "Dr.". Names and values never end one.
-- Pronouns are shared word by word. Singular and plural "they" clash, and ze/hir and ze/zir clash only in "ze". The case of ASCII letters is ignored.
+- Pronouns are shared word by word. Singular and plural "they" clash, and ze/hir and ze/zir clash only in "ze". Case is ignored, and spaces around a pronoun are dropped.
 - A cast is refused if anyone's pronouns have a form of "you".
 - Mentioning a list such as "Dana and Sam" mentions each of them too. Mentioning a group doesn't mention its members.
 - A reflexive isn't enough to earn a later pronoun: "After adding herself, Dana left".

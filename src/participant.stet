@@ -1,4 +1,5 @@
 // A person, thing or group that takes part in an event.
+import unicode
 import ./grammar { Number }
 import ./pronouns { Pronouns, plural_they }
 
@@ -56,13 +57,18 @@ pub fn Participant.includes(self, viewer: Str?) -> Bool {
   viewer is some(id) and (id == @id or @members.has(id))
 }
 
-// Corrects the parts that follow from the words. `referent` is how many the words stand for.
+// Trims the words, and corrects what follows from them. `referent` is how many they stand for.
 fn normalize(given: Pronouns, referent: Number) -> Pronouns {
-  is_themselves = referent is :plural and given.reflexive.equals_no_case_ascii("themself")
+  subject = unicode.trim(given.subject)
+  reflexive = unicode.trim(given.reflexive)
+  is_themselves = referent is :plural and reflexive.equals_no_case_ascii("themself")
   Pronouns {
-    ..given,
-    reflexive: if is_themselves { plural_they.reflexive } else { given.reflexive },
-    verb_number: usual_number(given.subject) else given.verb_number,
+    subject,
+    object: unicode.trim(given.object),
+    possessive: unicode.trim(given.possessive),
+    independent: unicode.trim(given.independent),
+    reflexive: if is_themselves { plural_they.reflexive } else { reflexive },
+    verb_number: usual_number(subject) else given.verb_number,
   }
 }
 

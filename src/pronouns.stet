@@ -1,4 +1,5 @@
 // Sets of personal pronouns.
+import unicode
 import ./grammar { Form, Number }
 
 pub data Pronouns {
@@ -47,10 +48,10 @@ internal fn Pronouns.word(self, form: Form) -> Str {
 // Different sets can have a word in common, as ze/hir and ze/zir do. A reader can't tell "Her"
 // from "her".
 internal fn Pronouns.has(self, word: Str) -> Bool {
-  word.equals_no_case_ascii(@subject)
-    or word.equals_no_case_ascii(@object)
-    or word.equals_no_case_ascii(@possessive)
-    or word.equals_no_case_ascii(@independent)
+  unicode.equals_no_case(word, @subject)
+    or unicode.equals_no_case(word, @object)
+    or unicode.equals_no_case(word, @possessive)
+    or unicode.equals_no_case(word, @independent)
 }
 
 internal fn Pronouns.has_you(self) -> Bool {

@@ -1,5 +1,6 @@
 // The rules of NOTES.md, as terms for claims. Nothing here runs, and it's kept apart from the code
 // that it judges, so that one slip can't change both.
+import unicode
 import ./grammar { Form, Number, capitalize }
 import ./mention { Mention }
 import ./participant { Participant }
@@ -180,5 +181,5 @@ pub spec fn word_for(pronouns: Pronouns, form: Form) -> Str {
 }
 
 spec fn goes_by(pronouns: Pronouns, word: Str) -> Bool {
-  any form in Form.all { word.equals_no_case_ascii(word_for(pronouns, form)) }
+  any form in Form.all { unicode.equals_no_case(word, word_for(pronouns, form)) }
 }
