@@ -54,3 +54,12 @@ test "a group isn't a bare you when that could mean a series that it's in" {
   expect tell(`{a:They} and others [send] {a:their} plan.`, "sam", [team])
     .ends_with(" and others send your and the rest of the team's plan.")
 }
+
+// This would run out of time if each event copied or compared the members.
+test "a large group is quick to put in many events" {
+  members = List.filled_by(200_000, at => "user{at}")
+  everyone = Participant.group("all", "the staff", Pronouns.they(), :singular, members)
+  for _ in 0..5000 {
+    expect tell(adds, "user7", [mia], [everyone]) == "Mia adds you and the rest of the staff."
+  }
+}
