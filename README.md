@@ -65,7 +65,7 @@ If a subject has unmarked words before one of its marks, as `The admins and {a:t
 | `Event(template, cast, values = [])` | Fills the roles and values, or fails with a `CastError`. Give a role more than once for "Dana and Sam", which Sam reads as "you and Dana" |
 | `event.text_for(viewer)` | The sentence for the viewer with that id, or with `none`, for a bystander. It's plain text, so escape it before you put it in HTML |
 
-Telling an event takes about a microsecond, even with a million members in a group. The time grows with the square of the marks in a single sentence, and reaches a second at about 6,000.
+Telling an event takes about a microsecond, even with a million members in a group. Events share the members of a group of over 1,000, which therefore can't be a `const`. A group that's in a cast twice is compared with itself, which takes 20 ms for a million. The time grows with the square of the marks in a single sentence, and reaches a second at about 6,000.
 
 ## What's proved
 The proofs start once the markup has been split into marks, and its sentence ends and series have been found. From there they cover each stage up to the text that `text_for` returns. src/structure.stet and src/rules.stet state the rules.

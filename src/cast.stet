@@ -73,7 +73,8 @@ fn parties_by_role(cast: [(Str, Participant)]) -> Map<Text, Party> fails CastErr
     if participant.pronouns.has_you() { fail :you_as_pronoun(id) }
 
     // If user 7 and folder 7 were let through, the user would read "You shared yourself".
-    if by_id.get_or_insert(id, participant) != participant { fail :conflicting_id(id) }
+    if by_id.get(id) is some(earlier) and earlier != participant { fail :conflicting_id(id) }
+    by_id[id] = participant
 
     parties.get_or_insert_by(role, () => Party(participant)).add(participant)
   }

@@ -11,13 +11,31 @@ pub type Participant {
   // The number of a verb that follows the name.
   pub readonly number: Number,
   pub readonly is_description: Bool = false,
-  members: Set<Text> = Set(),
+  members: Members = :few(Set()),
 }
   // Whatever the caller passes, nobody reads "they is" or "she are".
   claim if @pronouns.subject.equals_no_case_ascii("they") { @pronouns.verb_number is :plural }
   claim every word in ["she", "he", "it"] {
     if @pronouns.subject.equals_no_case_ascii(word) { @pronouns.verb_number is :singular }
   }
+
+// Every event copies its participants, so a large group's ids are shared. A small group's aren't,
+// since a Frozen would keep it from being a constant.
+type Members = few(Set<Text>) | many(Frozen<Set<Text>>)
+
+const max_few = 1000
+
+fn Members.new(ids: [Text]) -> Members {
+  all = Set.of(ids)
+  if all.size <= max_few { :few(all) } else { :many(Frozen.of(all)) }
+}
+
+fn Members.has(self, id: Str) -> Bool {
+  match self {
+    :few(ids) => ids.has(id)
+    :many(ids) => ids.has(id)
+  }
+}
 
 pub fn Participant.new(
   id: Str,
@@ -43,7 +61,13 @@ pub fn Participant.group(
     result.includes(viewer) == (viewer == id or members.has(viewer))
   }
 
-  Participant { id, name, number, pronouns: normalize(pronouns, :plural), members: Set.of(members) }
+  Participant {
+    id,
+    name,
+    number,
+    pronouns: normalize(pronouns, :plural),
+    members: Members(members),
+  }
 }
 
 // Says that the name is made of ordinary words, such as "the admins" or "someone", so that it takes

@@ -55,11 +55,23 @@ test "a group isn't a bare you when that could mean a series that it's in" {
     .ends_with(" and others send your and the rest of the team's plan.")
 }
 
+fn staff_of(members: [Text]) -> Participant {
+  Participant.group("all", "Staff", Pronouns.they(), :singular, members)
+}
+
 // This would run out of time if each event copied or compared the members.
 test "a large group is quick to put in many events" {
-  members = List.filled_by(200_000, at => "user{at}")
-  everyone = Participant.group("all", "the staff", Pronouns.they(), :singular, members)
+  everyone = staff_of(List.filled_by(200_000, at => "user{at}"))
   for _ in 0..5000 {
-    expect tell(adds, "user7", [mia], [everyone]) == "Mia adds you and the rest of the staff."
+    expect tell(adds, "user7", [mia], [everyone]) == "Mia adds you and the rest of Staff."
   }
+}
+
+test "a group of any size has just its members, and is the same group in any order" {
+  members = List.filled_by(each(1, 1000, 1001), at => "user{at}")
+  staff = staff_of(members)
+  reversed = staff_of(members.reversed())
+  expect tell(adds, "user0", [staff], [reversed]) == "You and the rest of Staff add yourselves."
+  expect tell(adds, "mia", [staff], [reversed]) == "Staff adds themselves."
+  expect tell(adds, "mia", [staff], [staff_of(members[1..])]) fails :conflicting_id("all")
 }
