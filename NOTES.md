@@ -16,7 +16,7 @@
 6. The author's words and the caller's names reach me as they were written. A mistake in the markup or the cast is refused, and never printed.
 
 ## Other rules
-- A sentence ends at `.`, `!` or `?` and a space in the author's text, unless a small letter follows, or the word is an initial or a common abbreviation such as "Dr.". Names and values never end one.
+- A sentence ends at `.`, `!` or `?` and a space in the author's text, unless a small letter follows, as it does in `{a:their}`. Closing brackets and quotes may come between. Initials such as "J.", "U.S." and "p.m.", and common abbreviations such as "Dr.", only end one before a mark with a capital. Names, values and a no-break space never end one.
 - Pronouns are shared word by word. Singular and plural "they" clash, and ze/hir and ze/zir clash only in "ze". Case is ignored, and spaces around a pronoun are dropped.
 - A cast is refused if anyone's pronouns have a form of "you".
 - Mentioning a list such as "Dana and Sam" mentions each of them too. Mentioning a group doesn't mention its members.

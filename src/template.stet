@@ -130,6 +130,7 @@ fn Builder.read(edit self, steps: [Step], at: Size) -> Piece {
     :end_clause => {
       if @clauses.size < 2 { fail MarkupProblem.no_earlier_subject }
       _ = @clauses.pop()
+      @end_sentences(step.sentence_ends)
       :nothing
     }
   }

@@ -17,6 +17,8 @@ table Part      | markup: Str {
   conjunction   | "and"
   comma         | ","
   full_stop     | "."
+  new_sentence  | ". Then"
+  closing_stop  | `.{<} Then`
 }
 
 const pool: List<Participant> = [dana, mia, sam, alex, team, admins]
