@@ -77,6 +77,16 @@ test "subjects that are joined by and take a plural verb" {
   expect tell(source, none, [dana], [sam], [alex]) == expected
 }
 
+test "subjects are joined across a no-break space, and never across a clause mark" {
+  (source, expected) = each(
+    (`{a:They} and` + "\u{a0}" + `{b:they} [agree]`, "Dana and\u{a0}Sam agree"),
+    (`Where [are>] {a:they} and {>}why?`, "Where is Dana and why?"),
+    (`{b:They} [say] so [do>] {a:they} and {<}[leave]`, "Sam says so does Dana and leaves"),
+  )
+
+  expect tell(source, none, [dana], [sam]) == expected
+}
+
 test "joined subjects are one clause, and one of them alone has their own number" {
   expect tell(
     `{c:They} [say] {a:they} and {b:they} [agree]{<}, and [sign]`,
