@@ -39,3 +39,31 @@ test "a subject after a series and a comma is its own" {
   tokens = markup.tokenize(`{a:they} and {b:they}, {c:they}`).map(((_, token)) => token)
   expect find_all(tokens) == [Series { roles: ["a", "b"], has_others: false, first: 0, last: 2 }]
 }
+
+table Part   | markup: Str {
+  a_subject  | `{a:they}`
+  b_subject  | `{b:they}`
+  a_object   | `{a:them}`
+  b_owner    | `{b:their}`
+  verb       | "[are]"
+  and_word   | "and"
+  comma      | ","
+  other_word | "others"
+}
+
+fn spaced(parts: [Part], space: Str) -> Text { parts.map(part => space + part.markup).join("") }
+
+test "any space does as well as a plain one" (parts: List<Part>) {
+  space = each("\n", "  ", "\u{a0}", "\u{2009}", " \u{202f}")
+  expect found_in(spaced(parts, space)) == found_in(spaced(parts, " "))
+}
+
+test "an and that comes before a clause mark joins nothing" (
+  before: List<Part>,
+  after: List<Part>,
+) {
+  first = spaced(before + [:a_subject, :and_word], " ")
+  second = spaced(after, " ")
+  whole = found_in("{first} {each(`{>}`, `{>a}`, `{<}`)}{second}")
+  expect whole == "{found_in(first.trim_suffix("and"))} {found_in(second)}".trim()
+}
