@@ -52,7 +52,7 @@ A subject lasts until the next one, or the end of its sentence. The package does
 
 Marks of one form that are joined by "and" or "&", with any commas, are a series, which counts as a list in one role does. It takes a plural verb, it goes by "they", and `{a:They} and {b:they} [add] {c:them}` reads "Dana and Sam add themselves" if c is both of them. A series may also end in unmarked words, as in `{a:They} and the admins` or `{a:them} and {a:their} team`.
 
-If a subject has unmarked words before one of its marks, as `The admins and {a:they} agree` does, leave the verb unmarked. If an "and" after a subject begins another clause, put `{>}` before it: `Where [are>] {a:they}{>} and why?`
+If a subject has unmarked words before one of its marks, as `The admins and {a:they} agree` does, leave the verb unmarked. If an "and" after a subject begins another clause, put `{>}` next to it: `Where [are>] {a:they} and {>}why?`
 
 ## Calls
 | Call | What it does |

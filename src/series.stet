@@ -1,4 +1,5 @@
 // Finds the marks that an author has joined with "and", as in `{a:They}, {b:they} and {c:they}`.
+import unicode
 import ./grammar { Form }
 import ./markup { Token }
 
@@ -45,7 +46,8 @@ fn read_from(tokens: [Token], first: Size, form: Form) -> (Series?, Size) {
       continue
     }
 
-    if not link.has_and or next is some(:verb(_) | :inverted_verb(_)) { break }
+    if not link.has_and { break }
+    if next is some(:verb(_) | :inverted_verb(_) | :begin_clause(_) | :end_clause) { break }
 
     // Other words only add to a subject, since "Dana met Sam and the admins left" is two clauses.
     is_owned = next is some(:mention(mark)) and mark.form is :possessive
@@ -68,8 +70,9 @@ fn roles_in(tokens: [Token]) -> List<Text> {
 type Link { has_comma: Bool, has_and: Bool, has_more: Bool }
 
 fn read_link(text: Str) -> Link? {
-  has_comma = text.trim_start().starts_with(",")
-  words = text.trim_start().trim_prefix(",").words().list()
+  trimmed = unicode.trim(text)
+  has_comma = trimmed.starts_with(",")
+  words = unicode.words(trimmed.trim_prefix(","))
   [word, ..] = words else {
     return if has_comma { Link { has_comma, has_and: false, has_more: false } } else { none }
   }
