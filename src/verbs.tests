@@ -5,7 +5,7 @@ test "a verb in the present gets its singular" {
     obey/obeys deploy/deploys
     quiz/quizzes stomach/stomachs alias/aliases have/has behave/behaves do/does are/is
     need/needs succeed/succeeds embed/embeds present/presents relent/relents put/puts
-    co-own/co-owns re-do/re-does sauté/sautés DM/DMs Are/Is Reply/Replies Go/Goes
+    dissent/dissents co-own/co-owns re-do/re-does sauté/sautés DM/DMs Are/Is Reply/Replies Go/Goes
     don't/doesn't aren't/isn't haven’t/hasn’t Don't/Doesn't SHARE/SHARES TRY/TRIES AREN'T/ISN'T
     """
 
@@ -18,7 +18,7 @@ test "a verb in the present gets its singular" {
 test "past tenses and modals are the same for everyone" {
   words = """
     shared replied agreed disagreed sent left found went had did rewrote withdrew re-sent led
-    Shared DMed can must will cannot can't won't didn't shouldn’t
+    troubleshot babysat pureed Shared DMed can must will cannot can't won't didn't shouldn’t
     """
 
   for word in words.words() {
