@@ -28,6 +28,6 @@
 - In a list, a reflexive comes first, then "you", then names in the order given, with no comma before "and".
 - One person who goes by "they" is "themself". A group or a plural is "themselves".
 - A plural name that ends in s takes `'`, and every other name takes `'s`, as in "James's".
-- A verb whose past is spelled like its present, such as `[put]` or `[read]`, is taken as the present. `[found]` and `[saw]` are taken as the past. A past tense needn't be marked, apart from `[were]`.
+- A verb whose past is spelled like its present, such as `[put]` or `[read]`, is taken as the present. So are `[lay]` and `[ground]`, while `[found]`, `[saw]` and `[resent]` are taken as the past. A past tense needn't be marked, apart from `[were]`.
 - A verb that's given both of its forms is refused if either is blank or has a `>`.
 - Roles and values that a template doesn't use are allowed. If a value is given twice, the last one counts.
