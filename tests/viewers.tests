@@ -58,6 +58,7 @@ test "only a plural name that ends in s takes a bare apostrophe, description or 
   expect tell(source, none, [Participant("b", "the boss", Pronouns.he()).as_description()])
     == "the boss's turn"
   expect tell(source, none, [Participant("o", "Owls", Pronouns.they(), :plural)]) == "Owls' turn"
+  expect tell(source, none, [Participant("o", "OWLS", Pronouns.they(), :plural)]) == "OWLS' turn"
 }
 
 test "a list takes a capital only if its first name is a description" {
