@@ -55,7 +55,11 @@ pub spec fn is_name_for(phrase: Phrase, mention: Mention, viewer: Str?) -> Bool 
 spec fn ending(owner: Participant, form: Form) -> Str {
   match form {
     :subject | :object => ""
-    else => if owner.number is :plural and owner.name.ends_with("s") { "'" } else { "'s" }
+    else => if owner.number is :plural and owner.name.bytes.last() is some('s' | 'S') {
+      "'"
+    } else {
+      "'s"
+    }
   }
 }
 
