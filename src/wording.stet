@@ -80,7 +80,8 @@ fn named_phrase(mention: Mention, viewer: Str?) -> Phrase {
 
 fn ending(participant: Participant, form: Form) -> Str {
   if form is :subject | :object { return "" }
-  if participant.number is :plural and participant.name.ends_with("s") { "'" } else { "'s" }
+  ends_in_s = participant.name.ends_with("s") or participant.name.ends_with("S")
+  if participant.number is :plural and ends_in_s { "'" } else { "'s" }
 }
 
 fn join_with_and(items: [Text]) -> Text {
