@@ -26,18 +26,18 @@ pub const modals: Set<Text> =
 // Past tenses that don't end in "ed", or that end in "eed" as "need" does. Those that are spelled
 // like their own present, such as "put" and "read", are left out, and so are taken as the present.
 pub const pasts: Set<Text> = word_set("""
-  abode agreed arose ate awoke babysat backslid bade became befell began begot beheld bent besought
-  bit blew bore bought bound broke brought built burnt came caught chose clad clung crept daydreamt
-  dealt decreed did dove drank dreamt drew drove dug dwelt emceed fell felt flew flung forbade
-  forbore forgave forgot forsook forswore forwent fought found freed fricasseed froze gainsaid
-  gaslit gave ghostwrote got greenlit grew guaranteed had hamstrung handwrote heard held hid
-  housesat hung inlaid interwove jailbroke kept kneed knelt knew laid leant leapt learnt left lent
-  lit lost made meant met misunderstood paid partook peed pureed ran rang refereed rode rose said
-  sang sank sat sauteed saw sent shod shone shook shot shrank shrunk sightsaw slept slew slid slung
-  slunk smelt smote snuck sold sought spat speedran spelt spent spilt spoilt spoke spotlit sprang
-  sprung spun squeegeed stank stole stood strode strove struck strung stuck stung stunk sunk swam
-  swept swore swung taught teed thought threw throve told took tore treed trod troubleshot typewrote
-  waylaid went wept woke won wore wound wove wrote wrung
+  abode agreed arose ate awoke babysat backlit backslid bade became befell began begot beheld bent
+  besought bit blew bore bought bound broke brought built burnt came caught chose clad clung crept
+  daydreamt dealt decreed did dove drank dreamt drew drove dug dwelt emceed fell felt flew flung
+  forbade forbore forgave forgot forsook forswore forwent fought found freed fricasseed froze
+  gainsaid gaslit gave ghostwrote got greenlit grew guaranteed had hamstrung handwrote heard held
+  hid housesat hung inlaid interwove jailbroke kept kneed knelt knew laid leant leapt learnt left
+  lent lit lost made meant met misunderstood paid partook peed pureed ran rang refereed rode rose
+  said sang sank sat sauteed saw sent shod shone shook shot shrank shrunk sightsaw slept slew slid
+  slung slunk smelt smote snuck sold sought spat speedran spelt spent spilt spoilt spoke spotlit
+  sprang sprung spun squeegeed stank stole stood strode strove struck strung stuck stung stunk sunk
+  swam swept swore swung taught teed thought threw throve told took tore treed trod troubleshot
+  typewrote waylaid went wept woke won wore wound wove wrote wrung
   """)
 
 // A past tense is still one after any of these, as in "rewrote" and "withdrew".

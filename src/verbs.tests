@@ -41,7 +41,8 @@ test "what can't be conjugated isn't guessed at" {
 // These are listed from English, and not from verb_lists. A past that's also a present, such as
 // "put" or "lay", is left out, and so is a present that's also a past, such as "found".
 const presents_and_pasts = """
-  abide/abode arise/arose awake/awoke babysit/babysat backslide/backslid bear/bore become/became
+  abide/abode arise/arose awake/awoke babysit/babysat backlight/backlit backslide/backslid
+  bear/bore become/became
   befall/befell beget/begot begin/began behold/beheld bend/bent beseech/besought bid/bade
   bind/bound bite/bit bleed/bled blow/blew break/broke breastfeed/breastfed breed/bred
   bring/brought build/built burn/burnt buy/bought catch/caught choose/chose cling/clung clothe/clad
