@@ -5,7 +5,11 @@
 - **Is a reflexive held back when someone else shares it?** Two rules of the spec meet in "Mia said Dana added herself". The reflexive wins, since it can only mean the subject.
 - **Do the viewer's own pronouns count as shared?** Taken as no, since the viewer is only ever "you". Mia reads "Dana sent you her folder".
 - **What does a member of a mentioned group read?** Taken as "you and the rest of the design team", and then a plural "you".
-- **Are joined objects reflexive if together they're the subject?** Taken as no, since "themselves" would drop the author's "and". With Dana and Sam in c, `{c:They} [add] {a:them} and {b:them}` reads "Dana and Sam add her and him". One role for both objects gives "themselves".
+- **Are joined objects reflexive if together they're the subject?** Taken as no, since "themselves" would drop the author's "and". With Dana and Sam in c, `{c:They} [add] {a:them} and {b:them}` reads "Dana and Sam add her and him". Dana reads "You and Sam add you and him". One role for both objects gives "themselves". The alternative is "herself and himself".
+- **May someone be named "You"?** Rules 1 and 6 meet here. Taken as yes, since names are printed as given, and it's a real surname. But then Dana reads "You deleted your folder" of what someone else did. The alternative is to refuse the cast, which loses the event.
+- **What if joined roles overlap?** Each mark is printed, so `{a:They} and {b:they}` reads "Dana and she" or "You and you" if both are Dana, and "You and you and the rest of the team" if b is her team. The alternative is to merge them, and drop the author's "and".
+- **May an object that includes the subject be a pronoun?** Taken as yes, if it's clear: "Dana and Sam met. She adds them", and after `{>role}`, "To amuse you, you sang". The alternative is always "herself and Sam".
+- **Should markup that the package may misread be refused?** Taken as no, since the same marks can be right. `{a:They} (owner) and {b:they} [agree]` reads "Dana (owner) and Sam agrees", but `{a:They} left and {b:they} [agree]` needs that singular. README.md lists such cases, with what to write.
 
 ## Rules that must always hold
 1. I'm always "you", never my name or "she", even when I'm only mentioned as one of a group. Nobody else is "you".

@@ -52,13 +52,22 @@ A subject lasts until the next one, or the end of its sentence. The package does
 
 Marks of one form that are joined by "and" or "&", with any commas, are a series, which counts as a list in one role does. It takes a plural verb, it goes by "they", and `{a:They} and {b:they} [add] {c:them}` reads "Dana and Sam add themselves" if c is both of them. A series may also end in unmarked words, as in `{a:They} and the admins` or `{a:them} and {a:their} team`.
 
-If a subject has unmarked words before one of its marks, as `The admins and {a:they} agree` does, leave the verb unmarked. If an "and" after a subject begins another clause, put `{>}` next to it: `Where [are>] {a:they} and {>}why?`
+These cases need care, since the package can't see that they've gone wrong:
+
+| If | Then | Example |
+|-|-|-|
+| A joined subject has unmarked words before its "and", or before one of its marks | Leave the verb unmarked, with `{>}` before it | `The admins and {a:they} {>}thank {a:them}` |
+| An "and" after a subject begins another clause | Put `{>}` next to it | `Where [are>] {a:they} and {>}why?` |
+| A verb belongs to an earlier subject | Go back with `{<}`. After `{>role}` it would agree with that role's latest object, which may be "them" | `{a:They} [say] {>}it hit {a:them}{<} and [need] help` |
+| Two joined roles could be the same person | Use one role for both, or the reader gets "you and you" | `{both:They} [were] told` |
+| A sentence ends in an initial or an abbreviation | Begin the next with `{>}`, unless it begins with a mark | `{a:They} left at 3 p.m. {>}Ask {a:them}` |
+| A capital, a digit or a value follows some other abbreviation | Make the space after it a no-break one | `approx. {count}` |
 
 ## Calls
 | Call | What it does |
 |-|-|
 | `Template.parse(markup)` | Checks a sentence, for use in any number of events. It fails with a `MarkupError`, which says where and why |
-| `Participant(id, name, pronouns, number = :singular)` | A person or thing. Ids have to differ between people, things and groups |
+| `Participant(id, name, pronouns, number = :singular)` | A person or thing. Ids have to differ between people, things and groups. Any name that isn't blank is printed as it is, even "You" |
 | `Participant.group(id, name, pronouns, number, members)` | A group, with its members' ids. It's enough to list those who will be viewers |
 | `participant.as_description()` | Lets a name such as "the admins" take a capital. Other names keep their case |
 | `Pronouns.she()`, `.he()`, `.they()`, `.it()` | The usual pronouns. For others, write `Pronouns("xe", "xem", "xyr", "xyrs", "xemself")`, and add `:plural` for "xe are". "They", "she", "he" and "it" always have their own number |
@@ -83,18 +92,18 @@ The proofs start once the markup has been split into marks, and its sentence end
 **`text_for`**
 - It returns the author's text, the values, the mentions and the verbs, in order, and nothing else.
 - A mention of the viewer alone is always a form of "you", and so is a pronoun for a group or list that includes them. Any other pronoun is the participant's own, or "they" for a list.
-- An object is replaced by a reflexive exactly when it's the same people as the subject of its clause.
+- An object's mark is replaced by a reflexive exactly when it's the same people as the subject of its clause. Joined objects are judged one by one.
 - Any other mention is a pronoun exactly when that's clear. That takes a recent mention of each of its people, other than by a reflexive, and for a list, a mention of them together. No other recent participant, list or series may go by the word, in any of its forms, and those who are "you" don't count. A group is only a bare "you" if nothing else that's recent includes the viewer.
 - Apart from reflexives, nobody but the viewer gets a pronoun before a mention that names them.
 - A lone third party's name is printed as it was given, with `'s` or `'` for a possessive. This leaves out a description that takes a capital.
-- A verb has the number of the words that are printed for its subject: the pronoun's if that's a pronoun, and the name's if it's a name. It's plural for "you", a list or a series.
+- A verb has the number of the words that are printed for its subject: the pronoun's if that's a pronoun, and the name's if it's a name. It's plural for "you", a list or a series. Whatever the caller passes, "they" is plural, and "she", "he" and "it" are singular.
 
 ## What's only tested
 - Splitting the markup into marks, refusing a malformed one, and where a `MarkupError` points.
 - Finding sentence ends and series, and working out a verb's two forms. These go by spelling, so they can be wrong for text that the tests don't have.
-- Which casts are accepted and which are refused. That includes refusing a pronoun that's a form of "you", on which it depends that nobody else is "you".
+- Which casts are accepted and which are refused. That includes refusing a pronoun that's a form of "you", on which it depends that nobody else gets "you" as a pronoun.
 - The words of a list or a group that's spelled out: its names, the "you" in "you and the rest of the team", leaving out the viewer's own name, and the reflexive in "herself and Sam".
-- Making a letter a capital, the words in the usual sets of pronouns, and that a participant keeps the name, number and pronouns that it was given, or its members after `as_description`.
+- Making a letter a capital, the words in the usual sets of pronouns, and that a participant keeps the name, number and pronouns that it was given, less any spaces around the pronouns, or its members after `as_description`.
 
 Besides examples, generated stories are compared with a plain model for every viewer. They have lists, series, inner clauses, questions, capitals and custom pronouns. Generated markup is checked never to name the viewer.
 
