@@ -49,7 +49,19 @@ pub spec fn is_name_for(phrase: Phrase, mention: Mention, viewer: Str?) -> Bool 
 
   keeps_case = not (mention.is_capital and only.is_description)
   phrase.number == only.number
-    and if keeps_case { phrase.text == only.name + ending(only, mention.form) }
+    and if keeps_case {
+      phrase.text.bytes == as_printed(only.name) + ending(only, mention.form).bytes
+    }
+}
+
+pub spec fn as_printed(name: Str) -> [u8] {
+  if reads_as_you(name) { ['"'] + name.bytes + ['"'] } else { name.bytes }
+}
+
+spec fn reads_as_you(name: Str) -> Bool {
+  any word in ["you", "your", "yours", "yourself", "yourselves"] {
+    unicode.trim(name).equals_no_case_ascii(word)
+  }
 }
 
 spec fn ending(owner: Participant, form: Form) -> Str {

@@ -228,6 +228,7 @@ const everyone: List<Participant> = [
   Participant("kit", "Kit", Pronouns("ze", "hir", "hir", "hirs", "hirself")),
   Participant("boss", "the boss", Pronouns("ze", "zir", "zir", "zirs", "zirself")).as_description(),
   Participant("owls", "Owls", Pronouns("ey", "em", "eir", "eirs", "emselves", :plural), :plural),
+  Participant("you", "You", Pronouns.he()),
   files,
   team,
   admins,

@@ -10,6 +10,7 @@ pub table Who | label: Str   | owner: Str     | words: Str                      
   kit         | "Kit"        | "Kit's"        | "ze hir hir hirs hirself"           | false                | ""
   boss        | "the boss"   | "the boss's"   | "ze zir zir zirs zirself"           | true                 | ""
   owls        | "Owls"       | "Owls'"        | "ey em eir eirs emselves"           | false                | ""
+  you         | `"You"`      | `"You"'s`      | "he him his his himself"            | false                | ""
   files       | "the files"  | "the files'"   | "they them their theirs themselves" | true                 | ""
   team        | "the team"   | "the team's"   | "they them their theirs themselves" | true                 | "dana sam"
   admins      | "the admins" | "the admins'"  | "they them their theirs themselves" | true                 | "sam"
