@@ -6,13 +6,12 @@
 - **Do the viewer's own pronouns count as shared?** Taken as no, since the viewer is only ever "you". Mia reads "Dana sent you her folder".
 - **What does a member of a mentioned group read?** Taken as "you and the rest of the design team", and then a plural "you".
 - **Are joined objects reflexive if together they're the subject?** Taken as no, since "themselves" would drop the author's "and". With Dana and Sam in c, `{c:They} [add] {a:them} and {b:them}` reads "Dana and Sam add her and him". Dana reads "You and Sam add you and him". One role for both objects gives "themselves". The alternative is "herself and himself".
-- **May someone be named "You"?** Rules 1 and 6 meet here. Taken as yes, since names are printed as given, and it's a real surname. But then Dana reads "You deleted your folder" of what someone else did. The alternative is to refuse the cast, which loses the event.
 - **What if joined roles overlap?** Each mark is printed, so `{a:They} and {b:they}` reads "Dana and she" or "You and you" if both are Dana, and "You and you and the rest of the team" if b is her team. The alternative is to merge them, and drop the author's "and".
 - **May an object that includes the subject be a pronoun?** Taken as yes, if it's clear: "Dana and Sam met. She adds them", and after `{>role}`, "To amuse you, you sang". The alternative is always "herself and Sam".
 - **Should markup that the package may misread be refused?** Taken as no, since the same marks can be right. `{a:They} (owner) and {b:they} [agree]` reads "Dana (owner) and Sam agrees", but `{a:They} left and {b:they} [agree]` needs that singular. README.md lists such cases, with what to write.
 
 ## Rules that must always hold
-1. I'm always "you", never my name or "she", even when I'm only mentioned as one of a group. Nobody else is "you".
+1. I'm always "you", never my name or "she", even when I'm only mentioned as one of a group. Nobody else is "you", or passes for me by having a form of "you" as their name.
 2. I never have to guess who "she", "he", "it" or "they" is: that participant has been named, and no other that was recently mentioned goes by that word.
 3. A name isn't repeated where a pronoun would be clear.
 4. A verb agrees with the word that I see: "you share", "Alex shares", "they share".
@@ -23,6 +22,7 @@
 - A sentence ends at `.`, `!` or `?` and a space in the author's text, unless a small letter follows, as it does in `{a:their}`. Closing brackets and quotes may come between. Initials such as "J.", "U.S." and "p.m.", and common abbreviations such as "Dr.", only end one before a mark with a capital. Names, values and a no-break space never end one.
 - Pronouns are shared word by word. Singular and plural "they" clash, and ze/hir and ze/zir clash only in "ze". Case is ignored, and spaces around a pronoun are dropped.
 - A cast is refused if anyone's pronouns have a form of "you".
+- A name that's quoted for being a form of "you" keeps its case and its spaces inside the quotes, even if it's a description. A possessive's ending follows the quote, and goes by the name: `"You"'s`, and for a plural, `"Yours"'`.
 - Mentioning a list such as "Dana and Sam" mentions each of them too. Mentioning a group doesn't mention its members.
 - A reflexive isn't enough to earn a later pronoun: "After adding herself, Dana left".
 - A series counts as mentioned from its last mark on, so "Alex and their team" keeps its pronoun. One that ends in unmarked words is never a reflexive's subject.

@@ -67,12 +67,14 @@ These cases need care, since the package can't see that they've gone wrong:
 | Call | What it does |
 |-|-|
 | `Template.parse(markup)` | Checks a sentence, for use in any number of events. It fails with a `MarkupError`, which says where and why |
-| `Participant(id, name, pronouns, number = :singular)` | A person or thing. Ids have to differ between people, things and groups. Any name that isn't blank is printed as it is, even "You" |
+| `Participant(id, name, pronouns, number = :singular)` | A person or thing. Ids have to differ between people, things and groups. A name can be anything but blank |
 | `Participant.group(id, name, pronouns, number, members)` | A group, with its members' ids. It's enough to list those who will be viewers |
 | `participant.as_description()` | Lets a name such as "the admins" take a capital. Other names keep their case |
 | `Pronouns.she()`, `.he()`, `.they()`, `.it()` | The usual pronouns. For others, write `Pronouns("xe", "xem", "xyr", "xyrs", "xemself")`, and add `:plural` for "xe are". "They", "she", "he" and "it" always have their own number |
 | `Event(template, cast, values = [])` | Fills the roles and values, or fails with a `CastError`. Give a role more than once for "Dana and Sam", which Sam reads as "you and Dana" |
 | `event.text_for(viewer)` | The sentence for the viewer with that id, or with `none`, for a bystander. It's plain text, so escape it before you put it in HTML |
+
+A name is printed as it was given. One that's just you, your, yours, yourself or yourselves, in any case and with any spaces around it, goes between quotes, so that Dana reads `"You" deleted your folder`. No other name does, so "You Zhang", "He", "IT" or a lookalike of "You" in other letters can still be misread.
 
 Telling an event takes about a microsecond, even with a million members in a group. Events share the members of a group of over 1,000, which therefore can't be a `const`. A group that's in a cast twice is compared with itself, which takes 20 ms for a million. The time grows with the square of the marks in a single sentence, and reaches a second at about 6,000.
 
@@ -95,14 +97,14 @@ The proofs start once the markup has been split into marks, and its sentence end
 - An object's mark is replaced by a reflexive exactly when it's the same people as the subject of its clause. Joined objects are judged one by one.
 - Any other mention is a pronoun exactly when that's clear. That takes a recent mention of each of its people, other than by a reflexive, and for a list, a mention of them together. No other recent participant, list or series may go by the word, in any of its forms, and those who are "you" don't count. A group is only a bare "you" if nothing else that's recent includes the viewer.
 - Apart from reflexives, nobody but the viewer gets a pronoun before a mention that names them.
-- A lone third party's name is printed as it was given, with `'s` or `'` for a possessive. This leaves out a description that takes a capital.
+- A lone third party's name is printed as it was given, with `'s` or `'` for a possessive. It's between quotes exactly when it's a form of "you". This leaves out a description that takes a capital.
 - A verb has the number of the words that are printed for its subject: the pronoun's if that's a pronoun, and the name's if it's a name. It's plural for "you", a list or a series. Whatever the caller passes, "they" is plural, and "she", "he" and "it" are singular.
 
 ## What's only tested
 - Splitting the markup into marks, refusing a malformed one, and where a `MarkupError` points.
 - Finding sentence ends and series, and working out a verb's two forms. These go by spelling, so they can be wrong for text that the tests don't have.
 - Which casts are accepted and which are refused. That includes refusing a pronoun that's a form of "you", on which it depends that nobody else gets "you" as a pronoun.
-- The words of a list or a group that's spelled out: its names, the "you" in "you and the rest of the team", leaving out the viewer's own name, and the reflexive in "herself and Sam".
+- The words of a list or a group that's spelled out: its names and their quotes, the "you" in "you and the rest of the team", leaving out the viewer's own name, and the reflexive in "herself and Sam".
 - Making a letter a capital, the words in the usual sets of pronouns, and that a participant keeps the name, number and pronouns that it was given, less any spaces around the pronouns, or its members after `as_description`.
 
 Besides examples, generated stories are compared with a plain model for every viewer. They have lists, series, inner clauses, questions, capitals and custom pronouns. Generated markup is checked never to name the viewer.

@@ -63,3 +63,7 @@ internal fn Pronouns.has_you(self) -> Bool {
 internal fn Pronouns.has_blank(self) -> Bool {
   Form.all.any(form => @word(form).is_blank()) or @reflexive.is_blank()
 }
+
+pub fn is_form_of_you(word: Str) -> Bool {
+  ["you", "your", "yours", "yourself", "yourselves"].any(form => word.equals_no_case_ascii(form))
+}

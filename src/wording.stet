@@ -1,8 +1,9 @@
 // Puts a mention into words, once it's been decided what kind of words they are.
+import unicode
 import ./grammar { Form, Number, capitalize }
 import ./mention { Choice, Mention }
 import ./participant { Participant }
-import ./pronouns { singular_you }
+import ./pronouns { is_form_of_you, singular_you }
 import ./rules
 
 // The words and their number are made together, so that a verb can only agree with what's printed.
@@ -51,7 +52,7 @@ fn named_phrase(mention: Mention, viewer: Str?) -> Phrase {
   var can_take_capital = true
   for at, participant in mention.party.participants {
     invariant if is_lone and at == 1 {
-      items[0] == first.name + ending(first, mention.form)
+      items[0].bytes == rules.as_printed(first.name) + ending(first, mention.form).bytes
         and can_take_capital == first.is_description
     }
 
@@ -63,19 +64,23 @@ fn named_phrase(mention: Mention, viewer: Str?) -> Phrase {
 
     // It's "Dana, Mia and Sam's folder", but "your, Mia's and Sam's folder".
     takes_ending = has_viewer or at == mention.party.participants.size - 1
-    name = if participant.includes(viewer) {
-      "the rest of {participant.name}"
-    } else {
-      participant.name
-    }
-
-    items.push(name + if takes_ending { ending(participant, mention.form) } else { "" })
+    var name = printed_name(participant.name)
+    if participant.includes(viewer) { name.insert(0, "the rest of ") }
+    if takes_ending { name.add(ending(participant, mention.form)) }
+    items.push(name)
   }
 
   Phrase {
     text: with_case(join_with_and(items), mention.is_capital and can_take_capital),
     number: if has_viewer { :plural } else { mention.party.number() },
   }
+}
+
+// Without quotes, someone who's named "You" would pass for the viewer.
+fn printed_name(name: Str) -> Text {
+  claim result.bytes == rules.as_printed(name)
+
+  if is_form_of_you(unicode.trim(name)) { "\"{name}\"" } else { name }
 }
 
 fn ending(participant: Participant, form: Form) -> Str {
