@@ -1,5 +1,7 @@
 // Checks what must hold of any run of marks, with any number of participants in each role.
 import retell { Participant, Template }
+import /src/markup
+import /src/series
 import ./people { admins, alex, dana, mia, sam, team, tell }
 
 table Part      | markup: Str {
@@ -28,6 +30,10 @@ type Picks { first: Pick, others: List<Pick> }
 
 fn Picks.participants(self) -> List<Participant> { ([@first] + @others).map(pick => pool[pick]) }
 
+fn Picks.has_sam(self) -> Bool {
+  @participants().any(participant => participant.id is "sam" | "team" | "admins")
+}
+
 // Leaves out each mark that has no subject to rely on, since few long runs would parse otherwise.
 fn valid_markup(parts: [Part]) -> Text {
   var source = ""
@@ -44,7 +50,7 @@ fn valid_markup(parts: [Part]) -> Text {
   source + `{a:they}`
 }
 
-test "the viewer is you once in each mention that includes them, and is never named" (
+test "the viewer is you once in each mention or series that includes them, and is never named" (
   parts: List<Part>,
   a: Picks,
   b: Picks,
@@ -52,17 +58,41 @@ test "the viewer is you once in each mention that includes them, and is never na
   source = valid_markup(parts)
   text = tell(source, "sam", a.participants(), b.participants())
 
-  var expected = 0
-  for (mark, picks) in [(`{a:`, a), (`{b:`, b)] {
-    if picks.participants().any(participant => participant.id is "sam" | "team" | "admins") {
-      expected += source.count(mark)
-    }
+  var own_roles = List<Text>()
+  if a.has_sam() { own_roles.push("a") }
+  if b.has_sam() { own_roles.push("b") }
+
+  var expected = own_roles.sum(role => source.count("\{{role}:"))
+  for joined in series.find_all(markup.tokenize(source).map(((_, token)) => token)) {
+    expected -= max(joined.roles.count(role => own_roles.has(role)) - 1, 0)
   }
 
   expect text.count("you") == expected
   expect not text.contains("Sam")
   expect not text.words().any(word => word.trim_suffix(",") is "he" | "him" | "his" | "himself")
   expect not tell(source, "zoe", a.participants(), b.participants()).contains("you")
+}
+
+// Nothing comes before the series, so anyone but the viewer has to be named in it.
+test "joined marks tell each of their people exactly once" (a: Picks, b: Picks, c: Picks) {
+  form = each("they", "them", "their", "theirs")
+  source = each(`{a:?} and {b:?} & {c:?}`, `{a:?}, {b:?}, and {c:?}`).replace("?", form)
+  everyone = a.participants() + b.participants() + c.participants()
+  for viewer in ["sam", "zoe"] {
+    text = tell(source, viewer, a.participants(), b.participants(), c.participants())
+    has_viewer = viewer == "sam" and (a.has_sam() or b.has_sam() or c.has_sam())
+    expect text.count("you") == if has_viewer { 1 } else { 0 }
+
+    var rest = text.replace("the rest of", "")
+    for who in pool {
+      expect rest.count(who.name) == if everyone.has(who) and who.id != viewer { 1 } else { 0 }
+      rest = rest.replace(who.name, "")
+    }
+
+    for word in rest.replace(",", " ").words() {
+      expect word is "and" | "&" | "'s" | "'" | "you" | "your" | "yours"
+    }
+  }
 }
 
 test "a refusal of any text points at a bracket" (source: Text) {

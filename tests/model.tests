@@ -38,6 +38,12 @@ fn role_name(role: Role) -> Text { role.map(who => who.name).join("_") }
 fn has_all(whole: Role, part: Role) -> Bool { part.all(who => whole.has(who)) }
 fn is_same(a: Role, b: Role) -> Bool { has_all(a, b) and has_all(b, a) }
 
+fn each_once(people: Role) -> Role {
+  var role = Role()
+  for who in people { role.push_unique(who) }
+  role
+}
+
 // Everyone in a noun, or nobody if the noun has others who aren't known.
 fn known_people(noun: Noun) -> Role {
   if noun.others is :nobody { noun.roles.flat_map(role => role) } else { [] }
@@ -84,8 +90,7 @@ fn Model.is_clear(self, role: Role, word: Str) -> Bool {
 
 // Returns the part of an object that its subject makes reflexive.
 fn Model.own_part(self, role: Role, subject: Role) -> Role {
-  var part = Role()
-  for who in subject { part.push_unique(who) }
+  part = each_once(subject)
   if has_all(role, part) or (@is_viewer(part) and @is_you(role)) { part } else { [] }
 }
 
@@ -112,7 +117,8 @@ fn Model.refer_to(self, role: Role, case: Case, own: Role, is_capital: Bool) -> 
   if is_capital and can_take_capital { capital(text) } else { text }
 }
 
-fn Model.mark(edit self, role: Role, case: Case, subject: Role, is_capital: Bool = false) -> Told {
+// Returns the words for one mark of this role, which is recent from then on.
+fn Model.mention(edit self, role: Role, case: Case, subject: Role, is_capital: Bool) -> Text {
   own = if case is :them { @own_part(role, subject) } else { [] }
   text = @refer_to(role, case, own, is_capital)
 
@@ -123,16 +129,40 @@ fn Model.mark(edit self, role: Role, case: Case, subject: Role, is_capital: Bool
     @this_sentence.push(Meaning { people: [who], words, is_introduced: not own.has(who) })
   }
 
+  text
+}
+
+fn Model.mark(edit self, role: Role, case: Case, subject: Role, is_capital: Bool = false) -> Told {
+  text = @mention(role, case, subject, is_capital)
+  Told { markup: @write_mark(role, case, is_capital, text), text }
+}
+
+// Returns a role's markup, and records the words that the viewer reads for it.
+fn Model.write_mark(edit self, role: Role, case: Case, is_capital: Bool, text: Str) -> Text {
   if case is :they | :them { @latest[role_name(role)] = text }
   @roles.push_unique(role)
   keyword = if is_capital { capital(case.name) } else { case.name }
-  Told { markup: "\{{role_name(role)}:{keyword}}", text }
+  "\{{role_name(role)}:{keyword}}"
+}
+
+fn Model.overlap(self, roles: [Role]) -> Bool {
+  Who.all.any(who => roles.count(role => role.has(who)) > 1)
+    or roles.count(role => @is_you(role)) > 1
 }
 
 fn Model.noun(edit self, noun: Noun, case: Case, subject: Role, is_capital: Bool = false) -> Told {
+  is_one_mark = @overlap(noun.roles)
   var parts = List<Told>()
-  for role in noun.roles {
-    parts.push(@mark(role, case, subject, is_capital and parts.is_empty()))
+  if is_one_mark {
+    text = @mention(each_once(noun.roles.flat_map(role => role)), case, subject, is_capital)
+    for at, role in noun.roles {
+      markup = @write_mark(role, case, is_capital and at == 0, text)
+      parts.push(if at == 0 { Told { markup, text } } else { silent(markup) })
+    }
+  } else {
+    for at, role in noun.roles {
+      parts.push(@mark(role, case, subject, is_capital and at == 0))
+    }
   }
 
   match noun.others {
@@ -149,13 +179,16 @@ fn Model.noun(edit self, noun: Noun, case: Case, subject: Role, is_capital: Bool
     ["they", "them", "their", "theirs"]
   }
 
-  @this_sentence.push(Meaning { people: known_people(noun), words, is_introduced: false })
+  if not is_one_mark or noun.others is not :nobody {
+    @this_sentence.push(Meaning { people: known_people(noun), words, is_introduced: false })
+  }
 
   last_link = if noun.has_last_comma and parts.size > 2 { ", and " } else { " and " }
   var told = Told {}
   for at, part in parts {
     if at > 0 {
-      told.add(plain(if at == parts.size - 1 { last_link } else { ", " }))
+      link = if at == parts.size - 1 { last_link } else { ", " }
+      told.add(if is_one_mark and at < noun.roles.size { silent(link) } else { plain(link) })
     }
 
     told.add(part)
