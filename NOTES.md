@@ -6,7 +6,6 @@
 - **Do the viewer's own pronouns count as shared?** Taken as no, since the viewer is only ever "you". Mia reads "Dana sent you her folder".
 - **What does a member of a mentioned group read?** Taken as "you and the rest of the design team", and then a plural "you".
 - **Are joined objects reflexive if together they're the subject?** Taken as no, since "themselves" would drop the author's "and". With Dana and Sam in c, `{c:They} [add] {a:them} and {b:them}` reads "Dana and Sam add her and him". Dana reads "You and Sam add you and him". One role for both objects gives "themselves". The alternative is "herself and himself".
-- **What if joined roles overlap?** Each mark is printed, so `{a:They} and {b:they}` reads "Dana and she" or "You and you" if both are Dana, and "You and you and the rest of the team" if b is her team. The alternative is to merge them, and drop the author's "and".
 - **May an object that includes the subject be a pronoun?** Taken as yes, if it's clear: "Dana and Sam met. She adds them", and after `{>role}`, "To amuse you, you sang". The alternative is always "herself and Sam".
 - **Should markup that the package may misread be refused?** Taken as no, since the same marks can be right. `{a:They} (owner) and {b:they} [agree]` reads "Dana (owner) and Sam agrees", but `{a:They} left and {b:they} [agree]` needs that singular. README.md lists such cases, with what to write.
 
@@ -16,7 +15,8 @@
 3. A name isn't repeated where a pronoun would be clear.
 4. A verb agrees with the word that I see: "you share", "Alex shares", "they share".
 5. An object is reflexive when it's the subject of its clause, and only then.
-6. The author's words and the caller's names reach me as they were written. A mistake in the markup or the cast is refused, and never printed.
+6. The author's words and the caller's names reach me as they were written, apart from the commas, "and" or "&" between marks that are told as one. A mistake in the markup or the cast is refused, and never printed.
+7. Joined marks never tell me the same participant twice, or say "you" twice.
 
 ## Other rules
 - A sentence ends at `.`, `!` or `?` and a space in the author's text, unless a small letter follows, as it does in `{a:their}`. Closing brackets and quotes may come between. Initials such as "J.", "U.S." and "p.m.", and common abbreviations such as "Dr.", only end one before a mark with a capital. Names, values and a no-break space never end one.
@@ -26,6 +26,9 @@
 - Mentioning a list such as "Dana and Sam" mentions each of them too. Mentioning a group doesn't mention its members.
 - A reflexive isn't enough to earn a later pronoun: "After adding herself, Dana left".
 - A series counts as mentioned from its last mark on, so "Alex and their team" keeps its pronoun. One that ends in unmarked words is never a reflexive's subject.
+- If any two marks of a series overlap, all of its marks are told as one. Any other series keeps its order and its joining words.
+- The words after the last of those marks stay as written, comma and all: "Dana, and the admins were told". The "her" of "Dana and her team" isn't one of the marks.
+- After `{>role}`, a verb whose role's mark was told as one with others agrees with the words for them all: "Dana and Sam, who own it". A reflexive there still goes by that role alone.
 - Between two subjects, ", and" begins a new clause, unless it ends a list with commas.
 - A group that includes the viewer is spelled out again if the viewer, or another of their groups, was recently mentioned.
 - A group's members are viewers' ids, so groups don't nest. The list may be partial, so a group of one still reads "you and the rest of".

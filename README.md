@@ -52,6 +52,8 @@ A subject lasts until the next one, or the end of its sentence. The package does
 
 Marks of one form that are joined by "and" or "&", with any commas, are a series, which counts as a list in one role does. It takes a plural verb, it goes by "they", and `{a:They} and {b:they} [add] {c:them}` reads "Dana and Sam add themselves" if c is both of them. A series may also end in unmarked words, as in `{a:They} and the admins` or `{a:them} and {a:their} team`.
 
+Nobody is told twice in a series. If its marks overlap, they're told as one mark would be whose role held all of their people, with the first mark's form and capital, and the words between them go. So with Dana in both roles, `{a:They} and {b:they} [were] told` reads "Dana was told". Marks overlap for everyone if a participant is in two of them, and for one viewer if two of them include that viewer: with her team in b, Dana reads "You and the rest of the team were told". Unmarked words that end the series stay, and still make it plural.
+
 These cases need care, since the package can't see that they've gone wrong:
 
 | If | Then | Example |
@@ -59,7 +61,7 @@ These cases need care, since the package can't see that they've gone wrong:
 | A joined subject has unmarked words before its "and", or before one of its marks | Leave the verb unmarked, with `{>}` before it | `The admins and {a:they} {>}thank {a:them}` |
 | An "and" after a subject begins another clause | Put `{>}` next to it | `Where [are>] {a:they} and {>}why?` |
 | A verb belongs to an earlier subject | Go back with `{<}`. After `{>role}` it would agree with that role's latest object, which may be "them" | `{a:They} [say] {>}it hit {a:them}{<} and [need] help` |
-| Two joined roles could be the same person | Use one role for both, or the reader gets "you and you" | `{both:They} [were] told` |
+| Roles that could overlap aren't a series: their only "and" is before unmarked words and they aren't subjects, or they're possessives that end another series | Use one role for them all, or the reader may get "you, you and the admins" | `Ask {both:them} and the admins` |
 | A sentence ends in an initial or an abbreviation | Begin the next with `{>}`, unless it begins with a mark | `{a:They} left at 3 p.m. {>}Ask {a:them}` |
 | A capital, a digit or a value follows some other abbreviation | Make the space after it a no-break one | `approx. {count}` |
 
@@ -89,24 +91,26 @@ The proofs start once the markup has been split into marks, and its sentence end
 
 **`Event`, if it accepts the cast**
 - Each mention, subject and series is made up of exactly those whom the cast puts in its roles.
+- The one mark that can be told for a series has those people too, and the first mark's form, capital and subject.
 - Of a value that's given twice, the last counts.
 
 **`text_for`**
-- It returns the author's text, the values, the mentions and the verbs, in order, and nothing else.
+- A series is told as that one mark exactly when its marks overlap for the viewer. Its later marks go, with the text just before each, and a verb that agreed with any of them agrees with the one mark. The rules below are about the mentions that are left.
+- It returns the rest of the author's text, the values, the mentions and the verbs, in order, and nothing else.
 - A mention of the viewer alone is always a form of "you", and so is a pronoun for a group or list that includes them. Any other pronoun is the participant's own, or "they" for a list.
 - An object's mark is replaced by a reflexive exactly when it's the same people as the subject of its clause. Joined objects are judged one by one.
 - Any other mention is a pronoun exactly when that's clear. That takes a recent mention of each of its people, other than by a reflexive, and for a list, a mention of them together. No other recent participant, list or series may go by the word, in any of its forms, and those who are "you" don't count. A group is only a bare "you" if nothing else that's recent includes the viewer.
 - Apart from reflexives, nobody but the viewer gets a pronoun before a mention that names them.
 - A lone third party's name is printed as it was given, with `'s` or `'` for a possessive. It's between quotes exactly when it's a form of "you". This leaves out a description that takes a capital.
-- A verb has the number of the words that are printed for its subject: the pronoun's if that's a pronoun, and the name's if it's a name. It's plural for "you", a list or a series. Whatever the caller passes, "they" is plural, and "she", "he" and "it" are singular.
+- A verb has the number of the words that are printed for its subject: the pronoun's if that's a pronoun, and the name's if it's a name. It's plural for "you", a list or a series, unless the series is told as one mark and has no unmarked words. Whatever the caller passes, "they" is plural, and "she", "he" and "it" are singular.
 
 ## What's only tested
 - Splitting the markup into marks, refusing a malformed one, and where a `MarkupError` points.
 - Finding sentence ends and series, and working out a verb's two forms. These go by spelling, so they can be wrong for text that the tests don't have.
 - Which casts are accepted and which are refused. That includes refusing a pronoun that's a form of "you", on which it depends that nobody else gets "you" as a pronoun.
-- The words of a list or a group that's spelled out: its names and their quotes, the "you" in "you and the rest of the team", leaving out the viewer's own name, and the reflexive in "herself and Sam".
+- The words of a list or a group that's spelled out: its names, their order and their quotes, that none is there twice, the "you" in "you and the rest of the team", leaving out the viewer's own name, and the reflexive in "herself and Sam".
 - Making a letter a capital, the words in the usual sets of pronouns, and that a participant keeps the name, number and pronouns that it was given, less any spaces around the pronouns, or its members after `as_description`.
 
-Besides examples, generated stories are compared with a plain model for every viewer. They have lists, series, inner clauses, questions, capitals and custom pronouns. Generated markup is checked never to name the viewer.
+Besides examples, generated stories are compared with a plain model for every viewer. They have lists, series, inner clauses, questions, capitals and custom pronouns. Generated markup is checked never to name the viewer, and generated series to tell each of their people exactly once.
 
 The indexes that tie an event's parts together are checked at run time, so the proofs are about calls that return.

@@ -1,6 +1,7 @@
 // Fills a template's roles, and tells the result to each viewer.
 import ./cast { Cast, CastError, is_cast_as }
 import ./mention { Joined, Mention }
+import ./merging { JoinedMarks, Merger }
 import ./participant { Participant }
 import ./rules
 import ./series { Series }
@@ -8,7 +9,12 @@ import ./template { Piece, Slot, Template }
 import ./wording { Phrase }
 
 // A template with its roles filled, which can be told to any viewer.
-pub type Event { pieces: List<Piece>, mentions: List<Mention>, values: Map<Text, Text> }
+pub type Event {
+  pieces: List<Piece>,
+  mentions: List<Mention>,
+  series: List<JoinedMarks>,
+  values: Map<Text, Text>,
+}
 
 // The cast pairs each role with a participant. One participant may have several roles, and a role
 // that's given more than once is filled by all of them together, as in "Dana and Sam". Each
@@ -21,6 +27,14 @@ pub fn Event.new(template: Template, cast: [(Str, Participant)], values: [(Str, 
       and every at, slot in template.slots {
         is_filled(result.mentions[at], slot, template.series, cast)
       }
+  }
+
+  // Each series has its marks, and one mark for all of their people.
+  claim if succeeds {
+    result.series.size == template.series.size and every index, written in template.series {
+      are_marks_of(result.series[index], written, result.pieces, result.mentions)
+        and is_cast_as(result.series[index].whole.party, written.roles, cast)
+    }
   }
 
   // Of a value that's given twice, the last counts.
@@ -36,9 +50,13 @@ pub fn Event.new(template: Template, cast: [(Str, Participant)], values: [(Str, 
     if piece is :value(name) and not texts.has(name) { fail :missing_value(name) }
   }
 
-  joined = template.series.map(series => join(series, roles))
+  joined = template.series.map(marks => join(marks, roles))
   mentions = template.slots.map(slot => fill(slot, roles, joined))
-  Event { pieces: template.pieces, mentions, values: texts }
+  series = List.filled_by(joined.size, index => {
+    marks_of(template.series[index], joined[index], template.pieces, mentions)
+  })
+
+  Event { pieces: template.pieces, mentions, series, values: texts }
 }
 
 fn join(series: Series, cast: Cast) -> Joined {
@@ -64,8 +82,51 @@ fn fill(slot: Slot, cast: Cast, joined: [Joined]) -> Mention {
   Mention(slot, party, subject, slot.ends_series.map(index => joined[index]))
 }
 
+fn marks_of(series: Series, joined: Joined, pieces: [Piece], mentions: [Mention]) -> JoinedMarks {
+  claim if joined.has_others == series.has_others { are_marks_of(result, series, pieces, mentions) }
+  claim identical(result.whole.party, joined.party)
+
+  :mention(first) = pieces[series.first] else panic("a series begins with a mention")
+  JoinedMarks(first, mentions[first..first + series.roles.size], joined)
+}
+
 // Returns the sentence for the viewer who has this id, or with none, for a bystander.
 pub fn Event.text_for(self, viewer: Str?) -> Text {
+  claim result
+    == if any joined in @series { rules.are_one_mark(joined.marks, viewer) } {
+      @merged_for(viewer).mark_by_mark(viewer)
+    } else {
+      @mark_by_mark(viewer)
+    }
+
+  if @series.any(joined => joined.are_merged_for(viewer)) {
+    return @merged_for(viewer).mark_by_mark(viewer)
+  }
+
+  @mark_by_mark(viewer)
+}
+
+// Returns the event as if its author had written one mark for each series that this viewer needs to
+// be told as one.
+fn Event.merged_for(self, viewer: Str?) -> Event {
+  spec fates = Merger(@mentions.size, @series, viewer).fates
+  claim merging.are_mentions_after(result.mentions, fates, @mentions, @series)
+  claim result.pieces.size == @pieces.size and identical(result.values, @values)
+  claim every at, piece in result.pieces {
+    merging.is_piece_after(piece, at, fates, @pieces, @series)
+  }
+
+  merger = Merger(@mentions.size, @series, viewer)
+  Event {
+    pieces: merger.pieces(@pieces, @series),
+    mentions: merger.mentions(@mentions, @series),
+    series: [],
+    values: @values,
+  }
+}
+
+// Tells each mark by itself, whatever series it's in.
+fn Event.mark_by_mark(self, viewer: Str?) -> Text {
   // It's the pieces in order, and nothing else.
   claim result == told(@pieces, @values, @phrases_for(viewer))
 
@@ -79,7 +140,7 @@ pub fn Event.text_for(self, viewer: Str?) -> Text {
       :value(name) => text.add(@values.get(name) else panic("an event has all of its values"))
       :mention(slot) => text.add(phrases[slot].text)
       :verb(verb, :slot(slot)) => text.add(verb.form_for(phrases[slot].number))
-      :verb(verb, :series) => text.add(verb.plural)
+      :verb(verb, :series(_)) => text.add(verb.plural)
       :nothing => {}
     }
   }
@@ -156,6 +217,31 @@ spec fn is_filled(
 
 spec fn is_joined(joined: Joined, series: Series, cast: [(Str, Participant)]) -> Bool {
   joined.has_others == series.has_others and is_cast_as(joined.party, series.roles, cast)
+}
+
+// Whether these are a series' mentions, and the one mark for them is like the first.
+spec fn are_marks_of(
+  joined: JoinedMarks,
+  series: Series,
+  pieces: [Piece],
+  mentions: [Mention],
+) -> Bool {
+  end = joined.first + series.roles.size
+  first = mentions.get(joined.first) else return false
+  last = joined.marks.last() else return false
+  pieces.get(series.first) == :mention(joined.first)
+    and end <= mentions.size
+    and identical(joined.marks, mentions[joined.first..end])
+    and joined.has_others == series.has_others
+    and joined.whole.form == first.form
+    and joined.whole.is_capital == first.is_capital
+    and joined.whole.recent_from == first.recent_from
+    and identical(joined.whole.subject, first.subject)
+    and if series.has_others {
+      identical(joined.whole.joined, last.joined)
+    } else {
+      joined.whole.joined is none
+    }
 }
 
 spec fn are_joined(joined: [Joined], series: [Series], cast: [(Str, Participant)]) -> Bool {

@@ -34,7 +34,7 @@ pub fn Mention.new(
   take joined: Joined?,
 ) -> Mention {
   form = slot.mark.form
-  holds_subject = form is :object and subject is some(part) and party.ids.has_all(part.ids)
+  holds_subject = is_object_holding(form, party, subject)
   Mention {
     party,
     form,
@@ -44,6 +44,20 @@ pub fn Mention.new(
     recent_from: slot.recent_from,
     holds_subject,
   }
+}
+
+// Returns this mention as it would be if its role held another party.
+pub fn Mention.widened(self, take party: Frozen<Party>, take joined: Joined?) -> Mention {
+  holds_subject = is_object_holding(@form, party, @subject)
+  Mention { ..self, party, joined, holds_subject }
+}
+
+pub fn Mention.with_recent_from(self, recent_from: Size) -> Mention {
+  Mention { ..self, recent_from }
+}
+
+fn is_object_holding(form: Form, party: Party, subject: Frozen<Party>?) -> Bool {
+  form is :object and subject is some(part) and party.ids.has_all(part.ids)
 }
 
 pub fn Mention.choose(self, recent: [Mention], viewer: Str?) -> Choice {

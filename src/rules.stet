@@ -91,6 +91,17 @@ pub spec fn is_reflexive(mention: Mention) -> Bool {
   mention.form is :object and mention.subject is some(subject) and subject.ids == mention.party.ids
 }
 
+// Whether the marks of a series have to be told to this viewer as one mark.
+pub spec fn are_one_mark(marks: [Mention], viewer: Str?) -> Bool {
+  share_someone(marks) or marks.count(mark => has_viewer(mark.party, viewer)) >= 2
+}
+
+pub spec fn share_someone(marks: [Mention]) -> Bool {
+  any at, mark in marks {
+    any earlier in marks[..at] { earlier.party.ids.has_any(mark.party.ids) }
+  }
+}
+
 // Whether the viewer could tell who a pronoun meant.
 pub spec fn is_clear(mention: Mention, recent: [Mention], viewer: Str?) -> Bool {
   meant = mention.party

@@ -89,7 +89,10 @@ pub spec fn is_subject(subject: Subject?, clause: Opener?) -> Bool {
 
 pub spec fn is_agreement(agreement: Agreement?, clause: Opener?) -> Bool {
   some(Opener { step, slot: some(printed) }) = clause else return agreement is none
-  if step.token is :mention(_) and step.place is not :alone { return agreement is some(:series) }
+  if step.token is :mention(_) and step.place is not :alone {
+    return agreement is some(:series(first)) and first == printed
+  }
+
   agreement is some(:slot(slot)) and slot == printed
 }
 

@@ -20,8 +20,8 @@ pub data Slot {
 // A series is given by its index.
 pub type Subject = role(Text) | series(Size)
 
-// A verb agrees with the slot that has this index, or else with a series, which is plural.
-pub type Agreement = slot(Size) | series
+// A verb agrees with the slot that has this index, or else with the series that begins there.
+pub type Agreement = slot(Size) | series(Size)
 
 // A mention's Size is the index of its slot. A mark that begins or ends a clause prints nothing.
 pub type Piece = text(Text) | mention(Size) | verb(Verb, Agreement) | value(Text) | nothing
@@ -153,7 +153,8 @@ fn Builder.add_slot(edit self, mark: RoleMark, step: Step) -> Size {
   if mark.form is :subject {
     match step.place {
       :alone => @clauses.push(Clause { subject: :role(mark.role), agreement: :slot(slot) })
-      :first_in(series) => @clauses.push(Clause { subject: :series(series), agreement: :series })
+      :first_in(series) =>
+        @clauses.push(Clause { subject: :series(series), agreement: :series(slot) })
       :later => {}
     }
   }
@@ -182,7 +183,7 @@ fn next_subject(steps: [Step], first_slot: Size) -> Agreement? {
 
     if step.token is :mention(mark) {
       if mark.form is :subject {
-        return if step.place is :alone { :slot(slot) } else { :series }
+        return if step.place is :alone { :slot(slot) } else { :series(slot) }
       }
 
       slot += 1
