@@ -113,7 +113,7 @@ test "an object is reflexive when it's all of the joined subjects" {
     == "Dana and Mia and Sam add themselves."
   expect tell(source, none, [dana], [sam], [dana]) == "Dana and Sam add her."
   expect tell(`{c:They} [add] {a:them} and {b:them}.`, none, [dana], [sam], [dana, sam])
-    == "Dana and Sam add her and him."
+    == "Dana and Sam add themselves."
   expect tell(`{a:They} and the admins [add] {a:them}.`, none, [dana])
     == "Dana and the admins add her."
 }

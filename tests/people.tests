@@ -14,17 +14,19 @@ pub const team = Participant.group("team", "the team", Pronouns.they(), :singula
 pub const admins =
   Participant.group("admins", "the admins", Pronouns.they(), :plural, ["sam"]).as_description()
 
-// Tells a sentence whose roles are a, b and c.
+// Tells a sentence whose roles are a, b, c and d.
 pub fn tell(
   source: Str,
   viewer: Str?,
   a: [Participant],
   b: [Participant] = [],
   c: [Participant] = [],
+  d: [Participant] = [],
 ) -> Text {
   var cast = List<(Str, Participant)>()
   for participant in a { cast.push(("a", participant)) }
   for participant in b { cast.push(("b", participant)) }
   for participant in c { cast.push(("c", participant)) }
+  for participant in d { cast.push(("d", participant)) }
   Event(Template.parse(source), cast).text_for(viewer)
 }
