@@ -93,7 +93,7 @@ fn marks_of(series: Series, joined: Joined, pieces: [Piece], mentions: [Mention]
 // Returns the sentence for the viewer who has this id, or with none, for a bystander.
 pub fn Event.text_for(self, viewer: Str?) -> Text {
   claim result
-    == if any joined in @series { rules.are_one_mark(joined.marks, viewer) } {
+    == if any joined in @series { rules.are_one_mark(joined, viewer) } {
       @merged_for(viewer).mark_by_mark(viewer)
     } else {
       @mark_by_mark(viewer)
@@ -154,6 +154,9 @@ fn Event.phrases_for(self, viewer: Str?) -> List<Phrase> {
     rules.is_right(result[slot], mention, @mentions[mention.recent_from..slot], viewer)
   }
 
+  // Whatever the rules say, an object that includes its subject shows it by a reflexive.
+  claim every slot, mention in @mentions { rules.shows_subject(result[slot], mention, viewer) }
+
   // Whatever the rules say, nobody but the viewer gets a pronoun before they've been named.
   claim every slot, mention in @mentions {
     every participant in mention.party.participants {
@@ -176,6 +179,7 @@ fn Event.phrase_at(self, slot: Size, viewer: Str?) -> Phrase {
     @mentions[@mentions[slot].recent_from..slot],
     viewer,
   )
+  claim rules.shows_subject(result, @mentions[slot], viewer)
 
   mention = @mentions[slot]
   wording.phrase(mention, mention.choose(@mentions[mention.recent_from..slot], viewer), viewer)

@@ -150,6 +150,8 @@ fn Mention.is_rival(self, other: Party, viewer: Str?) -> Bool {
 
 // Returns the subject if it's all or part of this object, as in "Dana added herself and Sam".
 pub fn Mention.reflexive_part(self, viewer: Str?) -> Frozen<Party>? {
+  claim identical(result, if rules.includes_subject(self, viewer) { @subject } else { none })
+
   subject = try @subject
   is_own_group = @form is :object and subject.is_only(viewer) and @party.includes(viewer)
   if @holds_subject or is_own_group { subject } else { none }

@@ -46,7 +46,7 @@ fn has_repeat(marks: [Mention]) -> Bool {
 }
 
 pub fn JoinedMarks.are_merged_for(self, viewer: Str?) -> Bool {
-  claim result == rules.are_one_mark(@marks, viewer)
+  claim result == rules.are_one_mark(self, viewer)
 
   @is_always_merged or @marks.count(mark => mark.party.includes(viewer)) > 1
 }
@@ -127,8 +127,7 @@ spec fn is_fate(fate: Fate, slot: Int, series: [JoinedMarks], viewer: Str?) -> B
 }
 
 spec fn merges(joined: JoinedMarks, slot: Int, viewer: Str?) -> Bool {
-  joined.first <= slot < joined.first + joined.marks.size
-    and rules.are_one_mark(joined.marks, viewer)
+  joined.first <= slot < joined.first + joined.marks.size and rules.are_one_mark(joined, viewer)
 }
 
 spec fn told_count(fates: [Fate]) -> Int { fates.count(fate => fate is not :dropped) }

@@ -3,6 +3,7 @@
 import unicode
 import ./grammar { Form, Number, capitalize }
 import ./mention { Mention }
+import ./merging { JoinedMarks }
 import ./participant { Participant }
 import ./party { Party }
 import ./pronouns { Pronouns, plural_they }
@@ -16,19 +17,23 @@ pub spec fn is_right(phrase: Phrase, mention: Mention, recent: [Mention], viewer
 }
 
 pub spec fn is_reflexive_for(phrase: Phrase, mention: Mention, viewer: Str?) -> Bool {
-  if has_viewer(mention.party, viewer) {
-    is_alone =
-      mention.party.participants is [only] and viewer == only.id and only.number is :singular
-    return is_word(
-      phrase,
-      if is_alone { "yourself" } else { "yourselves" },
-      :plural,
-      mention.is_capital,
-    )
-  }
+  party = mention.party
+  number = if has_viewer(party, viewer) { Number.plural } else { third_person(party).verb_number }
+  is_word(phrase, reflexive(party, viewer), number, mention.is_capital)
+}
 
-  pronouns = third_person(mention.party)
-  is_word(phrase, pronouns.reflexive, pronouns.verb_number, mention.is_capital)
+pub spec fn reflexive(party: Party, viewer: Str?) -> Text {
+  if not has_viewer(party, viewer) { return third_person(party).reflexive }
+  is_alone = party.participants is [only] and viewer == only.id and only.number is :singular
+  if is_alone { "yourself" } else { "yourselves" }
+}
+
+// Whether an object that includes its subject begins with that subject's reflexive. This leaves out
+// one that takes a capital.
+pub spec fn shows_subject(phrase: Phrase, mention: Mention, viewer: Str?) -> Bool {
+  if includes_subject(mention, viewer) and not is_reflexive(mention) and not mention.is_capital {
+    mention.subject is some(subject) and phrase.text.starts_with(reflexive(subject, viewer))
+  }
 }
 
 // A pronoun brings its own number, whatever the number of the name that it stands for.
@@ -91,9 +96,27 @@ pub spec fn is_reflexive(mention: Mention) -> Bool {
   mention.form is :object and mention.subject is some(subject) and subject.ids == mention.party.ids
 }
 
+pub spec fn holds_subject(mention: Mention) -> Bool {
+  mention.form is :object
+    and mention.subject is some(subject)
+    and mention.party.ids.has_all(subject.ids)
+}
+
+// A group only stands for a member who's the viewer, and is the subject alone.
+pub spec fn includes_subject(mention: Mention, viewer: Str?) -> Bool {
+  holds_subject(mention)
+    or (mention.form is :object
+      and mention.subject is some(subject)
+      and subject.participants is [only]
+      and viewer == only.id
+      and has_viewer(mention.party, viewer))
+}
+
 // Whether the marks of a series have to be told to this viewer as one mark.
-pub spec fn are_one_mark(marks: [Mention], viewer: Str?) -> Bool {
-  share_someone(marks) or marks.count(mark => has_viewer(mark.party, viewer)) >= 2
+pub spec fn are_one_mark(joined: JoinedMarks, viewer: Str?) -> Bool {
+  share_someone(joined.marks)
+    or joined.marks.count(mark => has_viewer(mark.party, viewer)) >= 2
+    or (holds_subject(joined.whole) and every mark in joined.marks { not holds_subject(mark) })
 }
 
 pub spec fn share_someone(marks: [Mention]) -> Bool {
@@ -106,6 +129,9 @@ pub spec fn share_someone(marks: [Mention]) -> Bool {
 pub spec fn is_clear(mention: Mention, recent: [Mention], viewer: Str?) -> Bool {
   meant = mention.party
   if meant.participants is [only] and viewer == only.id { return true }
+
+  // "She adds them" reads as if she added other people.
+  if includes_subject(mention, viewer) { return false }
   is_known(meant, recent) and every earlier in recent { not is_confusing(earlier, mention, viewer) }
 }
 

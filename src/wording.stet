@@ -16,6 +16,8 @@ pub fn phrase(mention: Mention, choice: Choice, viewer: Str?) -> Phrase {
     rules.is_name_for(result, mention, viewer)
   }
 
+  claim if choice is :name { rules.shows_subject(result, mention, viewer) }
+
   pronouns = mention.party.pronouns_for(viewer)
   word = match choice {
     :name => return named_phrase(mention, viewer)
@@ -33,6 +35,7 @@ fn with_case(text: Str, is_capital: Bool) -> Text {
 // Lists the party, with any pronouns first, as in "herself, you and Sam".
 fn named_phrase(mention: Mention, viewer: Str?) -> Phrase {
   claim if not rules.is_reflexive(mention) { rules.is_name_for(result, mention, viewer) }
+  claim rules.shows_subject(result, mention, viewer)
 
   has_viewer = mention.party.includes(viewer)
   subject = mention.reflexive_part(viewer)
@@ -55,6 +58,8 @@ fn named_phrase(mention: Mention, viewer: Str?) -> Phrase {
       items[0].bytes == rules.as_printed(first.name) + ending(first, mention.form).bytes
         and can_take_capital == first.is_description
     }
+
+    invariant if subject is some(part) { items.first() == rules.reflexive(part, viewer) }
 
     if viewer == participant.id or (subject is some(part) and part.ids.has(participant.id)) {
       continue
@@ -90,6 +95,20 @@ fn ending(participant: Participant, form: Form) -> Str {
 }
 
 fn join_with_and(items: [Text]) -> Text {
-  if items.size <= 2 { return items.join(" and ") }
-  "{items[..items.size - 1].join(", ")} and {items[items.size - 1]}"
+  claim if items.first() is some(first) { result.starts_with(first) }
+  claim if items is [only] { result == only }
+
+  var text = ""
+  for at, item in items {
+    invariant if at == 0 { text.is_empty() } else { text.starts_with(items[0]) }
+    invariant if at == 1 { text == items[0] }
+
+    if at > 0 {
+      text.add(if at == items.size - 1 { " and " } else { ", " })
+    }
+
+    text.add(item)
+  }
+
+  text
 }

@@ -95,6 +95,30 @@ test "joined marks tell each of their people exactly once" (a: Picks, b: Picks, 
   }
 }
 
+test "objects have one reflexive if they include the whole subject, and otherwise none" (
+  a: Picks,
+  b: Picks,
+  c: Picks,
+) {
+  before = each("", `{a:They} met. `, `{a:They} and {b:they} met. `)
+  clause = each(`{c:They} [add] `, `{>c}To add `)
+  (objects, people) = each(
+    (`{a:them}`, a.participants()),
+    (`{a:them} and {b:them}`, a.participants() + b.participants()),
+  )
+
+  subject = c.participants()
+  for viewer in ["sam", "zoe"] {
+    text = tell(before + clause + objects, viewer, a.participants(), b.participants(), subject)
+    is_own_group = viewer == "sam"
+      and subject.all(who => who == sam)
+      and people.any(who => who.id is "team" | "admins")
+
+    is_included = is_own_group or subject.all(who => people.has(who))
+    expect (text, text.count("sel")) == (text, if is_included { 1 } else { 0 })
+  }
+}
+
 test "a refusal of any text points at a bracket" (source: Text) {
   _ = Template.parse(source) catch error {
     expect `{}[]`.has(source[error.at])

@@ -44,6 +44,11 @@ fn each_once(people: Role) -> Role {
   role
 }
 
+// Whether the roles hold all of a subject between them, though no one of them does.
+fn split(roles: [Role], subject: Role) -> Bool {
+  has_all(roles.flat_map(role => role), subject) and not roles.any(role => has_all(role, subject))
+}
+
 // Everyone in a noun, or nobody if the noun has others who aren't known.
 fn known_people(noun: Noun) -> Role {
   if noun.others is :nobody { noun.roles.flat_map(role => role) } else { [] }
@@ -96,7 +101,7 @@ fn Model.own_part(self, role: Role, subject: Role) -> Role {
 
 fn Model.refer_to(self, role: Role, case: Case, own: Role, is_capital: Bool) -> Text {
   word = @words(role)[Int(case)]
-  if not is_same(role, own) and (@is_viewer(role) or @is_clear(role, word)) {
+  if own.is_empty() and (@is_viewer(role) or @is_clear(role, word)) {
     return if is_capital { capital(word) } else { word }
   }
 
@@ -151,7 +156,7 @@ fn Model.overlap(self, roles: [Role]) -> Bool {
 }
 
 fn Model.noun(edit self, noun: Noun, case: Case, subject: Role, is_capital: Bool = false) -> Told {
-  is_one_mark = @overlap(noun.roles)
+  is_one_mark = @overlap(noun.roles) or (case is :them and split(noun.roles, subject))
   var parts = List<Told>()
   if is_one_mark {
     text = @mention(each_once(noun.roles.flat_map(role => role)), case, subject, is_capital)
