@@ -5,16 +5,14 @@
 - **Is a reflexive held back when someone else shares it?** Two rules of the spec meet in "Mia said Dana added herself". The reflexive wins, since it can only mean the subject.
 - **Do the viewer's own pronouns count as shared?** Taken as no, since the viewer is only ever "you". Mia reads "Dana sent you her folder".
 - **What does a member of a mentioned group read?** Taken as "you and the rest of the design team", and then a plural "you".
-- **Are joined objects reflexive if together they're the subject?** Taken as no, since "themselves" would drop the author's "and". With Dana and Sam in c, `{c:They} [add] {a:them} and {b:them}` reads "Dana and Sam add her and him". Dana reads "You and Sam add you and him". One role for both objects gives "themselves". The alternative is "herself and himself".
-- **May an object that includes the subject be a pronoun?** Taken as yes, if it's clear: "Dana and Sam met. She adds them", and after `{>role}`, "To amuse you, you sang". The alternative is always "herself and Sam".
 - **Should markup that the package may misread be refused?** Taken as no, since the same marks can be right. `{a:They} (owner) and {b:they} [agree]` reads "Dana (owner) and Sam agrees", but `{a:They} left and {b:they} [agree]` needs that singular. README.md lists such cases, with what to write.
 
 ## Rules that must always hold
 1. I'm always "you", never my name or "she", even when I'm only mentioned as one of a group. Nobody else is "you", or passes for me by having a form of "you" as their name.
 2. I never have to guess who "she", "he", "it" or "they" is: that participant has been named, and no other that was recently mentioned goes by that word.
-3. A name isn't repeated where a pronoun would be clear.
+3. A name isn't repeated where a pronoun would be clear, unless rule 5 needs an object spelled out.
 4. A verb agrees with the word that I see: "you share", "Alex shares", "they share".
-5. An object is reflexive when it's the subject of its clause, and only then.
+5. An object, or joined objects, that include the whole subject of their clause always show it by a reflexive. No other object has one.
 6. The author's words and the caller's names reach me as they were written, apart from the commas, "and" or "&" between marks that are told as one. A mistake in the markup or the cast is refused, and never printed.
 7. Joined marks never tell me the same participant twice, or say "you" twice.
 
@@ -26,11 +24,13 @@
 - Mentioning a list such as "Dana and Sam" mentions each of them too. Mentioning a group doesn't mention its members.
 - A reflexive isn't enough to earn a later pronoun: "After adding herself, Dana left".
 - A series counts as mentioned from its last mark on, so "Alex and their team" keeps its pronoun. One that ends in unmarked words is never a reflexive's subject.
-- If any two marks of a series overlap, all of its marks are told as one. Any other series keeps its order and its joining words.
+- If any two marks of a series overlap, all of its marks are told as one.
 - The words after the last of those marks stay as written, comma and all: "Dana, and the admins were told". The "her" of "Dana and her team" isn't one of the marks.
 - After `{>role}`, a verb whose role's mark was told as one with others agrees with the words for them all: "Dana and Sam, who own it". A reflexive there still goes by that role alone.
 - Between two subjects, ", and" begins a new clause, unless it ends a list with commas.
 - A group that includes the viewer is spelled out again if the viewer, or another of their groups, was recently mentioned.
+- An object that holds its subject and others is spelled out, reflexive first, even where a pronoun would be clear: "Dana and Sam met. She adds herself and Sam".
+- A group includes a subject who's its member only for that member, and only if they're the subject alone: "You add yourself and the rest of the team". Others read "Dana adds the team", or "them".
 - A group's members are viewers' ids, so groups don't nest. The list may be partial, so a group of one still reads "you and the rest of".
 - In a list, a reflexive comes first, then "you", then names in the order given, with no comma before "and".
 - One person who goes by "they" is "themself". A group or a plural is "themselves".

@@ -33,7 +33,7 @@ Write the sentence as if each participant were "they".
 | Mark | What it is |
 |-|-|
 | `{role:they}` | A subject: you, Dana, she |
-| `{role:them}` | An object: you, Dana, her. If it's also the subject: yourself, herself |
+| `{role:them}` | An object: you, Dana, her. If it's also the subject: yourself, herself. If it's the subject and others: herself and Sam |
 | `{role:their}`, `{role:theirs}` | A possessive: your, Dana's, her, and yours, Dana's, hers |
 | `{role:They}`, `{role:Their}`, … | The same, with a capital |
 | `[share]`, `[are]`, `[were]`, `[don't]` | A verb, which agrees with the latest subject. Past tenses and modals stay as they are |
@@ -53,6 +53,8 @@ A subject lasts until the next one, or the end of its sentence. The package does
 Marks of one form that are joined by "and" or "&", with any commas, are a series, which counts as a list in one role does. It takes a plural verb, it goes by "they", and `{a:They} and {b:they} [add] {c:them}` reads "Dana and Sam add themselves" if c is both of them. A series may also end in unmarked words, as in `{a:They} and the admins` or `{a:them} and {a:their} team`.
 
 Nobody is told twice in a series. If its marks overlap, they're told as one mark would be whose role held all of their people, with the first mark's form and capital, and the words between them go. So with Dana in both roles, `{a:They} and {b:they} [were] told` reads "Dana was told". Marks overlap for everyone if a participant is in two of them, and for one viewer if two of them include that viewer: with her team in b, Dana reads "You and the rest of the team were told". Unmarked words that end the series stay, and still make it plural.
+
+Joined objects are told as one mark too if they hold all of their subject between them, and no one of them does. With Dana in a, Sam in b and both in c, `{c:They} [add] {a:them} and {b:them}` reads "Dana and Sam add themselves". Every other series keeps its order and its joining words.
 
 These cases need care, since the package can't see that they've gone wrong:
 
@@ -95,10 +97,11 @@ The proofs start once the markup has been split into marks, and its sentence end
 - Of a value that's given twice, the last counts.
 
 **`text_for`**
-- A series is told as that one mark exactly when its marks overlap for the viewer. Its later marks go, with the text just before each, and a verb that agreed with any of them agrees with the one mark. The rules below are about the mentions that are left.
+- A series is told as that one mark exactly when its marks overlap for the viewer, or are objects that hold their subject only between them. Its later marks go, with the text just before each, and a verb that agreed with any of them agrees with the one mark. The rules below are about the mentions that are left.
 - It returns the rest of the author's text, the values, the mentions and the verbs, in order, and nothing else.
 - A mention of the viewer alone is always a form of "you", and so is a pronoun for a group or list that includes them. Any other pronoun is the participant's own, or "they" for a list.
-- An object's mark is replaced by a reflexive exactly when it's the same people as the subject of its clause. Joined objects are judged one by one.
+- An object's mark is replaced by a reflexive exactly when it's the same people as the subject of its clause.
+- An object that holds all of its subject and others too is never a pronoun, and nor is a group of the viewer's when the viewer alone is the subject. It begins with the subject's reflexive, which is only tested if the mark has a capital.
 - Any other mention is a pronoun exactly when that's clear. That takes a recent mention of each of its people, other than by a reflexive, and for a list, a mention of them together. No other recent participant, list or series may go by the word, in any of its forms, and those who are "you" don't count. A group is only a bare "you" if nothing else that's recent includes the viewer.
 - Apart from reflexives, nobody but the viewer gets a pronoun before a mention that names them.
 - A lone third party's name is printed as it was given, with `'s` or `'` for a possessive. It's between quotes exactly when it's a form of "you". This leaves out a description that takes a capital.
@@ -108,9 +111,9 @@ The proofs start once the markup has been split into marks, and its sentence end
 - Splitting the markup into marks, refusing a malformed one, and where a `MarkupError` points.
 - Finding sentence ends and series, and working out a verb's two forms. These go by spelling, so they can be wrong for text that the tests don't have.
 - Which casts are accepted and which are refused. That includes refusing a pronoun that's a form of "you", on which it depends that nobody else gets "you" as a pronoun.
-- The words of a list or a group that's spelled out: its names, their order and their quotes, that none is there twice, the "you" in "you and the rest of the team", leaving out the viewer's own name, and the reflexive in "herself and Sam".
+- The words of a list or a group that's spelled out: its names, their order and their quotes, that none is there twice, the "you" in "you and the rest of the team", and leaving out the viewer's own name, or the subject's after "herself and".
 - Making a letter a capital, the words in the usual sets of pronouns, and that a participant keeps the name, number and pronouns that it was given, less any spaces around the pronouns, or its members after `as_description`.
 
-Besides examples, generated stories are compared with a plain model for every viewer. They have lists, series, inner clauses, questions, capitals and custom pronouns. Generated markup is checked never to name the viewer, and generated series to tell each of their people exactly once.
+Besides examples, generated stories are compared with a plain model for every viewer. They have lists, series, inner clauses, questions, capitals and custom pronouns. Generated markup is checked never to name the viewer, and generated series to tell each of their people exactly once. Generated objects have a reflexive exactly when they include their subject.
 
 The indexes that tie an event's parts together are checked at run time, so the proofs are about calls that return.

@@ -17,7 +17,7 @@ pub type Mention {
   // The index of the earliest mention that's still recent.
   pub readonly recent_from: Size,
   // This is worked out once, since it takes as long as the subject is large.
-  holds_subject: Bool,
+  pub readonly holds_subject: Bool,
 }
   claim @holds_subject
     == (@form is :object and @subject is some(subject) and @party.ids.has_all(subject.ids))
@@ -64,6 +64,11 @@ pub fn Mention.choose(self, recent: [Mention], viewer: Str?) -> Choice {
   // An object is reflexive when it's the subject of its clause, and only then.
   claim (result is :reflexive) == rules.is_reflexive(self)
 
+  // A pronoun never hides the subject inside an object.
+  claim if rules.includes_subject(self, viewer) { result is not :pronoun } by {
+    if @subject is some(subject) { prove subject.ids.has(subject.participants[0].id) }
+  }
+
   // The viewer is never named.
   claim if @party.participants is [only] and viewer == only.id { result is not :name }
 
@@ -86,6 +91,7 @@ pub fn Mention.choose(self, recent: [Mention], viewer: Str?) -> Choice {
   }
 
   if @party.is_only(viewer) { return :pronoun }
+  if @reflexive_part(viewer) is not none { return :name }
   is_clear = @has_antecedent(recent) and not recent.any(earlier => @has_rival_in(earlier, viewer))
   if is_clear { :pronoun } else { :name }
 }

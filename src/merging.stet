@@ -1,4 +1,5 @@
-// Tells the marks of a series as one mark, for a viewer who'd otherwise be told of someone twice.
+// Tells the marks of a series as one mark, where they'd otherwise tell someone twice, or split the
+// subject of their clause so that none of them is reflexive.
 import ./mention { Joined, Mention }
 import ./rules
 import ./template { Piece }
@@ -13,18 +14,20 @@ pub type JoinedMarks {
   pub readonly has_others: Bool,
   // This is worked out once, since it takes as long as the marks are large.
   is_always_merged: Bool,
-}
-  claim @is_always_merged == rules.share_someone(@marks)
+} where marks.size > 0
+  claim @is_always_merged == (rules.share_someone(@marks) or rules.split_subject(@marks, @whole))
 
 pub fn JoinedMarks.new(first: Size, marks: [Mention], joined: Joined) -> JoinedMarks {
   // One mark is only a series if unmarked words are joined to it.
   ends = if joined.has_others { marks[marks.size - 1].joined } else { none }
+  whole = marks[0].widened(joined.party, ends)
+  splits_subject = whole.holds_subject and not marks.any(mark => mark.holds_subject)
   JoinedMarks {
     first,
     marks,
-    whole: marks[0].widened(joined.party, ends),
+    whole,
     has_others: joined.has_others,
-    is_always_merged: has_repeat(marks),
+    is_always_merged: splits_subject or has_repeat(marks),
   }
 }
 

@@ -116,7 +116,11 @@ pub spec fn includes_subject(mention: Mention, viewer: Str?) -> Bool {
 pub spec fn are_one_mark(joined: JoinedMarks, viewer: Str?) -> Bool {
   share_someone(joined.marks)
     or joined.marks.count(mark => has_viewer(mark.party, viewer)) >= 2
-    or (holds_subject(joined.whole) and every mark in joined.marks { not holds_subject(mark) })
+    or split_subject(joined.marks, joined.whole)
+}
+
+pub spec fn split_subject(marks: [Mention], whole: Mention) -> Bool {
+  holds_subject(whole) and every mark in marks { not holds_subject(mark) }
 }
 
 pub spec fn share_someone(marks: [Mention]) -> Bool {
