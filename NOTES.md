@@ -1,11 +1,7 @@
 # Notes
 
 ## Open questions
-- **How long ago is "recently"?** Taken as earlier in this sentence, or in the sentence before. Nothing carries over from one event to the next, since a feed can be read in any order.
-- **Is a reflexive held back when someone else shares it?** Two rules of the spec meet in "Mia said Dana added herself". The reflexive wins, since it can only mean the subject.
-- **Do the viewer's own pronouns count as shared?** Taken as no, since the viewer is only ever "you". Mia reads "Dana sent you her folder".
-- **What does a member of a mentioned group read?** Taken as "you and the rest of the design team", and then a plural "you".
-- **Should markup that the package may misread be refused?** Taken as no, since the same marks can be right. `{a:They} (owner) and {b:they} [agree]` reads "Dana (owner) and Sam agrees", but `{a:They} left and {b:they} [agree]` needs that singular. README.md lists such cases, with what to write.
+- **Should marks that aren't a series be told as one when they overlap?** Taken as no, since finding more of them would change other sentences' pronouns. With Dana in both roles, she reads `Ask {a:them}, {b:them} and the admins` as "Ask you, you and the admins", since unmarked words only end a series of objects after a possessive. The possessives of `{c:They} and {a:their} and {b:their} teams` aren't one either. README.md says what to write. The alternative is to count both as series.
 
 ## Rules that must always hold
 1. I'm always "you", never my name or "she", even when I'm only mentioned as one of a group. Nobody else is "you", or passes for me by having a form of "you" as their name.
@@ -17,6 +13,11 @@
 7. Joined marks never tell me the same participant twice, or say "you" twice.
 
 ## Other rules
+- A mention is recent for the rest of its sentence, and for the next. Nothing carries over from one event to the next, since a feed can be read in any order.
+- A reflexive is used even when someone else shares it, since it can only mean the subject: "Mia said Dana added herself".
+- The viewer's own pronouns don't count as shared, since the viewer is only ever "you". Mia reads "Dana sent you her folder".
+- A member of a mentioned group reads "you and the rest of the design team", and then a plural "you".
+- Markup that the package may misread is accepted, since the same marks can be right. `{a:They} (owner) and {b:they} [agree]` reads "Dana (owner) and Sam agrees", but `{a:They} left and {b:they} [agree]` needs that singular.
 - A sentence ends at `.`, `!` or `?` and a space in the author's text, unless a small letter follows, as it does in `{a:their}`. Closing brackets and quotes may come between. Initials such as "J.", "U.S." and "p.m.", and common abbreviations such as "Dr.", only end one before a mark with a capital. Names, values and a no-break space never end one.
 - Pronouns are shared word by word. Singular and plural "they" clash, and ze/hir and ze/zir clash only in "ze". Case is ignored, and spaces around a pronoun are dropped.
 - A cast is refused if anyone's pronouns have a form of "you".

@@ -63,7 +63,8 @@ These cases need care, since the package can't see that they've gone wrong:
 | A joined subject has unmarked words before its "and", or before one of its marks | Leave the verb unmarked, with `{>}` before it | `The admins and {a:they} {>}thank {a:them}` |
 | An "and" after a subject begins another clause | Put `{>}` next to it | `Where [are>] {a:they} and {>}why?` |
 | A verb belongs to an earlier subject | Go back with `{<}`. After `{>role}` it would agree with that role's latest object, which may be "them" | `{a:They} [say] {>}it hit {a:them}{<} and [need] help` |
-| Roles that could overlap aren't a series: their only "and" is before unmarked words and they aren't subjects, or they're possessives that end another series | Use one role for them all, or the reader may get "you, you and the admins" | `Ask {both:them} and the admins` |
+| Objects that could overlap have only commas between them, as in `{a:them}, {b:them} and the admins` | Use one role for them all. They aren't a series, so the reader may get "you, you and the admins" | `Ask {both:them} and the admins` |
+| Joined possessives that could overlap end another series, as in `{c:They} and {a:their} and {b:their} teams` | Use one role for them all, for the same reason | `{c:They} and {both:their} teams` |
 | A sentence ends in an initial or an abbreviation | Begin the next with `{>}`, unless it begins with a mark | `{a:They} left at 3 p.m. {>}Ask {a:them}` |
 | A capital, a digit or a value follows some other abbreviation | Make the space after it a no-break one | `approx. {count}` |
 

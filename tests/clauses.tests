@@ -123,6 +123,12 @@ test "one of an understood subject is named as an object, and so isn't named aga
     == "After adding Dana, she left."
 }
 
+test "one role tells someone once where overlapping marks wouldn't be a series" {
+  expect tell(`Ask {a:them} and the admins`, "dana", [dana, dana]) == "Ask you and the admins"
+  expect tell(`{b:They} and {a:their} teams [go]`, "dana", [dana, dana], [sam])
+    == "Sam and your teams go"
+}
+
 test "the cases that README.md says need care read well when they're written its way" {
   (source, expected) = each(
     (`The admins and {a:they} {>}thank {a:them}`, "The admins and Alex thank them"),
