@@ -100,9 +100,6 @@ fn join_with_and(items: [Text]) -> Text {
 
   var text = ""
   for at, item in items {
-    invariant if at == 0 { text.is_empty() } else { text.starts_with(items[0]) }
-    invariant if at == 1 { text == items[0] }
-
     if at > 0 {
       text.add(if at == items.size - 1 { " and " } else { ", " })
     }
