@@ -102,7 +102,7 @@ The proofs start once the markup has been split into marks, and its sentence end
 - It returns the rest of the author's text, the values, the mentions and the verbs, in order, and nothing else.
 - A mention of the viewer alone is always a form of "you", and so is a pronoun for a group or list that includes them. Any other pronoun is the participant's own, or "they" for a list.
 - An object's mark is replaced by a reflexive exactly when it's the same people as the subject of its clause.
-- An object that holds all of its subject and others too is never a pronoun, and nor is a group of the viewer's when the viewer alone is the subject. It begins with the subject's reflexive, which is only tested if the mark has a capital.
+- An object that holds all of its subject and others too is never a pronoun, and nor is a group of the viewer's when the viewer alone is the subject. It begins with the subject's reflexive. For a mark with a capital, that last part is only tested.
 - Any other mention is a pronoun exactly when that's clear. That takes a recent mention of each of its people, other than by a reflexive, and for a list, a mention of them together. No other recent participant, list or series may go by the word, in any of its forms, and those who are "you" don't count. A group is only a bare "you" if nothing else that's recent includes the viewer.
 - Apart from reflexives, nobody but the viewer gets a pronoun before a mention that names them.
 - A lone third party's name is printed as it was given, with `'s` or `'` for a possessive. It's between quotes exactly when it's a form of "you". This leaves out a description that takes a capital.
