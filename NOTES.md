@@ -1,16 +1,21 @@
 # Notes
 
 ## Open questions
-- **Should marks that aren't a series be told as one when they overlap?** Taken as no, since finding more of them would change other sentences' pronouns. With Dana in both roles, she reads `Ask {a:them}, {b:them} and the admins` as "Ask you, you and the admins", since unmarked words only end a series of objects after a possessive. The possessives of `{c:They} and {a:their} and {b:their} teams` aren't one either. README.md says what to write. The alternative is to count both as series.
+- **Does a "you" for a list keep its count recent?** Taken as yes, as it does the list's names, since a wrong "they" costs more than a repeated name: "You, Sam and 2 others met. You saw Alex. Alex is late". The alternative is that only a printed count is recent, which ends that "They are late".
+- **Does a list mention someone whom it counts, if they were named elsewhere?** Taken as no, since the reader can't tell that they're in it: "Dana and 4 others met James. They left. James stayed". The alternative is "He stayed".
+- **May someone who was only counted get a reflexive?** Rules 5 and 10 meet after `{>role}`, which can make them a subject without naming them. Rule 5 wins, as it does for anyone who isn't named yet: "Dana and 4 others met. After hurting himself, James left".
 
 ## Rules that must always hold
 1. I'm always "you", never my name or "she", even when I'm only mentioned as one of a group. Nobody else is "you", or passes for me by having a form of "you" as their name.
-2. I never have to guess who "she", "he", "it" or "they" is: that participant has been named, and no other that was recently mentioned goes by that word.
+2. I never have to guess who "she", "he", "it" or "they" is: that participant has been named, and no other that was recently mentioned goes by that word. A count goes by "they", so while it's recent, only its own list may be "they".
 3. A name isn't repeated where a pronoun would be clear, unless rule 5 needs an object spelled out.
 4. A verb agrees with the word that I see: "you share", "Alex shares", "they share".
 5. An object, or joined objects, that include the whole subject of their clause always show it by a reflexive. No other object has one.
-6. The author's words and the caller's names reach me as they were written, apart from the commas, "and" or "&" between marks that are told as one. A mistake in the markup or the cast is refused, and never printed.
+6. The author's words and the caller's names reach me as they were written, apart from names that are counted, and the commas, "and" or "&" between marks that are told as one. A mistake in the markup or the cast is refused, and never printed.
 7. Joined marks never tell me the same participant twice, or say "you" twice.
+8. If the caller listed me, or a group of mine, I'm never hidden in a count.
+9. A count is true: it and the rest of its list cover each of the list's people exactly once.
+10. I'm never given a pronoun for someone who was only counted. Their list can still be "they" or "you".
 
 ## Other rules
 - A mention is recent for the rest of its sentence, and for the next. Nothing carries over from one event to the next, since a feed can be read in any order.
@@ -22,20 +27,24 @@
 - Pronouns are shared word by word. Singular and plural "they" clash, and ze/hir and ze/zir clash only in "ze". Case is ignored, and spaces around a pronoun are dropped.
 - A cast is refused if anyone's pronouns have a form of "you".
 - A name that's quoted for being a form of "you" keeps its case and its spaces inside the quotes, even if it's a description. A possessive's ending follows the quote, and goes by the name: `"You"'s`, and for a plural, `"Yours"'`.
-- Mentioning a list such as "Dana and Sam" mentions each of them too. Mentioning a group doesn't mention its members.
+- Mentioning a list such as "Dana and Sam" mentions each of them too, apart from those whom it counts. Mentioning a group doesn't mention its members.
+- A pronoun or a reflexive for a list mentions those whom the list recently named, whatever order its own role has them in. A reflexive that comes before its list mentions those whom the list would name. A reflexive doesn't keep a count recent.
+- A list whose reflexive stands for counted people is spelled out at its next mention: "Dana and 4 others add themselves and you. You, Dana and 4 others leave".
 - A reflexive isn't enough to earn a later pronoun: "After adding herself, Dana left".
 - A series counts as mentioned from its last mark on, so "Alex and their team" keeps its pronoun. One that ends in unmarked words is never a reflexive's subject.
-- If any two marks of a series overlap, all of its marks are told as one.
-- The words after the last of those marks stay as written, comma and all: "Dana, and the admins were told". The "her" of "Dana and her team" isn't one of the marks.
+- If any two marks of a series overlap, all of its marks are told as one. So they are for a viewer if that one mark would have a count, even where it's then a pronoun.
+- Two or more objects are a series that ends in unmarked words if just a comma comes before the last of them, and "and" or "&" after it, with or without a comma. A value counts as unmarked words.
+- The words after the last of those marks stay as written, comma and all: "Dana, and the admins were told", and "Dana and 3 others and the admins". The "her" of "Dana and her team" isn't one of the marks.
 - After `{>role}`, a verb whose role's mark was told as one with others agrees with the words for them all: "Dana and Sam, who own it". A reflexive there still goes by that role alone.
 - Between two subjects, ", and" begins a new clause, unless it ends a list with commas.
 - A group that includes the viewer is spelled out again if the viewer, or another of their groups, was recently mentioned.
 - An object that holds its subject and others is spelled out, reflexive first, even where a pronoun would be clear: "Dana and Sam met. She adds herself and Sam".
 - A group includes a subject who's its member only for that member, and only if they're the subject alone: "You add yourself and the rest of the team". Others read "Dana adds the team", or "them".
 - A group's members are viewers' ids, so groups don't nest. The list may be partial, so a group of one still reads "you and the rest of".
-- In a list, a reflexive comes first, then "you", then names in the order given, with no comma before "and".
+- In a list, a reflexive comes first, then "you", then names in the order given, then any count, with no comma before "and".
 - One person who goes by "they" is "themself". A group or a plural is "themselves".
 - A plural name that ends in s takes `'`, and every other name takes `'s`, as in "James's".
 - A verb whose past is spelled like its present, such as `[put]` or `[read]`, is taken as the present. So are `[lay]` and `[ground]`, while `[found]`, `[saw]` and `[resent]` are taken as the past. A past tense needn't be marked, apart from `[were]`.
 - A verb that's given both of its forms is refused if either is blank or has a `>`.
 - Roles and values that a template doesn't use are allowed. If a value is given twice, the last one counts.
+- Only a role's last number of unlisted people is checked, and it's checked even if the template doesn't use the role.
