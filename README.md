@@ -50,7 +50,7 @@ A subject lasts until the next one, or the end of its sentence. The package does
 | `{>}` | No participant | `{a:They} said {>}a virus hit {a:them}` | Dana said a virus hit her |
 | `{<}` | The one before | `{a:They} [open] a file {b:they} [own]{<} and [edit] it` | You open a file Sam owns and edit it |
 
-Marks of one form that are joined by "and" or "&", with any commas, are a series, which counts as a list in one role does. It takes a plural verb, it goes by "they", and `{a:They} and {b:they} [add] {c:them}` reads "Dana and Sam add themselves" if c is both of them. A series may also end in unmarked words, as in `{a:They} and the admins` or `{a:them} and {a:their} team`.
+Marks of one form that are joined by "and" or "&", with any commas, are a series, which counts as a list in one role does. It takes a plural verb, it goes by "they", and `{a:They} and {b:they} [add] {c:them}` reads "Dana and Sam add themselves" if c is both of them. A series may also end in unmarked words, as in `{a:They} and the admins`, `{a:them} and {a:their} team` or `{a:them}, {b:them} and the admins`.
 
 Nobody is told twice in a series. If its marks overlap, they're told as one mark would be whose role held all of their people, with the first mark's form and capital, and the words between them go. So with Dana in both roles, `{a:They} and {b:they} [were] told` reads "Dana was told". Marks overlap for everyone if a participant is in two of them, and for one viewer if two of them include that viewer: with her team in b, Dana reads "You and the rest of the team were told". Unmarked words that end the series stay, and still make it plural.
 
@@ -63,8 +63,7 @@ These cases need care, since the package can't see that they've gone wrong:
 | A joined subject has unmarked words before its "and", or before one of its marks | Leave the verb unmarked, with `{>}` before it | `The admins and {a:they} {>}thank {a:them}` |
 | An "and" after a subject begins another clause | Put `{>}` next to it | `Where [are>] {a:they} and {>}why?` |
 | A verb belongs to an earlier subject | Go back with `{<}`. After `{>role}` it would agree with that role's latest object, which may be "them" | `{a:They} [say] {>}it hit {a:them}{<} and [need] help` |
-| Objects that could overlap have only commas between them, as in `{a:them}, {b:them} and the admins` | Use one role for them all. They aren't a series, so the reader may get "you, you and the admins" | `Ask {both:them} and the admins` |
-| Joined possessives that could overlap end another series, as in `{c:They} and {a:their} and {b:their} teams` | Use one role for them all, for the same reason | `{c:They} and {both:their} teams` |
+| Joined possessives end another series, as in `{c:They} and {a:their} and {b:their} teams`, or have only commas between them | Use one role for them all. They aren't a series, so they're never told as one, and the reader may get "your and your teams" | `{c:They} and {both:their} teams` |
 | A sentence ends in an initial or an abbreviation | Begin the next with `{>}`, unless it begins with a mark | `{a:They} left at 3 p.m. {>}Ask {a:them}` |
 | A capital, a digit or a value follows some other abbreviation | Make the space after it a no-break one | `approx. {count}` |
 

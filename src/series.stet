@@ -49,9 +49,12 @@ fn read_from(tokens: [Token], first: Size, form: Form) -> (Series?, Size) {
     if not link.has_and { break }
     if next is some(:verb(_) | :inverted_verb(_) | :begin_clause(_) | :end_clause) { break }
 
-    // Other words only add to a subject, since "Dana met Sam and the admins left" is two clauses.
+    // Other words only add to a subject, or to objects whose commas still need an "and", since
+    // "Dana met Sam and the admins left" is two clauses.
     is_owned = next is some(:mention(mark)) and mark.form is :possessive
-    if not (is_owned or form is :subject) { break }
+    has_words = link.has_more or next is some(:value(_))
+    ends_objects = form is :object and last > last_joined and has_words
+    if not (is_owned or form is :subject or ends_objects) { break }
 
     end = if is_owned { at + 1 } else { last }
     return (Series { roles: roles_in(tokens[first..at]), has_others: true, first, last: end }, end)

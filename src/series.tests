@@ -9,30 +9,39 @@ fn found_in(source: Str) -> Text {
 }
 
 test found_in {
-  `{a:They} and {b:they} see {c:them} & {d:them}` => "ab cd"
-  `{a:They}, {b:they} AND {c:they}`               => "abc"
-  `{a:They}, {b:they}, and {c:they}`              => "abc"
-  `{a:They} and {b:they} and {c:they}`            => "abc"
-  `{a:their} and {b:their} plan`                  => "ab"
-  `{a:them}, and {b:them}`                        => "ab"
-  `{a:they} and {b:they}, {c:they} said`          => "ab"
-  `{a:they} and {b:they}, and {c:they} said`      => "ab"
-  `{a:They} and the admins`                       => "a+"
-  `{a:They} and {title}`                          => "a+"
-  `{a:They}, {b:they}, and the admins`            => "ab+"
-  `{a:them} and {b:their} team`                   => "a+"
-  `{a:they}, {b:they}`                            => ""
-  `{a:they} {b:they}`                             => ""
-  `{a:they} or {b:they}`                          => ""
-  `{a:they}, and {b:they}`                        => ""
-  `{a:them} and {b:they}`                         => ""
-  `{a:them} and the admins`                       => ""
-  `{a:they} android`                              => ""
-  `{a:they} and [wave]`                           => ""
-  `{a:they} and [do>] {a:they}`                   => ""
-  `{a:them} and {b:theirs}`                       => ""
-  `{a:they} and {b:their} and {c:their} teams`    => "a+"
-  `{a:they}{>} and why`                           => ""
+  `{a:They} and {b:they} see {c:them} & {d:them}`  => "ab cd"
+  `{a:They}, {b:they} AND {c:they}`                => "abc"
+  `{a:They}, {b:they}, and {c:they}`               => "abc"
+  `{a:They} and {b:they} and {c:they}`             => "abc"
+  `{a:their} and {b:their} plan`                   => "ab"
+  `{a:them}, and {b:them}`                         => "ab"
+  `{a:they} and {b:they}, {c:they} said`           => "ab"
+  `{a:they} and {b:they}, and {c:they} said`       => "ab"
+  `{a:They} and the admins`                        => "a+"
+  `{a:They} and {title}`                           => "a+"
+  `{a:They}, {b:they}, and the admins`             => "ab+"
+  `{a:them} and {b:their} team`                    => "a+"
+  `{a:them}, {b:them} and the admins`              => "ab+"
+  `{a:them}, {b:them}, {c:them}, & the admins`     => "abc+"
+  `{a:them}, {b:them} and {title}`                 => "ab+"
+  `{a:them} and {b:them}, {c:them} and the admins` => "abc+"
+  `{a:them}, {b:them} and {c:them} and the admins` => "abc"
+  `{a:them}, {b:them} and {c:they} left`           => ""
+  `{a:them}, {b:them} and [wave]`                  => ""
+  `{a:them}, {b:them} and {>}the admins left`      => ""
+  `{a:their}, {b:their} and the admins' plans`     => ""
+  `{a:they}, {b:they}`                             => ""
+  `{a:they} {b:they}`                              => ""
+  `{a:they} or {b:they}`                           => ""
+  `{a:they}, and {b:they}`                         => ""
+  `{a:them} and {b:they}`                          => ""
+  `{a:them} and the admins`                        => ""
+  `{a:they} android`                               => ""
+  `{a:they} and [wave]`                            => ""
+  `{a:they} and [do>] {a:they}`                    => ""
+  `{a:them} and {b:theirs}`                        => ""
+  `{a:they} and {b:their} and {c:their} teams`     => "a+"
+  `{a:they}{>} and why`                            => ""
 }
 
 test "a subject after a series and a comma is its own" {

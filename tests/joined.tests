@@ -36,6 +36,17 @@ test "unmarked words that end a series stay, and it's still plural" {
     == "Alex and their team like Alex's plan."
 }
 
+test "objects with commas between them are a series that ends in unmarked words" {
+  source = `{c:They} [notify] {a:them}, {b:them} and the admins.`
+  expect tell(source, "dana", [dana], [dana], [mia]) == "Mia notifies you and the admins."
+  expect tell(source, none, [dana], [dana], [mia]) == "Mia notifies Dana and the admins."
+  expect tell(source, none, [dana], [sam], [mia]) == "Mia notifies Dana, Sam and the admins."
+  expect tell(source, none, [dana], [sam], [dana, sam])
+    == "Dana and Sam notify themselves and the admins."
+  expect tell(source + ` {c:They} [wait].`, none, [dana], [sam], [alex])
+    == "Alex notifies Dana, Sam and the admins. Alex waits."
+}
+
 test "joined possessives overlap too" {
   source = `{c:They} [merge] {a:their} and {b:their} drafts.`
   expect tell(source, none, [dana], [dana], [sam]) == "Sam merges Dana's drafts."

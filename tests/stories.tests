@@ -76,9 +76,11 @@ fn Author.noun(edit self, others: Others) -> Noun {
 fn Author.clause(edit self, depth: Int) -> Clause {
   pals = Others.pals_of(@role())
   with_subject = if @one_in(2) { pals } else { :strangers }
+  var object = @noun(pals)
+  if object.roles.size > 1 and @one_in(4) { object.others = :strangers }
   Clause {
     subject: @noun(with_subject),
-    object: @noun(pals),
+    object,
     owner: @noun(:nobody),
     has_key: @one_in(2),
     is_capital: @one_in(3),
