@@ -1,8 +1,8 @@
 // Checks who the caller has put in each role.
 import ./participant { Participant }
-import ./party { Party }
+import ./party { CrowdSize, Party, max_unlisted }
 
-// A missing role or value is given by its name, and a faulty participant by its id.
+// A role or a value is given by its name, and a faulty participant by its id.
 pub type CastError =
   | missing_role(Text)
   | missing_value(Text)
@@ -10,6 +10,8 @@ pub type CastError =
   | blank_pronoun(Text)
   | you_as_pronoun(Text)
   | conflicting_id(Text)
+  | bad_unlisted(Text)
+  | nobody_listed(Text)
 
 pub CastError is Shown {
   fn text(self) -> Text {
@@ -20,6 +22,8 @@ pub CastError is Shown {
       :blank_pronoun(id) => "participant {id} has a blank pronoun"
       :you_as_pronoun(id) => "participant {id} has a form of \"you\" as a pronoun"
       :conflicting_id(id) => "two different participants have the id {id}"
+      :bad_unlisted(role) => "the number of unlisted people in the role {role} isn't from 0 to {max_unlisted.with_commas()}"
+      :nobody_listed(role) => "the role {role} has unlisted people, but nobody listed"
     }
   }
 }
@@ -28,11 +32,20 @@ pub CastError is Shown {
 pub type Cast { pub readonly entries: [(Str, Participant)], parties: Map<Text, Frozen<Party>> }
   claim every role, party in @parties { is_cast_as(party, [role], @entries) }
 
-pub fn Cast.new(entries: [(Str, Participant)]) -> Cast fails CastError {
+pub fn Cast.new(entries: [(Str, Participant)], unlisted: [(Str, Int)]) -> Cast fails CastError {
   claim if succeeds { identical(result.entries, entries) }
 
+  var by_role = parties_by_role(entries), numbers = Map<Text, Int>()
+  for (role, number) in unlisted { numbers[role] = number }
+  for role, number in numbers {
+    if number == 0 { continue }
+    size = CrowdSize.of(number) else fail :bad_unlisted(role)
+    edit party = by_role.get(role) else fail :nobody_listed(role)
+    party.add_crowd(role, size)
+  }
+
   var parties = Map<Text, Frozen<Party>>()
-  for role, party in take parties_by_role(entries) { parties[role] = Frozen.of(party) }
+  for role, party in take by_role { parties[role] = Frozen.of(party) }
   Cast { entries, parties }
 }
 

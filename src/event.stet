@@ -18,9 +18,14 @@ pub type Event {
 
 // The cast pairs each role with a participant. One participant may have several roles, and a role
 // that's given more than once is filled by all of them together, as in "Dana and Sam". Each
-// value is a name and the text to print for it, such as a title.
-pub fn Event.new(template: Template, cast: [(Str, Participant)], values: [(Str, Str)] = []) -> Event
-    fails CastError {
+// value is a name and the text to print for it, such as a title. `unlisted` gives a role a number
+// of further people, as in "Dana and 48 others". They're in no other role, and none is a viewer.
+pub fn Event.new(
+  template: Template,
+  cast: [(Str, Participant)],
+  values: [(Str, Str)] = [],
+  unlisted: [(Str, Int)] = [],
+) -> Event fails CastError {
   claim if succeeds {
     result.pieces == template.pieces
       and result.mentions.size == template.slots.size
@@ -42,7 +47,7 @@ pub fn Event.new(template: Template, cast: [(Str, Participant)], values: [(Str, 
     every name: Text { result.values.get(name) == last_value(values, name) }
   }
 
-  roles = Cast(cast)
+  roles = Cast(cast, unlisted)
   var texts = Map<Text, Text>()
   for (name, text) in values { texts[name] = text }
 

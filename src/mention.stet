@@ -20,7 +20,7 @@ pub type Mention {
   pub readonly holds_subject: Bool,
 }
   claim @holds_subject
-    == (@form is :object and @subject is some(subject) and @party.ids.has_all(subject.ids))
+    == (@form is :object and @subject is some(subject) and rules.holds(@party, subject))
 
 // A template's series, with its roles filled.
 pub data Joined { party: Frozen<Party>, has_others: Bool }
@@ -57,7 +57,7 @@ pub fn Mention.with_recent_from(self, recent_from: Size) -> Mention {
 }
 
 fn is_object_holding(form: Form, party: Party, subject: Frozen<Party>?) -> Bool {
-  form is :object and subject is some(part) and party.ids.has_all(part.ids)
+  form is :object and subject is some(part) and party.holds(part)
 }
 
 pub fn Mention.choose(self, recent: [Mention], viewer: Str?) -> Choice {
@@ -70,13 +70,13 @@ pub fn Mention.choose(self, recent: [Mention], viewer: Str?) -> Choice {
   }
 
   // The viewer is never named.
-  claim if @party.participants is [only] and viewer == only.id { result is not :name }
+  claim if rules.lone(@party) is some(only) and viewer == only.id { result is not :name }
 
   // Any other mention is a pronoun if that would be clear, and only then.
   claim if result is not :reflexive { (result is :pronoun) == rules.is_clear(self, recent, viewer) }
 
   // Whatever the rule says, "she" is never used with another "she" close by.
-  claim if result is :pronoun and @party.participants is [meant] and not meant.includes(viewer) {
+  claim if result is :pronoun and rules.lone(@party) is some(meant) and not meant.includes(viewer) {
     every earlier in recent {
       every other in earlier.party.participants {
         other.id == meant.id
@@ -86,7 +86,7 @@ pub fn Mention.choose(self, recent: [Mention], viewer: Str?) -> Choice {
     }
   }
 
-  if @form is :object and @subject is some(subject) and subject.ids == @party.ids {
+  if @form is :object and @subject is some(subject) and subject.is_same(@party) {
     return :reflexive
   }
 
@@ -100,15 +100,15 @@ pub fn Mention.choose(self, recent: [Mention], viewer: Str?) -> Choice {
 fn Mention.has_antecedent(self, recent: [Mention]) -> Bool {
   claim result == rules.is_known(@party, recent)
 
-  (@party.participants.size == 1 or recent.any(earlier => earlier.lists(@party)))
+  (not @party.is_list() or recent.any(earlier => earlier.lists(@party)))
     and @party.participants.all(
       participant => recent.any(earlier => earlier.identifies(participant.id))
     )
 }
 
 fn Mention.lists(self, party: Party) -> Bool {
-  @party.ids == party.ids
-    or (@joined is some(joined) and not joined.has_others and joined.party.ids == party.ids)
+  @party.is_same(party)
+    or (@joined is some(joined) and not joined.has_others and joined.party.is_same(party))
 }
 
 fn Mention.identifies(self, id: Str) -> Bool {
@@ -128,7 +128,7 @@ fn Mention.has_rival_in(self, earlier: Mention, viewer: Str?) -> Bool {
     plural_they.has(@party.pronouns_for(viewer).word(@form)) and not joined.party.includes(viewer)
   }
 
-  is_same_word and (joined.has_others or joined.party.ids != @party.ids)
+  is_same_word and (joined.has_others or not joined.party.is_same(@party))
 }
 
 // Whether this mention's pronoun could be taken for the other party, or for someone listed in it.
@@ -142,10 +142,10 @@ fn Mention.is_rival(self, other: Party, viewer: Str?) -> Bool {
     )
   }
 
-  if @party.includes(viewer) { return other.includes(viewer) and other.ids != @party.ids }
+  if @party.includes(viewer) { return other.includes(viewer) and not other.is_same(@party) }
 
   word = @party.pronouns_for(viewer).word(@form)
-  is_third_party = other.ids != @party.ids and not other.includes(viewer)
+  is_third_party = not other.is_same(@party) and not other.includes(viewer)
   if is_third_party and other.pronouns_for(viewer).has(word) { return true }
   other.participants.any(participant => {
     not @party.is_only(participant.id)

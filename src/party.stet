@@ -1,12 +1,19 @@
-// The participant who fills a role, or the several who fill it together, as "Dana and Sam" do.
+// The participant who fills a role, or the several who fill it together, as "Dana and Sam" do. A
+// party may also have people who aren't listed, and can only be counted.
 import ./grammar { Number }
 import ./participant { Participant }
 import ./pronouns { Pronouns, plural_they, plural_you, singular_you }
 
+pub const max_unlisted = 1_000_000_000_000
+
+pub type CrowdSize = Int where 1 <= it <= max_unlisted
+
 pub type Party {
   pub readonly participants: List<Participant>,
-  // Two parties are the same if these are, whatever their order.
   pub readonly ids: Set<Text>,
+  // How many unlisted people it has from each role. They're in no other role, so the role's name
+  // says who they are.
+  pub readonly crowds: Map<Text, CrowdSize> = Map(),
 } where participants.size > 0
   claim every id: Text {
     @ids.has(id) == any participant in @participants { participant.id == id }
@@ -23,6 +30,8 @@ pub fn Party.add(edit self, participant: Participant) {
   @participants.push(participant)
 }
 
+pub fn Party.add_crowd(edit self, role: Str, size: CrowdSize) { @crowds[role] = size }
+
 pub fn Party.add_all(edit self, other: Party) {
   claim every id: Text { @ids.has(id) == ((old @ids).has(id) or other.ids.has(id)) }
   claim every participant in @participants {
@@ -31,10 +40,18 @@ pub fn Party.add_all(edit self, other: Party) {
   }
 
   for participant in other.participants { @add(participant) }
+  for role, size in other.crowds { @add_crowd(role, size) }
 }
 
-pub fn Party.is_only(self, id: Str?) -> Bool {
-  @participants.size == 1 and id == @participants[0].id
+pub fn Party.is_list(self) -> Bool { @participants.size > 1 or not @crowds.is_empty() }
+
+pub fn Party.is_only(self, id: Str?) -> Bool { not @is_list() and id == @participants[0].id }
+
+// Whether they're the same people, whatever their order.
+pub fn Party.is_same(self, other: Party) -> Bool { @ids == other.ids and @crowds == other.crowds }
+
+pub fn Party.holds(self, part: Party) -> Bool {
+  @ids.has_all(part.ids) and part.crowds.all((role, _) => @crowds.has(role))
 }
 
 pub fn Party.includes(self, viewer: Str?) -> Bool {
@@ -43,7 +60,7 @@ pub fn Party.includes(self, viewer: Str?) -> Bool {
 
 // The number of a verb that follows the party's names.
 pub fn Party.number(self) -> Number {
-  if @participants is [only] { only.number } else { :plural }
+  if @is_list() { :plural } else { @participants[0].number }
 }
 
 pub fn Party.pronouns_for(self, viewer: Str?) -> read Pronouns {
@@ -54,7 +71,7 @@ pub fn Party.pronouns_for(self, viewer: Str?) -> read Pronouns {
       and result.independent == "yours"
       and result.reflexive is "yourself" | "yourselves"
       and result.verb_number is :plural
-  } else if @participants is [only] {
+  } else if @participants is [only] and @crowds.is_empty() {
     result == only.pronouns
   } else {
     result.subject == "they" and result.verb_number is :plural
@@ -64,5 +81,5 @@ pub fn Party.pronouns_for(self, viewer: Str?) -> read Pronouns {
     return if @is_only(viewer) and @number() is :singular { singular_you } else { plural_you }
   }
 
-  if @participants.size == 1 { @participants[0].pronouns } else { plural_they }
+  if @is_list() { plural_they } else { @participants[0].pronouns }
 }

@@ -24,7 +24,7 @@ pub spec fn is_reflexive_for(phrase: Phrase, mention: Mention, viewer: Str?) -> 
 
 pub spec fn reflexive(party: Party, viewer: Str?) -> Text {
   if not has_viewer(party, viewer) { return third_person(party).reflexive }
-  is_alone = party.participants is [only] and viewer == only.id and only.number is :singular
+  is_alone = lone(party) is some(only) and viewer == only.id and only.number is :singular
   if is_alone { "yourself" } else { "yourselves" }
 }
 
@@ -49,7 +49,7 @@ pub spec fn is_pronoun_for(phrase: Phrase, mention: Mention, viewer: Str?) -> Bo
 // This only gives the number of a list, of a group that has the viewer in it, or of a description
 // that takes a capital.
 pub spec fn is_name_for(phrase: Phrase, mention: Mention, viewer: Str?) -> Bool {
-  [only] = mention.party.participants else return phrase.number is :plural
+  only = lone(mention.party) else return phrase.number is :plural
   if only.includes(viewer) { return phrase.number is :plural }
 
   keeps_case = not (mention.is_capital and only.is_description)
@@ -93,13 +93,11 @@ spec fn you(form: Form) -> Str {
 }
 
 pub spec fn is_reflexive(mention: Mention) -> Bool {
-  mention.form is :object and mention.subject is some(subject) and subject.ids == mention.party.ids
+  mention.form is :object and mention.subject is some(subject) and are_same(subject, mention.party)
 }
 
 pub spec fn holds_subject(mention: Mention) -> Bool {
-  mention.form is :object
-    and mention.subject is some(subject)
-    and mention.party.ids.has_all(subject.ids)
+  mention.form is :object and mention.subject is some(subject) and holds(mention.party, subject)
 }
 
 // A group only stands for a member who's the viewer, and is the subject alone.
@@ -107,7 +105,7 @@ pub spec fn includes_subject(mention: Mention, viewer: Str?) -> Bool {
   holds_subject(mention)
     or (mention.form is :object
       and mention.subject is some(subject)
-      and subject.participants is [only]
+      and lone(subject) is some(only)
       and viewer == only.id
       and has_viewer(mention.party, viewer))
 }
@@ -132,7 +130,7 @@ pub spec fn share_someone(marks: [Mention]) -> Bool {
 // Whether the viewer could tell who a pronoun meant.
 pub spec fn is_clear(mention: Mention, recent: [Mention], viewer: Str?) -> Bool {
   meant = mention.party
-  if meant.participants is [only] and viewer == only.id { return true }
+  if lone(meant) is some(only) and viewer == only.id { return true }
 
   // "She adds them" reads as if she added other people.
   if includes_subject(mention, viewer) { return false }
@@ -151,11 +149,11 @@ pub spec fn is_known(meant: Party, recent: [Mention]) -> Bool {
   (every participant in meant.participants {
     any earlier in recent { introduces(earlier, participant.id) }
   })
-    and (meant.participants.size == 1 or any earlier in recent {
-      earlier.party.ids == meant.ids
+    and (lone(meant) is not none or any earlier in recent {
+      are_same(earlier.party, meant)
         or (earlier.joined is some(joined)
           and not joined.has_others
-          and joined.party.ids == meant.ids)
+          and are_same(joined.party, meant))
     })
 }
 
@@ -164,7 +162,7 @@ pub spec fn introduces(mention: Mention, id: Str) -> Bool {
   mention.party.ids.has(id)
     and not (mention.form is :object
       and mention.subject is some(subject)
-      and mention.party.ids.has_all(subject.ids)
+      and holds(mention.party, subject)
       and subject.ids.has(id))
 }
 
@@ -195,10 +193,10 @@ pub proof fn name_comes_first(mentions: [Mention], slot: Int, id: Str, viewer: S
 
 // Whether "you" could also mean an earlier mention, or the series that it ends.
 spec fn is_another_you(earlier: Mention, meant: Party, viewer: Str?) -> Bool {
-  (has_viewer(earlier.party, viewer) and earlier.party.ids != meant.ids)
+  (has_viewer(earlier.party, viewer) and not are_same(earlier.party, meant))
     or (earlier.joined is some(joined)
       and has_viewer(joined.party, viewer)
-      and (joined.has_others or joined.party.ids != meant.ids))
+      and (joined.has_others or not are_same(joined.party, meant)))
 }
 
 // Whether a word that's meant for one party is also a pronoun of anyone else in an earlier mention,
@@ -206,18 +204,32 @@ spec fn is_another_you(earlier: Mention, meant: Party, viewer: Str?) -> Bool {
 spec fn shares(earlier: Mention, word: Str, meant: Party, viewer: Str?) -> Bool {
   party_shares(earlier.party, word, meant, viewer)
     or (earlier.joined is some(joined)
-      and (joined.has_others or joined.party.ids != meant.ids)
+      and (joined.has_others or not are_same(joined.party, meant))
       and not has_viewer(joined.party, viewer)
       and goes_by(plural_they, word))
 }
 
 pub spec fn party_shares(other: Party, word: Str, meant: Party, viewer: Str?) -> Bool {
-  (other.ids != meant.ids and not has_viewer(other, viewer) and goes_by(third_person(other), word))
+  (not are_same(other, meant)
+      and not has_viewer(other, viewer)
+      and goes_by(third_person(other), word))
     or any participant in other.participants {
       goes_by(participant.pronouns, word)
         and not participant.includes(viewer)
-        and not (meant.participants is [only] and only.id == participant.id)
+        and not (lone(meant) is some(only) and only.id == participant.id)
     }
+}
+
+// The party's one participant, unless it's a list.
+pub spec fn lone(party: Party) -> Participant? {
+  if party.participants is [only] and party.crowds.size == 0 { only } else { none }
+}
+
+// Unlisted people are only the same if they're from the same role.
+pub spec fn are_same(a: Party, b: Party) -> Bool { a.ids == b.ids and a.crowds == b.crowds }
+
+pub spec fn holds(whole: Party, part: Party) -> Bool {
+  whole.ids.has_all(part.ids) and every role, _ in part.crowds { whole.crowds.has(role) }
 }
 
 pub spec fn has_viewer(party: Party, viewer: Str?) -> Bool {
@@ -225,7 +237,7 @@ pub spec fn has_viewer(party: Party, viewer: Str?) -> Bool {
 }
 
 pub spec fn third_person(party: Party) -> Pronouns {
-  if party.participants is [only] { only.pronouns } else { plural_they }
+  if lone(party) is some(only) { only.pronouns } else { plural_they }
 }
 
 pub spec fn word_for(pronouns: Pronouns, form: Form) -> Str {

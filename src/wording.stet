@@ -1,5 +1,6 @@
 // Puts a mention into words, once it's been decided what kind of words they are.
 import unicode
+import ./counting { count_of }
 import ./grammar { Form, Number, capitalize }
 import ./mention { Choice, Mention }
 import ./participant { Participant }
@@ -32,16 +33,16 @@ fn with_case(text: Str, is_capital: Bool) -> Text {
   if is_capital { capitalize(text) } else { text }
 }
 
-// Lists the party, with any pronouns first, as in "herself, you and Sam".
+// Lists the party, with any pronouns first, as in "herself, you, Sam and 3 others".
 fn named_phrase(mention: Mention, viewer: Str?) -> Phrase {
   claim if not rules.is_reflexive(mention) { rules.is_name_for(result, mention, viewer) }
   claim rules.shows_subject(result, mention, viewer)
 
   has_viewer = mention.party.includes(viewer)
   subject = mention.reflexive_part(viewer)
+  count = count_of(mention.party, subject)
   spec first = mention.party.participants[0]
-  spec is_lone =
-    mention.party.participants.size == 1 and not has_viewer and not rules.is_reflexive(mention)
+  spec is_lone = not mention.party.is_list() and not has_viewer and not rules.is_reflexive(mention)
   prove if is_lone { subject is none } by {
     if mention.subject is some(part) { prove part.ids.has(part.participants[0].id) }
   }
@@ -68,12 +69,14 @@ fn named_phrase(mention: Mention, viewer: Str?) -> Phrase {
     if items.is_empty() { can_take_capital = participant.is_description }
 
     // It's "Dana, Mia and Sam's folder", but "your, Mia's and Sam's folder".
-    takes_ending = has_viewer or at == mention.party.participants.size - 1
+    takes_ending = has_viewer or (count == 0 and at == mention.party.participants.size - 1)
     var name = printed_name(participant.name)
     if participant.includes(viewer) { name.insert(0, "the rest of ") }
     if takes_ending { name.add(ending(participant, mention.form)) }
     items.push(name)
   }
+
+  if count > 0 { items.push(count_words(count, mention.form)) }
 
   Phrase {
     text: with_case(join_with_and(items), mention.is_capital and can_take_capital),
@@ -92,6 +95,12 @@ fn ending(participant: Participant, form: Form) -> Str {
   if form is :subject | :object { return "" }
   ends_in_s = participant.name.ends_with("s") or participant.name.ends_with("S")
   if participant.number is :plural and ends_in_s { "'" } else { "'s" }
+}
+
+fn count_words(count: Int, form: Form) -> Text {
+  words = count.with_noun("other")
+  if form is :subject | :object { return words }
+  words + if count == 1 { "'s" } else { "'" }
 }
 
 fn join_with_and(items: [Text]) -> Text {

@@ -22,11 +22,12 @@ pub fn tell(
   b: [Participant] = [],
   c: [Participant] = [],
   d: [Participant] = [],
+  unlisted: [(Str, Int)] = [],
 ) -> Text {
   var cast = List<(Str, Participant)>()
   for participant in a { cast.push(("a", participant)) }
   for participant in b { cast.push(("b", participant)) }
   for participant in c { cast.push(("c", participant)) }
   for participant in d { cast.push(("d", participant)) }
-  Event(Template.parse(source), cast).text_for(viewer)
+  Event(Template.parse(source), cast, unlisted: unlisted).text_for(viewer)
 }
