@@ -12,6 +12,7 @@ pub type CastError =
   | conflicting_id(Text)
   | bad_unlisted(Text)
   | nobody_listed(Text)
+  | bad_limit(Int)
 
 pub CastError is Shown {
   fn text(self) -> Text {
@@ -24,6 +25,7 @@ pub CastError is Shown {
       :conflicting_id(id) => "two different participants have the id {id}"
       :bad_unlisted(role) => "the number of unlisted people in the role {role} isn't from 0 to {max_unlisted.with_commas()}"
       :nobody_listed(role) => "the role {role} has unlisted people, but nobody listed"
+      :bad_limit(limit) => "the limit on names is {limit}, and has to be at least 1"
     }
   }
 }

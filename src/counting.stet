@@ -1,12 +1,54 @@
-// Works out the count that ends a list, as in "Dana, Sam and 48 others".
+// Works out who's left to the count that ends a list, as in "Dana, Sam and 48 others".
+import ./participant { Participant }
 import ./party { Party }
 
-// Returns how many of a list's people are counted. A reflexive stands for those in `subject`.
-pub fn count_of(party: Party, subject: Frozen<Party>?) -> Int {
-  var count = 0
-  for role, size in party.crowds {
-    if not (subject is some(part) and part.crowds.has(role)) { count += size }
+// The most names that a list has, besides those that are always shown.
+pub type Limit = Int where it >= 1
+
+// The count of one list, as it's spelled out for one viewer.
+pub data Count {
+  // How many it stands for, listed or not. A list with 0 has no count.
+  size: Int,
+  // From this index on, each participant who isn't always shown is counted.
+  from: Size,
+}
+
+// A reflexive stands for those in `subject`.
+pub fn Count.new(party: Party, subject: Frozen<Party>?, limit: Limit?, viewer: Str?) -> Count {
+  unlisted = unlisted_outside(party, subject)
+  naming_all = Count { size: unlisted, from: party.participants.size }
+  most = limit else return naming_all
+
+  var named = 0, left_over = 0, from: Size = 0
+  for at, participant in party.participants {
+    if is_always_shown(participant, subject, viewer) { continue }
+    if named < most {
+      named += 1
+      from = at + 1
+    } else {
+      left_over += 1
+    }
   }
 
-  count
+  // "1 other" is no shorter than a name.
+  if left_over == 0 or (left_over == 1 and unlisted == 0) { return naming_all }
+  Count { size: left_over + unlisted, from }
+}
+
+// Whether it stands for the participant at this index of its list.
+pub fn Count.has(self, at: Size, party: Party, subject: Frozen<Party>?, viewer: Str?) -> Bool {
+  at >= @from and not is_always_shown(party.participants[at], subject, viewer)
+}
+
+fn is_always_shown(participant: Participant, subject: Frozen<Party>?, viewer: Str?) -> Bool {
+  participant.includes(viewer) or (subject is some(part) and part.ids.has(participant.id))
+}
+
+fn unlisted_outside(party: Party, subject: Frozen<Party>?) -> Int {
+  var total = 0
+  for role, size in party.crowds {
+    if not (subject is some(part) and part.crowds.has(role)) { total += size }
+  }
+
+  total
 }

@@ -1,5 +1,6 @@
 // Fills a template's roles, and tells the result to each viewer.
 import ./cast { Cast, CastError, is_cast_as }
+import ./counting { Limit }
 import ./mention { Joined, Mention }
 import ./merging { JoinedMarks, Merger }
 import ./participant { Participant }
@@ -14,17 +15,20 @@ pub type Event {
   mentions: List<Mention>,
   series: List<JoinedMarks>,
   values: Map<Text, Text>,
+  limit: Limit?,
 }
 
 // The cast pairs each role with a participant. One participant may have several roles, and a role
 // that's given more than once is filled by all of them together, as in "Dana and Sam". Each
 // value is a name and the text to print for it, such as a title. `unlisted` gives a role a number
 // of further people, as in "Dana and 48 others". They're in no other role, and none is a viewer.
+// With a `limit`, a list names that many, besides the viewer, and counts the rest.
 pub fn Event.new(
   template: Template,
   cast: [(Str, Participant)],
   values: [(Str, Str)] = [],
   unlisted: [(Str, Int)] = [],
+  limit: Int? = none,
 ) -> Event fails CastError {
   claim if succeeds {
     result.pieces == template.pieces
@@ -47,6 +51,7 @@ pub fn Event.new(
     every name: Text { result.values.get(name) == last_value(values, name) }
   }
 
+  most_names = limit.map(given => Limit.of(given) else fail CastError.bad_limit(given))
   roles = Cast(cast, unlisted)
   var texts = Map<Text, Text>()
   for (name, text) in values { texts[name] = text }
@@ -61,7 +66,7 @@ pub fn Event.new(
     marks_of(template.series[index], joined[index], template.pieces, mentions)
   })
 
-  Event { pieces: template.pieces, mentions, series, values: texts }
+  Event { pieces: template.pieces, mentions, series, values: texts, limit: most_names }
 }
 
 fn join(series: Series, cast: Cast) -> Joined {
@@ -127,6 +132,7 @@ fn Event.merged_for(self, viewer: Str?) -> Event {
     mentions: merger.mentions(@mentions, @series),
     series: [],
     values: @values,
+    limit: @limit,
   }
 }
 
@@ -187,7 +193,8 @@ fn Event.phrase_at(self, slot: Size, viewer: Str?) -> Phrase {
   claim rules.shows_subject(result, @mentions[slot], viewer)
 
   mention = @mentions[slot]
-  wording.phrase(mention, mention.choose(@mentions[mention.recent_from..slot], viewer), viewer)
+  choice = mention.choose(@mentions[mention.recent_from..slot], viewer)
+  wording.phrase(mention, choice, @limit, viewer)
 }
 
 spec fn last_value(values: [(Str, Str)], name: Str) -> Str? {

@@ -1,6 +1,6 @@
 // Puts a mention into words, once it's been decided what kind of words they are.
 import unicode
-import ./counting { count_of }
+import ./counting { Count, Limit }
 import ./grammar { Form, Number, capitalize }
 import ./mention { Choice, Mention }
 import ./participant { Participant }
@@ -10,7 +10,7 @@ import ./rules
 // The words and their number are made together, so that a verb can only agree with what's printed.
 pub data Phrase { text: Text, number: Number }
 
-pub fn phrase(mention: Mention, choice: Choice, viewer: Str?) -> Phrase {
+pub fn phrase(mention: Mention, choice: Choice, limit: Limit?, viewer: Str?) -> Phrase {
   claim if choice is :reflexive { rules.is_reflexive_for(result, mention, viewer) }
   claim if choice is :pronoun { rules.is_pronoun_for(result, mention, viewer) }
   claim if choice is :name and not rules.is_reflexive(mention) {
@@ -21,7 +21,7 @@ pub fn phrase(mention: Mention, choice: Choice, viewer: Str?) -> Phrase {
 
   pronouns = mention.party.pronouns_for(viewer)
   word = match choice {
-    :name => return named_phrase(mention, viewer)
+    :name => return named_phrase(mention, limit, viewer)
     :pronoun => pronouns.word(mention.form)
     :reflexive => pronouns.reflexive
   }
@@ -34,13 +34,13 @@ fn with_case(text: Str, is_capital: Bool) -> Text {
 }
 
 // Lists the party, with any pronouns first, as in "herself, you, Sam and 3 others".
-fn named_phrase(mention: Mention, viewer: Str?) -> Phrase {
+fn named_phrase(mention: Mention, limit: Limit?, viewer: Str?) -> Phrase {
   claim if not rules.is_reflexive(mention) { rules.is_name_for(result, mention, viewer) }
   claim rules.shows_subject(result, mention, viewer)
 
   has_viewer = mention.party.includes(viewer)
   subject = mention.reflexive_part(viewer)
-  count = count_of(mention.party, subject)
+  count = Count(mention.party, subject, limit, viewer)
   spec first = mention.party.participants[0]
   spec is_lone = not mention.party.is_list() and not has_viewer and not rules.is_reflexive(mention)
   prove if is_lone { subject is none } by {
@@ -66,17 +66,18 @@ fn named_phrase(mention: Mention, viewer: Str?) -> Phrase {
       continue
     }
 
+    if count.has(at, mention.party, subject, viewer) { continue }
     if items.is_empty() { can_take_capital = participant.is_description }
 
     // It's "Dana, Mia and Sam's folder", but "your, Mia's and Sam's folder".
-    takes_ending = has_viewer or (count == 0 and at == mention.party.participants.size - 1)
+    takes_ending = has_viewer or (count.size == 0 and at == mention.party.participants.size - 1)
     var name = printed_name(participant.name)
     if participant.includes(viewer) { name.insert(0, "the rest of ") }
     if takes_ending { name.add(ending(participant, mention.form)) }
     items.push(name)
   }
 
-  if count > 0 { items.push(count_words(count, mention.form)) }
+  if count.size > 0 { items.push(count_words(count.size, mention.form)) }
 
   Phrase {
     text: with_case(join_with_and(items), mention.is_capital and can_take_capital),
