@@ -103,13 +103,13 @@ fn marks_of(series: Series, joined: Joined, pieces: [Piece], mentions: [Mention]
 // Returns the sentence for the viewer who has this id, or with none, for a bystander.
 pub fn Event.text_for(self, viewer: Str?) -> Text {
   claim result
-    == if any joined in @series { rules.are_one_mark(joined, viewer) } {
+    == if any joined in @series { rules.are_one_mark(joined, @limit, viewer) } {
       @merged_for(viewer).mark_by_mark(viewer)
     } else {
       @mark_by_mark(viewer)
     }
 
-  if @series.any(joined => joined.are_merged_for(viewer)) {
+  if @series.any(joined => joined.are_merged_for(@limit, viewer)) {
     return @merged_for(viewer).mark_by_mark(viewer)
   }
 
@@ -119,14 +119,14 @@ pub fn Event.text_for(self, viewer: Str?) -> Text {
 // Returns the event as if its author had written one mark for each series that this viewer needs to
 // be told as one.
 fn Event.merged_for(self, viewer: Str?) -> Event {
-  spec fates = Merger(@mentions.size, @series, viewer).fates
+  spec fates = Merger(@mentions.size, @series, @limit, viewer).fates
   claim merging.are_mentions_after(result.mentions, fates, @mentions, @series)
   claim result.pieces.size == @pieces.size and identical(result.values, @values)
   claim every at, piece in result.pieces {
     merging.is_piece_after(piece, at, fates, @pieces, @series)
   }
 
-  merger = Merger(@mentions.size, @series, viewer)
+  merger = Merger(@mentions.size, @series, @limit, viewer)
   Event {
     pieces: merger.pieces(@pieces, @series),
     mentions: merger.mentions(@mentions, @series),

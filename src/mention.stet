@@ -1,4 +1,5 @@
 // Decides whether a mention is a name, a pronoun or a reflexive.
+import ./counting { Count, Limit }
 import ./grammar { Form }
 import ./party { Party }
 import ./pronouns { plural_they }
@@ -161,4 +162,9 @@ pub fn Mention.reflexive_part(self, viewer: Str?) -> Frozen<Party>? {
   subject = try @subject
   is_own_group = @form is :object and subject.is_only(viewer) and @party.includes(viewer)
   if @holds_subject or is_own_group { subject } else { none }
+}
+
+// Returns the count that this mention would have if it were spelled out.
+pub fn Mention.count(self, limit: Limit?, viewer: Str?) -> Count {
+  Count(@party, @reflexive_part(viewer), limit, viewer)
 }

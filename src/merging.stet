@@ -1,5 +1,6 @@
-// Tells the marks of a series as one mark, where they'd otherwise tell someone twice, or split the
-// subject of their clause so that none of them is reflexive.
+// Tells the marks of a series as one mark, where they'd otherwise tell someone twice, split the
+// subject of their clause so that none of them is reflexive, or put a count before a name.
+import ./counting { Limit }
 import ./mention { Joined, Mention }
 import ./rules
 import ./template { Piece }
@@ -48,10 +49,12 @@ fn has_repeat(marks: [Mention]) -> Bool {
   false
 }
 
-pub fn JoinedMarks.are_merged_for(self, viewer: Str?) -> Bool {
-  claim result == rules.are_one_mark(self, viewer)
+pub fn JoinedMarks.are_merged_for(self, limit: Limit?, viewer: Str?) -> Bool {
+  claim result == rules.are_one_mark(self, limit, viewer)
 
-  @is_always_merged or @marks.count(mark => mark.party.includes(viewer)) > 1
+  @is_always_merged
+    or @marks.count(mark => mark.party.includes(viewer)) > 1
+    or @whole.count(limit, viewer).size > 0
 }
 
 // What becomes of a slot. The first mark of a merged series has that series' index.
@@ -66,13 +69,13 @@ pub type Merger {
   claim @positions.size == @fates.size
   claim every slot, position in @positions { position == position_of(slot, @fates) }
 
-pub fn Merger.new(slot_count: Size, series: [JoinedMarks], viewer: Str?) -> Merger {
+pub fn Merger.new(slot_count: Size, series: [JoinedMarks], limit: Limit?, viewer: Str?) -> Merger {
   claim result.fates.size == slot_count
-  claim every slot, fate in result.fates { is_fate(fate, slot, series, viewer) }
+  claim every slot, fate in result.fates { is_fate(fate, slot, series, limit, viewer) }
 
   var fates = List<Fate>.filled(slot_count, :kept)
   for index, joined in series {
-    if not joined.are_merged_for(viewer) { continue }
+    if not joined.are_merged_for(limit, viewer) { continue }
     fates[joined.first] = :widened(index)
     for slot in joined.first + 1..joined.first + joined.marks.size { fates[slot] = :dropped }
   }
@@ -120,17 +123,21 @@ pub fn Merger.pieces(self, written: [Piece], series: [JoinedMarks]) -> List<Piec
   })
 }
 
-spec fn is_fate(fate: Fate, slot: Int, series: [JoinedMarks], viewer: Str?) -> Bool {
+spec fn is_fate(fate: Fate, slot: Int, series: [JoinedMarks], limit: Limit?, viewer: Str?) -> Bool {
   match fate {
-    :kept => not any joined in series { merges(joined, slot, viewer) }
-    :widened(index) =>
-      series.get(index) is some(joined) and merges(joined, slot, viewer) and slot == joined.first
-    :dropped => any joined in series { merges(joined, slot, viewer) and slot != joined.first }
+    :kept => not any joined in series { merges(joined, slot, limit, viewer) }
+    :widened(index) => series.get(index) is some(joined)
+      and merges(joined, slot, limit, viewer)
+      and slot == joined.first
+    :dropped => any joined in series {
+      merges(joined, slot, limit, viewer) and slot != joined.first
+    }
   }
 }
 
-spec fn merges(joined: JoinedMarks, slot: Int, viewer: Str?) -> Bool {
-  joined.first <= slot < joined.first + joined.marks.size and rules.are_one_mark(joined, viewer)
+spec fn merges(joined: JoinedMarks, slot: Int, limit: Limit?, viewer: Str?) -> Bool {
+  joined.first <= slot < joined.first + joined.marks.size
+    and rules.are_one_mark(joined, limit, viewer)
 }
 
 spec fn told_count(fates: [Fate]) -> Int { fates.count(fate => fate is not :dropped) }

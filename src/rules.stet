@@ -1,6 +1,7 @@
 // The rules of NOTES.md, as terms for claims. Nothing here runs, and it's kept apart from the code
 // that it judges, so that one slip can't change both.
 import unicode
+import ./counting { Limit }
 import ./grammar { Form, Number, capitalize }
 import ./mention { Mention }
 import ./merging { JoinedMarks }
@@ -110,11 +111,42 @@ pub spec fn includes_subject(mention: Mention, viewer: Str?) -> Bool {
       and has_viewer(mention.party, viewer))
 }
 
+pub spec fn reflexive_part(mention: Mention, viewer: Str?) -> Frozen<Party>? {
+  if includes_subject(mention, viewer) { mention.subject } else { none }
+}
+
+// The number in the count of a list that's spelled out, with a reflexive for those in `subject`.
+pub spec fn count_size(party: Party, subject: Frozen<Party>?, limit: Limit?, viewer: Str?) -> Int {
+  left_over(party, subject, limit, viewer) + unlisted(party, subject)
+}
+
+// How many listed participants are in that count.
+pub spec fn left_over(party: Party, subject: Frozen<Party>?, limit: Limit?, viewer: Str?) -> Int {
+  most = limit else return 0
+  over = remaining(party.participants, subject, viewer) - most
+  if over >= 2 or (over == 1 and unlisted(party, subject) > 0) { over } else { 0 }
+}
+
+pub spec fn remaining(participants: [Participant], subject: Frozen<Party>?, viewer: Str?) -> Int {
+  participants.count(participant => uses_limit(participant, subject, viewer))
+}
+
+pub spec fn uses_limit(participant: Participant, subject: Frozen<Party>?, viewer: Str?) -> Bool {
+  not participant.includes(viewer) and not (subject is some(part) and part.ids.has(participant.id))
+}
+
+pub spec fn unlisted(party: Party, subject: Frozen<Party>?) -> Int {
+  party.crowds.entry_list().sum(crowd => {
+    if subject is some(part) and part.crowds.has(crowd.key) { 0 } else { Int(crowd.value) }
+  })
+}
+
 // Whether the marks of a series have to be told to this viewer as one mark.
-pub spec fn are_one_mark(joined: JoinedMarks, viewer: Str?) -> Bool {
+pub spec fn are_one_mark(joined: JoinedMarks, limit: Limit?, viewer: Str?) -> Bool {
   share_someone(joined.marks)
     or joined.marks.count(mark => has_viewer(mark.party, viewer)) >= 2
     or split_subject(joined.marks, joined.whole)
+    or count_size(joined.whole.party, reflexive_part(joined.whole, viewer), limit, viewer) > 0
 }
 
 pub spec fn split_subject(marks: [Mention], whole: Mention) -> Bool {

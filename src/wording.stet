@@ -1,6 +1,6 @@
 // Puts a mention into words, once it's been decided what kind of words they are.
 import unicode
-import ./counting { Count, Limit }
+import ./counting { Limit }
 import ./grammar { Form, Number, capitalize }
 import ./mention { Choice, Mention }
 import ./participant { Participant }
@@ -40,7 +40,7 @@ fn named_phrase(mention: Mention, limit: Limit?, viewer: Str?) -> Phrase {
 
   has_viewer = mention.party.includes(viewer)
   subject = mention.reflexive_part(viewer)
-  count = Count(mention.party, subject, limit, viewer)
+  count = mention.count(limit, viewer)
   spec first = mention.party.participants[0]
   spec is_lone = not mention.party.is_list() and not has_viewer and not rules.is_reflexive(mention)
   prove if is_lone { subject is none } by {

@@ -1,5 +1,5 @@
 // Joined roles may hold the same people, as an assignee and a reporter often do.
-import ./people { admins, alex, dana, mia, sam, team, tell }
+import ./people { admins, alex, dana, five, james, mia, sam, team, tell }
 
 const told = `{a:They} and {b:they} [were] told.`
 
@@ -72,4 +72,32 @@ test "a verb for an understood subject agrees with the words that its mark becam
 test "a mention is recent for just as long after marks that overlap" {
   source = `{a:They}, {b:they} and {a:they} met {c:them}. {a:They} sat. {a:They} ate.`
   expect tell(source, none, [dana], [dana], [mia]) == "Dana met Mia. Dana sat. She ate."
+}
+
+test "marks are one mark for a viewer to whom that would have a count" {
+  expect tell(told, none, [dana, sam], [mia, james], limit: 1) == "Dana and 3 others were told."
+  expect tell(told, "james", [dana, sam], [mia, james], limit: 1)
+    == "You, Dana and 2 others were told."
+  expect tell(told, "sam", [dana], [sam], limit: 1) == "Dana and you were told."
+  expect tell(told, none, [dana, mia], [sam], limit: 1) == "Dana and 2 others were told."
+  expect tell(told, "sam", [dana, mia], [sam], limit: 1) == "Dana and Mia and you were told."
+}
+
+test "joined roles have one count for all of their unlisted people" {
+  expect tell(told, none, [dana], [sam], unlisted: [("a", 2)])
+    == "Dana, Sam and 2 others were told."
+  expect tell(told, none, [dana], [dana], unlisted: [("a", 2), ("b", 3)])
+    == "Dana and 5 others were told."
+  expect tell(`{a:They} and {a:they} [were] told.`, none, [dana], unlisted: [("a", 2)])
+    == "Dana and 2 others were told."
+}
+
+test "those whom a reflexive stands for don't give a series a count" {
+  expect tell(`{a:They} [add] {b:them} and {a:them}.`, none, five, [team], limit: 1)
+    == "Dana and 4 others add the team and themselves."
+}
+
+test "unmarked words that end a series come after its count" {
+  expect tell(`Ask {a:them}, {b:them} and the admins.`, none, [dana, sam], [mia], limit: 1)
+    == "Ask Dana and 2 others and the admins."
 }
