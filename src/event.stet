@@ -6,6 +6,7 @@ import ./merging { JoinedMarks, Merger }
 import ./participant { Participant }
 import ./rules
 import ./series { Series }
+import ./telling { Telling }
 import ./template { Piece, Slot, Template }
 import ./wording { Phrase }
 
@@ -160,41 +161,36 @@ fn Event.mark_by_mark(self, viewer: Str?) -> Text {
 }
 
 fn Event.phrases_for(self, viewer: Str?) -> List<Phrase> {
+  spec tellings = @tellings_for(viewer)
   claim result.size == @mentions.size
   claim every slot, mention in @mentions {
-    rules.is_right(result[slot], mention, @mentions[mention.recent_from..slot], viewer)
+    rules.is_right(result[slot], mention, tellings[mention.recent_from..slot], viewer)
   }
 
   // Whatever the rules say, an object that includes its subject shows it by a reflexive.
   claim every slot, mention in @mentions { rules.shows_subject(result[slot], mention, viewer) }
 
+  @tellings_for(viewer).map(told => wording.phrase(told.mention, told.choice, @limit, viewer))
+}
+
+fn Event.tellings_for(self, viewer: Str?) -> List<Telling> {
   // Whatever the rules say, nobody but the viewer gets a pronoun before they've been named.
-  claim every slot, mention in @mentions {
-    every participant in mention.party.participants {
-      if rules.introduces(mention, participant.id) and viewer != participant.id {
-        rules.is_named_by(@mentions, slot, participant.id, viewer)
+  claim every slot, told in result {
+    every participant in told.mention.party.participants {
+      if rules.introduces(told, participant.id) and viewer != participant.id {
+        rules.is_named_by(result, slot, participant.id, viewer)
       }
     }
   } by {
-    rules.name_comes_first(@mentions, slot, participant.id, viewer)
+    rules.name_comes_first(result, slot, participant.id, viewer)
   }
 
-  List.filled_by(@mentions.size, slot => @phrase_at(slot, viewer))
-}
+  var tellings = List<Telling>()
+  for mention in @mentions {
+    tellings.push(Telling(mention, tellings[mention.recent_from..], @limit, viewer))
+  }
 
-fn Event.phrase_at(self, slot: Size, viewer: Str?) -> Phrase {
-  claim @mentions[slot].recent_from <= slot
-  claim rules.is_right(
-    result,
-    @mentions[slot],
-    @mentions[@mentions[slot].recent_from..slot],
-    viewer,
-  )
-  claim rules.shows_subject(result, @mentions[slot], viewer)
-
-  mention = @mentions[slot]
-  choice = mention.choose(@mentions[mention.recent_from..slot], viewer)
-  wording.phrase(mention, choice, @limit, viewer)
+  tellings
 }
 
 spec fn last_value(values: [(Str, Str)], name: Str) -> Str? {

@@ -4,6 +4,7 @@ import ./grammar { Form }
 import ./party { Party }
 import ./pronouns { plural_they }
 import ./rules
+import ./telling { Telling }
 import ./template { Slot }
 
 // A template's slot, with its roles filled.
@@ -61,7 +62,7 @@ fn is_object_holding(form: Form, party: Party, subject: Frozen<Party>?) -> Bool 
   form is :object and subject is some(part) and party.holds(part)
 }
 
-pub fn Mention.choose(self, recent: [Mention], viewer: Str?) -> Choice {
+pub fn Mention.choose(self, recent: [Telling], viewer: Str?) -> Choice {
   // An object is reflexive when it's the subject of its clause, and only then.
   claim (result is :reflexive) == rules.is_reflexive(self)
 
@@ -79,11 +80,20 @@ pub fn Mention.choose(self, recent: [Mention], viewer: Str?) -> Choice {
   // Whatever the rule says, "she" is never used with another "she" close by.
   claim if result is :pronoun and rules.lone(@party) is some(meant) and not meant.includes(viewer) {
     every earlier in recent {
-      every other in earlier.party.participants {
+      every other in earlier.mention.party.participants {
         other.id == meant.id
+          or rules.hides(earlier, other.id)
           or other.includes(viewer)
           or other.pronouns.word(@form) != meant.pronouns.word(@form)
       }
+    }
+  }
+
+  // Whatever the rule says, nobody else is "they" with a count close by.
+  claim if result is :pronoun
+      and rules.word_for(@party.pronouns_for(viewer), @form) == @form.keyword {
+    every earlier in recent {
+      if earlier.has_count { rules.are_same(earlier.mention.party, @party) }
     }
   }
 
@@ -97,32 +107,43 @@ pub fn Mention.choose(self, recent: [Mention], viewer: Str?) -> Choice {
   if is_clear { :pronoun } else { :name }
 }
 
-// A reflexive isn't enough, since it can come before the name: "After adding herself, Dana left".
-fn Mention.has_antecedent(self, recent: [Mention]) -> Bool {
+fn Mention.has_antecedent(self, recent: [Telling]) -> Bool {
   claim result == rules.is_known(@party, recent)
 
-  (not @party.is_list() or recent.any(earlier => earlier.lists(@party)))
-    and @party.participants.all(
+  if not @party.is_list() { return are_identified(@party, recent) }
+  if recent.any(earlier => earlier.mention.lists(@party)) and are_identified(@party, recent) {
+    return true
+  }
+
+  // A list with a count needs no more names, apart from those that its reflexive stood for.
+  recent.any(earlier => {
+    told = earlier.mention
+    earlier.is_count_of(@party)
+      and not (told.holds_subject
+        and told.subject is some(part)
+        and not are_identified(part, recent))
+  })
+}
+
+fn are_identified(party: Party, recent: [Telling]) -> Bool {
+  party.crowds.is_empty()
+    and party.participants.all(
       participant => recent.any(earlier => earlier.identifies(participant.id))
     )
 }
 
-fn Mention.lists(self, party: Party) -> Bool {
+pub fn Mention.lists(self, party: Party) -> Bool {
   @party.is_same(party)
     or (@joined is some(joined) and not joined.has_others and joined.party.is_same(party))
 }
 
-fn Mention.identifies(self, id: Str) -> Bool {
-  @party.ids.has(id) and not (@holds_subject and @subject is some(subject) and subject.ids.has(id))
-}
-
-fn Mention.has_rival_in(self, earlier: Mention, viewer: Str?) -> Bool {
+fn Mention.has_rival_in(self, earlier: Telling, viewer: Str?) -> Bool {
   claim result == rules.is_confusing(earlier, self, viewer)
 
-  if @is_rival(earlier.party, viewer) { return true }
+  if @is_rival(earlier, viewer) { return true }
 
   // A series is "they", or else "you". Those who are in it have mentions of their own.
-  joined = earlier.joined else return false
+  joined = earlier.mention.joined else return false
   is_same_word = if @party.includes(viewer) {
     joined.party.includes(viewer)
   } else {
@@ -132,24 +153,28 @@ fn Mention.has_rival_in(self, earlier: Mention, viewer: Str?) -> Bool {
   is_same_word and (joined.has_others or not joined.party.is_same(@party))
 }
 
-// Whether this mention's pronoun could be taken for the other party, or for someone listed in it.
-fn Mention.is_rival(self, other: Party, viewer: Str?) -> Bool {
+// Whether this mention's pronoun could be taken for an earlier one's party, for someone whom it
+// mentions, or for its count.
+fn Mention.is_rival(self, earlier: Telling, viewer: Str?) -> Bool {
   claim if not @party.includes(viewer) {
     result == rules.party_shares(
-      other,
+      earlier,
       rules.word_for(rules.third_person(@party), @form),
       @party,
       viewer,
     )
   }
 
+  other = earlier.mention.party
   if @party.includes(viewer) { return other.includes(viewer) and not other.is_same(@party) }
 
   word = @party.pronouns_for(viewer).word(@form)
   is_third_party = not other.is_same(@party) and not other.includes(viewer)
   if is_third_party and other.pronouns_for(viewer).has(word) { return true }
+  if earlier.has_count and not other.is_same(@party) and plural_they.has(word) { return true }
   other.participants.any(participant => {
-    not @party.is_only(participant.id)
+    not earlier.hides(participant.id)
+      and not @party.is_only(participant.id)
       and not participant.includes(viewer)
       and participant.pronouns.has(word)
   })

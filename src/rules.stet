@@ -8,10 +8,11 @@ import ./merging { JoinedMarks }
 import ./participant { Participant }
 import ./party { Party }
 import ./pronouns { Pronouns, plural_they }
+import ./telling { Telling }
 import ./wording { Phrase }
 
 // What a viewer has to read for a mention, and the number that those words give a verb.
-pub spec fn is_right(phrase: Phrase, mention: Mention, recent: [Mention], viewer: Str?) -> Bool {
+pub spec fn is_right(phrase: Phrase, mention: Mention, recent: [Telling], viewer: Str?) -> Bool {
   if is_reflexive(mention) { return is_reflexive_for(phrase, mention, viewer) }
   if is_clear(mention, recent, viewer) { return is_pronoun_for(phrase, mention, viewer) }
   is_name_for(phrase, mention, viewer)
@@ -160,7 +161,7 @@ pub spec fn share_someone(marks: [Mention]) -> Bool {
 }
 
 // Whether the viewer could tell who a pronoun meant.
-pub spec fn is_clear(mention: Mention, recent: [Mention], viewer: Str?) -> Bool {
+pub spec fn is_clear(mention: Mention, recent: [Telling], viewer: Str?) -> Bool {
   meant = mention.party
   if lone(meant) is some(only) and viewer == only.id { return true }
 
@@ -170,83 +171,102 @@ pub spec fn is_clear(mention: Mention, recent: [Mention], viewer: Str?) -> Bool 
 }
 
 // Whether an earlier mention has someone else that this one's pronoun could be taken for.
-pub spec fn is_confusing(earlier: Mention, mention: Mention, viewer: Str?) -> Bool {
+pub spec fn is_confusing(earlier: Telling, mention: Mention, viewer: Str?) -> Bool {
   meant = mention.party
   if has_viewer(meant, viewer) { return is_another_you(earlier, meant, viewer) }
   shares(earlier, word_for(third_person(meant), mention.form), meant, viewer)
 }
 
-// Each of them has to have been mentioned, and a list has to have been mentioned as a whole.
-pub spec fn is_known(meant: Party, recent: [Mention]) -> Bool {
-  (every participant in meant.participants {
-    any earlier in recent { introduces(earlier, participant.id) }
-  })
-    and (lone(meant) is not none or any earlier in recent {
-      are_same(earlier.party, meant)
-        or (earlier.joined is some(joined)
-          and not joined.has_others
-          and are_same(joined.party, meant))
-    })
+// Each of them has to have been mentioned, and a list has to have been mentioned as a whole. A
+// count is enough for its own list, but not for those whom a reflexive in that list stood for.
+pub spec fn is_known(meant: Party, recent: [Telling]) -> Bool {
+  if lone(meant) is not none { return are_introduced(meant, recent) }
+  (are_introduced(meant, recent) and any earlier in recent { tells_list(earlier.mention, meant) })
+    or any earlier in recent {
+      earlier.has_count
+        and are_same(earlier.mention.party, meant)
+        and if holds_subject(earlier.mention) {
+          earlier.mention.subject is some(subject) and are_introduced(subject, recent)
+        }
+    }
 }
 
-// A mention introduces all of its people, apart from any that a reflexive stands for.
-pub spec fn introduces(mention: Mention, id: Str) -> Bool {
-  mention.party.ids.has(id)
-    and not (mention.form is :object
-      and mention.subject is some(subject)
-      and holds(mention.party, subject)
+spec fn are_introduced(party: Party, recent: [Telling]) -> Bool {
+  party.crowds.size == 0 and every participant in party.participants {
+    any earlier in recent { introduces(earlier, participant.id) }
+  }
+}
+
+pub spec fn tells_list(mention: Mention, list: Party) -> Bool {
+  are_same(mention.party, list)
+    or (mention.joined is some(joined) and not joined.has_others and are_same(joined.party, list))
+}
+
+// A mention introduces all of its people, apart from any that it hides or a reflexive stands for.
+pub spec fn introduces(told: Telling, id: Str) -> Bool {
+  told.mention.party.ids.has(id)
+    and not hides(told, id)
+    and not (holds_subject(told.mention)
+      and told.mention.subject is some(subject)
       and subject.ids.has(id))
 }
 
+pub spec fn hides(told: Telling, id: Str) -> Bool {
+  told.mention.party.ids.has(id) and told.mentioned is some(ids) and not ids.has(id)
+}
+
 // Whether this mention or an earlier one spells out the participant who has this id.
-pub spec fn is_named_by(mentions: [Mention], slot: Int, id: Str, viewer: Str?) -> Bool {
-  any at, mention in mentions {
+pub spec fn is_named_by(tellings: [Telling], slot: Int, id: Str, viewer: Str?) -> Bool {
+  any at, told in tellings {
     at <= slot
-      and mention.recent_from <= at
-      and introduces(mention, id)
-      and not is_reflexive(mention)
-      and not is_clear(mention, mentions[mention.recent_from..at], viewer)
+      and told.mention.recent_from <= at
+      and introduces(told, id)
+      and not is_reflexive(told.mention)
+      and not is_clear(told.mention, tellings[told.mention.recent_from..at], viewer)
   }
 }
 
 // A pronoun follows an earlier mention, so a chain of them has to begin with a name.
-pub proof fn name_comes_first(mentions: [Mention], slot: Int, id: Str, viewer: Str?) {
-  require every at, mention in mentions { mention.recent_from <= at }
-  require 0 <= slot < mentions.size and introduces(mentions[slot], id) and viewer != id
-  claim is_named_by(mentions, slot, id, viewer)
+pub proof fn name_comes_first(tellings: [Telling], slot: Int, id: Str, viewer: Str?) {
+  require every at, told in tellings { told.mention.recent_from <= at }
+  require 0 <= slot < tellings.size and introduces(tellings[slot], id) and viewer != id
+  claim is_named_by(tellings, slot, id, viewer)
   decreases slot
 
-  from = mentions[slot].recent_from
-  recent = mentions[from..slot]
+  from = tellings[slot].mention.recent_from
+  recent = tellings[from..slot]
   if recent.find_where(earlier => introduces(earlier, id)) is some(at) {
-    name_comes_first(mentions, from + at, id, viewer)
+    name_comes_first(tellings, from + at, id, viewer)
   }
 }
 
 // Whether "you" could also mean an earlier mention, or the series that it ends.
-spec fn is_another_you(earlier: Mention, meant: Party, viewer: Str?) -> Bool {
-  (has_viewer(earlier.party, viewer) and not are_same(earlier.party, meant))
-    or (earlier.joined is some(joined)
+spec fn is_another_you(earlier: Telling, meant: Party, viewer: Str?) -> Bool {
+  (has_viewer(earlier.mention.party, viewer) and not are_same(earlier.mention.party, meant))
+    or (earlier.mention.joined is some(joined)
       and has_viewer(joined.party, viewer)
       and (joined.has_others or not are_same(joined.party, meant)))
 }
 
 // Whether a word that's meant for one party is also a pronoun of anyone else in an earlier mention,
 // or of the series that it ends. Those who are "you" to this viewer don't count.
-spec fn shares(earlier: Mention, word: Str, meant: Party, viewer: Str?) -> Bool {
-  party_shares(earlier.party, word, meant, viewer)
-    or (earlier.joined is some(joined)
+spec fn shares(earlier: Telling, word: Str, meant: Party, viewer: Str?) -> Bool {
+  party_shares(earlier, word, meant, viewer)
+    or (earlier.mention.joined is some(joined)
       and (joined.has_others or not are_same(joined.party, meant))
       and not has_viewer(joined.party, viewer)
       and goes_by(plural_they, word))
 }
 
-pub spec fn party_shares(other: Party, word: Str, meant: Party, viewer: Str?) -> Bool {
+pub spec fn party_shares(earlier: Telling, word: Str, meant: Party, viewer: Str?) -> Bool {
+  other = earlier.mention.party
   (not are_same(other, meant)
       and not has_viewer(other, viewer)
       and goes_by(third_person(other), word))
+    or (earlier.has_count and not are_same(other, meant) and goes_by(plural_they, word))
     or any participant in other.participants {
       goes_by(participant.pronouns, word)
+        and not hides(earlier, participant.id)
         and not participant.includes(viewer)
         and not (lone(meant) is some(only) and only.id == participant.id)
     }

@@ -1,0 +1,95 @@
+// Keeps track of whom each mention brings to one viewer's mind. That isn't always all of its
+// people, since someone who's only been counted hasn't been mentioned.
+import ./counting { Count, Limit }
+import ./mention { Choice, Mention }
+import ./party { Party }
+
+// A mention, as one viewer gets it.
+pub data Telling {
+  mention: read Mention,
+  choice: Choice,
+  // Whether it ends in a count, or is a pronoun for a list whose count is recent.
+  has_count: Bool,
+  // The ids of the participants that it mentions, or none for all of them. It doesn't keep the
+  // counted ones instead, since there can be very many.
+  mentioned: Set<Text>?,
+}
+
+pub fn Telling.new(mention: Mention, recent: [Telling], limit: Limit?, viewer: Str?) -> Telling {
+  from mention
+
+  party = mention.party
+  choice = mention.choose(recent, viewer)
+  if not party.is_list() or (limit is none and party.crowds.is_empty()) {
+    return Telling { mention, choice, has_count: false, mentioned: none }
+  }
+
+  if choice is :pronoun {
+    has_count = recent.any(earlier => earlier.is_count_of(party))
+    return Telling { mention, choice, has_count, mentioned: behind_pronoun(party, recent) }
+  }
+
+  count = mention.count(limit, viewer)
+  subject = mention.reflexive_part(viewer)
+  var mentioned = shown_in(party, count, subject, viewer)
+  if subject is some(part) {
+    mentioned.add_all(behind_reflexive(part, recent, limit, viewer))
+  }
+
+  Telling { mention, choice, has_count: count.size > 0, mentioned }
+}
+
+// Returns those who are in a list that's spelled out, but not in its reflexive or its count.
+fn shown_in(party: Party, count: Count, subject: Frozen<Party>?, viewer: Str?) -> Set<Text> {
+  var ids = Set<Text>()
+  for at, participant in party.participants {
+    if count.has(at, party, subject, viewer) { continue }
+    if not (subject is some(part) and part.ids.has(participant.id)) { ids.add(participant.id) }
+  }
+
+  ids
+}
+
+// This goes by what the viewer has read, since another role may have the list in another order.
+fn behind_pronoun(list: Party, recent: [Telling]) -> Set<Text> {
+  sources = recent.filter(earlier => earlier.mention.lists(list))
+  var ids = Set<Text>()
+  for id in list.ids {
+    is_shown = sources.any(source => not source.hides(id))
+    if is_shown and recent.any(earlier => earlier.identifies(id)) { ids.add(id) }
+  }
+
+  ids
+}
+
+// After `{>role}`, the subject may have been told as part of a longer list, or not yet at all.
+fn behind_reflexive(subject: Party, recent: [Telling], limit: Limit?, viewer: Str?) -> Set<Text> {
+  sources =
+    recent.filter(earlier => earlier.mention.party.holds(subject) or earlier.mention.lists(subject))
+  if sources.is_empty() or not subject.is_list() {
+    return shown_in(subject, Count(subject, none, limit, viewer), none, viewer)
+  }
+
+  var ids = Set<Text>()
+  for id in subject.ids {
+    if sources.any(source => not source.hides(id)) { ids.add(id) }
+  }
+
+  ids
+}
+
+// Whether this participant is one of its people, but has only been counted.
+pub fn Telling.hides(self, id: Str) -> Bool {
+  @mentioned is some(ids) and not ids.has(id) and @mention.party.ids.has(id)
+}
+
+// A reflexive isn't enough, since it can come before the name: "After adding herself, Dana left".
+pub fn Telling.identifies(self, id: Str) -> Bool {
+  not @hides(id)
+    and @mention.party.ids.has(id)
+    and not (@mention.holds_subject and @mention.subject is some(subject) and subject.ids.has(id))
+}
+
+pub fn Telling.is_count_of(self, list: Party) -> Bool {
+  @has_count and @mention.party.is_same(list)
+}
