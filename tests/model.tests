@@ -2,7 +2,7 @@
 // from a story's structure, and the package from the same story written out as markup.
 import retell { Event, Participant, Pronouns, Template }
 import ./people { admins, alex, bot, dana, files, mia, sam, team }
-import ./stories { Clause, Inner, Noun, Role, Story, Who, story }
+import ./stories { Clause, Inner, Noun, Role, Story, Who, listed, story }
 
 // These are in the order of a Who's words.
 type Case = they | them | their | theirs
@@ -55,10 +55,16 @@ fn known_people(noun: Noun) -> Role {
 }
 
 // Something that a pronoun could mean. `words` are those that this viewer might read for it.
-type Meaning { people: Role, words: List<Text>, is_introduced: Bool }
+type Meaning { people: Role, words: List<Text>, kind: Kind }
+
+// A mark comes with those whom it mentions, and a count with those behind its list's reflexive.
+type Kind = named | reflexive | mark(Role) | series | count(Role)
+
+const they_words: List<Text> = ["they", "them", "their", "theirs"]
 
 type Model {
   viewer: Who?,
+  limit: Int?,
   last_sentence: List<Meaning> = [],
   this_sentence: List<Meaning> = [],
   // The words that each role last had as a subject or an object.
@@ -86,11 +92,18 @@ fn Model.words(self, role: Role) -> List<Text> {
   words.words().map(word => word.replace("_", " "))
 }
 
+fn Model.recent(self) -> List<Meaning> { @last_sentence + @this_sentence }
+
+fn Model.is_named(self, who: Who) -> Bool {
+  @recent().any(meaning => meaning.people == [who] and meaning.kind is :named)
+}
+
 fn Model.is_clear(self, role: Role, word: Str) -> Bool {
-  recent = @last_sentence + @this_sentence
-  recent.any(meaning => is_same(meaning.people, role))
-    and role.all(who => recent.any(meaning => meaning.people == [who] and meaning.is_introduced))
-    and recent.all(meaning => is_same(meaning.people, role) or not meaning.words.has(word))
+  recent = @recent()
+  recent.any(meaning => {
+    needs_name = if meaning.kind is :count(own) { own } else { role }
+    is_same(meaning.people, role) and needs_name.all(who => @is_named(who))
+  }) and recent.all(meaning => is_same(meaning.people, role) or not meaning.words.has(word))
 }
 
 // Returns the part of an object that its subject makes reflexive.
@@ -99,22 +112,34 @@ fn Model.own_part(self, role: Role, subject: Role) -> Role {
   if has_all(role, part) or (@is_viewer(part) and @is_you(role)) { part } else { [] }
 }
 
-fn Model.refer_to(self, role: Role, case: Case, own: Role, is_capital: Bool) -> Text {
-  word = @words(role)[Int(case)]
-  if own.is_empty() and (@is_viewer(role) or @is_clear(role, word)) {
-    return if is_capital { capital(word) } else { word }
-  }
+// Returns those who are counted when a role is spelled out.
+fn Model.counted(self, role: Role, own: Role) -> Role {
+  others = role.filter(who => not own.has(who) and not @is_you([who]))
+  names = others.filter(who => who.unlisted == 0)
+  named = names.first_items(@limit else names.size)
+  counted = others.filter(who => not named.has(who))
+  if counted is [only] and only.unlisted == 0 { [] } else { counted }
+}
 
+fn Model.spell_out(self, role: Role, case: Case, own: Role, is_capital: Bool) -> Text {
   var items = List<Text>()
   if not own.is_empty() { items.push(@words(own)[4]) }
-  if @is_you(role) and not @is_you(own) { items.push(word) }
+  if @is_you(role) and not @is_you(own) { items.push(@words(role)[Int(case)]) }
 
-  named = role.filter(who => @viewer != who and not own.has(who))
+  counted = @counted(role, own)
+  named = role.filter(who => @viewer != who and not own.has(who) and not counted.has(who))
   can_take_capital = not items.is_empty() or named[0].is_description
+  is_possessive = case is :their | :theirs
   for who in named {
-    is_owner = case is :their | :theirs and (@is_you(role) or who == named.last())
+    is_owner = is_possessive and (@is_you(role) or (who == named.last() and counted.is_empty()))
     name = if is_owner { who.owner } else { who.label }
     items.push(if @is_you([who]) { "the rest of {name}" } else { name })
+  }
+
+  match counted.sum(who => max(who.unlisted, 1)) {
+    0 => {}
+    1 => items.push(if is_possessive { "1 other's" } else { "1 other" })
+    count => items.push(if is_possessive { "{count} others'" } else { "{count} others" })
   }
 
   last = items.pop() else panic("somebody is mentioned")
@@ -122,19 +147,61 @@ fn Model.refer_to(self, role: Role, case: Case, own: Role, is_capital: Bool) -> 
   if is_capital and can_take_capital { capital(text) } else { text }
 }
 
+// Returns those of a role who were shown when it was recently told, or none if it wasn't. A
+// reflexive also goes by a mark that had the role and others.
+fn Model.shown_before(self, role: Role, is_reflexive: Bool) -> Role? {
+  tellings = @recent().filter_map(meaning => match meaning.kind {
+    :mark(shown) if is_same(meaning.people, role) => shown
+    :mark(shown) if is_reflexive and has_all(meaning.people, role) => shown
+    :series if is_same(meaning.people, role) => role
+    else => none
+  })
+
+  if tellings.is_empty() { return none }
+  role.filter(who => tellings.any(shown => shown.has(who)))
+}
+
+fn Model.behind_reflexive(self, own: Role) -> Role {
+  if own.size <= 1 { return own }
+  @shown_before(own, true) else own.filter(who => not @counted(own, []).has(who))
+}
+
 // Returns the words for one mark of this role, which is recent from then on.
 fn Model.mention(edit self, role: Role, case: Case, subject: Role, is_capital: Bool) -> Text {
   own = if case is :them { @own_part(role, subject) } else { [] }
-  text = @refer_to(role, case, own, is_capital)
+  word = @words(role)[Int(case)]
+  if own.is_empty() and (@is_viewer(role) or @is_clear(role, word)) {
+    shown = if role.size == 1 {
+      role
+    } else {
+      (@shown_before(role, false) else panic("it's known")).filter(who => @is_named(who))
+    }
 
-  @this_sentence.push(Meaning { people: role, words: @words(role), is_introduced: false })
-  for who in role {
-    // One who's in a list can't be picked out of it by "you".
-    words = if @is_you([who]) { [] } else { @words([who]) }
-    @this_sentence.push(Meaning { people: [who], words, is_introduced: not own.has(who) })
+    has_count =
+      @recent().any(meaning => is_same(meaning.people, role) and meaning.kind is :count(_))
+    @remember(role, shown, [], has_count)
+    return if is_capital { capital(word) } else { word }
   }
 
-  text
+  counted = @counted(role, own)
+  behind = @behind_reflexive(own)
+  shown = role.filter(who => if own.has(who) { behind.has(who) } else { not counted.has(who) })
+  @remember(role, shown, own, not counted.is_empty())
+  @spell_out(role, case, own, is_capital)
+}
+
+fn Model.remember(edit self, role: Role, shown: Role, own: Role, has_count: Bool) {
+  @this_sentence.push(Meaning { people: role, words: @words(role), kind: :mark(shown) })
+  if has_count {
+    @this_sentence.push(Meaning { people: role, words: they_words, kind: :count(own) })
+  }
+
+  for who in shown.filter(who => who.unlisted == 0) {
+    // One who's in a list can't be picked out of it by "you".
+    words = if @is_you([who]) { [] } else { @words([who]) }
+    kind: Kind = if own.has(who) { :reflexive } else { :named }
+    @this_sentence.push(Meaning { people: [who], words, kind })
+  }
 }
 
 fn Model.mark(edit self, role: Role, case: Case, subject: Role, is_capital: Bool = false) -> Told {
@@ -156,10 +223,14 @@ fn Model.overlap(self, roles: [Role]) -> Bool {
 }
 
 fn Model.noun(edit self, noun: Noun, case: Case, subject: Role, is_capital: Bool = false) -> Told {
-  is_one_mark = @overlap(noun.roles) or (case is :them and split(noun.roles, subject))
+  whole = each_once(noun.roles.flat_map(role => role))
+  own = if case is :them { @own_part(whole, subject) } else { [] }
+  is_one_mark = @overlap(noun.roles)
+    or (case is :them and split(noun.roles, subject))
+    or not @counted(whole, own).is_empty()
   var parts = List<Told>()
   if is_one_mark {
-    text = @mention(each_once(noun.roles.flat_map(role => role)), case, subject, is_capital)
+    text = @mention(whole, case, subject, is_capital)
     for at, role in noun.roles {
       markup = @write_mark(role, case, is_capital and at == 0, text)
       parts.push(if at == 0 { Told { markup, text } } else { silent(markup) })
@@ -181,11 +252,11 @@ fn Model.noun(edit self, noun: Noun, case: Case, subject: Role, is_capital: Bool
   words: List<Text> = if noun.roles.any(role => @is_you(role)) {
     ["you", "your", "yours"]
   } else {
-    ["they", "them", "their", "theirs"]
+    they_words
   }
 
   if not is_one_mark or noun.others is not :nobody {
-    @this_sentence.push(Meaning { people: known_people(noun), words, is_introduced: false })
+    @this_sentence.push(Meaning { people: known_people(noun), words, kind: :series })
   }
 
   last_link = if noun.has_last_comma and parts.size > 2 { ", and " } else { " and " }
@@ -272,23 +343,42 @@ const everyone: List<Participant> = [
   admins,
 ]
 
-test "every viewer reads what the model says" (seed: u64) {
-  set_time_limit(120s)
-  sentences = story(seed)
-  var bystander = Model { viewer: none }
+fn expect_as_modeled(sentences: Story, limit: Int?) {
+  var bystander = Model { viewer: none, limit }
   told = bystander.tell(sentences)
 
   names = bystander.roles.map(role_name)
-  var cast = List<(Str, Participant)>()
+  var cast = List<(Str, Participant)>(), unlisted = List<(Str, Int)>()
   for at, role in bystander.roles {
-    for who in role { cast.push((names[at], everyone[Int(who)])) }
+    for who in role {
+      if who.unlisted > 0 {
+        unlisted.push((names[at], who.unlisted))
+      } else {
+        cast.push((names[at], everyone[Int(who)]))
+      }
+    }
   }
 
   // The markup is compared too, so that a failure shows it.
-  event = Event(Template.parse(told.markup), cast)
+  event = Event(Template.parse(told.markup), cast, unlisted: unlisted, limit: limit)
   expect Told { ..told, text: event.text_for(none) } == told
-  for viewer in Who.all {
-    var model = Model { viewer }
+  for viewer in listed {
+    var model = Model { viewer, limit }
     expect Told { ..told, text: event.text_for(viewer.name) } == model.tell(sentences)
   }
+}
+
+test "every viewer reads what the model says" (seed: u64) {
+  set_time_limit(120s)
+  expect_as_modeled(story(seed, false), none)
+}
+
+type SmallLimit = Int where 1 <= it <= 3
+
+test "every viewer reads what the model says of a story with crowds" (
+  seed: u64,
+  limit: SmallLimit?,
+) {
+  set_time_limit(120s)
+  expect_as_modeled(story(seed, true), limit.map(most => Int(most)))
 }

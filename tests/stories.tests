@@ -1,20 +1,26 @@
 // Makes up stories that use every kind of mark, for the model to retell.
 import random
 
-pub table Who | label: Str   | owner: Str     | words: Str                          | is_description: Bool | members: Str {
-  dana        | "Dana"       | "Dana's"       | "she her her hers herself"          | false                | ""
-  mia         | "Mia"        | "Mia's"        | "she her her hers herself"          | false                | ""
-  sam         | "Sam"        | "Sam's"        | "he him his his himself"            | false                | ""
-  alex        | "Alex"       | "Alex's"       | "they them their theirs themself"   | false                | ""
-  bot         | "deploy-bot" | "deploy-bot's" | "it it its its_own itself"          | false                | ""
-  kit         | "Kit"        | "Kit's"        | "ze hir hir hirs hirself"           | false                | ""
-  boss        | "the boss"   | "the boss's"   | "ze zir zir zirs zirself"           | true                 | ""
-  owls        | "Owls"       | "Owls'"        | "ey em eir eirs emselves"           | false                | ""
-  you         | `"You"`      | `"You"'s`      | "he him his his himself"            | false                | ""
-  files       | "the files"  | "the files'"   | "they them their theirs themselves" | true                 | ""
-  team        | "the team"   | "the team's"   | "they them their theirs themselves" | true                 | "dana sam"
-  admins      | "the admins" | "the admins'"  | "they them their theirs themselves" | true                 | "sam"
+// The last two stand for a role's unlisted people.
+pub table Who | label: Str | owner: Str | words: Str | is_description: Bool | members: Str
+    | unlisted: Int {
+  dana   | "Dana"       | "Dana's"       | "she her her hers herself"          | false | ""         | 0
+  mia    | "Mia"        | "Mia's"        | "she her her hers herself"          | false | ""         | 0
+  sam    | "Sam"        | "Sam's"        | "he him his his himself"            | false | ""         | 0
+  alex   | "Alex"       | "Alex's"       | "they them their theirs themself"   | false | ""         | 0
+  bot    | "deploy-bot" | "deploy-bot's" | "it it its its_own itself"          | false | ""         | 0
+  kit    | "Kit"        | "Kit's"        | "ze hir hir hirs hirself"           | false | ""         | 0
+  boss   | "the boss"   | "the boss's"   | "ze zir zir zirs zirself"           | true  | ""         | 0
+  owls   | "Owls"       | "Owls'"        | "ey em eir eirs emselves"           | false | ""         | 0
+  you    | `"You"`      | `"You"'s`      | "he him his his himself"            | false | ""         | 0
+  files  | "the files"  | "the files'"   | "they them their theirs themselves" | true  | ""         | 0
+  team   | "the team"   | "the team's"   | "they them their theirs themselves" | true  | "dana sam" | 0
+  admins | "the admins" | "the admins'"  | "they them their theirs themselves" | true  | "sam"      | 0
+  fan    | ""           | ""             | ""                                  | false | ""         | 1
+  fans   | ""           | ""             | ""                                  | false | ""         | 40
 }
+
+pub const listed: List<Who> = Who.all.filter(who => who.unlisted == 0)
 
 // Those who fill a role. None is there twice.
 pub type Role = List<Who>
@@ -41,11 +47,19 @@ pub type InnerKind = stated(Clause) | understood(Role, Noun) | impersonal(Noun)
 // A sentence is a list of clauses, which may be empty.
 pub type Story = List<List<Clause>>
 
-// A story has few people, as a rule, so that they often meet themselves.
-pub fn story(seed: u64) -> Story {
-  var author = Author { rng: random.new(seed), people: copy Who.all }
+// A story has few people, as a rule, so that they often meet themselves. One with crowds also has a
+// few long roles that come up often, some with unlisted people.
+pub fn story(seed: u64, has_crowds: Bool) -> Story {
+  var author = Author { rng: random.new(seed), people: listed }
   author.rng.shuffle(edit author.people)
-  author.people.truncate(if author.one_in(8) { Who.all.size } else { 2 + author.rng.below(3) })
+  author.people.truncate(
+    if author.one_in(8) {
+      listed.size
+    } else {
+      2 + author.rng.below(if has_crowds { 5 } else { 3 })
+    }
+  )
+  if has_crowds { author.add_crowds() }
 
   var sentences = Story()
   for _ in 0..1 + author.rng.below(5) {
@@ -57,11 +71,24 @@ pub fn story(seed: u64) -> Story {
   sentences
 }
 
-type Author { rng: random.Rng, people: List<Who> }
+type Author { rng: random.Rng, people: List<Who>, crowds: List<Role> = [] }
 
 fn Author.one_in(edit self, odds: Int) -> Bool { @rng.below(odds) == 0 }
 
+fn Author.add_crowds(edit self) {
+  var long = @people.first_items(3 + @rng.below(3)).map(who => who)
+  var crowds: List<Role> = [long]
+  @rng.shuffle(edit long)
+  crowds.push(long)
+  for unlisted in [Who.fan, Who.fans] {
+    if @one_in(2) { crowds.push(@role() + [unlisted]) }
+  }
+
+  @crowds = crowds
+}
+
 fn Author.role(edit self) -> Role {
+  if not @crowds.is_empty() and @one_in(3) { return @crowds[@rng.below(@crowds.size)] }
   var role = Role()
   while role.is_empty() or @one_in(3) { role.push_unique(@people[@rng.below(@people.size)]) }
   role
