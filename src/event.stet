@@ -8,7 +8,6 @@ import ./rules
 import ./series { Series }
 import ./telling { Telling }
 import ./template { Piece, Slot, Template }
-import ./wording { Phrase }
 
 // A template with its roles filled, which can be told to any viewer.
 pub type Event {
@@ -140,18 +139,18 @@ fn Event.merged_for(self, viewer: Str?) -> Event {
 // Tells each mark by itself, whatever series it's in.
 fn Event.mark_by_mark(self, viewer: Str?) -> Text {
   // It's the pieces in order, and nothing else.
-  claim result == told(@pieces, @values, @phrases_for(viewer))
+  claim result == told(@pieces, @values, @tellings_for(viewer))
 
-  phrases = @phrases_for(viewer)
+  tellings = @tellings_for(viewer)
   var text = ""
   for at, piece in @pieces {
-    invariant text == told(@pieces[..at], @values, phrases)
+    invariant text == told(@pieces[..at], @values, tellings)
 
     match piece {
       :text(words) => text.add(words)
       :value(name) => text.add(@values.get(name) else panic("an event has all of its values"))
-      :mention(slot) => text.add(phrases[slot].text)
-      :verb(verb, :slot(slot)) => text.add(verb.form_for(phrases[slot].number))
+      :mention(slot) => text.add(tellings[slot].phrase.text)
+      :verb(verb, :slot(slot)) => text.add(verb.form_for(tellings[slot].phrase.number))
       :verb(verb, :series(_)) => text.add(verb.plural)
       :nothing => {}
     }
@@ -160,20 +159,18 @@ fn Event.mark_by_mark(self, viewer: Str?) -> Text {
   text
 }
 
-fn Event.phrases_for(self, viewer: Str?) -> List<Phrase> {
-  spec tellings = @tellings_for(viewer)
+fn Event.tellings_for(self, viewer: Str?) -> List<Telling> {
   claim result.size == @mentions.size
   claim every slot, mention in @mentions {
-    rules.is_right(result[slot], mention, tellings[mention.recent_from..slot], viewer)
+    identical(result[slot].mention, mention)
+      and rules.is_right(result[slot].phrase, mention, result[mention.recent_from..slot], viewer)
   }
 
   // Whatever the rules say, an object that includes its subject shows it by a reflexive.
-  claim every slot, mention in @mentions { rules.shows_subject(result[slot], mention, viewer) }
+  claim every slot, mention in @mentions {
+    rules.shows_subject(result[slot].phrase, mention, viewer)
+  }
 
-  @tellings_for(viewer).map(told => wording.phrase(told.mention, told.choice, @limit, viewer))
-}
-
-fn Event.tellings_for(self, viewer: Str?) -> List<Telling> {
   // Whatever the rules say, nobody but the viewer gets a pronoun before they've been named.
   claim every slot, told in result {
     every participant in told.mention.party.participants {
@@ -186,6 +183,7 @@ fn Event.tellings_for(self, viewer: Str?) -> List<Telling> {
   }
 
   var tellings = List<Telling>()
+  tellings.reserve(@mentions.size)
   for mention in @mentions {
     tellings.push(Telling(mention, tellings[mention.recent_from..], @limit, viewer))
   }
@@ -260,18 +258,23 @@ spec fn are_joined(joined: [Joined], series: [Series], cast: [(Str, Participant)
   joined.size == series.size and every at, marks in series { is_joined(joined[at], marks, cast) }
 }
 
-spec fn told(pieces: [Piece], values: Map<Text, Text>, phrases: [Phrase]) -> [u8] {
+spec fn told(pieces: [Piece], values: Map<Text, Text>, tellings: [Telling]) -> [u8] {
   last = pieces.last() else return []
-  told(pieces[..pieces.size - 1], values, phrases) + printed(last, values, phrases)
+  told(pieces[..pieces.size - 1], values, tellings) + printed(last, values, tellings)
 }
 
 // A verb has the number of the very phrase that's printed for its subject.
-spec fn printed(piece: Piece, values: Map<Text, Text>, phrases: [Phrase]) -> [u8] {
+spec fn printed(piece: Piece, values: Map<Text, Text>, tellings: [Telling]) -> [u8] {
   match piece {
     :text(words) => words.bytes
     :value(name) => if values.get(name) is some(value) { value.bytes } else { [] }
-    :mention(slot) => if phrases.get(slot) is some(phrase) { phrase.text.bytes } else { [] }
-    :verb(verb, :slot(slot)) if phrases.get(slot)?.number == :singular => verb.singular.bytes
+    :mention(slot) => if tellings.get(slot) is some(telling) {
+      telling.phrase.text.bytes
+    } else {
+      []
+    }
+    :verb(verb, :slot(slot)) if tellings.get(slot)?.phrase.number == :singular =>
+      verb.singular.bytes
     :verb(verb, _) => verb.plural.bytes
     :nothing => []
   }

@@ -1,13 +1,15 @@
 // Keeps track of whom each mention brings to one viewer's mind. That isn't always all of its
 // people, since someone who's only been counted hasn't been mentioned.
 import ./counting { Count, Limit }
-import ./mention { Choice, Mention }
+import ./mention { Mention }
 import ./party { Party }
+import ./rules
+import ./wording { Phrase }
 
 // A mention, as one viewer gets it.
 pub data Telling {
   mention: read Mention,
-  choice: Choice,
+  phrase: Phrase,
   // Whether it ends in a count, or is a pronoun for a list whose count is recent.
   has_count: Bool,
   // The ids of the participants that it mentions, or none for all of them. It doesn't keep the
@@ -17,16 +19,19 @@ pub data Telling {
 
 pub fn Telling.new(mention: Mention, recent: [Telling], limit: Limit?, viewer: Str?) -> Telling {
   from mention
+  claim identical(result.mention, mention)
+  claim rules.is_right(result.phrase, mention, recent, viewer)
+  claim rules.shows_subject(result.phrase, mention, viewer)
 
   party = mention.party
   choice = mention.choose(recent, viewer)
-  if not party.is_list() or (limit is none and party.crowds.is_empty()) {
-    return Telling { mention, choice, has_count: false, mentioned: none }
+  phrase = wording.phrase(mention, choice, limit, viewer)
+  if choice is :pronoun and recent.any(earlier => earlier.is_count_of(party)) {
+    return Telling { mention, phrase, has_count: true, mentioned: behind_pronoun(party, recent) }
   }
 
-  if choice is :pronoun {
-    has_count = recent.any(earlier => earlier.is_count_of(party))
-    return Telling { mention, choice, has_count, mentioned: behind_pronoun(party, recent) }
+  if choice is :pronoun or not party.is_list() or (limit is none and party.crowds.is_empty()) {
+    return Telling { mention, phrase, has_count: false, mentioned: none }
   }
 
   count = mention.count(limit, viewer)
@@ -36,7 +41,7 @@ pub fn Telling.new(mention: Mention, recent: [Telling], limit: Limit?, viewer: S
     mentioned.add_all(behind_reflexive(part, recent, limit, viewer))
   }
 
-  Telling { mention, choice, has_count: count.size > 0, mentioned }
+  Telling { mention, phrase, has_count: count.size > 0, mentioned }
 }
 
 // Returns those who are in a list that's spelled out, but not in its reflexive or its count.

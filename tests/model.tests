@@ -171,14 +171,14 @@ fn Model.mention(edit self, role: Role, case: Case, subject: Role, is_capital: B
   own = if case is :them { @own_part(role, subject) } else { [] }
   word = @words(role)[Int(case)]
   if own.is_empty() and (@is_viewer(role) or @is_clear(role, word)) {
-    shown = if role.size == 1 {
-      role
-    } else {
-      (@shown_before(role, false) else panic("it's known")).filter(who => @is_named(who))
-    }
-
     has_count =
       @recent().any(meaning => is_same(meaning.people, role) and meaning.kind is :count(_))
+    shown = if has_count {
+      (@shown_before(role, false) else panic("it's known")).filter(who => @is_named(who))
+    } else {
+      role
+    }
+
     @remember(role, shown, [], has_count)
     return if is_capital { capital(word) } else { word }
   }
