@@ -31,38 +31,47 @@ pub CastError is Shown {
 }
 
 // The caller's list of roles and participants, indexed by role.
-pub type Cast { pub readonly entries: [(Str, Participant)], parties: Map<Text, Frozen<Party>> }
-  claim every role, party in @parties { is_cast_as(party, [role], @entries) }
+pub type Cast { pub readonly given: Given, parties: Map<Text, Frozen<Party>> }
+  claim every role, party in @parties { is_cast_as(party, [role], @given) }
 
-pub fn Cast.new(entries: [(Str, Participant)], unlisted: [(Str, Int)]) -> Cast fails CastError {
-  claim if succeeds { identical(result.entries, entries) }
+// The participants in each role, and the numbers of unlisted people, as the caller passed them.
+pub data Given { listed: [(Str, Participant)], unlisted: [(Str, Int)] }
 
-  var by_role = parties_by_role(entries), numbers = Map<Text, Int>()
-  for (role, number) in unlisted { numbers[role] = number }
-  for role, number in numbers {
-    if number == 0 { continue }
-    size = CrowdSize.of(number) else fail :bad_unlisted(role)
-    edit party = by_role.get(role) else fail :nobody_listed(role)
-    party.add_crowd(role, size)
+pub fn Cast.new(given: Given) -> Cast fails CastError {
+  claim if succeeds { identical(result.given, given) }
+
+  by_role = parties_by_role(given.listed)
+  crowds = crowds_by_role(given.unlisted)
+  for role, _ in crowds {
+    if not by_role.has(role) { fail :nobody_listed(role) }
   }
 
   var parties = Map<Text, Frozen<Party>>()
-  for role, party in take by_role { parties[role] = Frozen.of(party) }
-  Cast { entries, parties }
+  for role, listed in take by_role {
+    invariant every name, party in parties { is_cast_as(party, [name], given) }
+
+    var party = listed
+    if crowds.get(role) is some(size) { party.add_crowd(role, size) }
+    parties[role] = Frozen.of(party)
+  }
+
+  Cast { given, parties }
 }
 
 pub fn Cast.party_in(self, role: Str) -> Frozen<Party> fails CastError {
-  claim if succeeds { is_cast_as(result, [role], @entries) }
+  claim if succeeds { is_cast_as(result, [role], @given) }
 
   @parties.get(role) else fail :missing_role(role)
 }
 
 pub fn Cast.party_in_all(self, roles: [Text]) -> Party fails CastError {
-  claim if succeeds { is_cast_as(result, roles, @entries) }
+  claim if succeeds { is_cast_as(result, roles, @given) }
 
   var party = Party(@party_in(roles[0]).participants[0])
   for at, role in roles {
-    invariant has_all_in(party, roles[..at], @entries) and has_only_in(party, roles, @entries)
+    invariant has_all_in(party, roles[..at], @given.listed)
+      and has_only_in(party, roles, @given.listed)
+    invariant has_crowds_of(party, roles[..at], @given.unlisted)
 
     party.add_all(@party_in(role))
   }
@@ -72,12 +81,15 @@ pub fn Cast.party_in_all(self, roles: [Text]) -> Party fails CastError {
 
 fn parties_by_role(cast: [(Str, Participant)]) -> Map<Text, Party> fails CastError {
   claim if succeeds {
-    every role, party in result { is_cast_as(party, [role], cast) }
+    every role, party in result { is_listed_as(party, [role], cast) and party.crowds.size == 0 }
   }
 
   var parties = Map<Text, Party>(), by_id = Map<Text, Participant>()
   for at, (role, participant) in cast {
-    invariant every name, party in parties { is_cast_as(party, [name], cast[..at]) }
+    invariant every name, party in parties {
+      is_listed_as(party, [name], cast[..at]) and party.crowds.size == 0
+    }
+
     invariant every entry in cast[..at] { parties.has(entry.0) }
 
     id = participant.id
@@ -97,8 +109,48 @@ fn parties_by_role(cast: [(Str, Participant)]) -> Map<Text, Party> fails CastErr
   parties
 }
 
+// Leaves out a role whose number is 0.
+fn crowds_by_role(unlisted: [(Str, Int)]) -> Map<Text, CrowdSize> fails CastError {
+  claim if succeeds {
+    every role: Text { Int(result.get(role) else 0) == last_number(unlisted, role) }
+  }
+
+  var numbers = Map<Text, Int>(), crowds = Map<Text, CrowdSize>()
+  for at, (role, number) in unlisted {
+    invariant every name: Text {
+      (numbers.get(name) else 0) == last_number(unlisted[..at], name)
+    }
+
+    numbers[role] = number
+  }
+
+  for role, number in numbers {
+    if number != 0 {
+      crowds[role] = CrowdSize.of(number) else fail :bad_unlisted(role)
+    }
+  }
+
+  crowds
+}
+
 // Whether a party is everyone that the cast puts in these roles, and nobody else.
-pub spec fn is_cast_as(party: Party, roles: [Text], cast: [(Str, Participant)]) -> Bool {
+pub spec fn is_cast_as(party: Party, roles: [Text], cast: Given) -> Bool {
+  is_listed_as(party, roles, cast.listed) and has_crowds_of(party, roles, cast.unlisted)
+}
+
+spec fn has_crowds_of(party: Party, roles: [Text], unlisted: [(Str, Int)]) -> Bool {
+  every role: Text {
+    Int(party.crowds.get(role) else 0)
+      == if roles.has(role) { last_number(unlisted, role) } else { 0 }
+  }
+}
+
+spec fn last_number(unlisted: [(Str, Int)], role: Str) -> Int {
+  last = unlisted.last() else return 0
+  if last.0 == role { last.1 } else { last_number(unlisted[..unlisted.size - 1], role) }
+}
+
+spec fn is_listed_as(party: Party, roles: [Text], cast: [(Str, Participant)]) -> Bool {
   has_all_in(party, roles, cast) and has_only_in(party, roles, cast)
 }
 

@@ -1,6 +1,7 @@
 // Works out who's left to the count that ends a list, as in "Dana, Sam and 48 others".
 import ./participant { Participant }
 import ./party { Party }
+import ./rules
 
 // The most names that a list has, besides those that are always shown.
 pub type Limit = Int where it >= 1
@@ -15,12 +16,35 @@ pub data Count {
 
 // A reflexive stands for those in `subject`.
 pub fn Count.new(party: Party, subject: Frozen<Party>?, limit: Limit?, viewer: Str?) -> Count {
+  claim result.size == rules.count_size(party, subject, limit, viewer)
+  claim every at, participant in party.participants {
+    (at >= result.from and rules.uses_limit(participant, subject, viewer))
+      == rules.is_counted(party, at, subject, limit, viewer)
+  }
+
+  // Whatever the rules say, the number is that of the people who aren't shown.
+  claim result.from <= party.participants.size
+    and result.size
+      == rules.remaining(party.participants[result.from..], subject, viewer)
+        + rules.unlisted(party, subject)
+
   unlisted = unlisted_outside(party, subject)
   naming_all = Count { size: unlisted, from: party.participants.size }
   most = limit else return naming_all
 
   var named = 0, left_over = 0, from: Size = 0
   for at, participant in party.participants {
+    invariant from <= at and named <= most and (left_over == 0 or named == most)
+    invariant named == rules.remaining(party.participants[..from], subject, viewer)
+    invariant left_over == rules.remaining(party.participants[from..at], subject, viewer)
+    invariant named + left_over == rules.remaining(party.participants[..at], subject, viewer)
+    invariant every earlier in 0..at {
+      if rules.uses_limit(party.participants[earlier], subject, viewer) {
+        (earlier >= from)
+          == (rules.remaining(party.participants[..earlier], subject, viewer) >= most)
+      }
+    }
+
     if is_always_shown(participant, subject, viewer) { continue }
     if named < most {
       named += 1
@@ -37,6 +61,9 @@ pub fn Count.new(party: Party, subject: Frozen<Party>?, limit: Limit?, viewer: S
 
 // Whether it stands for the participant at this index of its list.
 pub fn Count.has(self, at: Size, party: Party, subject: Frozen<Party>?, viewer: Str?) -> Bool {
+  // Neither the viewer nor a group of theirs is ever hidden in a count.
+  claim if result { not party.participants[at].includes(viewer) }
+
   at >= @from and not is_always_shown(party.participants[at], subject, viewer)
 }
 
@@ -45,6 +72,9 @@ fn is_always_shown(participant: Participant, subject: Frozen<Party>?, viewer: St
 }
 
 fn unlisted_outside(party: Party, subject: Frozen<Party>?) -> Int {
+  claim result == rules.unlisted(party, subject)
+  claim result >= 0
+
   var total = 0
   for role, size in party.crowds {
     if not (subject is some(part) and part.crowds.has(role)) { total += size }

@@ -1,5 +1,5 @@
 // Fills a template's roles, and tells the result to each viewer.
-import ./cast { Cast, CastError, is_cast_as }
+import ./cast { Cast, CastError, Given, is_cast_as }
 import ./counting { Limit }
 import ./mention { Joined, Mention }
 import ./merging { JoinedMarks, Merger }
@@ -30,11 +30,13 @@ pub fn Event.new(
   unlisted: [(Str, Int)] = [],
   limit: Int? = none,
 ) -> Event fails CastError {
+  spec given = Given { listed: cast, unlisted }
+  claim if succeeds { result.limit.map(most => Int(most)) == limit }
   claim if succeeds {
     result.pieces == template.pieces
       and result.mentions.size == template.slots.size
       and every at, slot in template.slots {
-        is_filled(result.mentions[at], slot, template.series, cast)
+        is_filled(result.mentions[at], slot, template.series, given)
       }
   }
 
@@ -42,7 +44,7 @@ pub fn Event.new(
   claim if succeeds {
     result.series.size == template.series.size and every index, written in template.series {
       are_marks_of(result.series[index], written, result.pieces, result.mentions)
-        and is_cast_as(result.series[index].whole.party, written.roles, cast)
+        and is_cast_as(result.series[index].whole.party, written.roles, given)
     }
   }
 
@@ -51,8 +53,8 @@ pub fn Event.new(
     every name: Text { result.values.get(name) == last_value(values, name) }
   }
 
-  most_names = limit.map(given => Limit.of(given) else fail CastError.bad_limit(given))
-  roles = Cast(cast, unlisted)
+  most_names = limit.map(most => Limit.of(most) else fail CastError.bad_limit(most))
+  roles = Cast(Given { listed: cast, unlisted })
   var texts = Map<Text, Text>()
   for (name, text) in values { texts[name] = text }
 
@@ -70,15 +72,15 @@ pub fn Event.new(
 }
 
 fn join(series: Series, cast: Cast) -> Joined {
-  claim if succeeds { is_joined(result, series, cast.entries) }
+  claim if succeeds { is_joined(result, series, cast.given) }
 
   Joined { party: Frozen.of(cast.party_in_all(series.roles)), has_others: series.has_others }
 }
 
 fn fill(slot: Slot, cast: Cast, joined: [Joined]) -> Mention {
   claim every series: List<Series> {
-    if succeeds and are_joined(joined, series, cast.entries) {
-      is_filled(result, slot, series, cast.entries)
+    if succeeds and are_joined(joined, series, cast.given) {
+      is_filled(result, slot, series, cast.given)
     }
   }
 
@@ -122,6 +124,7 @@ fn Event.merged_for(self, viewer: Str?) -> Event {
   spec fates = Merger(@mentions.size, @series, @limit, viewer).fates
   claim merging.are_mentions_after(result.mentions, fates, @mentions, @series)
   claim result.pieces.size == @pieces.size and identical(result.values, @values)
+  claim result.limit == @limit
   claim every at, piece in result.pieces {
     merging.is_piece_after(piece, at, fates, @pieces, @series)
   }
@@ -164,6 +167,7 @@ fn Event.tellings_for(self, viewer: Str?) -> List<Telling> {
   claim every slot, mention in @mentions {
     identical(result[slot].mention, mention)
       and rules.is_right(result[slot].phrase, mention, result[mention.recent_from..slot], viewer)
+      and rules.is_remembered(result[slot], result[mention.recent_from..slot], @limit, viewer)
   }
 
   // Whatever the rules say, an object that includes its subject shows it by a reflexive.
@@ -175,11 +179,11 @@ fn Event.tellings_for(self, viewer: Str?) -> List<Telling> {
   claim every slot, told in result {
     every participant in told.mention.party.participants {
       if rules.introduces(told, participant.id) and viewer != participant.id {
-        rules.is_named_by(result, slot, participant.id, viewer)
+        rules.is_named_by(result, slot, participant.id, @limit, viewer)
       }
     }
   } by {
-    rules.name_comes_first(result, slot, participant.id, viewer)
+    rules.name_comes_first(result, slot, participant.id, @limit, viewer)
   }
 
   var tellings = List<Telling>()
@@ -197,12 +201,7 @@ spec fn last_value(values: [(Str, Str)], name: Str) -> Str? {
 }
 
 // Whether a mention is its slot, with the cast's participants in place of each role.
-spec fn is_filled(
-  mention: Mention,
-  slot: Slot,
-  series: [Series],
-  cast: [(Str, Participant)],
-) -> Bool {
+spec fn is_filled(mention: Mention, slot: Slot, series: [Series], cast: Given) -> Bool {
   has_subject = match slot.subject {
     some(:role(role)) => mention.subject is some(party) and is_cast_as(party, [role], cast)
     some(:series(index)) if series.get(index) is some(marks) and not marks.has_others =>
@@ -225,7 +224,7 @@ spec fn is_filled(
     and has_series
 }
 
-spec fn is_joined(joined: Joined, series: Series, cast: [(Str, Participant)]) -> Bool {
+spec fn is_joined(joined: Joined, series: Series, cast: Given) -> Bool {
   joined.has_others == series.has_others and is_cast_as(joined.party, series.roles, cast)
 }
 
@@ -254,7 +253,7 @@ spec fn are_marks_of(
     }
 }
 
-spec fn are_joined(joined: [Joined], series: [Series], cast: [(Str, Participant)]) -> Bool {
+spec fn are_joined(joined: [Joined], series: [Series], cast: Given) -> Bool {
   joined.size == series.size and every at, marks in series { is_joined(joined[at], marks, cast) }
 }
 

@@ -39,6 +39,10 @@ pub fn Party.add_all(edit self, other: Party) {
       or any added in other.participants { identical(added, participant) }
   }
 
+  claim every role: Text {
+    @crowds.get(role) == (other.crowds.get(role) else (old @crowds).get(role))
+  }
+
   for participant in other.participants { @add(participant) }
   for role, size in other.crowds { @add_crowd(role, size) }
 }

@@ -121,6 +121,21 @@ pub spec fn count_size(party: Party, subject: Frozen<Party>?, limit: Limit?, vie
   left_over(party, subject, limit, viewer) + unlisted(party, subject)
 }
 
+// Whether the participant at this index is in that count.
+pub spec fn is_counted(
+  party: Party,
+  at: Int,
+  subject: Frozen<Party>?,
+  limit: Limit?,
+  viewer: Str?,
+) -> Bool {
+  participant = party.participants.get(at) else return false
+  most = limit else return false
+  uses_limit(participant, subject, viewer)
+    and remaining(party.participants[..at], subject, viewer) >= most
+    and left_over(party, subject, limit, viewer) > 0
+}
+
 // How many listed participants are in that count.
 pub spec fn left_over(party: Party, subject: Frozen<Party>?, limit: Limit?, viewer: Str?) -> Int {
   most = limit else return 0
@@ -215,28 +230,85 @@ pub spec fn hides(told: Telling, id: Str) -> Bool {
   told.mention.party.ids.has(id) and told.mentioned is some(ids) and not ids.has(id)
 }
 
-// Whether this mention or an earlier one spells out the participant who has this id.
-pub spec fn is_named_by(tellings: [Telling], slot: Int, id: Str, viewer: Str?) -> Bool {
+// Whether a telling mentions just those that it should, and knows whether it has a count. This
+// leaves out which of a list's people a reflexive mentions, since it introduces none of them.
+pub spec fn is_remembered(told: Telling, recent: [Telling], limit: Limit?, viewer: Str?) -> Bool {
+  mention = told.mention
+  if not is_reflexive(mention) and is_clear(mention, recent, viewer) {
+    return told.has_count == (any earlier in recent {
+      earlier.has_count and are_same(earlier.mention.party, mention.party)
+    })
+      and every id: Text {
+        introduces(told, id)
+          == (mention.party.ids.has(id)
+            and (not told.has_count or was_named_in(mention.party, id, recent)))
+      }
+  }
+
+  told.has_count == (count_size(mention.party, reflexive_part(mention, viewer), limit, viewer) > 0)
+    and every id: Text {
+      introduces(told, id)
+        == shows(mention.party, id, reflexive_part(mention, viewer), limit, viewer)
+    }
+}
+
+pub spec fn was_named_in(list: Party, id: Str, recent: [Telling]) -> Bool {
+  (any earlier in recent { tells_list(earlier.mention, list) and not hides(earlier, id) })
+    and any earlier in recent { introduces(earlier, id) }
+}
+
+// Whether a list that's spelled out has this participant, outside of its reflexive and its count.
+pub spec fn shows(
+  party: Party,
+  id: Str,
+  subject: Frozen<Party>?,
+  limit: Limit?,
+  viewer: Str?,
+) -> Bool {
+  not (subject is some(part) and part.ids.has(id)) and any at, participant in party.participants {
+    participant.id == id and not is_counted(party, at, subject, limit, viewer)
+  }
+}
+
+// Whether this mention or an earlier one spells out the participant who has this id, and doesn't
+// just count them.
+pub spec fn is_named_by(
+  tellings: [Telling],
+  slot: Int,
+  id: Str,
+  limit: Limit?,
+  viewer: Str?,
+) -> Bool {
   any at, told in tellings {
     at <= slot
       and told.mention.recent_from <= at
-      and introduces(told, id)
+      and shows(told.mention.party, id, reflexive_part(told.mention, viewer), limit, viewer)
       and not is_reflexive(told.mention)
       and not is_clear(told.mention, tellings[told.mention.recent_from..at], viewer)
   }
 }
 
 // A pronoun follows an earlier mention, so a chain of them has to begin with a name.
-pub proof fn name_comes_first(tellings: [Telling], slot: Int, id: Str, viewer: Str?) {
-  require every at, told in tellings { told.mention.recent_from <= at }
+pub proof fn name_comes_first(
+  tellings: [Telling],
+  slot: Int,
+  id: Str,
+  limit: Limit?,
+  viewer: Str?,
+) {
+  require every at, told in tellings {
+    told.mention.recent_from <= at
+      and is_remembered(told, tellings[told.mention.recent_from..at], limit, viewer)
+  }
+
   require 0 <= slot < tellings.size and introduces(tellings[slot], id) and viewer != id
-  claim is_named_by(tellings, slot, id, viewer)
+  claim is_named_by(tellings, slot, id, limit, viewer)
   decreases slot
 
   from = tellings[slot].mention.recent_from
   recent = tellings[from..slot]
   if recent.find_where(earlier => introduces(earlier, id)) is some(at) {
-    name_comes_first(tellings, from + at, id, viewer)
+    name_comes_first(tellings, from + at, id, limit, viewer)
   }
 }
 

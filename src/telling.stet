@@ -22,6 +22,7 @@ pub fn Telling.new(mention: Mention, recent: [Telling], limit: Limit?, viewer: S
   claim identical(result.mention, mention)
   claim rules.is_right(result.phrase, mention, recent, viewer)
   claim rules.shows_subject(result.phrase, mention, viewer)
+  claim rules.is_remembered(result, recent, limit, viewer)
 
   party = mention.party
   choice = mention.choose(recent, viewer)
@@ -46,6 +47,15 @@ pub fn Telling.new(mention: Mention, recent: [Telling], limit: Limit?, viewer: S
 
 // Returns those who are in a list that's spelled out, but not in its reflexive or its count.
 fn shown_in(party: Party, count: Count, subject: Frozen<Party>?, viewer: Str?) -> Set<Text> {
+  claim every id: Text {
+    result.has(id)
+      == (not (subject is some(part) and part.ids.has(id))
+        and any at, participant in party.participants {
+          participant.id == id
+            and not (at >= count.from and rules.uses_limit(participant, subject, viewer))
+        })
+  }
+
   var ids = Set<Text>()
   for at, participant in party.participants {
     if count.has(at, party, subject, viewer) { continue }
@@ -57,27 +67,50 @@ fn shown_in(party: Party, count: Count, subject: Frozen<Party>?, viewer: Str?) -
 
 // This goes by what the viewer has read, since another role may have the list in another order.
 fn behind_pronoun(list: Party, recent: [Telling]) -> Set<Text> {
-  sources = recent.filter(earlier => earlier.mention.lists(list))
-  var ids = Set<Text>()
-  for id in list.ids {
-    is_shown = sources.any(source => not source.hides(id))
-    if is_shown and recent.any(earlier => earlier.identifies(id)) { ids.add(id) }
+  claim every id: Text {
+    result.has(id) == (list.ids.has(id) and rules.was_named_in(list, id, recent))
   }
 
+  var ids = Set<Text>()
+  for at, earlier in recent {
+    invariant every id: Text {
+      ids.has(id)
+        == (list.ids.has(id) and any told in recent[..at] {
+          rules.tells_list(told.mention, list) and not rules.hides(told, id)
+        })
+    }
+
+    if earlier.mention.lists(list) { ids.add_all(earlier.without_hidden(list)) }
+  }
+
+  ids.retain(id => recent.any(earlier => earlier.identifies(id)))
   ids
 }
 
 // After `{>role}`, the subject may have been told as part of a longer list, or not yet at all.
 fn behind_reflexive(subject: Party, recent: [Telling], limit: Limit?, viewer: Str?) -> Set<Text> {
-  sources =
-    recent.filter(earlier => earlier.mention.party.holds(subject) or earlier.mention.lists(subject))
-  if sources.is_empty() or not subject.is_list() {
-    return shown_in(subject, Count(subject, none, limit, viewer), none, viewer)
+  claim subject.ids.has_all(result)
+
+  var ids = Set<Text>(), is_told = false
+  for earlier in recent {
+    if earlier.mention.party.holds(subject) or earlier.mention.lists(subject) {
+      ids.add_all(earlier.without_hidden(subject))
+      is_told = true
+    }
+  }
+
+  if is_told and subject.is_list() { return ids }
+  shown_in(subject, Count(subject, none, limit, viewer), none, viewer)
+}
+
+fn Telling.without_hidden(self, party: Party) -> Set<Text> {
+  claim every id: Text {
+    result.has(id) == (party.ids.has(id) and not rules.hides(self, id))
   }
 
   var ids = Set<Text>()
-  for id in subject.ids {
-    if sources.any(source => not source.hides(id)) { ids.add(id) }
+  for id in party.ids {
+    if not @hides(id) { ids.add(id) }
   }
 
   ids
