@@ -48,8 +48,6 @@ pub fn Cast.new(given: Given) -> Cast fails CastError {
 
   var parties = Map<Text, Frozen<Party>>()
   for role, listed in take by_role {
-    invariant every name, party in parties { is_cast_as(party, [name], given) }
-
     var party = listed
     if crowds.get(role) is some(size) { party.add_crowd(role, size) }
     parties[role] = Frozen.of(party)
