@@ -146,6 +146,7 @@ fn Event.mark_by_mark(self, viewer: Str?) -> Text {
 
   tellings = @tellings_for(viewer)
   var text = ""
+  text.reserve(64)  // Most sentences fit, and so are never moved as they grow.
   for at, piece in @pieces {
     invariant text == told(@pieces[..at], @values, tellings)
 
