@@ -230,8 +230,8 @@ pub spec fn hides(told: Telling, id: Str) -> Bool {
   told.mention.party.ids.has(id) and told.mentioned is some(ids) and not ids.has(id)
 }
 
-// Whether a telling mentions just those that it should, and knows whether it has a count. This
-// leaves out which of a list's people a reflexive mentions, since it introduces none of them.
+// Whether a telling mentions just those that it should, and knows whether it has a count. With
+// a limit or unlisted people, this leaves out which of a list's people a reflexive mentions.
 pub spec fn is_remembered(told: Telling, recent: [Telling], limit: Limit?, viewer: Str?) -> Bool {
   mention = told.mention
   if not is_reflexive(mention) and is_clear(mention, recent, viewer) {
@@ -250,6 +250,7 @@ pub spec fn is_remembered(told: Telling, recent: [Telling], limit: Limit?, viewe
       introduces(told, id)
         == shows(mention.party, id, reflexive_part(mention, viewer), limit, viewer)
     }
+    and if limit is none and mention.party.crowds.size == 0 { told.mentioned is none }
 }
 
 pub spec fn was_named_in(list: Party, id: Str, recent: [Telling]) -> Bool {

@@ -101,3 +101,10 @@ test "unmarked words that end a series come after its count" {
   expect tell(`Ask {a:them}, {b:them} and the admins.`, none, [dana, sam], [mia], limit: 1)
     == "Ask Dana and 2 others and the admins."
 }
+
+test "joined possessives at the end of another series stay as they are" {
+  source = `{c:They} and {a:their} and {b:their} teams met.`
+  expect tell(source, "dana", [dana], [dana], [sam]) == "Sam and your and your teams met."
+  expect tell(source, none, [dana], [mia], [sam], unlisted: [("a", 2)])
+    == "Sam and Dana and 2 others' and Mia's teams met."
+}

@@ -1,5 +1,5 @@
 // A limit on the names in a list leaves the others to a count.
-import retell { CastError }
+import retell { CastError, Participant, Pronouns }
 import ./people { admins, alex, dana, five, james, mia, sam, team, tell }
 
 const likes = `{a:They} [like] it.`
@@ -52,4 +52,11 @@ test "a reflexive is always shown, and doesn't use up the limit" {
 test "a limit below 1 is refused" {
   limit = each(0, -1, Int.min_value())
   expect tell(likes, none, five, limit: limit) fails CastError.bad_limit(limit)
+}
+
+test "a large crowd is told briefly" {
+  crowd = List.filled_by(50_000, at => Participant("{at}", "Fan {at}", Pronouns.he()))
+  source = `{>a}To amuse {a:them}, {a:they} sang {a:their} song.`
+  expect tell(source, "49999", crowd, limit: 1)
+    == "To amuse yourselves, you, Fan 0 and 49,998 others sang your song."
 }
