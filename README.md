@@ -54,7 +54,7 @@ Marks of one form that are joined by "and" or "&", with any commas, are a series
 
 Nobody is told twice in a series. If its marks overlap, they're told as one mark would be whose role held all of their people, with the first mark's form and capital, and the words between them go. So with Dana in both roles, `{a:They} and {b:they} [were] told` reads "Dana was told". Marks overlap for everyone if a participant is in two of them, and for one viewer if two of them include that viewer: with her team in b, Dana reads "You and the rest of the team were told". Unmarked words that end the series stay, and still make it plural.
 
-Joined objects are told as one mark too if they hold all of their subject between them, and no one of them does. With Dana in a, Sam in b and both in c, `{c:They} [add] {a:them} and {b:them}` reads "Dana and Sam add themselves". Every other series keeps its order and its joining words.
+Joined objects are told as one mark too if they hold all of their subject between them, and no one of them does. With Dana in a, Sam in b and both in c, `{c:They} [add] {a:them} and {b:them}` reads "Dana and Sam add themselves". So is a series that would have a count, as Crowds says below. Every other series keeps its order and its joining words.
 
 These cases need care, since the package can't see that they've gone wrong:
 
@@ -67,6 +67,28 @@ These cases need care, since the package can't see that they've gone wrong:
 | A sentence ends in an initial or an abbreviation | Begin the next with `{>}`, unless it begins with a mark | `{a:They} left at 3 p.m. {>}Ask {a:them}` |
 | A capital, a digit or a value follows some other abbreviation | Make the space after it a no-break one | `approx. {count}` |
 
+## Crowds
+An event can have a limit on the names in a list, and a role can have a number of further people who aren't listed. Either can end a list in a count.
+
+```stet
+liking = Template.parse(`{likers:They} [like] your post.`)
+cast = [("likers", dana), ("likers", sam)]
+event = Event(liking, cast, unlisted: [("likers", 12_402)], limit: 1)
+```
+
+A bystander reads "Dana and 12,403 others like your post", and Sam reads "You, Dana and 12,402 others like your post".
+
+- A list's reflexive, its "you" and each "the rest of" group are always shown, and don't use up the limit. The others are named in order, up to the limit, and those left over are counted, one each, even a group. If the count would be just one listed participant, they're named instead.
+- Unlisted people make their role a list, and are always added to its count, with or without a limit: "Dana and 1 other like it".
+- A count's possessive is "3 others'" or "1 other's".
+- Someone who's only been counted hasn't been mentioned. They get no pronoun until they're named, and keep nobody else from one.
+- The count itself goes by "they", even in a list that's "you". While it's recent, only its own list may be "they".
+- A series is told as one mark to any viewer for whom that would have a count: "Dana, Sam and 2 others", and not "Dana and 2 others and Sam".
+
+The package can't see who the unlisted people are, which brings two limits:
+- **They're in no other role.** They're the same people at every mark of their own, so use one role for one crowd. With Dana and 2 unlisted in both a and b, `{a:They} [add] {b:them}` reads "Dana and 2 others add Dana and 2 others", and the two joined come to "Dana and 4 others".
+- **None of them is the viewer.** If your viewer is in the crowd, list them, and take one off the number. Otherwise they're counted like anyone else, and don't read "you".
+
 ## Calls
 | Call | What it does |
 |-|-|
@@ -75,12 +97,12 @@ These cases need care, since the package can't see that they've gone wrong:
 | `Participant.group(id, name, pronouns, number, members)` | A group, with its members' ids. It's enough to list those who will be viewers |
 | `participant.as_description()` | Lets a name such as "the admins" take a capital. Other names keep their case |
 | `Pronouns.she()`, `.he()`, `.they()`, `.it()` | The usual pronouns. For others, write `Pronouns("xe", "xem", "xyr", "xyrs", "xemself")`, and add `:plural` for "xe are". "They", "she", "he" and "it" always have their own number |
-| `Event(template, cast, values = [])` | Fills the roles and values, or fails with a `CastError`. Give a role more than once for "Dana and Sam", which Sam reads as "you and Dana" |
+| `Event(template, cast, values = [], unlisted = [], limit = none)` | Fills the roles and values, or fails with a `CastError`. Give a role more than once for "Dana and Sam", which Sam reads as "you and Dana". A limit is at least 1. A role's number of unlisted people is from 0, for nobody, to a trillion, and above 0 the role needs someone listed. If it's given twice, the last counts |
 | `event.text_for(viewer)` | The sentence for the viewer with that id, or with `none`, for a bystander. It's plain text, so escape it before you put it in HTML |
 
 A name is printed as it was given. One that's just you, your, yours, yourself or yourselves, in any case and with any spaces around it, goes between quotes, so that Dana reads `"You" deleted your folder`. No other name does, so "You Zhang", "He", "IT" or a lookalike of "You" in other letters can still be misread.
 
-Telling an event takes about a microsecond, even with a million members in a group. Events share the members of a group of over 1,000, which therefore can't be a `const`. A group that's in a cast twice is compared with itself, which takes 20 ms for a million. The time grows with the square of the marks in a single sentence, and reaches a second at about 6,000.
+Telling an event takes about a microsecond, even with a million members in a group. Events share the members of a group of over 1,000, which therefore can't be a `const`. A group that's in a cast twice is compared with itself, which takes 20 ms for a million. The time grows with the square of the marks in a single sentence, and reaches a second at about 6,000, or 3,000 if they're lists with counts. A list is looked through for each viewer, even with a limit, which takes about 0.1 ms for each 1,000 who are listed. How many are unlisted makes no difference.
 
 ## What's proved
 The proofs start once the markup has been split into marks, and its sentence ends and series have been found. From there they cover each stage up to the text that `text_for` returns. src/structure.stet and src/rules.stet state the rules.
@@ -92,18 +114,20 @@ The proofs start once the markup has been split into marks, and its sentence end
 - Well-formed marks are refused exactly when a verb has no subject, or a `{<}` has none to go back to.
 
 **`Event`, if it accepts the cast**
-- Each mention, subject and series is made up of exactly those whom the cast puts in its roles.
+- Each mention, subject and series is made up of exactly those whom the cast puts in its roles, and the last number of unlisted people that was given for each of those roles. The event has the limit that was given.
 - The one mark that can be told for a series has those people too, and the first mark's form, capital and subject.
 - Of a value that's given twice, the last counts.
 
 **`text_for`**
-- A series is told as that one mark exactly when its marks overlap for the viewer, or are objects that hold their subject only between them. Its later marks go, with the text just before each, and a verb that agreed with any of them agrees with the one mark. The rules below are about the mentions that are left.
+- A series is told as that one mark exactly when its marks overlap for the viewer, are objects that hold their subject only between them, or would have a count as one mark. Its later marks go, with the text just before each, and a verb that agreed with any of them agrees with the one mark. The rules below are about the mentions that are left.
 - It returns the rest of the author's text, the values, the mentions and the verbs, in order, and nothing else.
 - A mention of the viewer alone is always a form of "you", and so is a pronoun for a group or list that includes them. Any other pronoun is the participant's own, or "they" for a list.
 - An object's mark is replaced by a reflexive exactly when it's the same people as the subject of its clause.
 - An object that holds all of its subject and others too is never a pronoun, and nor is a group of the viewer's when the viewer alone is the subject. It begins with the subject's reflexive. For a mark with a capital, that last part is only tested.
-- Any other mention is a pronoun exactly when that's clear. That takes a recent mention of each of its people, other than by a reflexive, and for a list, a mention of them together. No other recent participant, list or series may go by the word, in any of its forms, and those who are "you" don't count. A group is only a bare "you" if nothing else that's recent includes the viewer.
-- Apart from reflexives, nobody but the viewer gets a pronoun before a mention that names them.
+- Any other mention is a pronoun exactly when that's clear. That takes a recent mention of each of its people, other than by a reflexive, and for a list, a mention of them together. For a list that recently had a count, only those behind its reflexive need a mention of their own. No other recent participant, list, series or count may go by the word, in any of its forms, apart from those who are "you" or were only counted. A group is only a bare "you" if nothing else that's recent includes the viewer.
+- Those who are picked for a count are just the ones past the limit, as Crowds says, and never the viewer or a group of theirs. Its number is exactly those, and the unlisted people whom the list's reflexive doesn't stand for. Putting that into words is only tested.
+- Outside its reflexive, a list that's spelled out mentions just those whom it doesn't count. A pronoun for a list with a count mentions just those whom that list recently showed, and who were recently named.
+- Apart from reflexives and a pronoun for a list with a count, nobody but the viewer gets a pronoun before a mention that has them outside its count.
 - A lone third party's name is printed as it was given, with `'s` or `'` for a possessive. It's between quotes exactly when it's a form of "you". This leaves out a description that takes a capital.
 - A verb has the number of the words that are printed for its subject: the pronoun's if that's a pronoun, and the name's if it's a name. It's plural for "you", a list or a series, unless the series is told as one mark and has no unmarked words. Whatever the caller passes, "they" is plural, and "she", "he" and "it" are singular.
 
@@ -111,9 +135,10 @@ The proofs start once the markup has been split into marks, and its sentence end
 - Splitting the markup into marks, refusing a malformed one, and where a `MarkupError` points.
 - Finding sentence ends and series, and working out a verb's two forms. These go by spelling, so they can be wrong for text that the tests don't have.
 - Which casts are accepted and which are refused. That includes refusing a pronoun that's a form of "you", on which it depends that nobody else gets "you" as a pronoun.
-- The words of a list or a group that's spelled out: its names, their order and their quotes, that none is there twice, the "you" in "you and the rest of the team", and leaving out the viewer's own name, or the subject's after "herself and".
+- The words of a list or a group that's spelled out: its names, their order and their quotes, its count and the names that this leaves out, that none is there twice, the "you" in "you and the rest of the team", and leaving out the viewer's own name, or the subject's after "herself and".
+- With a limit or unlisted people, which of a list's people its reflexive mentions, and so keeps others from a pronoun.
 - Making a letter a capital, the words in the usual sets of pronouns, and that a participant keeps the name, number and pronouns that it was given, less any spaces around the pronouns, or its members after `as_description`.
 
-Besides examples, generated stories are compared with a plain model for every viewer. They have lists, series, inner clauses, questions, capitals and custom pronouns. Generated markup is checked never to name the viewer, and generated series to tell each of their people exactly once. Generated objects have a reflexive exactly when they include their subject.
+Besides examples, generated stories are compared with a plain model for every viewer. They have lists, limits, unlisted people, series, inner clauses, questions, capitals and custom pronouns. Generated markup is checked never to name the viewer, and generated series to tell each of their people exactly once. Generated objects have a reflexive exactly when they include their subject. In generated crowds, the printed names and count add up to everyone, and the viewer and their groups are shown.
 
 The indexes that tie an event's parts together are checked at run time, so the proofs are about calls that return.

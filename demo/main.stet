@@ -13,6 +13,8 @@ fn feed() -> List<Event> {
   asking =
     Template.parse(`{actor:They} [want] {helper:them} {>helper}to check {actor:their} draft.`)
   finishing = Template.parse(`{actor:They} [say] {actor:they} [are] done.`)
+  liking = Template.parse(`{likers:They} [like] the logo.`)
+  likers = [("likers", alex), ("likers", dana), ("likers", mia)]
 
   [
     Event(sharing, [("actor", dana), ("owner", dana), ("guest", team)]),
@@ -20,6 +22,7 @@ fn feed() -> List<Event> {
     Event(asking, [("actor", dana), ("helper", mia)]),
     Event(finishing, [("actor", alex)]),
     Event(finishing, [("actor", team)]),
+    Event(liking, likers, unlisted: [("likers", 47)], limit: 1),
   ]
 }
 

@@ -5,5 +5,6 @@ test "Mia's feed" {
     "Dana wants you to check her draft.",
     "Alex says they are done.",
     "You and the rest of the design team say you are done.",
+    "You, Alex and 48 others like the logo.",
   ]
 }
