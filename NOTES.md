@@ -1,12 +1,12 @@
 # Notes
 
 ## Open questions
-- **Does a "you" for a list keep its count recent?** Taken as yes, as it does the list's names, since a wrong "they" costs more than a repeated name: "You, Sam and 2 others met. You saw Alex. Alex is late". The alternative is that only a printed count is recent, which ends that "They are late".
-- **Does a list mention someone whom it counts, if they were named elsewhere?** Taken as no, since the reader can't tell that they're in it: "Dana and 4 others met James. They left. James stayed". The alternative is "He stayed".
-- **May someone who was only counted get a reflexive?** Rules 5 and 10 meet after `{>role}`, which can make them a subject without naming them. Rule 5 wins, as it does for anyone who isn't named yet: "Dana and 4 others met. After hurting himself, James left".
+- **May a count hide my group at an `@` mark?** A bystander's may, and the ticket has me read as they do, but rule 8 wins. My group is named where it would have been counted: "James, the team and 2 others", for a bystander's "James and 3 others". Within the limit it takes a place like any name, so we both read "the team and 3 others".
+- **What do I read if one series has my group both ways?** Rule 7 has it told once, and rule 1 has the plain mark say "you". So the `@` gives way, in either order, and for reflexives too: `{@g:them} and {g:them}` is "you and the rest of the team". The alternative is "the team".
+- **Which way does `{>role}` go before the role has had a mark?** Taken as from the outside if the role has marks and all of them have an `@`, so that I read as a bystander does: "After renaming themselves, the team left". Otherwise it goes as a plain mark does.
 
 ## Rules that must always hold
-1. I'm always "you", never my name or "she", even when I'm only mentioned as one of a group. Nobody else is "you", or passes for me by having a form of "you" as their name.
+1. I'm always "you", never my name or "she", even when I'm only mentioned as one of a group. At an `@` mark, a group of mine doesn't mention me. Nobody else is "you", or passes for me by having a form of "you" as their name.
 2. I never have to guess who "she", "he", "it" or "they" is: that participant has been named, and no other that was recently mentioned goes by that word. A count goes by "they", so while it's recent, only its own list may be "they".
 3. A name isn't repeated where a pronoun would be clear, unless rule 5 needs an object spelled out.
 4. A verb agrees with the word that I see: "you share", "Alex shares", "they share".
@@ -16,12 +16,18 @@
 8. If the caller listed me, or a group of mine, I'm never hidden in a count.
 9. A count is true: it and the rest of its list cover each of the list's people exactly once.
 10. I'm never given a pronoun for someone who was only counted. Their list can still be "they" or "you".
+11. At an `@` mark, I never read "the rest of" my group, unless a plain mark that's joined to it has that group too.
+12. An `@` changes nothing for a bystander, or for anyone else who isn't a member of a group at that mark.
+13. If my group is marked both ways, neither kind of mark earns the other a pronoun or a reflexive. For rules 2, 3 and 5, they're two participants.
 
 ## Other rules
 - A mention is recent for the rest of its sentence, and for the next. Nothing carries over from one event to the next, since a feed can be read in any order.
 - A reflexive is used even when someone else shares it, since it can only mean the subject: "Mia said Dana added herself".
 - The viewer's own pronouns don't count as shared, since the viewer is only ever "you". Mia reads "Dana sent you her folder".
-- A member of a mentioned group reads "you and the rest of the design team", and then a plural "you".
+- At a plain mark, a member of a group reads "you and the rest of the design team", and then a plural "you".
+- A viewer who's in the role of an `@` mark themself is still "you" there: "Mia posts to you and the team". So is a viewer who has the group's own id.
+- Joined marks that are told as one keep each group the way that it was marked: "you, the rest of the admins and the team".
+- The latest mark that `{>role}` goes by may be a possessive, or in an earlier sentence.
 - Markup that the package may misread is accepted, since the same marks can be right. `{a:They} (owner) and {b:they} [agree]` reads "Dana (owner) and Sam agrees", but `{a:They} left and {b:they} [agree]` needs that singular.
 - A sentence ends at `.`, `!` or `?` and a space in the author's text, unless a small letter follows, as it does in `{a:their}`. Closing brackets and quotes may come between. Initials such as "J.", "U.S." and "p.m.", and common abbreviations such as "Dr.", only end one before a mark with a capital. Names, values and a no-break space never end one.
 - Pronouns are shared word by word. Singular and plural "they" clash, and ze/hir and ze/zir clash only in "ze". Case is ignored, and spaces around a pronoun are dropped.
@@ -29,6 +35,9 @@
 - A name that's quoted for being a form of "you" keeps its case and its spaces inside the quotes, even if it's a description. A possessive's ending follows the quote, and goes by the name: `"You"'s`, and for a plural, `"Yours"'`.
 - Mentioning a list such as "Dana and Sam" mentions each of them too, apart from those whom it counts. Mentioning a group doesn't mention its members.
 - A pronoun or a reflexive for a list mentions those whom the list recently named, whatever order its own role has them in. A reflexive that comes before its list mentions those whom the list would name. A reflexive doesn't keep a count recent.
+- A "you" for a list keeps its count recent: "You, Sam and 2 others met. You saw Alex. Alex is late".
+- A list doesn't mention someone whom it counts, even if they were named elsewhere: "Dana and 4 others met James. They left. James stayed".
+- After `{>role}`, someone who was only counted still gets a reflexive, since rule 5 outranks rule 10: "Dana and 4 others met. After hurting himself, James left".
 - A list whose reflexive stands for counted people is spelled out at its next mention: "Dana and 4 others add themselves and you. You, Dana and 4 others leave".
 - A reflexive isn't enough to earn a later pronoun: "After adding herself, Dana left".
 - A series counts as mentioned from its last mark on, so "Alex and their team" keeps its pronoun. One that ends in unmarked words is never a reflexive's subject.
@@ -39,7 +48,7 @@
 - Between two subjects, ", and" begins a new clause, unless it ends a list with commas.
 - A group that includes the viewer is spelled out again if the viewer, or another of their groups, was recently mentioned.
 - An object that holds its subject and others is spelled out, reflexive first, even where a pronoun would be clear: "Dana and Sam met. She adds herself and Sam".
-- A group includes a subject who's its member only for that member, and only if they're the subject alone: "You add yourself and the rest of the team". Others read "Dana adds the team", or "them".
+- A group includes a subject who's its member only for that member, only at a plain mark, and only if they're the subject alone: "You add yourself and the rest of the team". Others read "Dana adds the team", or "them".
 - A group's members are viewers' ids, so groups don't nest. The list may be partial, so a group of one still reads "you and the rest of".
 - In a list, a reflexive comes first, then "you", then names in the order given, then any count, with no comma before "and".
 - One person who goes by "they" is "themself". A group or a plural is "themselves".
