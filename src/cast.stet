@@ -1,4 +1,5 @@
 // Checks who the caller has put in each role.
+import ./markup { Role }
 import ./participant { Participant }
 import ./party { CrowdSize, Party, max_unlisted }
 
@@ -31,7 +32,7 @@ pub CastError is Shown {
 }
 
 // The caller's list of roles and participants, indexed by role.
-pub type Cast { pub readonly given: Given, parties: Map<Text, Frozen<Party>> }
+pub type Cast { pub readonly given: Given, parties: Map<Role, Frozen<Party>> }
   claim every role, party in @parties { is_cast_as(party, [role], @given) }
 
 // The participants in each role, and the numbers of unlisted people, as the caller passed them.
@@ -46,32 +47,40 @@ pub fn Cast.new(given: Given) -> Cast fails CastError {
     if not by_role.has(role) { fail :nobody_listed(role) }
   }
 
-  var parties = Map<Text, Frozen<Party>>()
+  var parties = Map<Role, Frozen<Party>>()
   for role, listed in take by_role {
     var party = listed
     if crowds.get(role) is some(size) { party.add_crowd(role, size) }
-    parties[role] = Frozen.of(party)
+    parties[Role { name: role }] = Frozen.of(party)
   }
 
   Cast { given, parties }
 }
 
-pub fn Cast.party_in(self, role: Str) -> Frozen<Party> fails CastError {
-  claim if succeeds { is_cast_as(result, [role], @given) }
+// This copies the role's party, so it's only done for a role that has an `@` mark, and only once.
+pub fn Cast.add_outside(edit self, role: Role) {
+  proved require role.is_outside
+  claim identical(@given, old @given)
 
-  @parties.get(role) else fail :missing_role(role)
+  if not @parties.has(role) and @parties.get(Role { name: role.name }) is some(party) {
+    @parties[role] = Frozen.of(party.told_from_outside())
+  }
 }
 
-pub fn Cast.party_in_all(self, roles: [Text]) -> Party fails CastError {
+pub fn Cast.party_in(self, role: Role) -> Frozen<Party> fails CastError {
+  claim if succeeds { is_cast_as(result, [role], @given) }
+
+  @parties.get(role) else fail :missing_role(role.name)
+}
+
+pub fn Cast.party_in_all(self, roles: [Role]) -> Party fails CastError {
   claim if succeeds { is_cast_as(result, roles, @given) }
 
-  var party = Party(@party_in(roles[0]).participants[0])
-  for at, role in roles {
-    invariant has_all_in(party, roles[..at], @given.listed)
-      and has_only_in(party, roles, @given.listed)
-    invariant has_crowds_of(party, roles[..at], @given.unlisted)
+  var party = copy @party_in(roles[0]).value
+  for at in 1..roles.size {
+    invariant is_cast_as(party, roles[..at], @given)
 
-    party.add_all(@party_in(role))
+    party.add_all(@party_in(roles[at]))
   }
 
   party
@@ -132,8 +141,9 @@ fn crowds_by_role(unlisted: [(Str, Int)]) -> Map<Text, CrowdSize> fails CastErro
 }
 
 // Whether a party is everyone that the cast puts in these roles, and nobody else.
-pub spec fn is_cast_as(party: Party, roles: [Text], cast: Given) -> Bool {
-  is_listed_as(party, roles, cast.listed) and has_crowds_of(party, roles, cast.unlisted)
+pub spec fn is_cast_as(party: Party, roles: [Role], cast: Given) -> Bool {
+  names = roles.map(role => role.name)
+  is_listed_as(party, names, cast.listed) and has_crowds_of(party, names, cast.unlisted)
 }
 
 spec fn has_crowds_of(party: Party, roles: [Text], unlisted: [(Str, Int)]) -> Bool {

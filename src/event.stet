@@ -54,7 +54,11 @@ pub fn Event.new(
   }
 
   most_names = limit.map(most => Limit.of(most) else fail CastError.bad_limit(most))
-  roles = Cast(Given { listed: cast, unlisted })
+  var roles = Cast(Given { listed: cast, unlisted })
+  for slot in template.slots {
+    if slot.mark.role.is_outside { roles.add_outside(slot.mark.role) }
+  }
+
   var texts = Map<Text, Text>()
   for (name, text) in values { texts[name] = text }
 

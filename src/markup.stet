@@ -19,7 +19,10 @@ pub MarkupError is Shown {
   fn text(self) -> Text { "at byte {@at}: {@problem.advice}" }
 }
 
-pub data RoleMark { role: Text, form: Form, is_capital: Bool }
+// A role, and whether it's told from the outside, as it is at `{@g:them}`.
+pub data Role { name: Text, is_outside: Bool = false }
+
+pub data RoleMark { role: Role, form: Form, is_capital: Bool }
 
 pub type Token =
   | text(Text)
@@ -94,11 +97,15 @@ fn read_braces(inside: Str) -> Token {
   for form in Form.all {
     is_capital = keyword == capitalize(form.keyword)
     if is_capital or keyword == form.keyword {
-      return :mention(RoleMark { role: read_name(role), form, is_capital })
+      return :mention(RoleMark { role: read_role(role), form, is_capital })
     }
   }
 
   fail MarkupProblem.unknown_form
+}
+
+fn read_role(role: Str) -> Role {
+  Role { name: read_name(role.trim_prefix("@")), is_outside: role.starts_with("@") }
 }
 
 fn read_name(name: Str) -> Text {

@@ -1,10 +1,10 @@
 test "markup is split into text and marks" {
   expect tokenize(`{actor:They} [share] it with {to_2:them}`) == [
-    (0, :mention(RoleMark { role: "actor", form: :subject, is_capital: true })),
+    (0, :mention(RoleMark { role: Role { name: "actor" }, form: :subject, is_capital: true })),
     (12, :text(" ")),
     (13, :verb(Verb { plural: "share", singular: "shares" })),
     (20, :text(" it with ")),
-    (29, :mention(RoleMark { role: "to_2", form: :object, is_capital: false })),
+    (29, :mention(RoleMark { role: Role { name: "to_2" }, form: :object, is_capital: false })),
   ]
 }
 
@@ -24,6 +24,14 @@ test "a faulty mark is refused, with where and why" {
     (`{a b:they}`, MarkupProblem.bad_name),
     (`{>a:they}`, MarkupProblem.bad_name),
     (`{a b}`, MarkupProblem.bad_name),
+    (`{@title}`, MarkupProblem.bad_name),
+    (`{>@g}`, MarkupProblem.bad_name),
+    (`{@>g}`, MarkupProblem.bad_name),
+    (`{@@g:them}`, MarkupProblem.bad_name),
+    (`{g@:them}`, MarkupProblem.bad_name),
+    (`{@:them}`, MarkupProblem.bad_name),
+    (`{g:@them}`, MarkupProblem.unknown_form),
+    ("[@share]", MarkupProblem.bad_verb),
     (`{a:thier}`, MarkupProblem.unknown_form),
     (`{a:THEY}`, MarkupProblem.unknown_form),
     ("[]", MarkupProblem.bad_verb),

@@ -78,12 +78,14 @@ pub fn Mention.choose(self, recent: [Telling], viewer: Str?) -> Choice {
   claim if result is not :reflexive { (result is :pronoun) == rules.is_clear(self, recent, viewer) }
 
   // Whatever the rule says, "she" is never used with another "she" close by.
-  claim if result is :pronoun and rules.lone(@party) is some(meant) and not meant.includes(viewer) {
+  claim if result is :pronoun
+      and rules.lone(@party) is some(meant)
+      and not @party.includes(viewer) {
     every earlier in recent {
       every other in earlier.mention.party.participants {
         other.id == meant.id
           or rules.hides(earlier, other.id)
-          or other.includes(viewer)
+          or rules.is_you(earlier.mention.party, other, viewer)
           or other.pronouns.word(@form) != meant.pronouns.word(@form)
       }
     }
@@ -175,7 +177,7 @@ fn Mention.is_rival(self, earlier: Telling, viewer: Str?) -> Bool {
   other.participants.any(participant => {
     not earlier.hides(participant.id)
       and not @party.is_only(participant.id)
-      and not participant.includes(viewer)
+      and not other.stands_for(participant, viewer)
       and participant.pronouns.has(word)
   })
 }

@@ -81,6 +81,11 @@ pub fn Participant.includes(self, viewer: Str?) -> Bool {
   viewer is some(id) and (id == @id or @members.has(id))
 }
 
+// A viewer who has the group's own id is the group, and not one of its members.
+internal fn Participant.has_member(self, viewer: Str?) -> Bool {
+  viewer is some(id) and id != @id and @members.has(id)
+}
+
 // Trims the words, and corrects what follows from them. `referent` is how many they stand for.
 fn normalize(given: Pronouns, referent: Number) -> Pronouns {
   subject = unicode.trim(given.subject)

@@ -14,6 +14,8 @@ pub type Party {
   // How many unlisted people it has from each role. They're in no other role, so the role's name
   // says who they are.
   pub readonly crowds: Map<Text, CrowdSize> = Map(),
+  // The ids of those who are told from the outside, as they are at an `@` mark.
+  pub readonly outside: Set<Text> = Set(),
 } where participants.size > 0
   claim every id: Text {
     @ids.has(id) == any participant in @participants { participant.id == id }
@@ -32,6 +34,9 @@ pub fn Party.add(edit self, participant: Participant) {
 
 pub fn Party.add_crowd(edit self, role: Str, size: CrowdSize) { @crowds[role] = size }
 
+pub fn Party.told_from_outside(self) -> Party { Party { ..self, outside: @ids } }
+
+// A group that's told both ways stands for its members, or they'd lose their "you".
 pub fn Party.add_all(edit self, other: Party) {
   claim every id: Text { @ids.has(id) == ((old @ids).has(id) or other.ids.has(id)) }
   claim every participant in @participants {
@@ -43,7 +48,16 @@ pub fn Party.add_all(edit self, other: Party) {
     @crowds.get(role) == (other.crowds.get(role) else (old @crowds).get(role))
   }
 
-  for participant in other.participants { @add(participant) }
+  for participant in other.participants {
+    if not other.outside.has(participant.id) {
+      @outside.swap_remove(participant.id)
+    } else if not @ids.has(participant.id) {
+      @outside.add(participant.id)
+    }
+
+    @add(participant)
+  }
+
   for role, size in other.crowds { @add_crowd(role, size) }
 }
 
@@ -59,7 +73,18 @@ pub fn Party.holds(self, part: Party) -> Bool {
 }
 
 pub fn Party.includes(self, viewer: Str?) -> Bool {
-  @participants.any(participant => participant.includes(viewer))
+  @participants.any(participant => @stands_for(participant, viewer))
+}
+
+// Whether this participant of the party is the viewer, or a group that stands for them here.
+pub fn Party.stands_for(self, participant: Participant, viewer: Str?) -> Bool {
+  participant.includes(viewer) and not @has_as_body(participant, viewer)
+}
+
+// Whether this is a group of the viewer's that's told from the outside. For anyone but its members,
+// an `@` changes nothing.
+pub fn Party.has_as_body(self, participant: Participant, viewer: Str?) -> Bool {
+  @outside.has(participant.id) and participant.has_member(viewer)
 }
 
 // The number of a verb that follows the party's names.

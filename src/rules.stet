@@ -52,7 +52,7 @@ pub spec fn is_pronoun_for(phrase: Phrase, mention: Mention, viewer: Str?) -> Bo
 // that takes a capital.
 pub spec fn is_name_for(phrase: Phrase, mention: Mention, viewer: Str?) -> Bool {
   only = lone(mention.party) else return phrase.number is :plural
-  if only.includes(viewer) { return phrase.number is :plural }
+  if has_viewer(mention.party, viewer) { return phrase.number is :plural }
 
   keeps_case = not (mention.is_capital and only.is_description)
   phrase.number == only.number
@@ -340,7 +340,7 @@ pub spec fn party_shares(earlier: Telling, word: Str, meant: Party, viewer: Str?
     or any participant in other.participants {
       goes_by(participant.pronouns, word)
         and not hides(earlier, participant.id)
-        and not participant.includes(viewer)
+        and not is_you(other, participant, viewer)
         and not (lone(meant) is some(only) and only.id == participant.id)
     }
 }
@@ -358,7 +358,16 @@ pub spec fn holds(whole: Party, part: Party) -> Bool {
 }
 
 pub spec fn has_viewer(party: Party, viewer: Str?) -> Bool {
-  any participant in party.participants { participant.includes(viewer) }
+  any participant in party.participants { is_you(party, participant, viewer) }
+}
+
+// From the outside, only the viewer themself is "you", and not a group of theirs.
+pub spec fn is_you(party: Party, participant: Participant, viewer: Str?) -> Bool {
+  if party.outside.has(participant.id) {
+    viewer == participant.id
+  } else {
+    participant.includes(viewer)
+  }
 }
 
 pub spec fn third_person(party: Party) -> Pronouns {

@@ -1,10 +1,10 @@
 // Finds the marks that an author has joined with "and", as in `{a:They}, {b:they} and {c:they}`.
 import unicode
 import ./grammar { Form }
-import ./markup { Token }
+import ./markup { Role, Token }
 
 pub data Series {
-  roles: List<Text>,
+  roles: List<Role>,
   // Whether it goes on in unmarked words, as "Dana and the admins" and "Dana and her team" do.
   has_others: Bool,
   // The indexes of the tokens that are its first and last marks. "Her" is the last mark of "Dana
@@ -65,7 +65,7 @@ fn read_from(tokens: [Token], first: Size, form: Form) -> (Series?, Size) {
   (Series { roles, has_others: false, first, last: last_joined }, last)
 }
 
-fn roles_in(tokens: [Token]) -> List<Text> {
+fn roles_in(tokens: [Token]) -> List<Role> {
   tokens.filter_map(token => if token is :mention(mark) { mark.role } else { none })
 }
 

@@ -4,7 +4,10 @@ import ./markup
 fn found_in(source: Str) -> Text {
   tokens = markup.tokenize(source).map(((_, token)) => token)
   find_all(tokens)
-    .map(series => series.roles.join("") + if series.has_others { "+" } else { "" })
+    .map(
+      series => series.roles.map(role => role.name).join("")
+        + if series.has_others { "+" } else { "" }
+    )
     .join(" ")
 }
 
@@ -46,7 +49,8 @@ test found_in {
 
 test "a subject after a series and a comma is its own" {
   tokens = markup.tokenize(`{a:they} and {b:they}, {c:they}`).map(((_, token)) => token)
-  expect find_all(tokens) == [Series { roles: ["a", "b"], has_others: false, first: 0, last: 2 }]
+  roles: List<Role> = [Role { name: "a" }, Role { name: "b" }]
+  expect find_all(tokens) == [Series { roles, has_others: false, first: 0, last: 2 }]
 }
 
 table Part   | markup: Str {

@@ -80,7 +80,7 @@ pub spec fn next_opener(steps: [Step], mentions: Int) -> Opener? {
 pub spec fn is_subject(subject: Subject?, clause: Opener?) -> Bool {
   step = clause?.step else return subject is none
   match (step.token, step.place) {
-    (:begin_clause(some(written)), _) => subject is some(:role(role)) and role == written
+    (:begin_clause(some(written)), _) => subject is some(:role(role)) and role.name == written
     (:mention(mark), :alone) => subject is some(:role(role)) and role == mark.role
     (:mention(_), :first_in(index)) => subject is some(:series(series)) and series == index
     else => subject is none
@@ -100,7 +100,7 @@ pub spec fn is_agreement(agreement: Agreement?, clause: Opener?) -> Bool {
 pub spec fn latest_slot(steps: [Step], role: Str) -> Int? {
   step = steps.last() else return none
   before = steps[..steps.size - 1]
-  if step.token is :mention(mark) and mark.role == role and mark.form is :subject | :object {
+  if step.token is :mention(mark) and mark.role.name == role and mark.form is :subject | :object {
     return mention_count(before)
   }
 

@@ -1,6 +1,6 @@
 // Works out a sentence's structure, which is the same for every cast and every viewer: the subject
 // of each verb and each object, and which mentions are recent.
-import ./markup { MarkupError, MarkupProblem, RoleMark }
+import ./markup { MarkupError, MarkupProblem, Role, RoleMark }
 import ./series { Series, find_all }
 import ./steps { Step, annotate }
 import ./structure
@@ -18,7 +18,7 @@ pub data Slot {
 }
 
 // A series is given by its index.
-pub type Subject = role(Text) | series(Size)
+pub type Subject = role(Role) | series(Size)
 
 // A verb agrees with the slot that has this index, or else with the series that begins there.
 pub type Agreement = slot(Size) | series(Size)
@@ -120,7 +120,7 @@ fn Builder.read(edit self, steps: [Step], at: Size) -> Piece {
       :verb(verb, next_subject(steps[at + 1..], @slots.size) else fail MarkupProblem.no_subject)
     :begin_clause(some(role)) => {
       agreement = @latest_slots.get(role).map(slot => Agreement.slot(slot))
-      @clauses.push(Clause { subject: :role(role), agreement })
+      @clauses.push(Clause { subject: :role(Role { name: role }), agreement })
       :nothing
     }
     :begin_clause(none) => {
@@ -159,7 +159,7 @@ fn Builder.add_slot(edit self, mark: RoleMark, step: Step) -> Size {
     }
   }
 
-  if mark.form is :subject | :object { @latest_slots[mark.role] = slot }
+  if mark.form is :subject | :object { @latest_slots[mark.role.name] = slot }
 
   @slots.push(Slot {
     mark,

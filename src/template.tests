@@ -17,7 +17,7 @@ test "a verb needs a subject in its own sentence" {
 
 test "a subject lasts until the next one, or the end of its sentence" {
   slots = Template.parse(`{a:They} met {b:them} as {c:they} met {b:them}. Ask {c:them}`).slots
-  expect slots.map(slot => if slot.subject is some(:role(role)) { role } else { "-" }).join("")
+  expect slots.map(slot => if slot.subject is some(:role(role)) { role.name } else { "-" }).join("")
     == "aacc-"
 }
 

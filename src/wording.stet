@@ -72,7 +72,7 @@ fn named_phrase(mention: Mention, limit: Limit?, viewer: Str?) -> Phrase {
     // It's "Dana, Mia and Sam's folder", but "your, Mia's and Sam's folder".
     takes_ending = has_viewer or (count.size == 0 and at == mention.party.participants.size - 1)
     var name = printed_name(participant.name)
-    if participant.includes(viewer) { name.insert(0, "the rest of ") }
+    if mention.party.stands_for(participant, viewer) { name.insert(0, "the rest of ") }
     if takes_ending { name.add(ending(participant, mention.form)) }
     items.push(name)
   }

@@ -64,7 +64,7 @@ test "the viewer is you once in each mention or series that includes them, and i
 
   var expected = own_roles.sum(role => source.count("\{{role}:"))
   for joined in series.find_all(markup.tokenize(source).map(((_, token)) => token)) {
-    expected -= max(joined.roles.count(role => own_roles.has(role)) - 1, 0)
+    expected -= max(joined.roles.count(role => own_roles.has(role.name)) - 1, 0)
   }
 
   expect text.count("you") == expected
