@@ -18,10 +18,11 @@ pub type Mention {
   pub readonly joined: Joined?,
   // The index of the earliest mention that's still recent.
   pub readonly recent_from: Size,
-  // This is worked out once, since it takes as long as the subject is large.
-  pub readonly holds_subject: Bool,
+  // Whether it's an object that has all of its subject's people, whichever way they're told. This
+  // is worked out once, since it takes as long as the subject is large.
+  has_subject_in: Bool,
 }
-  claim @holds_subject
+  claim @has_subject_in
     == (@form is :object and @subject is some(subject) and rules.holds(@party, subject))
 
 // A template's series, with its roles filled.
@@ -36,7 +37,7 @@ pub fn Mention.new(
   take joined: Joined?,
 ) -> Mention {
   form = slot.mark.form
-  holds_subject = is_object_holding(form, party, subject)
+  has_subject_in = is_object_holding(form, party, subject)
   Mention {
     party,
     form,
@@ -44,14 +45,14 @@ pub fn Mention.new(
     subject,
     joined,
     recent_from: slot.recent_from,
-    holds_subject,
+    has_subject_in,
   }
 }
 
 // Returns this mention as it would be if its role held another party.
 pub fn Mention.widened(self, take party: Frozen<Party>, take joined: Joined?) -> Mention {
-  holds_subject = is_object_holding(@form, party, @subject)
-  Mention { ..self, party, joined, holds_subject }
+  has_subject_in = is_object_holding(@form, party, @subject)
+  Mention { ..self, party, joined, has_subject_in }
 }
 
 pub fn Mention.with_recent_from(self, recent_from: Size) -> Mention {
@@ -62,9 +63,15 @@ fn is_object_holding(form: Form, party: Party, subject: Frozen<Party>?) -> Bool 
   form is :object and subject is some(part) and party.holds(part)
 }
 
+pub fn Mention.holds_subject(self, viewer: Str?) -> Bool {
+  claim result == rules.holds_subject(self, viewer)
+
+  @has_subject_in and @subject is some(subject) and subject.is_told_as_in(@party, viewer)
+}
+
 pub fn Mention.choose(self, recent: [Telling], viewer: Str?) -> Choice {
   // An object is reflexive when it's the subject of its clause, and only then.
-  claim (result is :reflexive) == rules.is_reflexive(self)
+  claim (result is :reflexive) == rules.is_reflexive(self, viewer)
 
   // A pronoun never hides the subject inside an object.
   claim if rules.includes_subject(self, viewer) { result is not :pronoun } by {
@@ -95,48 +102,52 @@ pub fn Mention.choose(self, recent: [Telling], viewer: Str?) -> Choice {
   claim if result is :pronoun
       and rules.word_for(@party.pronouns_for(viewer), @form) == @form.keyword {
     every earlier in recent {
-      if earlier.has_count { rules.are_same(earlier.mention.party, @party) }
+      if earlier.has_count { rules.are_same(earlier.mention.party, @party, viewer) }
     }
   }
 
-  if @form is :object and @subject is some(subject) and subject.is_same(@party) {
+  if @form is :object and @subject is some(subject) and subject.is_same(@party, viewer) {
     return :reflexive
   }
 
   if @party.is_only(viewer) { return :pronoun }
   if @reflexive_part(viewer) is not none { return :name }
-  is_clear = @has_antecedent(recent) and not recent.any(earlier => @has_rival_in(earlier, viewer))
+  is_clear =
+    @has_antecedent(recent, viewer) and not recent.any(earlier => @has_rival_in(earlier, viewer))
   if is_clear { :pronoun } else { :name }
 }
 
-fn Mention.has_antecedent(self, recent: [Telling]) -> Bool {
-  claim result == rules.is_known(@party, recent)
+fn Mention.has_antecedent(self, recent: [Telling], viewer: Str?) -> Bool {
+  claim result == rules.is_known(@party, recent, viewer)
 
-  if not @party.is_list() { return are_identified(@party, recent) }
-  if recent.any(earlier => earlier.mention.lists(@party)) and are_identified(@party, recent) {
+  if not @party.is_list() { return are_identified(@party, recent, viewer) }
+  if recent.any(earlier => earlier.mention.lists(@party, viewer))
+      and are_identified(@party, recent, viewer) {
     return true
   }
 
   // A list with a count needs no more names, apart from those that its reflexive stood for.
   recent.any(earlier => {
-    told = earlier.mention
-    earlier.is_count_of(@party)
-      and not (told.holds_subject
-        and told.subject is some(part)
-        and not are_identified(part, recent))
+    earlier.is_count_of(@party, viewer)
+      and not (earlier.holds_subject
+        and earlier.mention.subject is some(part)
+        and not are_identified(part, recent, viewer))
   })
 }
 
-fn are_identified(party: Party, recent: [Telling]) -> Bool {
-  party.crowds.is_empty()
-    and party.participants.all(
-      participant => recent.any(earlier => earlier.identifies(participant.id))
-    )
+fn are_identified(party: Party, recent: [Telling], viewer: Str?) -> Bool {
+  party.crowds.is_empty() and party.participants.all(participant => {
+    is_body = party.has_as_body(participant, viewer)
+    recent.any(earlier => {
+      earlier.identifies(participant.id)
+        and earlier.mention.party.has_as_body(participant, viewer) == is_body
+    })
+  })
 }
 
-pub fn Mention.lists(self, party: Party) -> Bool {
-  @party.is_same(party)
-    or (@joined is some(joined) and not joined.has_others and joined.party.is_same(party))
+pub fn Mention.lists(self, party: Party, viewer: Str?) -> Bool {
+  @party.is_same(party, viewer)
+    or (@joined is some(joined) and not joined.has_others and joined.party.is_same(party, viewer))
 }
 
 fn Mention.has_rival_in(self, earlier: Telling, viewer: Str?) -> Bool {
@@ -152,7 +163,7 @@ fn Mention.has_rival_in(self, earlier: Telling, viewer: Str?) -> Bool {
     plural_they.has(@party.pronouns_for(viewer).word(@form)) and not joined.party.includes(viewer)
   }
 
-  is_same_word and (joined.has_others or not joined.party.is_same(@party))
+  is_same_word and (joined.has_others or not joined.party.is_same(@party, viewer))
 }
 
 // Whether this mention's pronoun could be taken for an earlier one's party, for someone whom it
@@ -168,12 +179,17 @@ fn Mention.is_rival(self, earlier: Telling, viewer: Str?) -> Bool {
   }
 
   other = earlier.mention.party
-  if @party.includes(viewer) { return other.includes(viewer) and not other.is_same(@party) }
+  if @party.includes(viewer) {
+    return other.includes(viewer) and not other.is_same(@party, viewer)
+  }
 
   word = @party.pronouns_for(viewer).word(@form)
-  is_third_party = not other.is_same(@party) and not other.includes(viewer)
+  is_third_party = not other.is_same(@party, viewer) and not other.includes(viewer)
   if is_third_party and other.pronouns_for(viewer).has(word) { return true }
-  if earlier.has_count and not other.is_same(@party) and plural_they.has(word) { return true }
+  if earlier.has_count and not other.is_same(@party, viewer) and plural_they.has(word) {
+    return true
+  }
+
   other.participants.any(participant => {
     not earlier.hides(participant.id)
       and not @party.is_only(participant.id)
@@ -188,7 +204,7 @@ pub fn Mention.reflexive_part(self, viewer: Str?) -> Frozen<Party>? {
 
   subject = try @subject
   is_own_group = @form is :object and subject.is_only(viewer) and @party.includes(viewer)
-  if @holds_subject or is_own_group { subject } else { none }
+  if @holds_subject(viewer) or is_own_group { subject } else { none }
 }
 
 // Returns the count that this mention would have if it were spelled out.

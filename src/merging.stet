@@ -14,22 +14,15 @@ pub type JoinedMarks {
   pub readonly whole: Mention,
   pub readonly has_others: Bool,
   // This is worked out once, since it takes as long as the marks are large.
-  is_always_merged: Bool,
+  has_repeat: Bool,
 } where marks.size > 0
-  claim @is_always_merged == (rules.share_someone(@marks) or rules.split_subject(@marks, @whole))
+  claim @has_repeat == rules.share_someone(@marks)
 
 pub fn JoinedMarks.new(first: Size, marks: [Mention], joined: Joined) -> JoinedMarks {
   // One mark is only a series if unmarked words are joined to it.
   ends = if joined.has_others { marks[marks.size - 1].joined } else { none }
   whole = marks[0].widened(joined.party, ends)
-  splits_subject = whole.holds_subject and not marks.any(mark => mark.holds_subject)
-  JoinedMarks {
-    first,
-    marks,
-    whole,
-    has_others: joined.has_others,
-    is_always_merged: splits_subject or has_repeat(marks),
-  }
+  JoinedMarks { first, marks, whole, has_others: joined.has_others, has_repeat: has_repeat(marks) }
 }
 
 fn has_repeat(marks: [Mention]) -> Bool {
@@ -52,7 +45,8 @@ fn has_repeat(marks: [Mention]) -> Bool {
 pub fn JoinedMarks.are_merged_for(self, limit: Limit?, viewer: Str?) -> Bool {
   claim result == rules.are_one_mark(self, limit, viewer)
 
-  @is_always_merged
+  @has_repeat
+    or (@whole.holds_subject(viewer) and not @marks.any(mark => mark.holds_subject(viewer)))
     or @marks.count(mark => mark.party.includes(viewer)) > 1
     or @whole.count(limit, viewer).size > 0
 }

@@ -65,8 +65,18 @@ pub fn Party.is_list(self) -> Bool { @participants.size > 1 or not @crowds.is_em
 
 pub fn Party.is_only(self, id: Str?) -> Bool { not @is_list() and id == @participants[0].id }
 
-// Whether they're the same people, whatever their order.
-pub fn Party.is_same(self, other: Party) -> Bool { @ids == other.ids and @crowds == other.crowds }
+// Whether they're the same people to this viewer, whatever their order.
+pub fn Party.is_same(self, other: Party, viewer: Str?) -> Bool {
+  @ids == other.ids and @crowds == other.crowds and @is_told_as_in(other, viewer)
+}
+
+// Whether a party that holds this one tells each of the viewer's groups in it the same way. To its
+// members, "the team" isn't the same as "you and the rest of the team".
+pub fn Party.is_told_as_in(self, whole: Party, viewer: Str?) -> Bool {
+  (@outside.is_empty() and whole.outside.is_empty()) or @participants.all(participant => {
+    @has_as_body(participant, viewer) == whole.has_as_body(participant, viewer)
+  })
+}
 
 pub fn Party.holds(self, part: Party) -> Bool {
   @ids.has_all(part.ids) and part.crowds.all((role, _) => @crowds.has(role))
@@ -84,7 +94,7 @@ pub fn Party.stands_for(self, participant: Participant, viewer: Str?) -> Bool {
 // Whether this is a group of the viewer's that's told from the outside. For anyone but its members,
 // an `@` changes nothing.
 pub fn Party.has_as_body(self, participant: Participant, viewer: Str?) -> Bool {
-  @outside.has(participant.id) and participant.has_member(viewer)
+  participant.has_member(viewer) and @outside.has(participant.id)
 }
 
 // The number of a verb that follows the party's names.

@@ -13,7 +13,7 @@ import ./wording { Phrase }
 
 // What a viewer has to read for a mention, and the number that those words give a verb.
 pub spec fn is_right(phrase: Phrase, mention: Mention, recent: [Telling], viewer: Str?) -> Bool {
-  if is_reflexive(mention) { return is_reflexive_for(phrase, mention, viewer) }
+  if is_reflexive(mention, viewer) { return is_reflexive_for(phrase, mention, viewer) }
   if is_clear(mention, recent, viewer) { return is_pronoun_for(phrase, mention, viewer) }
   is_name_for(phrase, mention, viewer)
 }
@@ -33,7 +33,9 @@ pub spec fn reflexive(party: Party, viewer: Str?) -> Text {
 // Whether an object that includes its subject begins with that subject's reflexive. This leaves out
 // one that takes a capital.
 pub spec fn shows_subject(phrase: Phrase, mention: Mention, viewer: Str?) -> Bool {
-  if includes_subject(mention, viewer) and not is_reflexive(mention) and not mention.is_capital {
+  if includes_subject(mention, viewer)
+      and not is_reflexive(mention, viewer)
+      and not mention.is_capital {
     mention.subject is some(subject) and phrase.text.starts_with(reflexive(subject, viewer))
   }
 }
@@ -94,17 +96,22 @@ spec fn you(form: Form) -> Str {
   }
 }
 
-pub spec fn is_reflexive(mention: Mention) -> Bool {
-  mention.form is :object and mention.subject is some(subject) and are_same(subject, mention.party)
+pub spec fn is_reflexive(mention: Mention, viewer: Str?) -> Bool {
+  mention.form is :object
+    and mention.subject is some(subject)
+    and are_same(subject, mention.party, viewer)
 }
 
-pub spec fn holds_subject(mention: Mention) -> Bool {
-  mention.form is :object and mention.subject is some(subject) and holds(mention.party, subject)
+pub spec fn holds_subject(mention: Mention, viewer: Str?) -> Bool {
+  mention.form is :object
+    and mention.subject is some(subject)
+    and holds(mention.party, subject)
+    and are_told_alike(subject, mention.party, viewer)
 }
 
 // A group only stands for a member who's the viewer, and is the subject alone.
 pub spec fn includes_subject(mention: Mention, viewer: Str?) -> Bool {
-  holds_subject(mention)
+  holds_subject(mention, viewer)
     or (mention.form is :object
       and mention.subject is some(subject)
       and lone(subject) is some(only)
@@ -161,12 +168,12 @@ pub spec fn unlisted(party: Party, subject: Frozen<Party>?) -> Int {
 pub spec fn are_one_mark(joined: JoinedMarks, limit: Limit?, viewer: Str?) -> Bool {
   share_someone(joined.marks)
     or joined.marks.count(mark => has_viewer(mark.party, viewer)) >= 2
-    or split_subject(joined.marks, joined.whole)
+    or split_subject(joined.marks, joined.whole, viewer)
     or count_size(joined.whole.party, reflexive_part(joined.whole, viewer), limit, viewer) > 0
 }
 
-pub spec fn split_subject(marks: [Mention], whole: Mention) -> Bool {
-  holds_subject(whole) and every mark in marks { not holds_subject(mark) }
+pub spec fn split_subject(marks: [Mention], whole: Mention, viewer: Str?) -> Bool {
+  holds_subject(whole, viewer) and every mark in marks { not holds_subject(mark, viewer) }
 }
 
 pub spec fn share_someone(marks: [Mention]) -> Bool {
@@ -182,7 +189,8 @@ pub spec fn is_clear(mention: Mention, recent: [Telling], viewer: Str?) -> Bool 
 
   // "She adds them" reads as if she added other people.
   if includes_subject(mention, viewer) { return false }
-  is_known(meant, recent) and every earlier in recent { not is_confusing(earlier, mention, viewer) }
+  is_known(meant, recent, viewer)
+    and every earlier in recent { not is_confusing(earlier, mention, viewer) }
 }
 
 // Whether an earlier mention has someone else that this one's pronoun could be taken for.
@@ -194,36 +202,41 @@ pub spec fn is_confusing(earlier: Telling, mention: Mention, viewer: Str?) -> Bo
 
 // Each of them has to have been mentioned, and a list has to have been mentioned as a whole. A
 // count is enough for its own list, but not for those whom a reflexive in that list stood for.
-pub spec fn is_known(meant: Party, recent: [Telling]) -> Bool {
-  if lone(meant) is not none { return are_introduced(meant, recent) }
-  (are_introduced(meant, recent) and any earlier in recent { tells_list(earlier.mention, meant) })
+pub spec fn is_known(meant: Party, recent: [Telling], viewer: Str?) -> Bool {
+  if lone(meant) is not none { return are_introduced(meant, recent, viewer) }
+  (are_introduced(meant, recent, viewer)
+      and any earlier in recent { tells_list(earlier.mention, meant, viewer) })
     or any earlier in recent {
       earlier.has_count
-        and are_same(earlier.mention.party, meant)
-        and if holds_subject(earlier.mention) {
-          earlier.mention.subject is some(subject) and are_introduced(subject, recent)
+        and are_same(earlier.mention.party, meant, viewer)
+        and if earlier.holds_subject {
+          earlier.mention.subject is some(subject) and are_introduced(subject, recent, viewer)
         }
     }
 }
 
-spec fn are_introduced(party: Party, recent: [Telling]) -> Bool {
+spec fn are_introduced(party: Party, recent: [Telling], viewer: Str?) -> Bool {
   party.crowds.size == 0 and every participant in party.participants {
-    any earlier in recent { introduces(earlier, participant.id) }
+    any earlier in recent {
+      introduces(earlier, participant.id)
+        and is_body(earlier.mention.party, participant, viewer)
+          == is_body(party, participant, viewer)
+    }
   }
 }
 
-pub spec fn tells_list(mention: Mention, list: Party) -> Bool {
-  are_same(mention.party, list)
-    or (mention.joined is some(joined) and not joined.has_others and are_same(joined.party, list))
+pub spec fn tells_list(mention: Mention, list: Party, viewer: Str?) -> Bool {
+  are_same(mention.party, list, viewer)
+    or (mention.joined is some(joined)
+      and not joined.has_others
+      and are_same(joined.party, list, viewer))
 }
 
 // A mention introduces all of its people, apart from any that it hides or a reflexive stands for.
 pub spec fn introduces(told: Telling, id: Str) -> Bool {
   told.mention.party.ids.has(id)
     and not hides(told, id)
-    and not (holds_subject(told.mention)
-      and told.mention.subject is some(subject)
-      and subject.ids.has(id))
+    and not (told.holds_subject and told.mention.subject is some(subject) and subject.ids.has(id))
 }
 
 pub spec fn hides(told: Telling, id: Str) -> Bool {
@@ -234,14 +247,15 @@ pub spec fn hides(told: Telling, id: Str) -> Bool {
 // a limit or unlisted people, this leaves out which of a list's people a reflexive mentions.
 pub spec fn is_remembered(told: Telling, recent: [Telling], limit: Limit?, viewer: Str?) -> Bool {
   mention = told.mention
-  if not is_reflexive(mention) and is_clear(mention, recent, viewer) {
+  if told.holds_subject != holds_subject(mention, viewer) { return false }
+  if not is_reflexive(mention, viewer) and is_clear(mention, recent, viewer) {
     return told.has_count == (any earlier in recent {
-      earlier.has_count and are_same(earlier.mention.party, mention.party)
+      earlier.has_count and are_same(earlier.mention.party, mention.party, viewer)
     })
       and every id: Text {
         introduces(told, id)
           == (mention.party.ids.has(id)
-            and (not told.has_count or was_named_in(mention.party, id, recent)))
+            and (not told.has_count or was_named_in(mention.party, id, recent, viewer)))
       }
   }
 
@@ -253,9 +267,10 @@ pub spec fn is_remembered(told: Telling, recent: [Telling], limit: Limit?, viewe
     and if limit is none and mention.party.crowds.size == 0 { told.mentioned is none }
 }
 
-pub spec fn was_named_in(list: Party, id: Str, recent: [Telling]) -> Bool {
-  (any earlier in recent { tells_list(earlier.mention, list) and not hides(earlier, id) })
-    and any earlier in recent { introduces(earlier, id) }
+pub spec fn was_named_in(list: Party, id: Str, recent: [Telling], viewer: Str?) -> Bool {
+  (any earlier in recent {
+    tells_list(earlier.mention, list, viewer) and not hides(earlier, id)
+  }) and any earlier in recent { introduces(earlier, id) }
 }
 
 // Whether a list that's spelled out has this participant, outside of its reflexive and its count.
@@ -284,7 +299,7 @@ pub spec fn is_named_by(
     at <= slot
       and told.mention.recent_from <= at
       and shows(told.mention.party, id, reflexive_part(told.mention, viewer), limit, viewer)
-      and not is_reflexive(told.mention)
+      and not is_reflexive(told.mention, viewer)
       and not is_clear(told.mention, tellings[told.mention.recent_from..at], viewer)
   }
 }
@@ -315,10 +330,10 @@ pub proof fn name_comes_first(
 
 // Whether "you" could also mean an earlier mention, or the series that it ends.
 spec fn is_another_you(earlier: Telling, meant: Party, viewer: Str?) -> Bool {
-  (has_viewer(earlier.mention.party, viewer) and not are_same(earlier.mention.party, meant))
+  (has_viewer(earlier.mention.party, viewer) and not are_same(earlier.mention.party, meant, viewer))
     or (earlier.mention.joined is some(joined)
       and has_viewer(joined.party, viewer)
-      and (joined.has_others or not are_same(joined.party, meant)))
+      and (joined.has_others or not are_same(joined.party, meant, viewer)))
 }
 
 // Whether a word that's meant for one party is also a pronoun of anyone else in an earlier mention,
@@ -326,17 +341,17 @@ spec fn is_another_you(earlier: Telling, meant: Party, viewer: Str?) -> Bool {
 spec fn shares(earlier: Telling, word: Str, meant: Party, viewer: Str?) -> Bool {
   party_shares(earlier, word, meant, viewer)
     or (earlier.mention.joined is some(joined)
-      and (joined.has_others or not are_same(joined.party, meant))
+      and (joined.has_others or not are_same(joined.party, meant, viewer))
       and not has_viewer(joined.party, viewer)
       and goes_by(plural_they, word))
 }
 
 pub spec fn party_shares(earlier: Telling, word: Str, meant: Party, viewer: Str?) -> Bool {
   other = earlier.mention.party
-  (not are_same(other, meant)
+  (not are_same(other, meant, viewer)
       and not has_viewer(other, viewer)
       and goes_by(third_person(other), word))
-    or (earlier.has_count and not are_same(other, meant) and goes_by(plural_they, word))
+    or (earlier.has_count and not are_same(other, meant, viewer) and goes_by(plural_they, word))
     or any participant in other.participants {
       goes_by(participant.pronouns, word)
         and not hides(earlier, participant.id)
@@ -351,7 +366,21 @@ pub spec fn lone(party: Party) -> Participant? {
 }
 
 // Unlisted people are only the same if they're from the same role.
-pub spec fn are_same(a: Party, b: Party) -> Bool { a.ids == b.ids and a.crowds == b.crowds }
+pub spec fn are_same(a: Party, b: Party, viewer: Str?) -> Bool {
+  a.ids == b.ids and a.crowds == b.crowds and are_told_alike(a, b, viewer)
+}
+
+// To its members, a group from the outside is another participant than the group from the inside.
+spec fn are_told_alike(part: Party, whole: Party, viewer: Str?) -> Bool {
+  every participant in part.participants {
+    is_body(part, participant, viewer) == is_body(whole, participant, viewer)
+  }
+}
+
+// Whether this is a group of the viewer's that doesn't stand for them here.
+spec fn is_body(party: Party, participant: Participant, viewer: Str?) -> Bool {
+  participant.includes(viewer) and not is_you(party, participant, viewer)
+}
 
 pub spec fn holds(whole: Party, part: Party) -> Bool {
   whole.ids.has_all(part.ids) and every role, _ in part.crowds { whole.crowds.has(role) }

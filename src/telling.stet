@@ -10,6 +10,8 @@ import ./wording { Phrase }
 pub data Telling {
   mention: read Mention,
   phrase: Phrase,
+  // Whether it's an object that holds all of its subject.
+  holds_subject: Bool,
   // Whether it ends in a count, or is a pronoun for a list whose count is recent.
   has_count: Bool,
   // The ids of the participants that it mentions, or none for all of them. It doesn't keep the
@@ -27,12 +29,14 @@ pub fn Telling.new(mention: Mention, recent: [Telling], limit: Limit?, viewer: S
   party = mention.party
   choice = mention.choose(recent, viewer)
   phrase = wording.phrase(mention, choice, limit, viewer)
-  if choice is :pronoun and recent.any(earlier => earlier.is_count_of(party)) {
-    return Telling { mention, phrase, has_count: true, mentioned: behind_pronoun(party, recent) }
+  holds_subject = mention.holds_subject(viewer)
+  if choice is :pronoun and recent.any(earlier => earlier.is_count_of(party, viewer)) {
+    named = behind_pronoun(party, recent, viewer)
+    return Telling { mention, phrase, holds_subject, has_count: true, mentioned: named }
   }
 
   if choice is :pronoun or not party.is_list() or (limit is none and party.crowds.is_empty()) {
-    return Telling { mention, phrase, has_count: false, mentioned: none }
+    return Telling { mention, phrase, holds_subject, has_count: false, mentioned: none }
   }
 
   count = mention.count(limit, viewer)
@@ -42,7 +46,7 @@ pub fn Telling.new(mention: Mention, recent: [Telling], limit: Limit?, viewer: S
     mentioned.add_all(behind_reflexive(part, recent, limit, viewer))
   }
 
-  Telling { mention, phrase, has_count: count.size > 0, mentioned }
+  Telling { mention, phrase, holds_subject, has_count: count.size > 0, mentioned }
 }
 
 // Returns those who are in a list that's spelled out, but not in its reflexive or its count.
@@ -66,9 +70,9 @@ fn shown_in(party: Party, count: Count, subject: Frozen<Party>?, viewer: Str?) -
 }
 
 // This goes by what the viewer has read, since another role may have the list in another order.
-fn behind_pronoun(list: Party, recent: [Telling]) -> Set<Text> {
+fn behind_pronoun(list: Party, recent: [Telling], viewer: Str?) -> Set<Text> {
   claim every id: Text {
-    result.has(id) == (list.ids.has(id) and rules.was_named_in(list, id, recent))
+    result.has(id) == (list.ids.has(id) and rules.was_named_in(list, id, recent, viewer))
   }
 
   var ids = Set<Text>()
@@ -76,11 +80,11 @@ fn behind_pronoun(list: Party, recent: [Telling]) -> Set<Text> {
     invariant every id: Text {
       ids.has(id)
         == (list.ids.has(id) and any told in recent[..at] {
-          rules.tells_list(told.mention, list) and not rules.hides(told, id)
+          rules.tells_list(told.mention, list, viewer) and not rules.hides(told, id)
         })
     }
 
-    if earlier.mention.lists(list) { ids.add_all(earlier.without_hidden(list)) }
+    if earlier.mention.lists(list, viewer) { ids.add_all(earlier.without_hidden(list)) }
   }
 
   ids.retain(id => recent.any(earlier => earlier.identifies(id)))
@@ -93,7 +97,9 @@ fn behind_reflexive(subject: Party, recent: [Telling], limit: Limit?, viewer: St
 
   var ids = Set<Text>(), is_told = false
   for earlier in recent {
-    if earlier.mention.party.holds(subject) or earlier.mention.lists(subject) {
+    party = earlier.mention.party
+    if (party.holds(subject) and subject.is_told_as_in(party, viewer))
+        or earlier.mention.lists(subject, viewer) {
       ids.add_all(earlier.without_hidden(subject))
       is_told = true
     }
@@ -125,9 +131,9 @@ pub fn Telling.hides(self, id: Str) -> Bool {
 pub fn Telling.identifies(self, id: Str) -> Bool {
   not @hides(id)
     and @mention.party.ids.has(id)
-    and not (@mention.holds_subject and @mention.subject is some(subject) and subject.ids.has(id))
+    and not (@holds_subject and @mention.subject is some(subject) and subject.ids.has(id))
 }
 
-pub fn Telling.is_count_of(self, list: Party) -> Bool {
-  @has_count and @mention.party.is_same(list)
+pub fn Telling.is_count_of(self, list: Party, viewer: Str?) -> Bool {
+  @has_count and @mention.party.is_same(list, viewer)
 }

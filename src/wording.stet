@@ -13,7 +13,7 @@ pub data Phrase { text: Text, number: Number }
 pub fn phrase(mention: Mention, choice: Choice, limit: Limit?, viewer: Str?) -> Phrase {
   claim if choice is :reflexive { rules.is_reflexive_for(result, mention, viewer) }
   claim if choice is :pronoun { rules.is_pronoun_for(result, mention, viewer) }
-  claim if choice is :name and not rules.is_reflexive(mention) {
+  claim if choice is :name and not rules.is_reflexive(mention, viewer) {
     rules.is_name_for(result, mention, viewer)
   }
 
@@ -35,14 +35,15 @@ fn with_case(text: Str, is_capital: Bool) -> Text {
 
 // Lists the party, with any pronouns first, as in "herself, you, Sam and 3 others".
 fn named_phrase(mention: Mention, limit: Limit?, viewer: Str?) -> Phrase {
-  claim if not rules.is_reflexive(mention) { rules.is_name_for(result, mention, viewer) }
+  claim if not rules.is_reflexive(mention, viewer) { rules.is_name_for(result, mention, viewer) }
   claim rules.shows_subject(result, mention, viewer)
 
   has_viewer = mention.party.includes(viewer)
   subject = mention.reflexive_part(viewer)
   count = mention.count(limit, viewer)
   spec first = mention.party.participants[0]
-  spec is_lone = not mention.party.is_list() and not has_viewer and not rules.is_reflexive(mention)
+  spec is_lone =
+    not mention.party.is_list() and not has_viewer and not rules.is_reflexive(mention, viewer)
   prove if is_lone { subject is none } by {
     if mention.subject is some(part) { prove part.ids.has(part.participants[0].id) }
   }

@@ -75,4 +75,48 @@ test "a series that has a group both ways tells it once, and says you" {
   expect tell(source, none, [team]) == "The team agrees."
 }
 
+test "neither kind of mark earns the other a pronoun" {
+  body_first = `{a:They} [rename] {@b:them}. {b:They} [have] a new logo.`
+  expect tell(body_first, "sam", [mia], [team])
+    == "Mia renames the team. You and the rest of the team have a new logo."
+  expect tell(body_first, none, [mia], [team]) == "Mia renames the team. They have a new logo."
+
+  people_first = `{a:They} [thank] {b:them} and [rename] {@b:them}.`
+  expect tell(people_first, "sam", [mia], [team])
+    == "Mia thanks you and the rest of the team and renames the team."
+  expect tell(people_first, none, [mia], [team]) == "Mia thanks the team and renames them."
+}
+
+test "neither kind of mark keeps the other from a pronoun" {
+  expect tell(`{a:They} met as {@a:they} grew. {a:They} like {@a:their} logo.`, "sam", [team])
+    == "You and the rest of the team met as the team grew. You like their logo."
+}
+
+test "neither kind of mark earns the other a reflexive" {
+  renames = `{a:They} [rename] {@b:them}.`
+  expect tell(renames, "sam", [team], [team]) == "You and the rest of the team rename the team."
+  expect tell(renames, "sam", [team], [team, mia])
+    == "You and the rest of the team rename the team and Mia."
+  expect tell(renames, "mia", [team], [team]) == "The team renames themselves."
+  expect tell(`{@a:They} [thank] {a:them}.`, "sam", [team])
+    == "The team thanks you and the rest of the team."
+}
+
+test "joined objects only hold a subject's group the way that it was marked" {
+  source = `{a:They} and {@b:they} [add] {@b:them} & {a:them}.`
+  expect tell(source, "sam", [mia], [team]) == "Mia and the team add themselves."
+  expect tell(source.replace("@b:them", "b:them"), "sam", [mia], [team])
+    == "Mia and the team add you and the rest of the team & her."
+}
+
+test "a list that's marked both ways is two lists only to a member of one of its groups" {
+  source = `{a:They} met. {@a:They} won.`
+  expect tell(source, "sam", [mia, team])
+    == "You, Mia and the rest of the team met. Mia and the team won."
+  expect tell(source, "mia", [mia, team]) == "You and the team met. You won."
+  expect tell(source, "sam", [mia, james]) == "Mia and James met. They won."
+  expect tell(source, "sam", [team], unlisted: [("a", 2)])
+    == "You, the rest of the team and 2 others met. The team and 2 others won."
+}
+
 expect tell(`@{a:them}`, none, [team]) == "@the team"
