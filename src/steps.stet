@@ -13,15 +13,21 @@ pub data Step {
   place: Place = :alone,
   // The index of the series whose last mark this is.
   ends_series: Size? = none,
+  // Whether it's a `{>role}` whose subject is told from the outside.
+  is_outside: Bool = false,
 } where sentence_ends == 0 or token is :text(_) | :end_clause
 
 // Where a mark stands in a series. The Size is the series' index.
 pub type Place = alone | first_in(Size) | later
 
 pub fn annotate(located: [(Size, Token)], all_series: [Series]) -> List<Step> {
-  ends = sentences.count_ends(located.map(((_, token)) => token))
+  tokens = located.map(((_, token)) => token)
+  ends = sentences.count_ends(tokens)
+  outside = outside_clauses(tokens)
   var steps = List<Step>()
-  for at, (offset, token) in located { steps.push(Step { token, offset, sentence_ends: ends[at] }) }
+  for at, (offset, token) in located {
+    steps.push(Step { token, offset, sentence_ends: ends[at], is_outside: outside[at] })
+  }
 
   for index, series in all_series {
     steps[series.first].place = :first_in(index)
@@ -30,4 +36,22 @@ pub fn annotate(located: [(Size, Token)], all_series: [Series]) -> List<Step> {
   }
 
   steps
+}
+
+// Says of each token whether it's a `{>role}` that goes as an `@` mark does. It goes by its role's
+// latest mark, or before there's been one, by whether all of the role's marks have an `@`.
+fn outside_clauses(tokens: [Token]) -> List<Bool> {
+  var by_role = Map<Str, Bool>()
+  for token in tokens {
+    :mention(mark) = token else continue
+    by_role[mark.role.name] = mark.role.is_outside and by_role.get(mark.role.name) != false
+  }
+
+  var outside = List<Bool>()
+  for token in tokens {
+    if token is :mention(mark) { by_role[mark.role.name] = mark.role.is_outside }
+    outside.push(token is :begin_clause(some(role)) and by_role.get(role) == true)
+  }
+
+  outside
 }

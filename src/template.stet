@@ -120,7 +120,8 @@ fn Builder.read(edit self, steps: [Step], at: Size) -> Piece {
       :verb(verb, next_subject(steps[at + 1..], @slots.size) else fail MarkupProblem.no_subject)
     :begin_clause(some(role)) => {
       agreement = @latest_slots.get(role).map(slot => Agreement.slot(slot))
-      @clauses.push(Clause { subject: :role(Role { name: role }), agreement })
+      understood = Role { name: role, is_outside: step.is_outside }
+      @clauses.push(Clause { subject: :role(understood), agreement })
       :nothing
     }
     :begin_clause(none) => {

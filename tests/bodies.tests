@@ -119,4 +119,35 @@ test "a list that's marked both ways is two lists only to a member of one of its
     == "You, the rest of the team and 2 others met. The team and 2 others won."
 }
 
+test "an understood subject goes by its role's latest mark" {
+  asks = `{a:They} [ask] {@b:them} {>b}to rename {@b:them}.`
+  expect tell(asks, each("sam", "zoe"), [mia], [team]) == "Mia asks the team to rename themselves."
+
+  (source, expected) = each(
+    (`Ask {@a:them} {>a}to thank {a:them}`, "Ask the team to thank you and the rest of the team"),
+    (`Ask {a:them} {>a}to rename {@a:them}`, "Ask you and the rest of the team to rename the team"),
+    (`{@a:They} won. {>a}Thank {@a:them}`, "The team won. Thank themselves"),
+    (`{@a:They} told {b:them} {>a}to thank {@a:them}`, "The team told Mia to thank themselves"),
+    (
+      `{@a:They} told {a:them} {>a}to thank {a:them}`,
+      "The team told you and the rest of the team to thank yourselves",
+    ),
+    (
+      `{a:They} got {@a:their} OK {>a}to rename {@a:them}`,
+      "You and the rest of the team got the team's OK to rename themselves",
+    ),
+    (`Ask {@a:them}, who {>a}[own] it`, "Ask the team, who owns it"),
+  )
+
+  expect tell(source, "sam", [team], [mia]) == expected
+}
+
+test "before its role's first mark, an understood subject is a body if all of the marks have an @" {
+  source = `{>a}After renaming {@a:them}, {@a:they} left.`
+  expect tell(source, each("sam", "zoe"), [team]) == "After renaming themselves, the team left."
+  expect tell(source.replace("@a:they", "a:they"), "sam", [team])
+    == "After renaming the team, you and the rest of the team left."
+  expect tell(`{>a}To thank {b:them}`, "sam", [team], [team]) == "To thank yourselves"
+}
+
 expect tell(`@{a:them}`, none, [team]) == "@the team"
