@@ -56,7 +56,7 @@ fn shown_in(party: Party, count: Count, subject: Frozen<Party>?, viewer: Str?) -
       == (not (subject is some(part) and part.ids.has(id))
         and any at, participant in party.participants {
           participant.id == id
-            and not (at >= count.from and rules.uses_limit(participant, subject, viewer))
+            and not (at >= count.from and rules.can_be_counted(participant, subject, viewer))
         })
   }
 

@@ -56,6 +56,26 @@ test "the viewer in person is still you at an @ mark" {
   expect tell(posts, "team", [mia], [team]) == "Mia posts to you."
 }
 
+test "a body within the limit takes a place, as it does for a bystander" {
+  viewer = each("sam", "zoe")
+  expect tell(posts, viewer, [mia], [team, james, jo], limit: 1)
+    == "Mia posts to the team and 2 others."
+  expect tell(posts, viewer, [mia], [james, team, dana, jo], limit: 2)
+    == "Mia posts to James, the team and 2 others."
+  expect tell(`{@a:Their} plan`, viewer, [team], unlisted: [("a", 3)])
+    == "The team and 3 others' plan"
+}
+
+test "a body past the limit is never hidden in a count from its members" {
+  crowd: List<Participant> = [james, dana, team, jo]
+  expect tell(posts, none, [mia], crowd, limit: 1) == "Mia posts to James and 3 others."
+  expect tell(posts, "sam", [mia], crowd, limit: 1) == "Mia posts to James, the team and 2 others."
+  expect tell(posts, "sam", [mia], [team, admins, james], limit: 1)
+    == "Mia posts to the team, the admins and James."
+  expect tell(posts, "sam", [mia], [james, team], unlisted: [("b", 1)], limit: 1)
+    == "Mia posts to James, the team and 1 other."
+}
+
 const notifies = `{a:They} [notify] {b:them} and {@c:them}.`
 
 test "a body doesn't overlap a member in a series" {
@@ -67,6 +87,8 @@ test "a body doesn't overlap a member in a series" {
 test "marks that are told as one keep each group the way that it was marked" {
   expect tell(notifies, "sam", [mia], [jo, admins], [jo, team])
     == "Mia notifies you, Jo, the rest of the admins and the team."
+  expect tell(notifies, "sam", [mia], [admins], [team, jo, james], limit: 1)
+    == "Mia notifies you, the rest of the admins, the team and 2 others."
 }
 
 test "a series that has a group both ways tells it once, and says you" {
