@@ -2,7 +2,7 @@
 // from a story's structure, and the package from the same story written out as markup.
 import retell { Event, Participant, Pronouns, Template }
 import ./people { admins, alex, bot, dana, files, mia, sam, team }
-import ./stories { Clause, Inner, Noun, Role, Story, Who, listed, story }
+import ./stories { Clause, Inner, Mark, Noun, Role, Story, Who, listed, story }
 
 // These are in the order of a Who's words.
 type Case = they | them | their | theirs
@@ -38,20 +38,32 @@ fn role_name(role: Role) -> Text { role.map(who => who.name).join("_") }
 fn has_all(whole: Role, part: Role) -> Bool { part.all(who => whole.has(who)) }
 fn is_same(a: Role, b: Role) -> Bool { has_all(a, b) and has_all(b, a) }
 
+table as_body(who: Who) -> Who {
+  :team   => :team_body
+  :admins => :admins_body
+  else    => who
+}
+
+table as_cast(who: Who) -> Who {
+  :team_body   => :team
+  :admins_body => :admins
+  else         => who
+}
+
+// A group that's there both ways stands for its members.
 fn each_once(people: Role) -> Role {
   var role = Role()
-  for who in people { role.push_unique(who) }
+  for who in people {
+    role.push_unique(if people.has(as_cast(who)) { as_cast(who) } else { who })
+  }
+
   role
 }
 
 // Whether the roles hold all of a subject between them, though no one of them does.
 fn split(roles: [Role], subject: Role) -> Bool {
-  has_all(roles.flat_map(role => role), subject) and not roles.any(role => has_all(role, subject))
-}
-
-// Everyone in a noun, or nobody if the noun has others who aren't known.
-fn known_people(noun: Noun) -> Role {
-  if noun.others is :nobody { noun.roles.flat_map(role => role) } else { [] }
+  has_all(each_once(roles.flat_map(role => role)), subject)
+    and not roles.any(role => has_all(role, subject))
 }
 
 // Something that a pronoun could mean. `words` are those that this viewer might read for it.
@@ -70,6 +82,26 @@ type Model {
   // The words that each role last had as a subject or an object.
   latest: Map<Text, Text> = Map(),
   roles: List<Role> = [],
+  // The marks so far, and those of the whole story.
+  marks: List<Mark> = [],
+  all_marks: List<Mark> = [],
+}
+
+fn Model.people(self, mark: Mark) -> Role {
+  mark.role.map(who => {
+    if mark.is_outside and @is_you([who]) and @viewer != who { as_body(who) } else { who }
+  })
+}
+
+// Everyone in a noun, or nobody if the noun has others who aren't known.
+fn Model.known_people(self, noun: Noun) -> Role {
+  if noun.others is :nobody { each_once(noun.marks.flat_map(mark => @people(mark))) } else { [] }
+}
+
+fn Model.understood(self, role: Role) -> Role {
+  if @marks.last_where(mark => mark.role == role) is some(latest) { return @people(latest) }
+  later = @all_marks.filter(mark => mark.role == role)
+  @people(Mark { role, is_outside: not later.is_empty() and later.all(mark => mark.is_outside) })
 }
 
 fn Model.is_you(self, role: Role) -> Bool {
@@ -117,7 +149,7 @@ fn Model.counted(self, role: Role, own: Role) -> Role {
   others = role.filter(who => not own.has(who) and not @is_you([who]))
   names = others.filter(who => who.unlisted == 0)
   named = names.first_items(@limit else names.size)
-  counted = others.filter(who => not named.has(who))
+  counted = others.filter(who => not named.has(who) and as_cast(who) == who)
   if counted is [only] and only.unlisted == 0 { [] } else { counted }
 }
 
@@ -204,59 +236,62 @@ fn Model.remember(edit self, role: Role, shown: Role, own: Role, has_count: Bool
   }
 }
 
-fn Model.mark(edit self, role: Role, case: Case, subject: Role, is_capital: Bool = false) -> Told {
-  text = @mention(role, case, subject, is_capital)
-  Told { markup: @write_mark(role, case, is_capital, text), text }
+fn Model.mark(edit self, mark: Mark, case: Case, subject: Role, is_capital: Bool = false) -> Told {
+  text = @mention(@people(mark), case, subject, is_capital)
+  Told { markup: @write_mark(mark, case, is_capital, text), text }
 }
 
-// Returns a role's markup, and records the words that the viewer reads for it.
-fn Model.write_mark(edit self, role: Role, case: Case, is_capital: Bool, text: Str) -> Text {
-  if case is :they | :them { @latest[role_name(role)] = text }
-  @roles.push_unique(role)
+// Returns a mark's markup, and records the words that the viewer reads for it.
+fn Model.write_mark(edit self, mark: Mark, case: Case, is_capital: Bool, text: Str) -> Text {
+  name = role_name(mark.role)
+  if case is :they | :them { @latest[name] = text }
+  @roles.push_unique(mark.role)
+  @marks.push(mark)
   keyword = if is_capital { capital(case.name) } else { case.name }
-  "\{{role_name(role)}:{keyword}}"
+  "\{{if mark.is_outside { "@" } else { "" }}{name}:{keyword}}"
 }
 
 fn Model.overlap(self, roles: [Role]) -> Bool {
-  Who.all.any(who => roles.count(role => role.has(who)) > 1)
+  Who.all.any(who => roles.count(role => role.map(as_cast).has(who)) > 1)
     or roles.count(role => @is_you(role)) > 1
 }
 
 fn Model.noun(edit self, noun: Noun, case: Case, subject: Role, is_capital: Bool = false) -> Told {
-  whole = each_once(noun.roles.flat_map(role => role))
+  roles = noun.marks.map(mark => @people(mark))
+  whole = each_once(roles.flat_map(role => role))
   own = if case is :them { @own_part(whole, subject) } else { [] }
-  is_one_mark = @overlap(noun.roles)
-    or (case is :them and split(noun.roles, subject))
+  is_one_mark = @overlap(roles)
+    or (case is :them and split(roles, subject))
     or not @counted(whole, own).is_empty()
   var parts = List<Told>()
   if is_one_mark {
     text = @mention(whole, case, subject, is_capital)
-    for at, role in noun.roles {
-      markup = @write_mark(role, case, is_capital and at == 0, text)
+    for at, mark in noun.marks {
+      markup = @write_mark(mark, case, is_capital and at == 0, text)
       parts.push(if at == 0 { Told { markup, text } } else { silent(markup) })
     }
   } else {
-    for at, role in noun.roles {
-      parts.push(@mark(role, case, subject, is_capital and at == 0))
+    for at, mark in noun.marks {
+      parts.push(@mark(mark, case, subject, is_capital and at == 0))
     }
   }
 
   match noun.others {
     :nobody => {}
     :strangers => parts.push(plain("some strangers"))
-    :pals_of(role) => parts.push(all_of([@mark(role, :their, subject), plain(" pals")]))
+    :pals_of(mark) => parts.push(all_of([@mark(mark, :their, subject), plain(" pals")]))
   }
 
   if parts is [only] { return only }
 
-  words: List<Text> = if noun.roles.any(role => @is_you(role)) {
+  words: List<Text> = if roles.any(role => @is_you(role)) {
     ["you", "your", "yours"]
   } else {
     they_words
   }
 
   if not is_one_mark or noun.others is not :nobody {
-    @this_sentence.push(Meaning { people: known_people(noun), words, kind: :series })
+    @this_sentence.push(Meaning { people: @known_people(noun), words, kind: :series })
   }
 
   last_link = if noun.has_last_comma and parts.size > 2 { ", and " } else { " and " }
@@ -264,7 +299,7 @@ fn Model.noun(edit self, noun: Noun, case: Case, subject: Role, is_capital: Bool
   for at, part in parts {
     if at > 0 {
       link = if at == parts.size - 1 { last_link } else { ", " }
-      told.add(if is_one_mark and at < noun.roles.size { silent(link) } else { plain(link) })
+      told.add(if is_one_mark and at < roles.size { silent(link) } else { plain(link) })
     }
 
     told.add(part)
@@ -274,7 +309,7 @@ fn Model.noun(edit self, noun: Noun, case: Case, subject: Role, is_capital: Bool
 }
 
 fn Model.clause(edit self, clause: Clause) -> Told {
-  actors = known_people(clause.subject)
+  actors = @known_people(clause.subject)
   subject = @noun(clause.subject, :they, [], clause.is_capital)
   var told = if clause.is_question {
     all_of([verb("[do>]", "do", "does", subject.text), plain(" "), subject, plain(" hand ")])
@@ -308,7 +343,7 @@ fn Model.inner(edit self, inner: Inner) -> Told {
         none => plain(" to see ")
       }
 
-      all_of([silent("\{>{role_name(role)}}"), action, @noun(object, :them, role)])
+      all_of([silent("\{>{role_name(role)}}"), action, @noun(object, :them, @understood(role))])
     }
   }
 
@@ -363,7 +398,7 @@ fn expect_as_modeled(sentences: Story, limit: Int?) {
   event = Event(Template.parse(told.markup), cast, unlisted: unlisted, limit: limit)
   expect Told { ..told, text: event.text_for(none) } == told
   for viewer in listed {
-    var model = Model { viewer, limit }
+    var model = Model { viewer, limit, all_marks: bystander.marks }
     expect Told { ..told, text: event.text_for(viewer.name) } == model.tell(sentences)
   }
 }
@@ -381,4 +416,17 @@ test "every viewer reads what the model says of a story with crowds" (
 ) {
   set_time_limit(120s)
   expect_as_modeled(story(seed, true), limit.map(most => Int(most)))
+}
+
+test "every viewer reads what the model says of a story with @ marks" (seed: u64) {
+  set_time_limit(120s)
+  expect_as_modeled(story(seed, false, has_bodies: true), none)
+}
+
+test "every viewer reads what the model says of a story with crowds and @ marks" (
+  seed: u64,
+  limit: SmallLimit?,
+) {
+  set_time_limit(120s)
+  expect_as_modeled(story(seed, true, has_bodies: true), limit.map(most => Int(most)))
 }
