@@ -51,6 +51,30 @@ test "a count and the rest of its list cover everyone once, and it never hides t
   }
 }
 
+test "a member reads an @ list as a bystander does, unless that would count their group" (
+  a: Crowd,
+  b: Crowd,
+  limit: SmallLimit,
+) {
+  source = each(`{@a:?} and {@b:?}`, `{@a:?}, {@b:?} & {@a:?}`).replace("?", each("them", "their"))
+  everyone = pool.filter(who => a.listed().has(who) or b.listed().has(who))
+  text = told(source, "sam", a, b, limit)
+  expect not text.contains("the rest of")
+  expect text.count("you") == if everyone.has(sam) { 1 } else { 0 }
+
+  groups = everyone.filter(who => who.id is "team" | "admins")
+  expect groups.all(group => text.count(group.name) == 1)
+
+  shown = everyone.sum(who => text.count(who.name)) + text.count("you")
+  counted = text.words().filter_map(word => word.to_int()).sum()
+  expect (text, shown + counted) == (text, everyone.size + a.unlisted + b.unlisted)
+
+  outsider = told(source, "zoe", a, b, limit)
+  if not everyone.has(sam) and groups.all(group => outsider.contains(group.name)) {
+    expect text == outsider
+  }
+}
+
 table Sentence    | markup: Str {
   a_alone         | `{a:They} met.`
   b_alone         | `{b:They} met.`

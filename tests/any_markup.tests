@@ -119,6 +119,74 @@ test "objects have one reflexive if they include the whole subject, and otherwis
   }
 }
 
+// Puts an `@` in each mark whose bit is set, going round the bits if there are over 8 marks.
+fn with_bodies(source: Str, bits: u8) -> Text {
+  var marked = ""
+  for at, part in source.split('{').list() {
+    if at > 0 { marked.push('{') }
+    if part.contains(":the") and (bits >> (at % 8)) % 2 == 1 { marked.push('@') }
+    marked.add(part)
+  }
+
+  marked
+}
+
+expect with_bodies(`{a:they} {>a}[are] {b:theirs}`, 255) == `{@a:they} {>a}[are] {@b:theirs}`
+
+test "an @ changes nothing for someone who's in no group" (
+  parts: List<Part>,
+  bits: u8,
+  a: Picks,
+  b: Picks,
+) {
+  source = valid_markup(parts)
+  for viewer in ["zoe", "mia", "team"] {
+    for limit in [none, some(1)] {
+      expect tell(
+        with_bodies(source, bits),
+        viewer,
+        a.participants(),
+        b.participants(),
+        limit: limit,
+      ) == tell(source, viewer, a.participants(), b.participants(), limit: limit)
+    }
+  }
+}
+
+test "where every mark has an @, being a member changes nothing" (
+  parts: List<Part>,
+  a: Picks,
+  b: Picks,
+) {
+  source = valid_markup(parts)
+  text = tell(with_bodies(source, 255), "sam", a.participants(), b.participants())
+  expect not text.contains("the rest of")
+  expect text == tell(source, "sam", a.participants().map(emptied), b.participants().map(emptied))
+}
+
+fn emptied(who: Participant) -> Participant {
+  if who.id is not "team" | "admins" { return who }
+  Participant.group(who.id, who.name, who.pronouns, who.number, []).as_description()
+}
+
+test "joined marks tell nobody twice, whichever of them have an @" (a: Picks, b: Picks, bits: u8) {
+  form = each("they", "them", "their", "theirs")
+  source = with_bodies(`{a:?}, {b:?} and {a:?}`.replace("?", form), bits)
+  text = tell(source, "sam", a.participants(), b.participants())
+
+  var plain = List<Participant>()
+  if source.contains(`{a:`) { plain += a.participants() }
+  if source.contains(`{b:`) { plain += b.participants() }
+
+  everyone = a.participants() + b.participants()
+  is_you = everyone.has(sam) or plain.has(team) or plain.has(admins)
+  expect text.count("you") == if is_you { 1 } else { 0 }
+  for group in [team, admins] {
+    expect text.count(group.name) == if everyone.has(group) { 1 } else { 0 }
+    expect text.contains("the rest of {group.name}") == plain.has(group)
+  }
+}
+
 test "a refusal of any text points at a bracket" (source: Text) {
   _ = Template.parse(source) catch error {
     expect `{}[]`.has(source[error.at])
