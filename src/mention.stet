@@ -199,7 +199,7 @@ fn Mention.is_rival(self, earlier: Telling, viewer: Str?) -> Bool {
 }
 
 // Returns the subject if it's all or part of this object, as in "Dana added herself and Sam".
-pub fn Mention.reflexive_part(self, viewer: Str?) -> Frozen<Party>? {
+pub inline fn Mention.reflexive_part(self, viewer: Str?) -> Frozen<Party>? {
   claim identical(result, if rules.includes_subject(self, viewer) { @subject } else { none })
 
   subject = try @subject

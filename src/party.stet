@@ -66,7 +66,8 @@ pub fn Party.is_list(self) -> Bool { @participants.size > 1 or not @crowds.is_em
 pub fn Party.is_only(self, id: Str?) -> Bool { not @is_list() and id == @participants[0].id }
 
 // Whether they're the same people to this viewer, whatever their order.
-pub fn Party.is_same(self, other: Party, viewer: Str?) -> Bool {
+// This and `includes` are inline because calling them slows a plain event.
+pub inline fn Party.is_same(self, other: Party, viewer: Str?) -> Bool {
   @ids == other.ids and @crowds == other.crowds and @is_told_as_in(other, viewer)
 }
 
@@ -82,7 +83,7 @@ pub fn Party.holds(self, part: Party) -> Bool {
   @ids.has_all(part.ids) and part.crowds.all((role, _) => @crowds.has(role))
 }
 
-pub fn Party.includes(self, viewer: Str?) -> Bool {
+pub inline fn Party.includes(self, viewer: Str?) -> Bool {
   @participants.any(participant => @stands_for(participant, viewer))
 }
 
@@ -94,7 +95,7 @@ pub fn Party.stands_for(self, participant: Participant, viewer: Str?) -> Bool {
 // Whether this is a group of the viewer's that's told from the outside. For anyone but its members,
 // an `@` changes nothing.
 pub fn Party.has_as_body(self, participant: Participant, viewer: Str?) -> Bool {
-  participant.has_member(viewer) and @outside.has(participant.id)
+  not @outside.is_empty() and participant.has_member(viewer) and @outside.has(participant.id)
 }
 
 // The number of a verb that follows the party's names.
