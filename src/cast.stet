@@ -88,13 +88,15 @@ pub fn Cast.party_in_all(self, roles: [Role]) -> Party fails CastError {
 
 fn parties_by_role(cast: [(Str, Participant)]) -> Map<Text, Party> fails CastError {
   claim if succeeds {
-    every role, party in result { is_listed_as(party, [role], cast) and party.crowds.size == 0 }
+    every role, party in result {
+      is_listed_as(party, [role], cast) and party.crowds.size == 0 and party.outside.size == 0
+    }
   }
 
   var parties = Map<Text, Party>(), by_id = Map<Text, Participant>()
   for at, (role, participant) in cast {
     invariant every name, party in parties {
-      is_listed_as(party, [name], cast[..at]) and party.crowds.size == 0
+      is_listed_as(party, [name], cast[..at]) and party.crowds.size == 0 and party.outside.size == 0
     }
 
     invariant every entry in cast[..at] { parties.has(entry.0) }
@@ -143,7 +145,19 @@ fn crowds_by_role(unlisted: [(Str, Int)]) -> Map<Text, CrowdSize> fails CastErro
 // Whether a party is everyone that the cast puts in these roles, and nobody else.
 pub spec fn is_cast_as(party: Party, roles: [Role], cast: Given) -> Bool {
   names = roles.map(role => role.name)
-  is_listed_as(party, names, cast.listed) and has_crowds_of(party, names, cast.unlisted)
+  is_listed_as(party, names, cast.listed)
+    and has_crowds_of(party, names, cast.unlisted)
+    and has_outside_of(party, roles, cast.listed)
+}
+
+// Someone is told from the outside unless they're in one of these roles that has no `@`.
+spec fn has_outside_of(party: Party, roles: [Role], cast: [(Str, Participant)]) -> Bool {
+  every id: Text {
+    party.outside.has(id)
+      == (party.ids.has(id) and every role in roles {
+        role.is_outside or not any entry in cast { entry.0 == role.name and entry.1.id == id }
+      })
+  }
 }
 
 spec fn has_crowds_of(party: Party, roles: [Text], unlisted: [(Str, Int)]) -> Bool {

@@ -20,6 +20,7 @@ pub type Party {
   claim every id: Text {
     @ids.has(id) == any participant in @participants { participant.id == id }
   }
+  claim @ids.has_all(@outside)
 
 pub fn Party.new(first: Participant) -> Party {
   Party { participants: [first], ids: Set.of([first.id]) }
@@ -48,14 +49,23 @@ pub fn Party.add_all(edit self, other: Party) {
     @crowds.get(role) == (other.crowds.get(role) else (old @crowds).get(role))
   }
 
+  claim every id: Text {
+    if other.ids.has(id) {
+      @outside.has(id)
+        == (other.outside.has(id) and ((old @outside).has(id) or not (old @ids).has(id)))
+    } else {
+      @outside.has(id) == (old @outside).has(id)
+    }
+  }
+
   for participant in other.participants {
+    is_new = not @ids.has(participant.id)
+    @add(participant)
     if not other.outside.has(participant.id) {
       @outside.swap_remove(participant.id)
-    } else if not @ids.has(participant.id) {
+    } else if is_new {
       @outside.add(participant.id)
     }
-
-    @add(participant)
   }
 
   for role, size in other.crowds { @add_crowd(role, size) }
@@ -84,6 +94,9 @@ pub fn Party.holds(self, part: Party) -> Bool {
 }
 
 pub inline fn Party.includes(self, viewer: Str?) -> Bool {
+  // At an `@` mark, only the viewer in person is "you".
+  claim if @outside.has_all(@ids) { result == (viewer is some(id) and @ids.has(id)) }
+
   @participants.any(participant => @stands_for(participant, viewer))
 }
 

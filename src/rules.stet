@@ -242,8 +242,8 @@ pub spec fn is_known(meant: Party, recent: [Telling], viewer: Str?) -> Bool {
     or any earlier in recent {
       earlier.has_count
         and are_same(earlier.mention.party, meant, viewer)
-        and if earlier.holds_subject {
-          earlier.mention.subject is some(subject) and are_introduced(subject, recent, viewer)
+        and if earlier.holds_subject and earlier.mention.subject is some(subject) {
+          are_introduced(subject, recent, viewer)
         }
     }
 }

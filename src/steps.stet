@@ -3,6 +3,7 @@
 import ./markup { Token }
 import ./sentences
 import ./series { Series }
+import ./structure
 
 pub data Step {
   token: Token,
@@ -41,6 +42,14 @@ pub fn annotate(located: [(Size, Token)], all_series: [Series]) -> List<Step> {
 // Says of each token whether it's a `{>role}` that goes as an `@` mark does. It goes by its role's
 // latest mark, or before there's been one, by whether all of the role's marks have an `@`.
 fn outside_clauses(tokens: [Token]) -> List<Bool> {
+  claim result.size == tokens.size
+  claim every at, token in tokens {
+    if token is :begin_clause(some(role))
+        and structure.latest_role(tokens[..at], role) is some(latest) {
+      result[at] == latest.is_outside
+    }
+  }
+
   var by_role = Map<Str, Bool>()
   for token in tokens {
     :mention(mark) = token else continue
@@ -48,7 +57,13 @@ fn outside_clauses(tokens: [Token]) -> List<Bool> {
   }
 
   var outside = List<Bool>()
-  for token in tokens {
+  for at, token in tokens {
+    invariant every name: Text {
+      if structure.latest_role(tokens[..at], name) is some(latest) {
+        by_role.get(name) == latest.is_outside
+      }
+    }
+
     if token is :mention(mark) { by_role[mark.role.name] = mark.role.is_outside }
     outside.push(token is :begin_clause(some(role)) and by_role.get(role) == true)
   }

@@ -1,5 +1,6 @@
 // What a template's structure has to be, as terms for claims. The parser reads forward and keeps a
 // stack, while these look back from each step. Nothing here runs.
+import ./markup { Role, Token }
 import ./steps { Step }
 import ./template { Agreement, Piece, Slot, Subject }
 
@@ -106,6 +107,13 @@ pub spec fn latest_slot(steps: [Step], role: Str) -> Int? {
   }
 
   latest_slot(before, role)
+}
+
+// The role of the last mark, of any form, that has this name.
+pub spec fn latest_role(tokens: [Token], name: Str) -> Role? {
+  token = tokens.last() else return none
+  if token is :mention(mark) and mark.role.name == name { return mark.role }
+  latest_role(tokens[..tokens.size - 1], name)
 }
 
 // Counts the mentions before the last sentence end, or with a `back` of 2, the one before that.
