@@ -18,7 +18,7 @@
 10. I'm never given a pronoun for someone who was only counted. Their list can still be "they" or "you".
 11. At an `@` mark, I never read "the rest of" my group, unless a plain mark that's joined to it has that group too.
 12. An `@` changes nothing for a bystander, or for anyone else who isn't a member of a group at that mark.
-13. If my group is marked both ways, neither kind of mark earns the other a pronoun or a reflexive. For rules 2, 3 and 5, they're two participants.
+13. If my group is marked both ways, neither kind of mark earns the other a pronoun or a reflexive. For rules 2, 3 and 5, they're two participants, unless their marks are joined.
 
 ## Other rules
 - A mention is recent for the rest of its sentence, and for the next. Nothing carries over from one event to the next, since a feed can be read in any order.

@@ -36,6 +36,7 @@ Write the sentence as if each participant were "they".
 | `{role:them}` | An object: you, Dana, her. If it's also the subject: yourself, herself. If it's the subject and others: herself and Sam |
 | `{role:their}`, `{role:theirs}` | A possessive: your, Dana's, her, and yours, Dana's, hers |
 | `{role:They}`, `{role:Their}`, … | The same, with a capital |
+| `{@role:them}`, `{@role:They}`, … | The same, with a group spoken of as a body: "You join the team". See Groups as bodies |
 | `[share]`, `[are]`, `[were]`, `[don't]` | A verb, which agrees with the latest subject. Past tenses and modals stay as they are |
 | `[have>]` | A verb that comes before its subject: `[Have>] {a:they} left?` |
 | `[found\|founds]` | A verb with both of its forms given, for one that the package refuses or gets wrong |
@@ -67,6 +68,16 @@ These cases need care, since the package can't see that they've gone wrong:
 | A sentence ends in an initial or an abbreviation | Begin the next with `{>}`, unless it begins with a mark | `{a:They} left at 3 p.m. {>}Ask {a:them}` |
 | A capital, a digit or a value follows some other abbreviation | Make the space after it a no-break one | `approx. {count}` |
 
+## Groups as bodies
+A member reads `{a:They} [join] {g:them}` as "You join yourself and the rest of the team". Put `@` just before the role, as in `{@g:them}`, and they read "You join the team". An `@` anywhere else between the braces is refused.
+
+- At an `@` mark, members get the group's name or its own pronoun, with verbs to match. It doesn't stand for them, so it gives a member no reflexive, and doesn't overlap one in a series: "Mia notifies you and the team".
+- The role may hold anything. An `@` only changes how a group's members read that group, so a viewer who's in the role in person is still "you".
+- A template may mark a group both ways. For its members, neither kind of mark earns the other a pronoun or a reflexive: "Mia thanks you and the rest of the team and renames the team".
+- If one series has a group both ways, it's told once, as at a plain mark.
+- `{>role}` goes by that role's latest mark. Before the first, it goes as an `@` mark if all of the role's marks are.
+- A body uses up a list's limit like any other name, but is never counted for its members. Where a bystander reads "James and 3 others", they read "James, the team and 2 others".
+
 ## Crowds
 An event can have a limit on the names in a list, and a role can have a number of further people who aren't listed. Either can end a list in a count.
 
@@ -78,7 +89,7 @@ event = Event(liking, cast, unlisted: [("likers", 12_402)], limit: 1)
 
 A bystander reads "Dana and 12,403 others like your post", and Sam reads "You, Dana and 12,402 others like your post".
 
-- A list's reflexive, its "you" and each "the rest of" group are always shown, and don't use up the limit. The others are named in order, up to the limit, and those left over are counted, one each, even a group. If the count would be just one listed participant, they're named instead.
+- A list's reflexive, its "you" and each "the rest of" group are always shown, and don't use up the limit. The others are named in order, up to the limit, and those left over are counted, one each, even a group, unless it's the viewer's. If the count would be just one listed participant, they're named instead.
 - Unlisted people make their role a list, and are always added to its count, with or without a limit: "Dana and 1 other like it".
 - A count's possessive is "3 others'" or "1 other's".
 - Someone who's only been counted hasn't been mentioned. They get no pronoun until they're named, and keep nobody else from one.
@@ -105,40 +116,45 @@ A name is printed as it was given. One that's just you, your, yours, yourself or
 Telling an event takes about a microsecond, even with a million members in a group. Events share the members of a group of over 1,000, which therefore can't be a `const`. A group that's in a cast twice is compared with itself, which takes 20 ms for a million. The time grows with the square of the marks in a single sentence, and reaches a second at about 6,000, or 3,000 if they're lists with counts. A list is looked through for each viewer, even with a limit, which takes about 0.1 ms for each 1,000 who are listed. How many are unlisted makes no difference.
 
 ## What's proved
-The proofs start once the markup has been split into marks, and its sentence ends and series have been found. From there they cover each stage up to the text that `text_for` returns. src/structure.stet and src/rules.stet state the rules.
+The proofs start once the markup has been split into marks, and its sentence ends and series have been found, and which way each `{>role}` goes. From there they cover each stage up to the text that `text_for` returns. src/structure.stet and src/rules.stet state the rules.
 
 **`Template.parse`**
 - It keeps every run of text, value, mention and verb, in order.
 - A mention's clause, and a verb's, is the latest one in its sentence that `{<}` hasn't ended. A verb that comes first takes the next subject in its sentence. One after `{>role}` takes that role's latest subject or object.
 - The mentions that are recent are the earlier ones in this sentence, and those in the sentence before.
+- Once a role has had a mark, `{>role}` is found to go by the latest, with or without its `@`. Passing that on to the later stages is only tested.
 - Well-formed marks are refused exactly when a verb has no subject, or a `{<}` has none to go back to.
 
 **`Event`, if it accepts the cast**
 - Each mention, subject and series is made up of exactly those whom the cast puts in its roles, and the last number of unlisted people that was given for each of those roles. The event has the limit that was given.
+- Each of them is told from the outside exactly when all of those roles that hold them have an `@`.
 - The one mark that can be told for a series has those people too, and the first mark's form, capital and subject.
 - Of a value that's given twice, the last counts.
 
 **`text_for`**
+
+Here a group that's told from the outside doesn't include its members. To them, it isn't the same participant as the group at a plain mark, so neither earns the other a pronoun or a reflexive, though the two still overlap in a series.
 - A series is told as that one mark exactly when its marks overlap for the viewer, are objects that hold their subject only between them, or would have a count as one mark. Its later marks go, with the text just before each, and a verb that agreed with any of them agrees with the one mark. The rules below are about the mentions that are left.
 - It returns the rest of the author's text, the values, the mentions and the verbs, in order, and nothing else.
 - A mention of the viewer alone is always a form of "you", and so is a pronoun for a group or list that includes them. Any other pronoun is the participant's own, or "they" for a list.
 - An object's mark is replaced by a reflexive exactly when it's the same people as the subject of its clause.
 - An object that holds all of its subject and others too is never a pronoun, and nor is a group of the viewer's when the viewer alone is the subject. It begins with the subject's reflexive. For a mark with a capital, that last part is only tested.
 - Any other mention is a pronoun exactly when that's clear. That takes a recent mention of each of its people, other than by a reflexive, and for a list, a mention of them together. For a list that recently had a count, only those behind its reflexive need a mention of their own. No other recent participant, list, series or count may go by the word, in any of its forms, apart from those who are "you" or were only counted. A group is only a bare "you" if nothing else that's recent includes the viewer.
-- Those who are picked for a count are just the ones past the limit, as Crowds says, and never the viewer or a group of theirs. Its number is exactly those, and the unlisted people whom the list's reflexive doesn't stand for. Putting that into words is only tested.
+- Those who are picked for a count are just the ones past the limit, as Crowds says, and never the viewer or a group of theirs, even at an `@` mark. Its number is exactly those, and the unlisted people whom the list's reflexive doesn't stand for. Putting that into words is only tested.
 - Outside its reflexive, a list that's spelled out mentions just those whom it doesn't count. A pronoun for a list with a count mentions just those whom that list recently showed, and who were recently named.
 - Apart from reflexives and a pronoun for a list with a count, nobody but the viewer gets a pronoun before a mention that has them outside its count.
-- A lone third party's name is printed as it was given, with `'s` or `'` for a possessive. It's between quotes exactly when it's a form of "you". This leaves out a description that takes a capital.
+- The name of a lone third party, or of the viewer's group alone at an `@` mark, is printed as it was given, with `'s` or `'` for a possessive. It's between quotes exactly when it's a form of "you". This leaves out a description that takes a capital.
 - A verb has the number of the words that are printed for its subject: the pronoun's if that's a pronoun, and the name's if it's a name. It's plural for "you", a list or a series, unless the series is told as one mark and has no unmarked words. Whatever the caller passes, "they" is plural, and "she", "he" and "it" are singular.
 
 ## What's only tested
 - Splitting the markup into marks, refusing a malformed one, and where a `MarkupError` points.
 - Finding sentence ends and series, and working out a verb's two forms. These go by spelling, so they can be wrong for text that the tests don't have.
 - Which casts are accepted and which are refused. That includes refusing a pronoun that's a form of "you", on which it depends that nobody else gets "you" as a pronoun.
-- The words of a list or a group that's spelled out: its names, their order and their quotes, its count and the names that this leaves out, that none is there twice, the "you" in "you and the rest of the team", and leaving out the viewer's own name, or the subject's after "herself and".
+- The words of a list or a group that's spelled out: its names, their order and their quotes, its count and the names that this leaves out, that none is there twice, the "you" in "you and the rest of the team", that a list, or a description with a capital, has no "the rest of" at an `@` mark, and leaving out the viewer's own name, or the subject's after "herself and".
+- That an `@` changes nothing for someone who isn't a member, and which way `{>role}` goes before its role has had a mark.
 - With a limit or unlisted people, which of a list's people its reflexive mentions, and so keeps others from a pronoun.
 - Making a letter a capital, the words in the usual sets of pronouns, and that a participant keeps the name, number and pronouns that it was given, less any spaces around the pronouns, or its members after `as_description`.
 
-Besides examples, generated stories are compared with a plain model for every viewer. They have lists, limits, unlisted people, series, inner clauses, questions, capitals and custom pronouns. Generated markup is checked never to name the viewer, and generated series to tell each of their people exactly once. Generated objects have a reflexive exactly when they include their subject. In generated crowds, the printed names and count add up to everyone, and the viewer and their groups are shown.
+Besides examples, generated stories are compared with a plain model for every viewer. They have lists, limits, unlisted people, `@` marks, series, inner clauses, questions, capitals and custom pronouns. Generated markup is checked never to name the viewer, and generated series to tell each of their people exactly once. Generated objects have a reflexive exactly when they include their subject. In generated crowds, the printed names and count add up to everyone, and the viewer and their groups are shown. Generated markup reads the same with and without `@` to those in no group, and with `@` in every mark, a member reads it as if the groups had no members.
 
 The indexes that tie an event's parts together are checked at run time, so the proofs are about calls that return.

@@ -14,6 +14,7 @@ fn feed() -> List<Event> {
     Template.parse(`{actor:They} [want] {helper:them} {>helper}to check {actor:their} draft.`)
   finishing = Template.parse(`{actor:They} [say] {actor:they} [are] done.`)
   liking = Template.parse(`{likers:They} [like] the logo.`)
+  joining = Template.parse(`{actor:They} [have] joined {@group:them}.`)
   likers = [("likers", alex), ("likers", dana), ("likers", mia)]
 
   [
@@ -23,6 +24,7 @@ fn feed() -> List<Event> {
     Event(finishing, [("actor", alex)]),
     Event(finishing, [("actor", team)]),
     Event(liking, likers, unlisted: [("likers", 47)], limit: 1),
+    Event(joining, [("actor", mia), ("group", team)]),
   ]
 }
 

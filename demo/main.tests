@@ -6,5 +6,6 @@ test "Mia's feed" {
     "Alex says they are done.",
     "You and the rest of the design team say you are done.",
     "You, Alex and 48 others like the logo.",
+    "You have joined the design team.",
   ]
 }
