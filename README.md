@@ -116,45 +116,70 @@ A name is printed as it was given. One that's just you, your, yours, yourself or
 Telling an event takes about a microsecond, even with a million members in a group. Events share the members of a group of over 1,000, which therefore can't be a `const`. A group that's in a cast twice is compared with itself, which takes 20 ms for a million. The time grows with the square of the marks in a single sentence, and reaches a second at about 6,000, or 3,000 if they're lists with counts. A list is looked through for each viewer, even with a limit, which takes about 0.1 ms for each 1,000 who are listed. How many are unlisted makes no difference.
 
 ## What's proved
-The proofs start once the markup has been split into marks, and its sentence ends and series have been found, and which way each `{>role}` goes. From there they cover each stage up to the text that `text_for` returns. src/structure.stet and src/rules.stet state the rules.
+The proofs start after the package has read the markup: where its marks, sentence ends and series are, and whether each `{>role}` goes as an `@` mark. That reading is only tested, and every rule below trusts it. So marks that only look joined can be told as one and garble a sentence, with no proof broken.
+
+From there the proofs cover each stage up to the text that `text_for` returns. src/structure.stet and src/rules.stet state the rules exactly.
 
 **`Template.parse`**
 - It keeps every run of text, value, mention and verb, in order.
-- A mention's clause, and a verb's, is the latest one in its sentence that `{<}` hasn't ended. A verb that comes first takes the next subject in its sentence. One after `{>role}` takes that role's latest subject or object.
-- The mentions that are recent are the earlier ones in this sentence, and those in the sentence before.
-- Once a role has had a mark, `{>role}` is found to go by the latest, with or without its `@`. Passing that on to the later stages is only tested.
+- Each mention and verb belongs to the latest subject in its sentence that `{<}` hasn't ended. A verb such as `[have>]` takes the next subject in its sentence. A verb after `{>role}` agrees with that role's latest subject or object.
+- The recent mentions are the earlier ones in this sentence, and those in the sentence before.
+- Once a role has had a mark, `{>role}` is found to go as an `@` mark exactly when the latest one has an `@`. Passing that on to the later stages is only tested.
 - Well-formed marks are refused exactly when a verb has no subject, or a `{<}` has none to go back to.
 
 **`Event`, if it accepts the cast**
-- Each mention, subject and series is made up of exactly those whom the cast puts in its roles, and the last number of unlisted people that was given for each of those roles. The event has the limit that was given.
-- Each of them is told from the outside exactly when all of those roles that hold them have an `@`.
-- The one mark that can be told for a series has those people too, and the first mark's form, capital and subject.
-- Of a value that's given twice, the last counts.
+- Each mention, subject and series has exactly those whom the cast puts in its roles, and those roles' unlisted people.
+- A group is a body exactly when its mark has an `@`, or for a whole series, when every mark that holds it has one. After `{>role}`, it goes the way that was found above.
+- When a series is told as one mark, that mark has all of its people, and the first mark's form, capital and subject.
+- The event has the limit that was given. If a value or a number of unlisted people is given twice, the last counts.
 
 **`text_for`**
 
-Here a group that's told from the outside doesn't include its members. To them, it isn't the same participant as the group at a plain mark, so neither earns the other a pronoun or a reflexive, though the two still overlap in a series.
-- A series is told as that one mark exactly when its marks overlap for the viewer, are objects that hold their subject only between them, or would have a count as one mark. Its later marks go, with the text just before each, and a verb that agreed with any of them agrees with the one mark. The rules below are about the mentions that are left.
-- It returns the rest of the author's text, the values, the mentions and the verbs, in order, and nothing else.
-- A mention of the viewer alone is always a form of "you", and so is a pronoun for a group or list that includes them. Any other pronoun is the participant's own, or "they" for a list.
-- An object's mark is replaced by a reflexive exactly when it's the same people as the subject of its clause.
-- An object that holds all of its subject and others too is never a pronoun, and nor is a group of the viewer's when the viewer alone is the subject. It begins with the subject's reflexive. For a mark with a capital, that last part is only tested.
-- Any other mention is a pronoun exactly when that's clear. That takes a recent mention of each of its people, other than by a reflexive, and for a list, a mention of them together. For a list that recently had a count, only those behind its reflexive need a mention of their own. No other recent participant, list, series or count may go by the word, in any of its forms, apart from those who are "you" or were only counted. A group is only a bare "you" if nothing else that's recent includes the viewer.
-- Those who are picked for a count are just the ones past the limit, as Crowds says, and never the viewer or a group of theirs, even at an `@` mark. Its number is exactly those, and the unlisted people whom the list's reflexive doesn't stand for. Putting that into words is only tested.
-- Outside its reflexive, a list that's spelled out mentions just those whom it doesn't count. A pronoun for a list with a count mentions just those whom that list recently showed, and who were recently named.
-- Apart from reflexives and a pronoun for a list with a count, nobody but the viewer gets a pronoun before a mention that has them outside its count.
-- The name of a lone third party, or of the viewer's group alone at an `@` mark, is printed as it was given, with `'s` or `'` for a possessive. It's between quotes exactly when it's a form of "you". This leaves out a description that takes a capital.
-- A verb has the number of the words that are printed for its subject: the pronoun's if that's a pronoun, and the name's if it's a name. It's plural for "you", a list or a series, unless the series is told as one mark and has no unmarked words. Whatever the caller passes, "they" is plural, and "she", "he" and "it" are singular.
+The choice between a pronoun and names is proved for every mention. But where a list or the viewer's group is spelled out, its words are only tested, apart from a reflexive at the start. That includes the "you" in "you and Dana", and the count in "Dana and 3 others".
+
+To its members, a body doesn't include them, and is a different participant from the same group at a plain mark. Neither earns the other a pronoun or a reflexive, though they do overlap in a series.
+
+The sentence:
+- A series is told as one mark exactly when its marks overlap for the viewer, are objects that hold their subject only between them, or would have a count as one mark. Its later marks go, each with the text just before it, and a verb that agreed with any one of them agrees with the one mark. The rules below are about the mentions that are left.
+- The result is the rest of the author's text, the values, the mentions and the verbs, in order, and nothing else.
+
+"You" and names:
+- A mention of the viewer alone is always a form of "you". So is a pronoun for a group or list that includes them.
+- Any other pronoun is the participant's own, or "they" for a list. That their own isn't also "you" is only tested.
+- The name of one other participant, or of a body alone, is printed as it was given, with `'s` or `'` for a possessive. It's between quotes exactly when it's a form of "you". For a description at a mark with a capital, this is only tested.
+
+Reflexives:
+- An object becomes a reflexive exactly when it's the same people as its subject. After `{>role}`, the subject is that role alone, even if it was told as one with others.
+- An object that holds its subject and others is spelled out, as in "herself and Sam". So is the viewer's group when the viewer alone is the subject. The reflexive comes first, though at a mark with a capital that's only tested.
+
+Other pronouns are used exactly when they're clear, which takes all of these:
+- Each of its people was mentioned recently, and not just by a reflexive. A list's people were also mentioned together. If the list recently had a count, that's enough, except for anyone whom a reflexive stood for in it.
+- No other recent participant, list, series or count has that word among its pronouns. Those who are "you", or were only counted, don't matter.
+- For a group or list to be just "you", nothing else that's recent includes the viewer.
+
+Counts:
+- Those who are picked for a count are just the ones past the limit, as Crowds says. They're never the viewer or a group of theirs, even at an `@` mark.
+- The count's number is those, plus the unlisted people whom the list's reflexive doesn't stand for.
+- Leaving any reflexive aside, a list that's spelled out mentions everyone but those whom it counts. While its count is recent, a pronoun for it doesn't mention them either.
+- Nobody but the viewer gets a pronoun before they've been named, and being counted isn't being named. The exceptions are a reflexive, and the pronoun of a list that counted them.
+
+Verbs:
+- A verb agrees with the words that are printed for its subject, whether a pronoun or a name. It's plural for "you", a list or a series. If a series is told as one mark and has no unmarked words, the verb agrees with that mark.
+- Whatever the caller passes, "they" is plural, and "she", "he" and "it" are singular.
 
 ## What's only tested
 - Splitting the markup into marks, refusing a malformed one, and where a `MarkupError` points.
 - Finding sentence ends and series, and working out a verb's two forms. These go by spelling, so they can be wrong for text that the tests don't have.
-- Which casts are accepted and which are refused. That includes refusing a pronoun that's a form of "you", on which it depends that nobody else gets "you" as a pronoun.
-- The words of a list or a group that's spelled out: its names, their order and their quotes, its count and the names that this leaves out, that none is there twice, the "you" in "you and the rest of the team", that a list, or a description with a capital, has no "the rest of" at an `@` mark, and leaving out the viewer's own name, or the subject's after "herself and".
+- Which casts are accepted and which are refused. That includes refusing a pronoun that's a form of "you", which is all that keeps someone else from passing for the viewer by their pronouns. Some get through today, as REVIEWS.md shows.
+- The words of a list that's spelled out, and of "you and the rest of the team":
+  - It has the right names, once each, in order, with any quotes, and then the right count.
+  - It has "you" in place of the viewer's name, and doesn't name the subject after "herself and".
+  - At an `@` mark it has no "the rest of". Nor has a description with a capital.
 - That an `@` changes nothing for someone who isn't a member, and which way `{>role}` goes before its role has had a mark.
-- With a limit or unlisted people, which of a list's people its reflexive mentions, and so keeps others from a pronoun.
-- Making a letter a capital, the words in the usual sets of pronouns, and that a participant keeps the name, number and pronouns that it was given, less any spaces around the pronouns, or its members after `as_description`.
+- With a limit or unlisted people, whom a reflexive mentions, and so whether it keeps someone else from a pronoun.
+- Making a letter a capital, and the words in the usual sets of pronouns.
+- That a participant keeps the name, number and pronouns that it was given, and that a group keeps its members after `as_description`.
 
-Besides examples, generated stories are compared with a plain model for every viewer. They have lists, limits, unlisted people, `@` marks, series, inner clauses, questions, capitals and custom pronouns. Generated markup is checked never to name the viewer, and generated series to tell each of their people exactly once. Generated objects have a reflexive exactly when they include their subject. In generated crowds, the printed names and count add up to everyone, and the viewer and their groups are shown. Generated markup reads the same with and without `@` to those in no group, and with `@` in every mark, a member reads it as if the groups had no members.
+Besides examples, generated stories are compared with a plain model for every viewer. They have lists, limits, unlisted people, `@` marks, series, inner clauses, questions, capitals and custom pronouns. Generated markup is checked never to name the viewer, and generated series to tell each of their people exactly once. Generated objects have a reflexive exactly when they include their subject. In generated crowds, the printed names and count add up to everyone, and the viewer and their groups are shown. Generated markup reads the same with and without `@` to those in no group, and with `@` in every mark, a member reads it as if the groups had no members. That last can fail if a `{>role}` names a role that has no mark.
 
 The indexes that tie an event's parts together are checked at run time, so the proofs are about calls that return.
