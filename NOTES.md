@@ -1,9 +1,7 @@
 # Notes
 
 ## Open questions
-- **May a count hide my group at an `@` mark?** A bystander's may, and the ticket has me read as they do, but rule 8 wins. My group is named where it would have been counted: "James, the team and 2 others", for a bystander's "James and 3 others". Within the limit it takes a place like any name, so we both read "the team and 3 others".
-- **What do I read if one series has my group both ways?** Rule 7 has it told once, and rule 1 has the plain mark say "you". So the `@` gives way, in either order, and for reflexives too: `{@g:them} and {g:them}` is "you and the rest of the team". The alternative is "the team".
-- **Which way does `{>role}` go before the role has had a mark?** Taken as from the outside if the role has marks and all of them have an `@`, so that I read as a bystander does: "After renaming themselves, the team left". Otherwise it goes as a plain mark does.
+None.
 
 ## Rules that must always hold
 1. I'm always "you", never my name or "she", even when I'm only mentioned as one of a group. At an `@` mark, a group of mine doesn't mention me. Nobody else is "you", or passes for me by having a form of "you" as their name.
@@ -27,7 +25,8 @@
 - At a plain mark, a member of a group reads "you and the rest of the design team", and then a plural "you".
 - A viewer who's in the role of an `@` mark themself is still "you" there: "Mia posts to you and the team". So is a viewer who has the group's own id.
 - Joined marks that are told as one keep each group the way that it was marked: "you, the rest of the admins and the team".
-- The latest mark that `{>role}` goes by may be a possessive, or in an earlier sentence.
+- If one series has a group both ways, the `@` gives way, in either order, and for reflexives too: `{@g:them} and {g:them}` is "you and the rest of the team".
+- The latest mark that `{>role}` goes by may be a possessive, or in an earlier sentence. If the role has no mark at all, it goes as a plain mark does.
 - Markup that the package may misread is accepted, since the same marks can be right. `{a:They} (owner) and {b:they} [agree]` reads "Dana (owner) and Sam agrees", but `{a:They} left and {b:they} [agree]` needs that singular.
 - A sentence ends at `.`, `!` or `?` and a space in the author's text, unless a small letter follows, as it does in `{a:their}`. Closing brackets and quotes may come between. Initials such as "J.", "U.S." and "p.m.", and common abbreviations such as "Dr.", only end one before a mark with a capital. Names, values and a no-break space never end one.
 - Pronouns are shared word by word. Singular and plural "they" clash, and ze/hir and ze/zir clash only in "ze". Case is ignored, and spaces around a pronoun are dropped.
