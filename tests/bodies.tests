@@ -1,8 +1,7 @@
 // At an `@` mark, a group is spoken of as a body, and doesn't stand for its members.
 import retell { Participant, Pronouns }
-import ./people { alex, dana, james, mia, sam, team, tell }
+import ./people { alex, dana, james, jo, mia, sam, team, tell }
 
-const jo = Participant("jo", "Jo", Pronouns.they())
 const acme = Participant.group("acme", "Acme", Pronouns.it(), :singular, ["mia"])
 
 const admins = Participant.group("admins", "the admins", Pronouns.they(), :plural, ["sam", "alex"])

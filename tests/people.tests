@@ -6,6 +6,7 @@ pub const mia = Participant("mia", "Mia", Pronouns.she())
 pub const sam = Participant("sam", "Sam", Pronouns.he())
 pub const james = Participant("james", "James", Pronouns.he())
 pub const alex = Participant("alex", "Alex", Pronouns.they())
+pub const jo = Participant("jo", "Jo", Pronouns.they())
 pub const bot = Participant("bot", "deploy-bot", Pronouns.it())
 pub const files = Participant("files", "the files", Pronouns.they(), :plural).as_description()
 
