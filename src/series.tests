@@ -47,6 +47,54 @@ test found_in {
   `{a:they}{>} and why`                            => ""
 }
 
+// What may stand between the two marks of a pair, and the word that it is, if it's just one.
+table Between | text: Str     | word: Str {
+  to_word     | " to "        | "to"
+  shouted     | "\u{a0}TO \n" | "to"
+  for_word    | " for "       | "for"
+  accented    | " à "         | "à"
+  capital     | " À "         | "à"
+  hyphenated  | " vis-à-vis " | "vis-à-vis"
+  abbreviated | " vs. "       | "vs."
+  two_words   | " next to "   | ""
+  after_comma | ", to "       | ""
+  with_colon  | " to: "       | ""
+  dash        | " - "         | ""
+  blank       | " "           | ""
+  value       | ` {word} `    | ""
+  clause_mark | ` {>}to `     | ""
+}
+
+test "two objects are no series exactly when the same single word pairs each with another" {
+  link = each(" and ", ", AND ", " & ")
+  for before in Between.all {
+    for after in Between.all {
+      source = `{a:them}` + before.text + `{b:them}` + link + `{c:them}` + after.text + `{d:them}`
+      are_pairs = not before.word.is_empty() and before.word == after.word
+      expect (source, found_in(source)) == (source, if are_pairs { "" } else { "bc" })
+    }
+  }
+}
+
+test "pairs are four objects, with just two of them joined" {
+  (source, expected) = each(
+    (`{a:them} to {b:them} and {c:them} to {d:them} and {e:them} to {f:them}`, ""),
+    (`{a:them} and {b:them} to {c:them} and {d:them} to {e:them} and {f:them}`, "ab ef"),
+    (`{a:them} to {b:them}, {c:them} and {d:them} to {e:them}`, "bcd"),
+    (`{a:them} to {b:them} and {c:them} and {d:them} to {e:them}`, "bcd"),
+    (`{a:them} and {b:them} and {c:them} and {d:them}`, "abcd"),
+    (`{a:them} to {b:them} and {c:their} to {d:them}`, "b+"),
+    (`{a:they} to {b:them} and {c:them} to {d:them}`, "bc"),
+    (`{a:them} to {b:them} and {c:them} to {d:their} team`, "bc"),
+    (`{a:them} to {b:they} and {c:they} to {d:them}`, "bc"),
+    (`{a:theirs} to {b:theirs} and {c:theirs} to {d:theirs}`, "bc"),
+    (`{a} to {b:them} and {c:them} to {d}`, "bc"),
+    (` to {b:them} and {c:them} to `, "bc"),
+  )
+
+  expect found_in(source) == expected
+}
+
 test "a subject after a series and a comma is its own" {
   tokens = markup.tokenize(`{a:they} and {b:they}, {c:they}`).map(((_, token)) => token)
   roles: List<Role> = [Role { name: "a" }, Role { name: "b" }]

@@ -1,6 +1,6 @@
 // In `A to B and C to D`, the "and" joins two pairs, and not B and C.
 import retell { Event, Participant, Template }
-import ./people { admins, alex, bot, dana, james, jo, mia, tell, team }
+import ./people { admins, alex, bot, dana, james, jo, mia, sam, team, tell }
 
 // Mia is in a, and the others are in b, c, d and e.
 fn told(source: Str, viewer: Str?, others: [List<Participant>], limit: Int? = none) -> Text {
@@ -39,4 +39,28 @@ test "two objects are still a series without the same word and a mark on each si
   source = `{a:They} [send] {d:them} to {b:them} and {c:them} ` + ending
   expect told(source, "dana", [[dana], [dana], [bot], [james]])
     == "Mia sends deploy-bot to you {expected}"
+}
+
+const pool: List<Participant> = [dana, mia, sam, alex, bot, team, admins]
+
+type Pick = Int where 0 <= it < 7
+type Picks { first: Pick, others: List<Pick> }
+type SmallLimit = Int where 1 <= it <= 3
+
+fn Picks.participants(self) -> List<Participant> { ([@first] + @others).map(pick => pool[pick]) }
+
+// "Plus" never joins marks, so each of them is told by itself around it.
+test "whoever is in two pairs, each mark is told by itself and the author's words stay" (
+  roles: [Picks; 4],
+  limit: SmallLimit?,
+) {
+  link = each(" and ", ", & ")
+  first = each(`{b:them} to {c:them}`, `{@b:them} to {@c:them}`)
+  source = `{a:They} [add] ` + first + link + `{d:them} to {e:them}. {e:They} [thank] {c:them}.`
+  others = roles.map(role => role.participants())
+  most = limit.map(names => Int(names))
+  for viewer in ["sam", "mia", "zoe"] {
+    apart = told(source.replace(link, " plus "), viewer, others, most)
+    expect told(source, viewer, others, most) == apart.replace(" plus ", link)
+  }
 }
