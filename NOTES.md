@@ -44,6 +44,7 @@ None.
 - Two or more objects are a series that ends in unmarked words if just a comma comes before the last of them, and "and" or "&" after it, with or without a comma. A value counts as unmarked words.
 - The words after the last of those marks stay as written, comma and all: "Dana, and the admins were told", and "Dana and 3 others and the admins". The "her" of "Dana and her team" isn't one of the marks.
 - After `{>role}`, a verb whose role's mark was told as one with others agrees with the words for them all: "Dana and Sam, who own it". A reflexive there still goes by that role alone.
+- The word in a pair neither begins nor ends with punctuation or a symbol, apart from a known abbreviation's full stop. So "vs." makes a pair, and "to:" and "→" don't.
 - Between two subjects, ", and" begins a new clause, unless it ends a list with commas.
 - A group that includes the viewer is spelled out again if the viewer, or another of their groups, was recently mentioned.
 - An object that holds its subject and others is spelled out, reflexive first, even where a pronoun would be clear: "Dana and Sam met. She adds herself and Sam".

@@ -57,10 +57,13 @@ Nobody is told twice in a series. If its marks overlap, they're told as one mark
 
 Joined objects are told as one mark too if they hold all of their subject between them, and no one of them does. With Dana in a, Sam in b and both in c, `{c:They} [add] {a:them} and {b:them}` reads "Dana and Sam add themselves". So is a series that would have a count, as Crowds says below. Every other series keeps its order and its joining words.
 
+Two pairs aren't a series. Where four objects have the shape `A to B and C to D`, B and C are each told by themselves, and the words between them stay: "Mia introduces James to Dana, and Dana to him". Any word will do for "to", in any case, but it has to be the same single word both times, with only spaces around it. The "and" may be "&", and may follow a comma. The package knows no other shape of pairs, and three or more joined marks are always a series, so keep those apart as the first row below says.
+
 These cases need care, since the package can't see that they've gone wrong:
 
 | If | Then | Example |
 |-|-|-|
+| Pairs have some other shape, such as two different words, several words, or a possessive or unmarked words for A or D | Put `{>}{<}` after the "and", or just `{>}` if the sentence has no marked subject. Otherwise some casts run the pairs together | `{a:They} [move] {b:them} out of {g:them} and {>}{<}{c:them} into {h:them}` |
 | A joined subject has unmarked words before its "and", or before one of its marks | Leave the verb unmarked, with `{>}` before it | `The admins and {a:they} {>}thank {a:them}` |
 | An "and" after a subject begins another clause | Put `{>}` next to it | `Where [are>] {a:they} and {>}why?` |
 | A verb belongs to an earlier subject | Go back with `{<}`. After `{>role}` it would agree with that role's latest object, which may be "them" | `{a:They} [say] {>}it hit {a:them}{<} and [need] help` |
@@ -116,7 +119,7 @@ A name is printed as it was given. One that's just you, your, yours, yourself or
 Telling an event takes about a microsecond, even with a million members in a group. Events share the members of a group of over 1,000, which therefore can't be a `const`. A group that's in a cast twice is compared with itself, which takes 20 ms for a million. The time grows with the square of the marks in a single sentence, and reaches a second at about 6,000, or 3,000 if they're lists with counts. A list is looked through for each viewer, even with a limit, which takes about 0.1 ms for each 1,000 who are listed. How many are unlisted makes no difference.
 
 ## What's proved
-The proofs start after the package has read the markup: where its marks, sentence ends and series are, and whether each `{>role}` goes as an `@` mark. That reading is only tested, and every rule below trusts it. So marks that only look joined can be told as one and garble a sentence, with no proof broken.
+The proofs start after the package has read the markup: where its marks, sentence ends and series are, and whether each `{>role}` goes as an `@` mark. That reading is only tested, and every rule below trusts it. So marks that only look joined, such as pairs of an unknown shape, can be told as one and garble a sentence, with no proof broken.
 
 From there the proofs cover each stage up to the text that `text_for` returns. src/structure.stet and src/rules.stet state the rules exactly.
 
@@ -169,7 +172,7 @@ Verbs:
 
 ## What's only tested
 - Splitting the markup into marks, refusing a malformed one, and where a `MarkupError` points.
-- Finding sentence ends and series, and working out a verb's two forms. These go by spelling, so they can be wrong for text that the tests don't have.
+- Finding sentence ends, series and pairs, and working out a verb's two forms. These go by spelling, so they can be wrong for text that the tests don't have.
 - Which casts are accepted and which are refused. That includes refusing a pronoun that's a form of "you", which is all that keeps someone else from passing for the viewer by their pronouns. Some get through today, as REVIEWS.md shows.
 - The words of a list that's spelled out, and of "you and the rest of the team":
   - It has the right names, once each, in order, with any quotes, and then the right count.
@@ -180,6 +183,6 @@ Verbs:
 - Making a letter a capital, and the words in the usual sets of pronouns.
 - That a participant keeps the name, number and pronouns that it was given, and that a group keeps its members after `as_description`.
 
-Besides examples, generated stories are compared with a plain model for every viewer. They have lists, limits, unlisted people, `@` marks, series, inner clauses, questions, capitals and custom pronouns. Generated markup is checked never to name the viewer, and generated series to tell each of their people exactly once. Generated objects have a reflexive exactly when they include their subject. In generated crowds, the printed names and count add up to everyone, and the viewer and their groups are shown. Generated markup reads the same with and without `@` to those in no group, and with `@` in every mark, a member reads it as if the groups had no members. That last can fail if a `{>role}` names a role that has no mark.
+Besides examples, generated stories are compared with a plain model for every viewer. They have lists, limits, unlisted people, `@` marks, series, inner clauses, questions, capitals and custom pronouns. Generated markup is checked never to name the viewer, and generated series to tell each of their people exactly once. Two pairs with a generated cast read as if nothing joined them. Generated objects have a reflexive exactly when they include their subject. In generated crowds, the printed names and count add up to everyone, and the viewer and their groups are shown. Generated markup reads the same with and without `@` to those in no group, and with `@` in every mark, a member reads it as if the groups had no members. That last can fail if a `{>role}` names a role that has no mark.
 
 The indexes that tie an event's parts together are checked at run time, so the proofs are about calls that return.

@@ -45,7 +45,8 @@ fn ends_sentence(word: Word, next: read Word?) -> Bool {
   next?.starts_with_mark == true or not is_abbreviation(stem)
 }
 
-fn is_abbreviation(stem: Str) -> Bool {
+// `stem` is a word without its last full stop.
+pub fn is_abbreviation(stem: Str) -> Bool {
   parts = stem.split('.').list()
   is_initials = parts.all(part => part.char_count() == 1 and part.chars.all(unicode.is_letter))
     and (parts.size > 1 or starts_with_capital(stem))

@@ -2,6 +2,7 @@
 import unicode
 import ./grammar { Form }
 import ./markup { Role, Token }
+import ./sentences { is_abbreviation }
 
 pub data Series {
   roles: List<Role>,
@@ -60,9 +61,32 @@ fn read_from(tokens: [Token], first: Size, form: Form) -> (Series?, Size) {
     return (Series { roles: roles_in(tokens[first..at]), has_others: true, first, last: end }, end)
   }
 
-  if last_joined == first { return (none, last) }
+  is_between_pairs = last_joined == first + 2 and are_two_pairs(tokens, first - 2)
+  if last_joined == first or is_between_pairs { return (none, last) }
   roles = roles_in(tokens[first..last_joined + 1])
   (Series { roles, has_others: false, first, last: last_joined }, last)
+}
+
+// Whether two pairs with the same word begin at this token, as in `A to B and C to D`.
+fn are_two_pairs(tokens: [Token], at: Int) -> Bool {
+  pairing_word(tokens, at) is some(first)
+    and pairing_word(tokens, at + 4) is some(second)
+    and unicode.equals_no_case(first, second)
+}
+
+// Returns the word between an object at this token and the next, if it has only spaces around it.
+fn pairing_word(tokens: [Token], at: Int) -> Str? {
+  if not is_object(tokens, at) or not is_object(tokens, at + 2) { return none }
+  :text(text) = tokens[at + 1] else return none
+  [word] = unicode.words(text) else return none
+
+  // The full stop of "vs." is part of the word.
+  bare = if word.strip_suffix(".") is some(stem) and is_abbreviation(stem) { stem } else { word }
+  if unicode.trim_where(bare, unicode.is_punctuation_or_symbol) == bare { word } else { none }
+}
+
+fn is_object(tokens: [Token], at: Int) -> Bool {
+  tokens.get(at) is some(:mention(mark)) and mark.form is :object
 }
 
 fn roles_in(tokens: [Token]) -> List<Role> {

@@ -41,6 +41,15 @@ test "two objects are still a series without the same word and a mark on each si
     == "Mia sends deploy-bot to you {expected}"
 }
 
+test "other pairs are kept apart as README.md says" {
+  pairs = `{b:them} out of {c:them} and {>}{<}{d:them} into {e:them}`
+  others: List<List<Participant>> = [[james], [team], [dana], [admins]]
+  expect told(`{a:They} [move] ` + pairs + `, and [thank] {a:them}.`, "dana", others)
+    == "Mia moves James out of you and the rest of the team and you into the admins, and thanks herself."
+  expect told("Move " + pairs.replace(`{<}`, ""), "dana", others)
+    == "Move James out of you and the rest of the team and you into the admins"
+}
+
 const pool: List<Participant> = [dana, mia, sam, alex, bot, team, admins]
 
 type Pick = Int where 0 <= it < 7
