@@ -60,6 +60,15 @@ test "pronouns clash whatever their alphabet, and whatever spaces are around the
   expect tell(shared_folder, none, [spoof]) fails :you_as_pronoun("jo")
 }
 
+test "nobody passes for the reader by their reflexive" {
+  makes = `{a:They} [make] {b:them} an admin.`
+  kit = Participant("kit", "Kit", Pronouns("xe", "xem", "xyr", "xyrs", each("you", " YOU ")))
+  expect tell(makes, "dana", [kit], [kit]) fails :you_as_pronoun("kit")
+
+  yo = Participant("kit", "Kit", Pronouns("yo", "yo", "yos", "yos", "yoself"))
+  expect tell(makes, none, [yo], [yo]) == "Kit makes yoself an admin."
+}
+
 test "a verb agrees with the word that's printed" {
   expect tell(says, none, [alex]) == "Alex says they are late and have to go."
   expect tell(says, none, [dana]) == "Dana says she is late and has to go."
