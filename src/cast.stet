@@ -2,6 +2,7 @@
 import ./markup { Role }
 import ./participant { Participant }
 import ./party { CrowdSize, Party, max_unlisted }
+import ./rules
 
 // A role or a value is given by its name, and a faulty participant by its id.
 pub type CastError =
@@ -40,6 +41,7 @@ pub data Given { listed: [(Str, Participant)], unlisted: [(Str, Int)] }
 
 pub fn Cast.new(given: Given) -> Cast fails CastError {
   claim if succeeds { identical(result.given, given) }
+  claim if succeeds { has_no_false_you(given.listed) }
 
   by_role = parties_by_role(given.listed)
   crowds = crowds_by_role(given.unlisted)
@@ -87,6 +89,7 @@ pub fn Cast.party_in_all(self, roles: [Role]) -> Party fails CastError {
 }
 
 fn parties_by_role(cast: [(Str, Participant)]) -> Map<Text, Party> fails CastError {
+  claim if succeeds { has_no_false_you(cast) }
   claim if succeeds {
     every role, party in result {
       is_listed_as(party, [role], cast) and party.crowds.size == 0 and party.outside.size == 0
@@ -140,6 +143,10 @@ fn crowds_by_role(unlisted: [(Str, Int)]) -> Map<Text, CrowdSize> fails CastErro
   }
 
   crowds
+}
+
+pub spec fn has_no_false_you(cast: [(Str, Participant)]) -> Bool {
+  every entry in cast { not rules.has_form_of_you(entry.1.pronouns) }
 }
 
 // Whether a party is everyone that the cast puts in these roles, and nobody else.

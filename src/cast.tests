@@ -38,3 +38,16 @@ test "nobody can go by you" {
 
   expect parties_by_role([("a", Participant("x", "Kit", pronouns))]) fails :you_as_pronoun("x")
 }
+
+test "no form of you can be any of anyone's words, whatever its case and spaces" {
+  form = each("you", "your", "yours", "yourself", "yourselves")
+  var words: List<Text> = ["xe", "xem", "xyr", "xyrs", "xemself"]
+  words[each(0..5)] = each("{form}", " {form.upper_ascii()} ", "\u{a0}Y{form[1..]}\n")
+  pronouns = Pronouns(words[0], words[1], words[2], words[3], words[4])
+  for kit in [
+    Participant("x", "Kit", pronouns),
+    Participant.group("x", "Kit", pronouns, :plural, []),
+  ] {
+    expect parties_by_role([("a", dana), ("b", kit)]) fails :you_as_pronoun("x")
+  }
+}

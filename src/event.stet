@@ -1,5 +1,5 @@
 // Fills a template's roles, and tells the result to each viewer.
-import ./cast { Cast, CastError, Given, is_cast_as }
+import ./cast { Cast, CastError, Given, has_no_false_you, is_cast_as }
 import ./counting { Limit }
 import ./mention { Joined, Mention }
 import ./merging { JoinedMarks, Merger }
@@ -39,6 +39,9 @@ pub fn Event.new(
         is_filled(result.mentions[at], slot, template.series, given)
       }
   }
+
+  // Nobody can pass for the viewer by their pronouns.
+  claim if succeeds { has_no_false_you(cast) }
 
   // Each series has its marks, and one mark for all of their people.
   claim if succeeds {

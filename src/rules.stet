@@ -73,6 +73,13 @@ spec fn reads_as_you(name: Str) -> Bool {
   }
 }
 
+// Whether a reader could take any of these words to mean themself.
+pub spec fn has_form_of_you(pronouns: Pronouns) -> Bool {
+  any word in ["you", "your", "yours", "yourself", "yourselves"] {
+    goes_by(pronouns, word) or unicode.equals_no_case(word, pronouns.reflexive)
+  }
+}
+
 spec fn ending(owner: Participant, form: Form) -> Str {
   match form {
     :subject | :object => ""
