@@ -4,7 +4,7 @@
 None.
 
 ## Rules that must always hold
-1. I'm always "you", never my name or "she", even when I'm only mentioned as one of a group. At an `@` mark, a group of mine doesn't mention me. Nobody else is "you", or passes for me by having a form of "you" as their name.
+1. I'm always "you", never my name or "she", even when I'm only mentioned as one of a group. At an `@` mark, a group of mine doesn't mention me. Nobody else is "you", or passes for me by having a form of "you" as their name or a pronoun.
 2. I never have to guess who "she", "he", "it" or "they" is: that participant has been named, and no other that was recently mentioned goes by that word. A count goes by "they", so while it's recent, only its own list may be "they".
 3. A name isn't repeated where a pronoun would be clear, unless rule 5 needs an object spelled out.
 4. A verb agrees with the word that I see: "you share", "Alex shares", "they share".
@@ -30,7 +30,6 @@ None.
 - Markup that the package may misread is accepted, since the same marks can be right. `{a:They} (owner) and {b:they} [agree]` reads "Dana (owner) and Sam agrees", but `{a:They} left and {b:they} [agree]` needs that singular.
 - A sentence ends at `.`, `!` or `?` and a space in the author's text, unless a small letter follows, as it does in `{a:their}`. Closing brackets and quotes may come between. Initials such as "J.", "U.S." and "p.m.", and common abbreviations such as "Dr.", only end one before a mark with a capital. Names, values and a no-break space never end one.
 - Pronouns are shared word by word. Singular and plural "they" clash, and ze/hir and ze/zir clash only in "ze". Case is ignored, and spaces around a pronoun are dropped.
-- A cast is refused if anyone's pronouns have a form of "you".
 - A name that's quoted for being a form of "you" keeps its case and its spaces inside the quotes, even if it's a description. A possessive's ending follows the quote, and goes by the name: `"You"'s`, and for a plural, `"Yours"'`.
 - Mentioning a list such as "Dana and Sam" mentions each of them too, apart from those whom it counts. Mentioning a group doesn't mention its members.
 - A pronoun or a reflexive for a list mentions those whom the list recently named, whatever order its own role has them in. A reflexive that comes before its list mentions those whom the list would name. A reflexive doesn't keep a count recent.

@@ -114,7 +114,7 @@ The package can't see who the unlisted people are, which brings two limits:
 | `Event(template, cast, values = [], unlisted = [], limit = none)` | Fills the roles and values, or fails with a `CastError`. Give a role more than once for "Dana and Sam", which Sam reads as "you and Dana". A limit is at least 1. A role's number of unlisted people is from 0, for nobody, to a trillion, and above 0 the role needs someone listed. If it's given twice, the last counts |
 | `event.text_for(viewer)` | The sentence for the viewer with that id, or with `none`, for a bystander. It's plain text, so escape it before you put it in HTML |
 
-A name is printed as it was given. One that's just you, your, yours, yourself or yourselves, in any case and with any spaces around it, goes between quotes, so that Dana reads `"You" deleted your folder`. No other name does, so "You Zhang", "He", "IT" or a lookalike of "You" in other letters can still be misread.
+A name is printed as it was given. One that's just you, your, yours, yourself or yourselves, in any case and with any spaces around it, goes between quotes, so that Dana reads `"You" deleted your folder`. No other name does, so "You Zhang", "He", "IT" or a lookalike of "You" in other letters can still be misread. A cast is refused if one of those five is any of anyone's pronouns, again in any case and with any spaces around it.
 
 Telling an event takes about a microsecond, even with a million members in a group. Events share the members of a group of over 1,000, which therefore can't be a `const`. A group that's in a cast twice is compared with itself, which takes 20 ms for a million. The time grows with the square of the marks in a single sentence, and reaches a second at about 6,000, or 3,000 if they're lists with counts. A list is looked through for each viewer, even with a limit, which takes about 0.1 ms for each 1,000 who are listed. How many are unlisted makes no difference.
 
@@ -134,6 +134,7 @@ From there the proofs cover each stage up to the text that `text_for` returns. s
 - Each mention, subject and series has exactly those whom the cast puts in its roles, and those roles' unlisted people.
 - A group is a body exactly when its mark has an `@`, or for a whole series, when every mark that holds it has one. After `{>role}`, it goes the way that was found above.
 - When a series is told as one mark, that mark has all of its people, and the first mark's form, capital and subject.
+- None of anyone's five pronouns is you, your, yours, yourself or yourselves, in any case. That spaces around them were dropped first is only tested.
 - The event has the limit that was given. If a value or a number of unlisted people is given twice, the last counts.
 
 **`text_for`**
@@ -148,7 +149,7 @@ The sentence:
 
 "You" and names:
 - A mention of the viewer alone is always a form of "you". So is a pronoun for a group or list that includes them.
-- Any other pronoun is the participant's own, or "they" for a list. That their own isn't also "you" is only tested.
+- Any other pronoun is the participant's own, or "they" for a list.
 - The name of one other participant, or of a body alone, is printed as it was given, with `'s` or `'` for a possessive. It's between quotes exactly when it's a form of "you". For a description at a mark with a capital, this is only tested.
 
 Reflexives:
@@ -173,7 +174,7 @@ Verbs:
 ## What's only tested
 - Splitting the markup into marks, refusing a malformed one, and where a `MarkupError` points.
 - Finding sentence ends, series and pairs, and working out a verb's two forms. These go by spelling, so they can be wrong for text that the tests don't have.
-- Which casts are accepted and which are refused. That includes refusing a pronoun that's a form of "you", which is all that keeps someone else from passing for the viewer by their pronouns. Some get through today, as REVIEWS.md shows.
+- That a good cast is accepted, which `CastError` a bad one gets, and the refusals that aren't listed above.
 - The words of a list that's spelled out, and of "you and the rest of the team":
   - It has the right names, once each, in order, with any quotes, and then the right count.
   - It has "you" in place of the viewer's name, and doesn't name the subject after "herself and".

@@ -36,6 +36,8 @@ pub const plural_they = Pronouns("they", "them", "their", "theirs", "themselves"
 pub const singular_you = Pronouns("you", "you", "your", "yours", "yourself", :plural)
 pub const plural_you = Pronouns { ..singular_you, reflexive: "yourselves" }
 
+const forms_of_you = ["you", "your", "yours", "yourself", "yourselves"]
+
 internal fn Pronouns.word(self, form: Form) -> Str {
   match form {
     :subject => @subject
@@ -55,9 +57,7 @@ internal fn Pronouns.has(self, word: Str) -> Bool {
 }
 
 internal fn Pronouns.has_you(self) -> Bool {
-  Form.all.any(form => singular_you.has(@word(form)))
-    or @reflexive.equals_no_case_ascii(singular_you.reflexive)
-    or @reflexive.equals_no_case_ascii(plural_you.reflexive)
+  forms_of_you.any(form => @has(form) or unicode.equals_no_case(form, @reflexive))
 }
 
 internal fn Pronouns.has_blank(self) -> Bool {
@@ -65,5 +65,5 @@ internal fn Pronouns.has_blank(self) -> Bool {
 }
 
 pub fn is_form_of_you(word: Str) -> Bool {
-  ["you", "your", "yours", "yourself", "yourselves"].any(form => word.equals_no_case_ascii(form))
+  forms_of_you.any(form => word.equals_no_case_ascii(form))
 }
