@@ -264,6 +264,7 @@ fn Model.noun(edit self, noun: Noun, case: Case, subject: Role, is_capital: Bool
     or (case is :them and split(roles, subject))
     or not @counted(whole, own).is_empty()
   var parts = List<Told>()
+  before = @this_sentence
   if is_one_mark {
     text = @mention(whole, case, subject, is_capital)
     for at, mark in noun.marks {
@@ -279,7 +280,14 @@ fn Model.noun(edit self, noun: Noun, case: Case, subject: Role, is_capital: Bool
   match noun.others {
     :nobody => {}
     :strangers => parts.push(plain("some strangers"))
-    :pals_of(mark) => parts.push(all_of([@mark(mark, :their, subject), plain(" pals")]))
+    :pals_of(mark) => {
+      // The possessive is chosen as if the marks had been one, which they aren't for what follows.
+      as_told = replace(edit @this_sentence, before)
+      _ = @mention(whole, case, subject, is_capital)
+      owner_from = @this_sentence.size
+      parts.push(all_of([@mark(mark, :their, subject), plain(" pals")]))
+      @this_sentence = as_told + @this_sentence[owner_from..]
+    }
   }
 
   if parts is [only] { return only }

@@ -1,5 +1,6 @@
 // A possessive after joined marks and an "and" is chosen as if their people were in one role.
-import ./people { alex, dana, james, mia, sam, team, tell }
+import retell { Participant }
+import ./people { admins, alex, dana, james, mia, sam, team, tell }
 
 const reports = `{a:They} [report] {b:them} and {c:them}, and {d:their} posts are hidden.`
 
@@ -35,4 +36,62 @@ test "joined marks that include the viewer go by you" {
     == "Alex reports you and Sam, and their posts are hidden."
   expect tell(reports, "dana", [mia], [dana], [sam], [dana, sam])
     == "Mia reports you and Sam, and your posts are hidden."
+}
+
+const pool: List<Participant> = [dana, mia, sam, james, alex, team, admins]
+
+type Pick = Int where 0 <= it < 7
+type SmallLimit = Int where 1 <= it <= 3
+
+// Roles are small, since marks that overlap are told as one in any case.
+type Picks { first: Pick, second: Pick? }
+
+fn Picks.participants(self) -> List<Participant> {
+  if @second is some(second) { [pool[@first], pool[second]] } else { [pool[@first]] }
+}
+
+// Each has two marks, and the one that can take their place.
+table Marks    | joined: Str                            | single: Str {
+  subjects     | `{b:They} and {c:they}`                | `{b:They}`
+  subject_list | `{b:They}, {c:they}`                   | `{b:They}`
+  objects      | `Ask {b:them} & {c:them}`              | `Ask {b:them}`
+  object_list  | `Ask {b:them}, {c:them}`               | `Ask {b:them}`
+  bodies       | `Ask {@b:them} and {@c:them}`          | `Ask {@b:them}`
+  own_objects  | `{a:They} [ask] {b:them} and {c:them}` | `{a:They} [ask] {b:them}`
+  independents | `See {b:theirs} and {c:theirs}`        | `See {b:theirs}`
+}
+
+fn after_link(text: Str, link: Str) -> Text {
+  text.split_text(link).list().last() else panic("a split has a part")
+}
+
+test "a possessive after joined marks reads as it does after one role with all of their people" (
+  a: Picks,
+  b: Picks,
+  c: Picks,
+  limit: SmallLimit?,
+) {
+  set_time_limit(120s)
+  (actor, first, second) = (a.participants(), b.participants(), c.participants())
+  both = first + second
+  most = limit.map(names => Int(names))
+
+  // No list is spelled out with a capital AND, so the possessive is all that comes after it.
+  link = each(" AND ", ", AND ")
+  for marks in Marks.all {
+    // Objects or subjects with only commas between them need a "their" to make them a series.
+    is_list = marks is :subject_list | :object_list
+    owner_marks = [`{d:their}`, `{@d:their}`, `{d:theirs}`]
+    for owner_mark in owner_marks[..if is_list { 2 } else { 3 }] {
+      joined = `{a:They} came. ` + marks.joined + link + owner_mark
+      single = `{a:They} came. ` + marks.single + link + owner_mark
+      for owner in [actor, first, second, both] {
+        for viewer in ["sam", "zoe"] {
+          text = tell(joined, viewer, actor, first, second, owner, limit: most)
+          expected = tell(single, viewer, actor, both, [], owner, limit: most)
+          expect (text, after_link(text, link)) == (text, after_link(expected, link))
+        }
+      }
+    }
+  }
 }
