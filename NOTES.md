@@ -5,7 +5,7 @@ None.
 
 ## Rules that must always hold
 1. I'm always "you", never my name or "she", even when I'm only mentioned as one of a group. At an `@` mark, a group of mine doesn't mention me. Nobody else is "you", or passes for me by having a form of "you" as their name or a pronoun.
-2. I never have to guess who "she", "he", "it" or "they" is: that participant has been named, and no other that was recently mentioned goes by that word. A count goes by "they", so while it's recent, only its own list may be "they".
+2. I never have to guess who "she", "he", "it" or "they" is: that participant has been named, and no other that was recently mentioned goes by that word. A count goes by "they", so while it's recent, only its own list may be "they". After joined marks, I never have to guess who "their" means.
 3. A name isn't repeated where a pronoun would be clear, unless rule 5 needs an object spelled out.
 4. A verb agrees with the word that I see: "you share", "Alex shares", "they share".
 5. An object, or joined objects, that include the whole subject of their clause always show it by a reflexive. No other object has one.
@@ -38,7 +38,8 @@ None.
 - After `{>role}`, someone who was only counted still gets a reflexive, since rule 5 outranks rule 10: "Dana and 4 others met. After hurting himself, James left".
 - A list whose reflexive stands for counted people is spelled out at its next mention: "Dana and 4 others add themselves and you. You, Dana and 4 others leave".
 - A reflexive isn't enough to earn a later pronoun: "After adding herself, Dana left".
-- A series counts as mentioned from its last mark on, so "Alex and their team" keeps its pronoun. One that ends in unmarked words is never a reflexive's subject.
+- A series that ends in a possessive counts as mentioned only after it, so "Alex and their team" keeps its pronoun, also where overlapping marks come to Alex alone. One that ends in unmarked words is never a reflexive's subject.
+- To a possessive after joined marks and an "and", marks that include the viewer go by "you", as one role would: "Mia reports you and Sam, and your posts are hidden", for both of them, and "their posts" for Alex's. Later mentions still take the marks one by one.
 - If any two marks of a series overlap, all of its marks are told as one. So they are for a viewer if that one mark would have a count, even where it's then a pronoun.
 - Two or more objects are a series that ends in unmarked words if just a comma comes before the last of them, and "and" or "&" after it, with or without a comma. A value counts as unmarked words.
 - The words after the last of those marks stay as written, comma and all: "Dana, and the admins were told", and "Dana and 3 others and the admins". The "her" of "Dana and her team" isn't one of the marks.

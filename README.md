@@ -53,6 +53,8 @@ A subject lasts until the next one, or the end of its sentence. The package does
 
 Marks of one form that are joined by "and" or "&", with any commas, are a series, which counts as a list in one role does. It takes a plural verb, it goes by "they", and `{a:They} and {b:they} [add] {c:them}` reads "Dana and Sam add themselves" if c is both of them. A series may also end in unmarked words, as in `{a:They} and the admins`, `{a:them} and {a:their} team` or `{a:them}, {b:them} and the admins`.
 
+A possessive that follows two or more of a series' marks and an "and" or "&", with or without a comma, is chosen as if those marks' people were in one role. So in "Alex reports Dana and Sam, and their posts are hidden", the posts can only be Dana and Sam's.
+
 Nobody is told twice in a series. If its marks overlap, they're told as one mark would be whose role held all of their people, with the first mark's form and capital, and the words between them go. So with Dana in both roles, `{a:They} and {b:they} [were] told` reads "Dana was told". Marks overlap for everyone if a participant is in two of them, and for one viewer if two of them include that viewer: with her team in b, Dana reads "You and the rest of the team were told". Unmarked words that end the series stay, and still make it plural.
 
 Joined objects are told as one mark too if they hold all of their subject between them, and no one of them does. With Dana in a, Sam in b and both in c, `{c:They} [add] {a:them} and {b:them}` reads "Dana and Sam add themselves". So is a series that would have a count, as Crowds says below. Every other series keeps its order and its joining words.
@@ -161,6 +163,8 @@ Other pronouns are used exactly when they're clear, which takes all of these:
 - No other recent participant, list, series or count has that word among its pronouns. Those who are "you", or were only counted, don't matter.
 - For a group or list to be just "you", nothing else that's recent includes the viewer.
 
+For those rules, a possessive that follows a series' marks and an "and" takes the marks as one list. So while that list goes by "they", "their" can only mean its people. Finding which possessive that is is only tested.
+
 Counts:
 - Those who are picked for a count are just the ones past the limit, as Crowds says. They're never the viewer or a group of theirs, even at an `@` mark.
 - The count's number is those, plus the unlisted people whom the list's reflexive doesn't stand for.
@@ -184,6 +188,6 @@ Verbs:
 - Making a letter a capital, and the words in the usual sets of pronouns.
 - That a participant keeps the name, number and pronouns that it was given, and that a group keeps its members after `as_description`.
 
-Besides examples, generated stories are compared with a plain model for every viewer. They have lists, limits, unlisted people, `@` marks, series, inner clauses, questions, capitals and custom pronouns. Generated markup is checked never to name the viewer, and generated series to tell each of their people exactly once. Two pairs with a generated cast read as if nothing joined them. Generated objects have a reflexive exactly when they include their subject. In generated crowds, the printed names and count add up to everyone, and the viewer and their groups are shown. Generated markup reads the same with and without `@` to those in no group, and with `@` in every mark, a member reads it as if the groups had no members. That last can fail if a `{>role}` names a role that has no mark.
+Besides examples, generated stories are compared with a plain model for every viewer. They have lists, limits, unlisted people, `@` marks, series, inner clauses, questions, capitals and custom pronouns. Generated markup is checked never to name the viewer, and generated series to tell each of their people exactly once. A possessive after generated joined marks reads as it does after one role. Two pairs with a generated cast read as if nothing joined them. Generated objects have a reflexive exactly when they include their subject. In generated crowds, the printed names and count add up to everyone, and the viewer and their groups are shown. Generated markup reads the same with and without `@` to those in no group, and with `@` in every mark, a member reads it as if the groups had no members. That last can fail if a `{>role}` names a role that has no mark.
 
 The indexes that tie an event's parts together are checked at run time, so the proofs are about calls that return.

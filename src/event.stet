@@ -1,7 +1,7 @@
 // Fills a template's roles, and tells the result to each viewer.
 import ./cast { Cast, CastError, Given, has_no_false_you, is_cast_as }
 import ./counting { Limit }
-import ./mention { Joined, Mention }
+import ./mention { Followed, Joined, Mention }
 import ./merging { JoinedMarks, Merger }
 import ./participant { Participant }
 import ./rules
@@ -98,7 +98,8 @@ fn fill(slot: Slot, cast: Cast, joined: [Joined]) -> Mention {
     else => none
   }
 
-  Mention(slot, party, subject, slot.ends_series.map(index => joined[index]))
+  follows = slot.follows_series.map(index => Followed { series: index, party: joined[index].party })
+  Mention(slot, party, subject, slot.ends_series.map(index => joined[index]), follows)
 }
 
 fn marks_of(series: Series, joined: Joined, pieces: [Piece], mentions: [Mention]) -> JoinedMarks {
@@ -224,12 +225,22 @@ spec fn is_filled(mention: Mention, slot: Slot, series: [Series], cast: Given) -
     none => mention.joined is none
   }
 
+  has_followed = match slot.follows_series {
+    some(index) => mention.follows is some(followed)
+      and followed.series == index
+      and series.get(index) is some(marks)
+      and is_cast_as(followed.party, marks.roles, cast)
+    none => mention.follows is none
+  }
+
   is_cast_as(mention.party, [slot.mark.role], cast)
     and mention.form == slot.mark.form
     and mention.is_capital == slot.mark.is_capital
     and mention.recent_from == slot.recent_from
+    and mention.in_series == slot.in_series
     and has_subject
     and has_series
+    and has_followed
 }
 
 spec fn is_joined(joined: Joined, series: Series, cast: Given) -> Bool {
@@ -253,7 +264,9 @@ spec fn are_marks_of(
     and joined.whole.form == first.form
     and joined.whole.is_capital == first.is_capital
     and joined.whole.recent_from == first.recent_from
+    and joined.whole.in_series == first.in_series
     and identical(joined.whole.subject, first.subject)
+    and identical(joined.whole.follows, first.follows)
     and if series.has_others {
       identical(joined.whole.joined, last.joined)
     } else {

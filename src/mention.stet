@@ -16,6 +16,10 @@ pub type Mention {
   pub readonly subject: Frozen<Party>?,
   // The series that this mention ends. From here on, its people have been mentioned together.
   pub readonly joined: Joined?,
+  // The index of the series that it's one of the marks of.
+  pub readonly in_series: Size?,
+  // The joined marks that it follows, if it's a possessive after their "and".
+  pub readonly follows: Followed?,
   // The index of the earliest mention that's still recent.
   pub readonly recent_from: Size,
   // Whether it's an object that has all of its subject's people, whichever way they're told. This
@@ -28,6 +32,9 @@ pub type Mention {
 // A template's series, with its roles filled.
 pub data Joined { party: Frozen<Party>, has_others: Bool }
 
+// A series' index, and the people of all its marks.
+pub data Followed { series: Size, party: Frozen<Party> }
+
 pub type Choice = name | pronoun | reflexive
 
 pub fn Mention.new(
@@ -35,6 +42,7 @@ pub fn Mention.new(
   take party: Frozen<Party>,
   take subject: Frozen<Party>?,
   take joined: Joined?,
+  take follows: Followed?,
 ) -> Mention {
   form = slot.mark.form
   has_subject_in = is_object_holding(form, party, subject)
@@ -44,6 +52,8 @@ pub fn Mention.new(
     is_capital: slot.mark.is_capital,
     subject,
     joined,
+    in_series: slot.in_series,
+    follows,
     recent_from: slot.recent_from,
     has_subject_in,
   }
@@ -106,6 +116,16 @@ pub fn Mention.choose(self, recent: [Telling], viewer: Str?) -> Choice {
     }
   }
 
+  // Whatever the rule says, after joined marks that go by "they", "their" means just them.
+  claim if result is :pronoun
+      and rules.word_for(@party.pronouns_for(viewer), @form) == @form.keyword
+      and @follows is some(marks)
+      and rules.lone(marks.party) is none
+      and not rules.has_viewer(marks.party, viewer)
+      and any earlier in recent { earlier.mention.in_series == marks.series } {
+    rules.are_same(marks.party, @party, viewer)
+  }
+
   // Whatever the rules say, one kind of mark for my group earns the other no reflexive or pronoun.
   claim if result is :reflexive and @subject is some(subject) {
     every group in subject.participants {
@@ -134,13 +154,14 @@ pub fn Mention.choose(self, recent: [Telling], viewer: Str?) -> Choice {
 }
 
 fn Mention.has_antecedent(self, recent: [Telling], viewer: Str?) -> Bool {
-  claim result == rules.is_known(@party, recent, viewer)
+  claim result == rules.is_known(self, recent, viewer)
 
   if not @party.is_list() { return are_identified(@party, recent, viewer) }
-  if recent.any(earlier => earlier.mention.lists(@party, viewer))
-      and are_identified(@party, recent, viewer) {
-    return true
-  }
+  was_listed = recent.any(earlier => {
+    @takes_for(earlier.mention).is_same(@party, viewer) or earlier.mention.ends_list(@party, viewer)
+  })
+
+  if was_listed and are_identified(@party, recent, viewer) { return true }
 
   // A list with a count needs no more names, apart from those that its reflexive stood for.
   recent.any(earlier => {
@@ -162,8 +183,17 @@ fn are_identified(party: Party, recent: [Telling], viewer: Str?) -> Bool {
 }
 
 pub fn Mention.lists(self, party: Party, viewer: Str?) -> Bool {
-  @party.is_same(party, viewer)
-    or (@joined is some(joined) and not joined.has_others and joined.party.is_same(party, viewer))
+  @party.is_same(party, viewer) or @ends_list(party, viewer)
+}
+
+fn Mention.ends_list(self, party: Party, viewer: Str?) -> Bool {
+  @joined is some(joined) and not joined.has_others and joined.party.is_same(party, viewer)
+}
+
+// A possessive that follows joined marks takes each of them for the list of all their people.
+fn Mention.takes_for(self, earlier: Mention) -> read Party {
+  if @follows is some(marks) and earlier.in_series == marks.series { return marks.party }
+  earlier.party
 }
 
 fn Mention.has_rival_in(self, earlier: Telling, viewer: Str?) -> Bool {
@@ -189,12 +219,12 @@ fn Mention.is_rival(self, earlier: Telling, viewer: Str?) -> Bool {
     result == rules.party_shares(
       earlier,
       rules.word_for(rules.third_person(@party), @form),
-      @party,
+      self,
       viewer,
     )
   }
 
-  other = earlier.mention.party
+  other = @takes_for(earlier.mention)
   if @party.includes(viewer) {
     return other.includes(viewer) and not other.is_same(@party, viewer)
   }
@@ -202,14 +232,13 @@ fn Mention.is_rival(self, earlier: Telling, viewer: Str?) -> Bool {
   word = @party.pronouns_for(viewer).word(@form)
   is_third_party = not other.is_same(@party, viewer) and not other.includes(viewer)
   if is_third_party and other.pronouns_for(viewer).has(word) { return true }
-  if earlier.has_count and not other.is_same(@party, viewer) and plural_they.has(word) {
-    return true
-  }
 
-  other.participants.any(participant => {
+  own = earlier.mention.party
+  if earlier.has_count and not own.is_same(@party, viewer) and plural_they.has(word) { return true }
+  own.participants.any(participant => {
     not earlier.hides(participant.id)
       and not @party.is_only(participant.id)
-      and not other.stands_for(participant, viewer)
+      and not own.stands_for(participant, viewer)
       and participant.pronouns.has(word)
   })
 }

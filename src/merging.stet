@@ -167,6 +167,8 @@ spec fn is_moved(mention: Mention?, source: Mention?, fates: [Fate]) -> Bool {
     and identical(moved.party, original.party)
     and identical(moved.subject, original.subject)
     and identical(moved.joined, original.joined)
+    and moved.in_series == original.in_series
+    and identical(moved.follows, original.follows)
 }
 
 // Only a dropped mark and the text just before it are lost, and a verb follows its subject's words.

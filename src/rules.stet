@@ -229,23 +229,26 @@ pub spec fn is_clear(mention: Mention, recent: [Telling], viewer: Str?) -> Bool 
 
   // "She adds them" reads as if she added other people.
   if includes_subject(mention, viewer) { return false }
-  is_known(meant, recent, viewer)
+  is_known(mention, recent, viewer)
     and every earlier in recent { not is_confusing(earlier, mention, viewer) }
 }
 
 // Whether an earlier mention has someone else that this one's pronoun could be taken for.
 pub spec fn is_confusing(earlier: Telling, mention: Mention, viewer: Str?) -> Bool {
   meant = mention.party
-  if has_viewer(meant, viewer) { return is_another_you(earlier, meant, viewer) }
-  shares(earlier, word_for(third_person(meant), mention.form), meant, viewer)
+  if has_viewer(meant, viewer) { return is_another_you(earlier, mention, viewer) }
+  shares(earlier, word_for(third_person(meant), mention.form), mention, viewer)
 }
 
 // Each of them has to have been mentioned, and a list has to have been mentioned as a whole. A
 // count is enough for its own list, but not for those whom a reflexive in that list stood for.
-pub spec fn is_known(meant: Party, recent: [Telling], viewer: Str?) -> Bool {
+pub spec fn is_known(mention: Mention, recent: [Telling], viewer: Str?) -> Bool {
+  meant = mention.party
   if lone(meant) is not none { return are_introduced(meant, recent, viewer) }
-  (are_introduced(meant, recent, viewer)
-      and any earlier in recent { tells_list(earlier.mention, meant, viewer) })
+  (are_introduced(meant, recent, viewer) and any earlier in recent {
+    are_same(taken_for(earlier.mention, mention), meant, viewer)
+      or ends_list(earlier.mention, meant, viewer)
+  })
     or any earlier in recent {
       earlier.has_count
         and are_same(earlier.mention.party, meant, viewer)
@@ -266,10 +269,19 @@ spec fn are_introduced(party: Party, recent: [Telling], viewer: Str?) -> Bool {
 }
 
 pub spec fn tells_list(mention: Mention, list: Party, viewer: Str?) -> Bool {
-  are_same(mention.party, list, viewer)
-    or (mention.joined is some(joined)
-      and not joined.has_others
-      and are_same(joined.party, list, viewer))
+  are_same(mention.party, list, viewer) or ends_list(mention, list, viewer)
+}
+
+spec fn ends_list(mention: Mention, list: Party, viewer: Str?) -> Bool {
+  mention.joined is some(joined) and not joined.has_others and are_same(joined.party, list, viewer)
+}
+
+// To a possessive that follows joined marks, their people are in one role.
+spec fn taken_for(earlier: Mention, mention: Mention) -> Party {
+  match mention.follows {
+    some(marks) if earlier.in_series == marks.series => marks.party
+    else => earlier.party
+  }
 }
 
 // A mention introduces all of its people, apart from any that it hides or a reflexive stands for.
@@ -369,33 +381,37 @@ pub proof fn name_comes_first(
 }
 
 // Whether "you" could also mean an earlier mention, or the series that it ends.
-spec fn is_another_you(earlier: Telling, meant: Party, viewer: Str?) -> Bool {
-  (has_viewer(earlier.mention.party, viewer) and not are_same(earlier.mention.party, meant, viewer))
+spec fn is_another_you(earlier: Telling, mention: Mention, viewer: Str?) -> Bool {
+  meant = mention.party
+  other = taken_for(earlier.mention, mention)
+  (has_viewer(other, viewer) and not are_same(other, meant, viewer))
     or (earlier.mention.joined is some(joined)
       and has_viewer(joined.party, viewer)
       and (joined.has_others or not are_same(joined.party, meant, viewer)))
 }
 
-// Whether a word that's meant for one party is also a pronoun of anyone else in an earlier mention,
-// or of the series that it ends. Those who are "you" to this viewer don't count.
-spec fn shares(earlier: Telling, word: Str, meant: Party, viewer: Str?) -> Bool {
-  party_shares(earlier, word, meant, viewer)
+// Whether a word that's meant for one mention is also a pronoun of anyone else in an earlier
+// mention, or of the series that it ends. Those who are "you" to this viewer don't count.
+spec fn shares(earlier: Telling, word: Str, mention: Mention, viewer: Str?) -> Bool {
+  party_shares(earlier, word, mention, viewer)
     or (earlier.mention.joined is some(joined)
-      and (joined.has_others or not are_same(joined.party, meant, viewer))
+      and (joined.has_others or not are_same(joined.party, mention.party, viewer))
       and not has_viewer(joined.party, viewer)
       and goes_by(plural_they, word))
 }
 
-pub spec fn party_shares(earlier: Telling, word: Str, meant: Party, viewer: Str?) -> Bool {
-  other = earlier.mention.party
+pub spec fn party_shares(earlier: Telling, word: Str, mention: Mention, viewer: Str?) -> Bool {
+  meant = mention.party
+  own = earlier.mention.party
+  other = taken_for(earlier.mention, mention)
   (not are_same(other, meant, viewer)
       and not has_viewer(other, viewer)
       and goes_by(third_person(other), word))
-    or (earlier.has_count and not are_same(other, meant, viewer) and goes_by(plural_they, word))
-    or any participant in other.participants {
+    or (earlier.has_count and not are_same(own, meant, viewer) and goes_by(plural_they, word))
+    or any participant in own.participants {
       goes_by(participant.pronouns, word)
         and not hides(earlier, participant.id)
-        and not is_you(other, participant, viewer)
+        and not is_you(own, participant, viewer)
         and not (lone(meant) is some(only) and only.id == participant.id)
     }
 }

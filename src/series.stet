@@ -14,6 +14,20 @@ pub data Series {
   last: Size,
 }
 
+// The index of the token that's the mark of its last role.
+pub fn Series.last_joined(self) -> Size { @first + 2 * (@roles.size - 1) }
+
+// Finds the possessive that follows two or more marks and an "and", whether or not it ends the
+// series.
+pub fn Series.find_possessive(self, tokens: [Token]) -> Size? {
+  at = @last_joined() + 2
+  some(:mention(mark)) = tokens.get(at) else return none
+  :text(text) = tokens[at - 1] else return none
+  link = try read_link(text)
+  is_possessive = mark.form is :possessive | :independent
+  if @roles.size > 1 and link.has_and and not link.has_more and is_possessive { at } else { none }
+}
+
 // Returns them in order. No mark is in two.
 pub fn find_all(tokens: [Token]) -> List<Series> {
   var all = List<Series>(), unread_from: Size = 0

@@ -14,6 +14,10 @@ pub data Step {
   place: Place = :alone,
   // The index of the series whose last mark this is.
   ends_series: Size? = none,
+  // The index of the series that has this mark's role, which "her" isn't in "Dana and her team".
+  in_series: Size? = none,
+  // The index of the series whose marks this possessive follows, as in "Dana, Sam and their team".
+  follows_series: Size? = none,
   // Whether it's a `{>role}` whose subject is told from the outside.
   is_outside: Bool = false,
 } where sentence_ends == 0 or token is :text(_) | :end_clause
@@ -34,6 +38,8 @@ pub fn annotate(located: [(Size, Token)], all_series: [Series]) -> List<Step> {
     steps[series.first].place = :first_in(index)
     for at in series.first + 1..series.last + 1 { steps[at].place = :later }
     steps[series.last].ends_series = index
+    for at in series.first..=series.last_joined() by 2 { steps[at].in_series = index }
+    if series.find_possessive(tokens) is some(at) { steps[at].follows_series = index }
   }
 
   steps

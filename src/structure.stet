@@ -30,6 +30,8 @@ pub spec fn is_slot_for(slot: Slot, steps: [Step], at: Int) -> Bool {
   step.token is :mention(mark)
     and slot.mark == mark
     and slot.ends_series == step.ends_series
+    and slot.in_series == step.in_series
+    and slot.follows_series == step.follows_series
     and slot.recent_from == mentions_before_end(steps[..at], 2)
     and is_subject(slot.subject, opener(steps[..at + 1], 0))
 }

@@ -11,8 +11,10 @@ pub data Slot {
   mark: RoleMark,
   // The subject of this clause, if it's marked.
   subject: Subject?,
-  // The index of the series whose last mark this is.
+  // The indexes of the series that it ends, is in and follows, as a Step has them.
   ends_series: Size?,
+  in_series: Size?,
+  follows_series: Size?,
   // The index of the first slot in the sentence before this one, or else in this one.
   recent_from: Size,
 }
@@ -166,6 +168,8 @@ fn Builder.add_slot(edit self, mark: RoleMark, step: Step) -> Size {
     mark,
     subject: @clauses.last()?.subject,
     ends_series: step.ends_series,
+    in_series: step.in_series,
+    follows_series: step.follows_series,
     recent_from: @recent_from,
   })
 

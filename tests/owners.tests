@@ -79,10 +79,12 @@ test "a possessive after joined marks reads as it does after one role with all o
   // No list is spelled out with a capital AND, so the possessive is all that comes after it.
   link = each(" AND ", ", AND ")
   for marks in Marks.all {
-    // Objects or subjects with only commas between them need a "their" to make them a series.
-    is_list = marks is :subject_list | :object_list
-    owner_marks = [`{d:their}`, `{@d:their}`, `{d:theirs}`]
-    for owner_mark in owner_marks[..if is_list { 2 } else { 3 }] {
+    for owner_mark in [`{d:their}`, `{@d:their}`, `{d:theirs}`] {
+      // After these, a "theirs" makes another series of the marks than of the one role.
+      if owner_mark == `{d:theirs}` and marks is :subject_list | :object_list | :independents {
+        continue
+      }
+
       joined = `{a:They} came. ` + marks.joined + link + owner_mark
       single = `{a:They} came. ` + marks.single + link + owner_mark
       for owner in [actor, first, second, both] {
