@@ -1,4 +1,5 @@
 // Tries every way of putting the parts of a sentence's end together.
+import unicode
 import ./markup
 
 // An abbreviation's full stop only ends a sentence before a mark that has a capital.
@@ -59,4 +60,40 @@ test "only the last word, the gap and the next letter decide where a sentence en
       }
     }
   }
+}
+
+// README.md lists the first two rows.
+const known = [
+  "Mr", "Mrs", "Ms", "Mx", "Dr", "Prof", "St", "No", "vs",
+  "Jan", "Feb", "Mar", "Apr", "Jun", "Jul", "Aug", "Sep", "Sept", "Oct", "Nov", "Dec",
+  "U.S", "p.m", "É.U",
+]
+
+test "an abbreviation is one whatever comes before it, unless a letter touches it" (
+  text: Text,
+  touching: Char,
+) {
+  escaped = text.replace(`{`, `{{`).replace(`}`, `}}`).replace("[", "[[").replace("]", "]]")
+  fronts: List<Text> = ["{touching}", "-", "–", "/", "*", ".", "3", "x", "É"]
+  for front in fronts.filter(front => not `{}[]`.contains(front)) {
+    start = "So {escaped}x{front}"
+    is_touched = front.chars.all(unicode.is_letter)
+    for stem in known {
+      // The drawn text may have sentence ends of its own.
+      before = ends_in("{start}{stem}")
+      expect ends_in("{start}{stem}. Then") - before == if is_touched { 1 } else { 0 }
+      expect ends_in("{start}{stem}. " + `{a:They}`) - before == 1
+    }
+  }
+}
+
+test "a mark is a letter before an abbreviation, and a value isn't" {
+  stem = each("Dr", "p.m")
+  expect ends_in(`{n}` + "{stem}. Then") == 0
+  expect ends_in(each(`{a:them}`, "[go]") + "{stem}. Then") == 1
+}
+
+test "a single initial is only one at the start of a word" {
+  expect ends_in("So {each("", "(", "“‘")}J. Then") == 0
+  expect ends_in("So {each("-", "R&", "$5", "**", "Ph.")}J. Then") == 1
 }
