@@ -28,7 +28,7 @@ None.
 - If one series has a group both ways, the `@` gives way, in either order, and for reflexives too: `{@g:them} and {g:them}` is "you and the rest of the team".
 - The latest mark that `{>role}` goes by may be a possessive, or in an earlier sentence. If the role has no mark at all, it goes as a plain mark does.
 - Markup that the package may misread is accepted, since the same marks can be right. `{a:They} (owner) and {b:they} [agree]` reads "Dana (owner) and Sam agrees", but `{a:They} left and {b:they} [agree]` needs that singular.
-- A sentence ends at `.`, `!` or `?` and a space in the author's text, unless a small letter follows, as it does in `{a:their}`. Closing brackets and quotes may come between. Initials such as "J.", "U.S." and "p.m.", and common abbreviations such as "Dr.", only end one before a mark with a capital. Names, values and a no-break space never end one.
+- A sentence ends at `.`, `!` or `?` and a space in the author's text, unless a small letter follows, as it does in `{a:their}`. Closing brackets and quotes may come between. README.md gives the exceptions for initials and abbreviations. In front of one of those, a mention or a marked verb counts as a letter, and a value doesn't. Names, values and a no-break space never end one.
 - Pronouns are shared word by word. Singular and plural "they" clash, and ze/hir and ze/zir clash only in "ze". Case is ignored, and spaces around a pronoun are dropped.
 - A name that's quoted for being a form of "you" keeps its case and its spaces inside the quotes, even if it's a description. A possessive's ending follows the quote, and goes by the name: `"You"'s`, and for a plural, `"Yours"'`.
 - Mentioning a list such as "Dana and Sam" mentions each of them too, apart from those whom it counts. Mentioning a group doesn't mention its members.

@@ -73,6 +73,12 @@ These cases need care, since the package can't see that they've gone wrong:
 | A sentence ends in an initial or an abbreviation | Begin the next with `{>}`, unless it begins with a mark | `{a:They} left at 3 p.m. {>}Ask {a:them}` |
 | A capital, a digit or a value follows some other abbreviation | Make the space after it a no-break one | `approx. {count}` |
 
+The full stop of a known abbreviation only ends a sentence before a mark with a capital. These are known, in just this case:
+- Mr., Mrs., Ms., Mx., Dr., Prof., St., No. and vs.
+- Jan., Feb., Mar., Apr., Jun., Jul., Aug., Sep., Sept., Oct., Nov. and Dec.
+
+So are initials of two or more letters in any case, such as "U.S." and "p.m.". All of those are found whenever no letter touches their front, as in "Jan. 5–Feb. 3", "non-U.S." and "3p.m.". A single initial such as "J." is only found if it's a capital that begins its word, after any opening brackets or quotes. So "R&D." and "$5M." end a sentence, but so does the "J." of `**J. Lee**`, unless the space after it is a no-break one.
+
 ## Groups as bodies
 A member reads `{a:They} [join] {g:them}` as "You join yourself and the rest of the team". Put `@` just before the role, as in `{@g:them}`, and they read "You join the team". An `@` anywhere else between the braces is refused.
 

@@ -42,16 +42,19 @@ fn ends_sentence(word: Word, next: read Word?) -> Bool {
   stem = bare.strip_suffix(".") else return bare.ends_with("!") or bare.ends_with("?")
 
   // A name has a capital anywhere, but an author only gives one to a mark that begins a sentence.
-  next?.starts_with_mark == true or not is_abbreviation(stem)
+  next?.starts_with_mark == true or not ends_in_abbreviation(stem)
 }
 
-// `stem` is a word without its last full stop.
-pub fn is_abbreviation(stem: Str) -> Bool {
-  parts = stem.split('.').list()
-  is_initials = parts.all(part => part.char_count() == 1 and part.chars.all(unicode.is_letter))
-    and (parts.size > 1 or starts_with_capital(stem))
+// `stem` is a word without its last full stop. Anything but a letter may come before the
+// abbreviation, as in "5–Feb" and "3p.m".
+pub fn ends_in_abbreviation(stem: Str) -> Bool {
+  (before, letters) = unicode.split_suffix_where(stem, unicode.is_letter)
+  if letters.char_count() != 1 { return abbreviations.has(letters) }
 
-  is_initials or abbreviations.has(stem)
+  // A single initial has to be the whole word, since "R&D." and "$5M." end sentences.
+  earlier = before.strip_suffix(".") else return before.is_empty() and starts_with_capital(letters)
+  (_, initial) = unicode.split_suffix_where(earlier, unicode.is_letter)
+  initial.char_count() == 1
 }
 
 fn words_in(tokens: [Token]) -> List<Word> {

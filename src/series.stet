@@ -2,7 +2,7 @@
 import unicode
 import ./grammar { Form }
 import ./markup { Role, Token }
-import ./sentences { is_abbreviation }
+import ./sentences { ends_in_abbreviation }
 
 pub data Series {
   roles: List<Role>,
@@ -95,7 +95,12 @@ fn pairing_word(tokens: [Token], at: Int) -> Str? {
   [word] = unicode.words(text) else return none
 
   // The full stop of "vs." is part of the word.
-  bare = if word.strip_suffix(".") is some(stem) and is_abbreviation(stem) { stem } else { word }
+  bare = if word.strip_suffix(".") is some(stem) and ends_in_abbreviation(stem) {
+    stem
+  } else {
+    word
+  }
+
   if unicode.trim_where(bare, unicode.is_punctuation_or_symbol) == bare { word } else { none }
 }
 
