@@ -171,4 +171,43 @@ test "before its role's first mark, an understood subject is a body if all of th
   expect tell(`{>a}To thank {b:them}`, "sam", [team], [team]) == "To thank yourselves"
 }
 
+const both_ways = [`{b:them} and {@c:them}`, `{@c:them} and {b:them}`]
+
+test "an understood subject takes a group whose @ gave way as a plain mark would" {
+  joined = both_ways[each(0..2)]
+  renaming = `{a:They} [thank] ` + joined + `, who {>c}[are] renaming {@c:them}.`
+  expect tell(renaming, "mia", [dana], [acme], [acme])
+    == "Dana thanks you and the rest of Acme, who are renaming Acme."
+  expect tell(renaming, none, [dana], [acme], [acme]) == "Dana thanks Acme, who is renaming itself."
+
+  introducing = `{a:They} [ask] ` + joined + ` {>c}to introduce {b:them}.`
+  expect tell(introducing, "mia", [dana], [acme], [acme])
+    == "Dana asks you and the rest of Acme to introduce yourselves."
+}
+
+test "an understood subject's other groups keep their own way" {
+  source = "Ask " + both_ways[each(0..2)] + ` {>c}to thank {b:them} and {@a:them}.`
+  asked = "Ask you, the rest of the team and the admins to thank"
+  expect tell(source, "sam", [admins], [team], [team, admins]) == "{asked} yourselves."
+  expect tell(source.replace("@a", "a"), "sam", [admins], [team], [team, admins])
+    == "{asked} you, the rest of the team and the rest of the admins."
+}
+
+test "an @ that gives way is a plain mark to an understood subject before it too" {
+  source = `{>c}After renaming {@c:them}, {b:they} and {@c:they} left.`
+  expect tell(source, "mia", [], [acme], [acme])
+    == "After renaming Acme, you and the rest of Acme left."
+  expect tell(source, "mia", [], [dana], [acme]) == "After renaming itself, Dana and Acme left."
+}
+
+test "an understood subject is a body again after a later @ that doesn't give way" {
+  (source, expected) = each(
+    (`Ask {b:them} and {@c:them} to tell {@c:them} {>c}to rename {@c:them}`, "to tell Acme"),
+    (`Ask {b:them} and {@c:their} staff {>c}to rename {@c:them}`, "and Acme's staff"),
+  )
+
+  expect tell(source, "mia", [], [acme], [acme])
+    == "Ask you and the rest of Acme {expected} to rename itself"
+}
+
 expect tell(`@{a:them}`, none, [team]) == "@the team"
