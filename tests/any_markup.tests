@@ -187,6 +187,22 @@ test "joined marks tell nobody twice, whichever of them have an @" (a: Picks, b:
   }
 }
 
+// Everyone in b is in a too, so the `@` gives way for all of them.
+test "an @ that gives way in a series changes nothing before or after it" (
+  before: List<Part>,
+  after: List<Part>,
+  bits: u8,
+  a: Picks,
+  b: Picks,
+) {
+  joined = each(`{a:?} and {@b:?}`, `{@b:?} and {a:?}`).replace("?", each("they", "them", "their"))
+  start = `{>b}To see {@b:them}, ` + with_bodies(valid_markup(before.last_items(3)), bits) + " ask "
+  end = ` {>b}to see {b:them} or {@b:them}. Then ` + with_bodies(valid_markup(after), bits)
+  both = a.participants() + b.participants()
+  expect tell(start + joined + end, "sam", both, b.participants())
+    == tell(start + joined.replace("@", "") + end, "sam", both, b.participants())
+}
+
 test "a refusal of any text points at a bracket" (source: Text) {
   _ = Template.parse(source) catch error {
     expect `{}[]`.has(source[error.at])

@@ -74,6 +74,9 @@ type Kind = named | reflexive | mark(Role) | series | count(Role)
 
 const they_words: List<Text> = ["they", "them", "their", "theirs"]
 
+// A mark, and all the marks of its series.
+type Written { mark: Mark, series: List<Mark> }
+
 type Model {
   viewer: Who?,
   limit: Int?,
@@ -83,8 +86,8 @@ type Model {
   latest: Map<Text, Text> = Map(),
   roles: List<Role> = [],
   // The marks so far, and those of the whole story.
-  marks: List<Mark> = [],
-  all_marks: List<Mark> = [],
+  marks: List<Written> = [],
+  all_marks: List<Written> = [],
 }
 
 fn Model.people(self, mark: Mark) -> Role {
@@ -98,10 +101,20 @@ fn Model.known_people(self, noun: Noun) -> Role {
   if noun.others is :nobody { each_once(noun.marks.flat_map(mark => @people(mark))) } else { [] }
 }
 
+// A group that a series has both ways is told as at a plain mark.
+fn Model.as_told(self, written: Written) -> Role {
+  joined = written.series.flat_map(mark => @people(mark))
+  @people(written.mark).map(who => if joined.has(as_cast(who)) { as_cast(who) } else { who })
+}
+
 fn Model.understood(self, role: Role) -> Role {
-  if @marks.last_where(mark => mark.role == role) is some(latest) { return @people(latest) }
-  later = @all_marks.filter(mark => mark.role == role)
-  @people(Mark { role, is_outside: not later.is_empty() and later.all(mark => mark.is_outside) })
+  if @marks.last_where(written => written.mark.role == role) is some(latest) {
+    return @as_told(latest)
+  }
+
+  later = @all_marks.filter(written => written.mark.role == role)
+  if later.is_empty() { return role }
+  each_once(later.flat_map(written => @as_told(written)))
 }
 
 fn Model.is_you(self, role: Role) -> Bool {
@@ -246,7 +259,7 @@ fn Model.write_mark(edit self, mark: Mark, case: Case, is_capital: Bool, text: S
   name = role_name(mark.role)
   if case is :they | :them { @latest[name] = text }
   @roles.push_unique(mark.role)
-  @marks.push(mark)
+  @marks.push(Written { mark, series: [] })
   keyword = if is_capital { capital(case.name) } else { case.name }
   "\{{if mark.is_outside { "@" } else { "" }}{name}:{keyword}}"
 }
@@ -276,6 +289,8 @@ fn Model.noun(edit self, noun: Noun, case: Case, subject: Role, is_capital: Bool
       parts.push(@mark(mark, case, subject, is_capital and at == 0))
     }
   }
+
+  for at in @marks.size - noun.marks.size..@marks.size { @marks[at].series = noun.marks }
 
   match noun.others {
     :nobody => {}
