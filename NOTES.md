@@ -17,6 +17,7 @@ None.
 11. At an `@` mark, I never read "the rest of" my group, unless a plain mark that's joined to it has that group too.
 12. An `@` changes nothing for a bystander, or for anyone else who isn't a member of a group at that mark.
 13. If my group is marked both ways, neither kind of mark earns the other a pronoun or a reflexive. For rules 2, 3 and 5, they're two participants, unless their marks are joined.
+14. A group that I read as "you" never gets a third-person reflexive.
 
 ## Other rules
 - A mention is recent for the rest of its sentence, and for the next. Nothing carries over from one event to the next, since a feed can be read in any order.
@@ -27,6 +28,7 @@ None.
 - Joined marks that are told as one keep each group the way that it was marked: "you, the rest of the admins and the team".
 - If one series has a group both ways, the `@` gives way, in either order, and for reflexives too: `{@g:them} and {g:them}` is "you and the rest of the team".
 - The latest mark that `{>role}` goes by may be a possessive, or in an earlier sentence. If the role has no mark at all, it goes as a plain mark does.
+- Before its role's first mark too, `{>role}` takes an `@` that gives way as a plain mark for that group: "After renaming Acme, you and the rest of Acme left", and not "itself".
 - Markup that the package may misread is accepted, since the same marks can be right. `{a:They} (owner) and {b:they} [agree]` reads "Dana (owner) and Sam agrees", but `{a:They} left and {b:they} [agree]` needs that singular.
 - A sentence ends at `.`, `!` or `?` and a space in the author's text, unless a small letter follows, as it does in `{a:their}`. Closing brackets and quotes may come between. README.md gives the exceptions for initials and abbreviations. In front of one of those, a mention or a marked verb counts as a letter, and a value doesn't. Names, values and a no-break space never end one.
 - Pronouns are shared word by word. Singular and plural "they" clash, and ze/hir and ze/zir clash only in "ze". Case is ignored, and spaces around a pronoun are dropped.

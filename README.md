@@ -87,6 +87,7 @@ A member reads `{a:They} [join] {g:them}` as "You join yourself and the rest of 
 - A template may mark a group both ways. For its members, neither kind of mark earns the other a pronoun or a reflexive: "Mia thanks you and the rest of the team and renames the team".
 - If one series has a group both ways, it's told once, as at a plain mark.
 - `{>role}` goes by that role's latest mark. Before the first, it goes as an `@` mark if all of the role's marks are.
+- Where a group's `@` gave way in a series, `{>role}` takes that mark as a plain one for that group: "Dana asks you and the rest of Acme to introduce yourselves". The role's other groups keep their own way.
 - A body uses up a list's limit like any other name, but is never counted for its members. Where a bystander reads "James and 3 others", they read "James, the team and 2 others".
 
 ## Crowds
@@ -127,7 +128,7 @@ A name is printed as it was given. One that's just you, your, yours, yourself or
 Telling an event takes about a microsecond, even with a million members in a group. Events share the members of a group of over 1,000, which therefore can't be a `const`. A group that's in a cast twice is compared with itself, which takes 20 ms for a million. The time grows with the square of the marks in a single sentence, and reaches a second at about 6,000, or 3,000 if they're lists with counts. A list is looked through for each viewer, even with a limit, which takes about 0.1 ms for each 1,000 who are listed. How many are unlisted makes no difference.
 
 ## What's proved
-The proofs start after the package has read the markup: where its marks, sentence ends and series are, and whether each `{>role}` goes as an `@` mark. That reading is only tested, and every rule below trusts it. So marks that only look joined, such as pairs of an unknown shape, can be told as one and garble a sentence, with no proof broken.
+The proofs start after the package has read the markup: where its marks, sentence ends and series are, and whether each `{>role}` goes as an `@` mark, and which plain marks that `@` is joined to. That reading is only tested, and every rule below trusts it. So marks that only look joined, such as pairs of an unknown shape, can be told as one and garble a sentence, with no proof broken.
 
 From there the proofs cover each stage up to the text that `text_for` returns. src/structure.stet and src/rules.stet state the rules exactly.
 
@@ -140,7 +141,7 @@ From there the proofs cover each stage up to the text that `text_for` returns. s
 
 **`Event`, if it accepts the cast**
 - Each mention, subject and series has exactly those whom the cast puts in its roles, and those roles' unlisted people.
-- A group is a body exactly when its mark has an `@`, or for a whole series, when every mark that holds it has one. After `{>role}`, it goes the way that was found above.
+- A group is a body exactly when its mark has an `@`, or for a whole series, when every mark that holds it has one. After `{>role}`, it goes the way that was found above, but is no body if it's also in a plain mark that was found to be joined to that `@`.
 - When a series is told as one mark, that mark has all of its people, and the first mark's form, capital and subject.
 - None of anyone's five pronouns is you, your, yours, yourself or yourselves, in any case. That spaces around them were dropped first is only tested.
 - The event has the limit that was given. If a value or a number of unlisted people is given twice, the last counts.
@@ -194,6 +195,6 @@ Verbs:
 - Making a letter a capital, and the words in the usual sets of pronouns.
 - That a participant keeps the name, number and pronouns that it was given, and that a group keeps its members after `as_description`.
 
-Besides examples, generated stories are compared with a plain model for every viewer. They have lists, limits, unlisted people, `@` marks, series, inner clauses, questions, capitals and custom pronouns. Generated markup is checked never to name the viewer, and generated series to tell each of their people exactly once. A possessive after generated joined marks reads as it does after one role. Two pairs with a generated cast read as if nothing joined them. Generated objects have a reflexive exactly when they include their subject. In generated crowds, the printed names and count add up to everyone, and the viewer and their groups are shown. Generated markup reads the same with and without `@` to those in no group, and with `@` in every mark, a member reads it as if the groups had no members. That last can fail if a `{>role}` names a role that has no mark.
+Besides examples, generated stories are compared with a plain model for every viewer. They have lists, limits, unlisted people, `@` marks, series, inner clauses, questions, capitals and custom pronouns. Generated markup is checked never to name the viewer, and generated series to tell each of their people exactly once. A possessive after generated joined marks reads as it does after one role. Two pairs with a generated cast read as if nothing joined them. Generated objects have a reflexive exactly when they include their subject. In generated crowds, the printed names and count add up to everyone, and the viewer and their groups are shown. An `@` that gives way in a series changes nothing in generated markup around it. Generated markup reads the same with and without `@` to those in no group, and with `@` in every mark, a member reads it as if the groups had no members. That last can fail if a `{>role}` names a role that has no mark.
 
 The indexes that tie an event's parts together are checked at run time, so the proofs are about calls that return.

@@ -59,14 +59,27 @@ pub fn Cast.new(given: Given) -> Cast fails CastError {
   Cast { given, parties }
 }
 
-// This copies the role's party, so it's only done for a role that has an `@` mark, and only once.
+// This copies the role's party, so it's only done for a role that has an `@` mark, and only once
+// for each way that it's told.
 pub fn Cast.add_outside(edit self, role: Role) {
   proved require role.is_outside
   claim identical(@given, old @given)
 
-  if not @parties.has(role) and @parties.get(Role { name: role.name }) is some(party) {
-    @parties[role] = Frozen.of(party.told_from_outside())
+  if @parties.has(role) { return }
+
+  // A role that's missing is refused when its mark is filled.
+  var party = (@parties.get(Role { name: role.name }) else return).told_from_outside()
+  for at, name in role.gives_way_to {
+    invariant every id: Text {
+      party.outside.has(id)
+        == (party.ids.has(id)
+          and every plain in role.gives_way_to[..at] { not is_in(plain, id, @given.listed) })
+    }
+
+    party.give_way_to(@parties.get(Role { name }) else return)
   }
+
+  @parties[role] = Frozen.of(party)
 }
 
 pub fn Cast.party_in(self, role: Role) -> Frozen<Party> fails CastError {
@@ -157,14 +170,20 @@ pub spec fn is_cast_as(party: Party, roles: [Role], cast: Given) -> Bool {
     and has_outside_of(party, roles, cast.listed)
 }
 
-// Someone is told from the outside unless they're in one of these roles that has no `@`.
+// Someone is told from the outside unless they're in one of these roles that has no `@`, or whose
+// `@` gives way to another role of theirs.
 spec fn has_outside_of(party: Party, roles: [Role], cast: [(Str, Participant)]) -> Bool {
   every id: Text {
     party.outside.has(id)
       == (party.ids.has(id) and every role in roles {
-        role.is_outside or not any entry in cast { entry.0 == role.name and entry.1.id == id }
+        not is_in(role.name, id, cast)
+          or (role.is_outside and every plain in role.gives_way_to { not is_in(plain, id, cast) })
       })
   }
+}
+
+spec fn is_in(role: Str, id: Str, cast: [(Str, Participant)]) -> Bool {
+  any entry in cast { entry.0 == role and entry.1.id == id }
 }
 
 spec fn has_crowds_of(party: Party, roles: [Text], unlisted: [(Str, Int)]) -> Bool {

@@ -60,6 +60,7 @@ pub fn Event.new(
   var roles = Cast(Given { listed: cast, unlisted })
   for slot in template.slots {
     if slot.mark.role.is_outside { roles.add_outside(slot.mark.role) }
+    if slot.subject is some(:role(role)) and role.is_outside { roles.add_outside(role) }
   }
 
   var texts = Map<Text, Text>()

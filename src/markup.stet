@@ -20,7 +20,13 @@ pub MarkupError is Shown {
 }
 
 // A role, and whether it's told from the outside, as it is at `{@g:them}`.
-pub data Role { name: Text, is_outside: Bool = false }
+pub data Role {
+  name: Text,
+  is_outside: Bool = false,
+  // For a `{>role}`, the roles of the plain marks that its `@` is joined to. It isn't told from the
+  // outside for anyone who's in one of those too.
+  gives_way_to: List<Text> = [],
+}
 
 pub data RoleMark { role: Role, form: Form, is_capital: Bool }
 

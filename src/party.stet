@@ -37,6 +37,9 @@ pub fn Party.add_crowd(edit self, role: Str, size: CrowdSize) { @crowds[role] = 
 
 pub fn Party.told_from_outside(self) -> Party { Party { ..self, outside: @ids } }
 
+// Those who are also at a plain mark are no longer told from the outside.
+pub fn Party.give_way_to(edit self, plain: Party) { @outside.retain(id => not plain.ids.has(id)) }
+
 // A group that's told both ways stands for its members, or they'd lose their "you".
 pub fn Party.add_all(edit self, other: Party) {
   claim every id: Text { @ids.has(id) == ((old @ids).has(id) or other.ids.has(id)) }

@@ -20,6 +20,8 @@ pub data Step {
   follows_series: Size? = none,
   // Whether it's a `{>role}` whose subject is told from the outside.
   is_outside: Bool = false,
+  // If so, the roles of the plain marks that its `@` is joined to.
+  gives_way_to: List<Text> = [],
 } where sentence_ends == 0 or token is :text(_) | :end_clause
 
 // Where a mark stands in a series. The Size is the series' index.
@@ -42,7 +44,41 @@ pub fn annotate(located: [(Size, Token)], all_series: [Series]) -> List<Step> {
     if series.find_possessive(tokens) is some(at) { steps[at].follows_series = index }
   }
 
+  add_joined_roles(edit steps, all_series)
   steps
+}
+
+// An `@` may give way in any series that has a mark which its `{>role}` goes by. That's its role's
+// latest mark, or before there's been one, all of them.
+fn add_joined_roles(edit steps: [Step], all_series: [Series]) {
+  if not steps.any(step => step.is_outside) { return }
+
+  var by_role = Map<Text, Set<Text>>()
+  for step in steps {
+    :mention(mark) = step.token else continue
+    by_role.get_or_insert(mark.role.name, Set()).add_all(plain_roles_beside(step, all_series))
+  }
+
+  for edit step in steps {
+    match step.token {
+      :mention(mark) => by_role[mark.role.name] = plain_roles_beside(step, all_series)
+      :begin_clause(some(role)) if step.is_outside =>
+        step.gives_way_to = (by_role.get(role) else panic("it has an @ mark")).keys()
+      else => {}
+    }
+  }
+}
+
+// Returns the roles of the plain marks that are joined to an `@` mark.
+fn plain_roles_beside(step: Step, all_series: [Series]) -> Set<Text> {
+  var names = Set<Text>()
+  if step.token is :mention(mark) and mark.role.is_outside and step.in_series is some(index) {
+    for role in all_series[index].roles {
+      if not role.is_outside { names.add(role.name) }
+    }
+  }
+
+  names
 }
 
 // Says of each token whether it's a `{>role}` that goes as an `@` mark does. It goes by its role's

@@ -83,8 +83,10 @@ pub spec fn next_opener(steps: [Step], mentions: Int) -> Opener? {
 pub spec fn is_subject(subject: Subject?, clause: Opener?) -> Bool {
   step = clause?.step else return subject is none
   match (step.token, step.place) {
-    (:begin_clause(some(written)), _) =>
-      subject is some(:role(role)) and role.name == written and role.is_outside == step.is_outside
+    (:begin_clause(some(written)), _) => subject is some(:role(role))
+      and role.name == written
+      and role.is_outside == step.is_outside
+      and role.gives_way_to == step.gives_way_to
     (:mention(mark), :alone) => subject is some(:role(role)) and role == mark.role
     (:mention(_), :first_in(index)) => subject is some(:series(series)) and series == index
     else => subject is none
