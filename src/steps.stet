@@ -53,32 +53,39 @@ pub fn annotate(located: [(Size, Token)], all_series: [Series]) -> List<Step> {
 fn add_joined_roles(edit steps: [Step], all_series: [Series]) {
   if not steps.any(step => step.is_outside) { return }
 
-  var by_role = Map<Text, Set<Text>>()
+  var series_by_role = Map<Text, List<Size>>()
   for step in steps {
-    :mention(mark) = step.token else continue
-    by_role.get_or_insert(mark.role.name, Set()).add_all(plain_roles_beside(step, all_series))
+    if step.token is :mention(mark) and mark.role.is_outside {
+      edit indexes = series_by_role.get_or_insert(mark.role.name, [])
+      if step.in_series is some(index) and indexes.last() != index { indexes.push(index) }
+    }
   }
 
+  // Each answer is kept until its role's next mark, since there may be very many series.
+  var found = Map<Text, List<Text>>()
   for edit step in steps {
-    match step.token {
-      :mention(mark) => by_role[mark.role.name] = plain_roles_beside(step, all_series)
-      :begin_clause(some(role)) if step.is_outside =>
-        step.gives_way_to = (by_role.get(role) else panic("it has an @ mark")).keys()
-      else => {}
+    if step.token is :mention(mark) and edit series_by_role.get(mark.role.name) is some(indexes) {
+      _ = found.swap_remove(mark.role.name)
+      indexes.clear()
+      if step.in_series is some(index) { indexes.push(index) }
+    }
+
+    if step.token is :begin_clause(some(role)) and step.is_outside {
+      indexes = series_by_role.get(role) else panic("the role has an @ mark")
+      step.gives_way_to = found.get_or_insert_by(role, () => plain_roles_in(indexes, all_series))
     }
   }
 }
 
-// Returns the roles of the plain marks that are joined to an `@` mark.
-fn plain_roles_beside(step: Step, all_series: [Series]) -> Set<Text> {
+fn plain_roles_in(indexes: [Size], all_series: [Series]) -> List<Text> {
   var names = Set<Text>()
-  if step.token is :mention(mark) and mark.role.is_outside and step.in_series is some(index) {
+  for index in indexes {
     for role in all_series[index].roles {
       if not role.is_outside { names.add(role.name) }
     }
   }
 
-  names
+  names.keys()
 }
 
 // Says of each token whether it's a `{>role}` that goes as an `@` mark does. It goes by its role's
