@@ -17,7 +17,7 @@ None.
 11. At an `@` mark, I never read "the rest of" my group, unless a plain mark that's joined to it has that group too.
 12. An `@` changes nothing for a bystander, or for anyone else who isn't a member of a group at that mark.
 13. If my group is marked both ways, neither kind of mark earns the other a pronoun or a reflexive. For rules 2, 3 and 5, they're two participants, unless their marks are joined.
-14. A group that I read as "you" never gets a third-person reflexive.
+14. A group that I read as "you" never gets a third-person reflexive. Its body is another participant, by rule 13, and may have one: "You and the rest of the team got the team's OK to rename themselves".
 
 ## Other rules
 - A mention is recent for the rest of its sentence, and for the next. Nothing carries over from one event to the next, since a feed can be read in any order.
@@ -41,7 +41,7 @@ None.
 - A list whose reflexive stands for counted people is spelled out at its next mention: "Dana and 4 others add themselves and you. You, Dana and 4 others leave".
 - A reflexive isn't enough to earn a later pronoun: "After adding herself, Dana left".
 - A series that ends in a possessive counts as mentioned only after it, so "Alex and their team" keeps its pronoun, also where overlapping marks come to Alex alone. One that ends in unmarked words is never a reflexive's subject.
-- To a possessive after joined marks and an "and", marks that include the viewer go by "you", as one role would: "Mia reports you and Sam, and your posts are hidden", for both of them, and "their posts" for Alex's. Later mentions still take the marks one by one.
+- To a possessive after joined marks and an "and", marks that include the viewer go by "you", as one role would: "Mia reports you and Sam, and your posts are hidden", for both of them, and "their posts" for Alex's. Later mentions still take the marks one by one. The same goes for a "theirs", if the marks are a series without it.
 - If any two marks of a series overlap, all of its marks are told as one. So they are for a viewer if that one mark would have a count, even where it's then a pronoun.
 - Two or more objects are a series that ends in unmarked words if just a comma comes before the last of them, and "and" or "&" after it, with or without a comma. A value counts as unmarked words.
 - The words after the last of those marks stay as written, comma and all: "Dana, and the admins were told", and "Dana and 3 others and the admins". The "her" of "Dana and her team" isn't one of the marks.

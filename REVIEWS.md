@@ -1,4 +1,5 @@
 # Reviews
+The four bugs below are fixed, as are the pairs in the first review's question 1. The owner has settled the other questions as the package reads today.
 
 ## 2027-01-08, at f9f776e
 I called the package from a program of my own, with about 90 cases by hand and 40,000 generated events, each told to 8 viewers. The events had series, inner clauses, `@` marks, limits and unlisted people. I compared each with the package from before `@`, with its `@`s removed, with an `@` in every mark, and with no limit against a huge one. I also searched the text for the viewer's name, a false "you", an unclear "she" or "he", and a wrong verb. That turned up only question 7 below. Lists of 200,000, a group of a million and a template of 50,000 sentences were all quick, and nothing panicked. The README's example prints what it says.
