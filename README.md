@@ -73,11 +73,11 @@ These cases need care, since the package can't see that they've gone wrong:
 | A sentence ends in an initial or an abbreviation | Begin the next with `{>}`, unless it begins with a mark | `{a:They} left at 3 p.m. {>}Ask {a:them}` |
 | A capital, a digit or a value follows some other abbreviation | Make the space after it a no-break one | `approx. {count}` |
 
-The full stop of a known abbreviation only ends a sentence before a mark with a capital. These are known, in just this case:
+The full stop of a known abbreviation only ends a sentence before a mark with a capital. These are known, with just these capitals:
 - Mr., Mrs., Ms., Mx., Dr., Prof., St., No. and vs.
 - Jan., Feb., Mar., Apr., Jun., Jul., Aug., Sep., Sept., Oct., Nov. and Dec.
 
-So are initials of two or more letters in any case, such as "U.S." and "p.m.". All of those are found whenever no letter touches their front, as in "Jan. 5–Feb. 3", "non-U.S." and "3p.m.". A single initial such as "J." is only found if it's a capital that begins its word, after any opening brackets or quotes. So "R&D." and "$5M." end a sentence, but so does the "J." of `**J. Lee**`, unless the space after it is a no-break one.
+So are initials of two or more letters, capital or small, such as "U.S." and "p.m.". All of those are found whenever no letter touches their front, as in "Jan. 5–Feb. 3", "non-U.S." and "3p.m.". A single initial such as "J." is only found if it's a capital that begins its word, after any opening brackets or quotes. So "R&D." and "$5M." end a sentence, but so does the "J." of `**J. Lee**`, unless the space after it is a no-break one.
 
 ## Groups as bodies
 A member reads `{a:They} [join] {g:them}` as "You join yourself and the rest of the team". Put `@` just before the role, as in `{@g:them}`, and they read "You join the team". An `@` anywhere else between the braces is refused.
@@ -123,12 +123,12 @@ The package can't see who the unlisted people are, which brings two limits:
 | `Event(template, cast, values = [], unlisted = [], limit = none)` | Fills the roles and values, or fails with a `CastError`. Give a role more than once for "Dana and Sam", which Sam reads as "you and Dana". A limit is at least 1. A role's number of unlisted people is from 0, for nobody, to a trillion, and above 0 the role needs someone listed. If it's given twice, the last counts |
 | `event.text_for(viewer)` | The sentence for the viewer with that id, or with `none`, for a bystander. It's plain text, so escape it before you put it in HTML |
 
-A name is printed as it was given. One that's just you, your, yours, yourself or yourselves, in any case and with any spaces around it, goes between quotes, so that Dana reads `"You" deleted your folder`. No other name does, so "You Zhang", "He", "IT" or a lookalike of "You" in other letters can still be misread. A cast is refused if one of those five is any of anyone's pronouns, again in any case and with any spaces around it.
+A name is printed as it was given. One that's just you, your, yours, yourself or yourselves, in any case and with any spaces around it, goes between quotes, so that Dana reads `"You" deleted your folder`. No other name does, so "You Zhang", "He", "IT" or a lookalike of "You" in other letters can still be misread. A cast is refused if any of anyone's pronouns is one of those five forms of "you", again in any case and with any spaces around it.
 
 Telling an event takes about a microsecond, even with a million members in a group. Events share the members of a group of over 1,000, which therefore can't be a `const`. A group that's in a cast twice is compared with itself, which takes 20 ms for a million. The time grows with the square of the marks in a single sentence, and reaches a second at about 6,000, or 3,000 if they're lists with counts. A list is looked through for each viewer, even with a limit, which takes about 0.1 ms for each 1,000 who are listed. How many are unlisted makes no difference.
 
 ## What's proved
-The proofs start after the package has read the markup: where its marks, sentence ends and series are, and whether each `{>role}` goes as an `@` mark, and which plain marks that `@` is joined to. That reading is only tested, and every rule below trusts it. So marks that only look joined, such as pairs of an unknown shape, can be told as one and garble a sentence, with no proof broken.
+The proofs start after the package has read the markup: where its marks, sentence ends and series are, whether each `{>role}` goes as an `@` mark, and which plain marks that `@` is joined to. That reading is only tested, and every rule below trusts it. So marks that only look joined, such as pairs of an unknown shape, can be told as one and garble a sentence, with no proof broken.
 
 From there the proofs cover each stage up to the text that `text_for` returns. src/structure.stet and src/rules.stet state the rules exactly.
 
@@ -170,7 +170,7 @@ Other pronouns are used exactly when they're clear, which takes all of these:
 - No other recent participant, list, series or count has that word among its pronouns. Those who are "you", or were only counted, don't matter.
 - For a group or list to be just "you", nothing else that's recent includes the viewer.
 
-For those rules, a possessive that follows a series' marks and an "and" takes the marks as one list. So while that list goes by "they", "their" can only mean its people. Finding which possessive that is is only tested.
+For those rules, a possessive that follows a series' marks and an "and" takes the marks as one list. So while that list goes by "they", "their" can only mean its people. Finding such a possessive and its marks is only tested.
 
 Counts:
 - Those who are picked for a count are just the ones past the limit, as Crowds says. They're never the viewer or a group of theirs, even at an `@` mark.
