@@ -1,18 +1,8 @@
 // Checks what must hold of any count, from the printed words alone.
-import retell { Participant }
-import ./people { admins, alex, bot, dana, james, mia, sam, team, tell }
+import ./people { bot, james, sam, tell }
+import ./picks { Crowd, SmallLimit, pool }
 
-// Only James goes by "he", apart from Sam, who's the viewer, and only the bot goes by "it".
-const pool: List<Participant> = [dana, mia, sam, james, alex, bot, team, admins]
-
-type Pick = Int where 0 <= it < 8
-type Unlisted = Int where 0 <= it <= 2
-type SmallLimit = Int where 1 <= it <= 3
-type Crowd { first: Pick, others: List<Pick>, unlisted: Unlisted }
-
-fn Crowd.listed(self) -> List<Participant> { ([@first] + @others).map(pick => pool[pick]) }
-
-fn told(source: Str, viewer: Str, a: Crowd, b: Crowd, limit: Int?) -> Text {
+fn tell_crowds(source: Str, viewer: Str, a: Crowd, b: Crowd, limit: Int?) -> Text {
   unlisted: List<(Str, Int)> = [("a", a.unlisted), ("b", b.unlisted)]
   tell(source, viewer, a.listed(), b.listed(), unlisted: unlisted, limit: limit)
 }
@@ -26,7 +16,7 @@ test "a count and the rest of its list cover everyone once, and it never hides t
     each(`{a:?} and {b:?}`, `{a:?}, {b:?} & {a:?}`).replace("?", each("they", "them", "their"))
   everyone = pool.filter(who => a.listed().has(who) or b.listed().has(who))
   for viewer in ["sam", "zoe"] {
-    text = told(source, viewer, a, b, limit)
+    text = tell_crowds(source, viewer, a, b, limit)
     (own, others) = (
       everyone.filter(who => who.includes(viewer)),
       everyone.filter(who => not who.includes(viewer)),
@@ -58,7 +48,7 @@ test "a member reads an @ list as a bystander does, unless that would count thei
 ) {
   source = each(`{@a:?} and {@b:?}`, `{@a:?}, {@b:?} & {@a:?}`).replace("?", each("them", "their"))
   everyone = pool.filter(who => a.listed().has(who) or b.listed().has(who))
-  text = told(source, "sam", a, b, limit)
+  text = tell_crowds(source, "sam", a, b, limit)
   expect not text.contains("the rest of")
   expect text.count("you") == if everyone.has(sam) { 1 } else { 0 }
 
@@ -69,7 +59,7 @@ test "a member reads an @ list as a bystander does, unless that would count thei
   counted = text.words().filter_map(word => word.to_int()).sum()
   expect (text, shown + counted) == (text, everyone.size + a.unlisted + b.unlisted)
 
-  outsider = told(source, "zoe", a, b, limit)
+  outsider = tell_crowds(source, "zoe", a, b, limit)
   if not everyone.has(sam) and groups.all(group => outsider.contains(group.name)) {
     expect text == outsider
   }
@@ -93,7 +83,15 @@ test "nobody has a pronoun until they've been named" (
   before = sentences.last_items(5).map(sentence => sentence.markup).join(" ")
   (who, pronoun) = each((james, "He"), (bot, "It"))
   unlisted: List<(Str, Int)> = [("a", a.unlisted), ("b", b.unlisted)]
-  text = tell(before + ` {c:They} left.`, "sam", a.listed(), b.listed(), [who], [], unlisted, limit)
+  text = tell(
+    before + ` {c:They} left.`,
+    "sam",
+    a.listed(),
+    b.listed(),
+    [who],
+    unlisted: unlisted,
+    limit: limit,
+  )
   expect text.ends_with(" {who.name} left.")
     or (text.ends_with(" {pronoun} left.") and text.contains(who.name))
 }
@@ -105,5 +103,5 @@ test "a limit that no list reaches changes nothing" (
 ) {
   source = sentences.last_items(5).map(sentence => sentence.markup).join(" ")
   viewer = each("sam", "zoe")
-  expect told(source, viewer, a, b, pool.size) == told(source, viewer, a, b, none)
+  expect tell_crowds(source, viewer, a, b, pool.size) == tell_crowds(source, viewer, a, b, none)
 }

@@ -2,7 +2,8 @@
 import retell { Participant, Template }
 import /src/markup
 import /src/series
-import ./people { admins, alex, dana, mia, sam, team, tell }
+import ./people { admins, james, mia, sam, team, tell }
+import ./picks { Picks, pool }
 
 table Part      | markup: Str {
   a_subject     | `{a:they}`
@@ -23,15 +24,8 @@ table Part      | markup: Str {
   closing_stop  | `.{<} Then`
 }
 
-const pool: List<Participant> = [dana, mia, sam, alex, team, admins]
-
-type Pick = Int where 0 <= it < 6
-type Picks { first: Pick, others: List<Pick> }
-
-fn Picks.participants(self) -> List<Participant> { ([@first] + @others).map(pick => pool[pick]) }
-
-fn Picks.has_sam(self) -> Bool {
-  @participants().any(participant => participant.id is "sam" | "team" | "admins")
+fn has_sam(picks: Picks) -> Bool {
+  picks.participants().any(participant => participant.id is "sam" | "team" | "admins")
 }
 
 // Leaves out each mark that has no subject to rely on, since few long runs would parse otherwise.
@@ -50,17 +44,22 @@ fn valid_markup(parts: [Part]) -> Text {
   source + `{a:they}`
 }
 
+// Leaves Sam as the only one whom "he" could mean.
+fn without_james(picks: Picks) -> List<Participant> {
+  picks.participants().map(who => if who == james { mia } else { who })
+}
+
 test "the viewer is you once in each mention or series that includes them, and is never named" (
   parts: List<Part>,
   a: Picks,
   b: Picks,
 ) {
   source = valid_markup(parts)
-  text = tell(source, "sam", a.participants(), b.participants())
+  text = tell(source, "sam", without_james(a), without_james(b))
 
   var own_roles = List<Text>()
-  if a.has_sam() { own_roles.push("a") }
-  if b.has_sam() { own_roles.push("b") }
+  if has_sam(a) { own_roles.push("a") }
+  if has_sam(b) { own_roles.push("b") }
 
   var expected = own_roles.sum(role => source.count("\{{role}:"))
   for joined in series.find_all(markup.tokenize(source).map(((_, token)) => token)) {
@@ -80,7 +79,7 @@ test "joined marks tell each of their people exactly once" (a: Picks, b: Picks, 
   everyone = a.participants() + b.participants() + c.participants()
   for viewer in ["sam", "zoe"] {
     text = tell(source, viewer, a.participants(), b.participants(), c.participants())
-    has_viewer = viewer == "sam" and (a.has_sam() or b.has_sam() or c.has_sam())
+    has_viewer = viewer == "sam" and (has_sam(a) or has_sam(b) or has_sam(c))
     expect text.count("you") == if has_viewer { 1 } else { 0 }
 
     var rest = text.replace("the rest of", "")

@@ -1,11 +1,5 @@
 // At an `@` mark, a group is spoken of as a body, and doesn't stand for its members.
-import retell { Participant, Pronouns }
-import ./people { alex, dana, james, jo, mia, sam, team, tell }
-
-const acme = Participant.group("acme", "Acme", Pronouns.it(), :singular, ["mia"])
-
-const admins = Participant.group("admins", "the admins", Pronouns.they(), :plural, ["sam", "alex"])
-  .as_description()
+import ./people { acme, admins, alex, dana, james, jo, mia, sam, team, tell }
 
 const posts = `{a:They} [post] to {@b:them}.`
 
@@ -66,7 +60,7 @@ test "a body within the limit takes a place, as it does for a bystander" {
 }
 
 test "a body past the limit is never hidden in a count from its members" {
-  crowd: List<Participant> = [james, dana, team, jo]
+  crowd = [james, dana, team, jo]
   expect tell(posts, none, [mia], crowd, limit: 1) == "Mia posts to James and 3 others."
   expect tell(posts, "sam", [mia], crowd, limit: 1) == "Mia posts to James, the team and 2 others."
   expect tell(posts, "sam", [mia], [team, admins, james], limit: 1)

@@ -1,5 +1,5 @@
 import retell { Participant, Pronouns }
-import ./people { admins, alex, dana, mia, sam, team, tell }
+import ./people { acme, admins, alex, dana, mia, sam, team, tell }
 
 const adds = `{a:They} [add] {b:them}.`
 const says = `{a:They} [say] {a:they} [are] ready.`
@@ -8,9 +8,7 @@ const sends = `{a:They} [send] {b:them} {b:their} plan.`
 test "an outsider reads a group's name, and the verb has the name's number" {
   expect tell(says, "mia", [team]) == "The team says they are ready."
   expect tell(says, "mia", [admins]) == "The admins say they are ready."
-
-  acme = Participant.group("acme", "Acme", Pronouns.it(), :singular, ["sam"])
-  expect tell(says, "mia", [acme]) == "Acme says it is ready."
+  expect tell(says, "sam", [acme]) == "Acme says it is ready."
 }
 
 test "a member is addressed as you" {

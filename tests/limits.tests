@@ -1,6 +1,6 @@
 // A limit on the names in a list leaves the others to a count.
-import retell { CastError, Participant, Pronouns }
-import ./people { admins, alex, dana, five, james, mia, sam, team, tell }
+import retell { CastError }
+import ./people { admins, alex, dana, fans, five, james, mia, sam, team, tell }
 
 const likes = `{a:They} [like] it.`
 const adds = `{a:They} [add] {b:them}.`
@@ -55,8 +55,7 @@ test "a limit below 1 is refused" {
 }
 
 test "a large crowd is told briefly" {
-  crowd = List.filled_by(50_000, at => Participant("{at}", "Fan {at}", Pronouns.he()))
   source = `{>a}To amuse {a:them}, {a:they} sang {a:their} song.`
-  expect tell(source, "49999", crowd, limit: 1)
+  expect tell(source, "49999", fans(), limit: 1)
     == "To amuse yourselves, you, Fan 0 and 49,998 others sang your song."
 }

@@ -2,6 +2,7 @@
 // from a story's structure, and the package from the same story written out as markup.
 import retell { Event, Participant, Pronouns, Template }
 import ./people { admins, alex, bot, dana, files, mia, sam, team }
+import ./picks { SmallLimit }
 import ./stories { Clause, Inner, Mark, Noun, Role, Story, Who, listed, story }
 
 // These are in the order of a Who's words.
@@ -430,8 +431,6 @@ test "every viewer reads what the model says" (seed: u64) {
   set_time_limit(120s)
   expect_as_modeled(story(seed, false), none)
 }
-
-type SmallLimit = Int where 1 <= it <= 3
 
 test "every viewer reads what the model says of a story with crowds" (
   seed: u64,

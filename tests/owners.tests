@@ -1,6 +1,6 @@
 // A possessive after joined marks and an "and" is chosen as if their people were in one role.
-import retell { Participant }
-import ./people { admins, alex, dana, james, mia, sam, team, tell }
+import ./people { alex, dana, james, mia, sam, team, tell }
+import ./picks { Picks, SmallLimit }
 
 const reports = `{a:They} [report] {b:them} and {c:them}, and {d:their} posts are hidden.`
 
@@ -38,18 +38,6 @@ test "joined marks that include the viewer go by you" {
     == "Mia reports you and Sam, and your posts are hidden."
 }
 
-const pool: List<Participant> = [dana, mia, sam, james, alex, team, admins]
-
-type Pick = Int where 0 <= it < 7
-type SmallLimit = Int where 1 <= it <= 3
-
-// Roles are small, since marks that overlap are told as one in any case.
-type Picks { first: Pick, second: Pick? }
-
-fn Picks.participants(self) -> List<Participant> {
-  if @second is some(second) { [pool[@first], pool[second]] } else { [pool[@first]] }
-}
-
 // Each has two marks, and the one that can take their place.
 table Marks    | joined: Str                            | single: Str {
   subjects     | `{b:They} and {c:they}`                | `{b:They}`
@@ -72,7 +60,9 @@ test "a possessive after joined marks reads as it does after one role with all o
   limit: SmallLimit?,
 ) {
   set_time_limit(120s)
-  (actor, first, second) = (a.participants(), b.participants(), c.participants())
+
+  // Roles are small, since marks that overlap are told as one in any case.
+  (actor, first, second) = (a.one_or_two(), b.one_or_two(), c.one_or_two())
   both = first + second
   most = limit.map(names => Int(names))
 

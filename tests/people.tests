@@ -1,4 +1,4 @@
-// The participants that the tests share.
+// The participants that the tests share, and a short way to tell a sentence about them.
 import retell { Event, Participant, Pronouns, Template }
 
 pub const dana = Participant("dana", "Dana", Pronouns.she())
@@ -16,9 +16,16 @@ pub const team = Participant.group("team", "the team", Pronouns.they(), :singula
 pub const admins =
   Participant.group("admins", "the admins", Pronouns.they(), :plural, ["sam"]).as_description()
 
+pub const acme = Participant.group("acme", "Acme", Pronouns.it(), :singular, ["mia"])
+
 pub const five: List<Participant> = [dana, sam, mia, james, alex]
 
-// Tells a sentence whose roles are a, b, c and d.
+// There are enough that a test would run out of time if its work grew with their square.
+pub fn fans() -> List<Participant> {
+  List.filled_by(50_000, at => Participant("{at}", "Fan {at}", Pronouns.he()))
+}
+
+// Tells a sentence whose roles are a, b, c, d and e.
 pub fn tell(
   source: Str,
   viewer: Str?,
@@ -26,13 +33,15 @@ pub fn tell(
   b: [Participant] = [],
   c: [Participant] = [],
   d: [Participant] = [],
+  e: [Participant] = [],
+  values: [(Str, Str)] = [],
   unlisted: [(Str, Int)] = [],
   limit: Int? = none,
 ) -> Text {
   var cast = List<(Str, Participant)>()
-  for participant in a { cast.push(("a", participant)) }
-  for participant in b { cast.push(("b", participant)) }
-  for participant in c { cast.push(("c", participant)) }
-  for participant in d { cast.push(("d", participant)) }
-  Event(Template.parse(source), cast, unlisted: unlisted, limit: limit).text_for(viewer)
+  for (role, people) in [("a", a), ("b", b), ("c", c), ("d", d), ("e", e)] {
+    for participant in people { cast.push((role, participant)) }
+  }
+
+  Event(Template.parse(source), cast, values, unlisted, limit).text_for(viewer)
 }

@@ -1,5 +1,5 @@
 import retell { Participant, Pronouns }
-import ./people { alex, bot, dana, files, mia, sam, tell }
+import ./people { alex, bot, dana, fans, files, mia, sam, tell }
 
 const shared_folder = `{a:They} [shared] {a:their} folder.`
 const sends = `{a:They} [send] {b:them} {a:their} folder.`
@@ -98,10 +98,8 @@ test "a reflexive is used even when its pronouns are shared" {
     == "Mia said Dana added herself."
 }
 
-// This would run out of time if the work grew with the square of the crowd.
 test "a crowd in one role gets a pronoun too" {
-  crowd = List.filled_by(50_000, at => Participant("{at}", "Fan {at}", Pronouns.he()))
-  expect tell(shared_folder, none, crowd).ends_with(" and Fan 49999 shared their folder.")
+  expect tell(shared_folder, none, fans()).ends_with(" and Fan 49999 shared their folder.")
 }
 
 test "a list is only they once its people have been mentioned together" {
@@ -179,7 +177,6 @@ test "a series that goes on in unmarked words is a they too, once it's over" {
 }
 
 test "a crowd is as quick when its reflexive comes first" {
-  crowd = List.filled_by(50_000, at => Participant("{at}", "Fan {at}", Pronouns.he()))
-  expect tell(`{>a}To amuse {a:them}, {a:they} sang {a:their} song.`, none, crowd)
+  expect tell(`{>a}To amuse {a:them}, {a:they} sang {a:their} song.`, none, fans())
     .ends_with(" and Fan 49999 sang their song.")
 }

@@ -1,10 +1,5 @@
 // "Herself" shows that the sentence that Dana began is still going, and "her" that it has ended.
-import retell { Event, Template }
 import ./people { dana, mia, sam, tell }
-
-fn told(source: Str) -> Text {
-  Event(Template.parse(source), [("a", dana), ("b", sam)], [("n", "5")]).text_for(none)
-}
 
 test "a sentence ends whatever marks and punctuation are around its full stop" {
   source = each(
@@ -15,7 +10,7 @@ test "a sentence ends whatever marks and punctuation are around its full stop" {
     `{a:They} left.` + "\u{a0} " + `Ask {a:them}`,
   )
 
-  expect told(source).ends_with(" her")
+  expect tell(source, none, [dana], [sam], values: [("n", "5")]).ends_with(" her")
 }
 
 test "a sentence goes on after an abbreviation, or before a mark that has a small letter" {
@@ -28,12 +23,12 @@ test "a sentence goes on after an abbreviation, or before a mark that has a smal
     `{a:They} [assign] the 3 p.m. Friday shift to {a:them}`,
   )
 
-  expect told(source).ends_with(" herself")
+  expect tell(source, none, [dana], [sam]).ends_with(" herself")
 }
 
 test "a clause mark that touches a full stop is in the sentence that it's about" {
-  expect told(`{a:They} said {>}it broke.{<} Sorry`) == "Dana said it broke. Sorry"
-  expect told(`{a:They} left.{>b} To amuse {b:them}, {b:they} sang`)
+  expect tell(`{a:They} said {>}it broke.{<} Sorry`, none, [dana]) == "Dana said it broke. Sorry"
+  expect tell(`{a:They} left.{>b} To amuse {b:them}, {b:they} sang`, none, [dana], [sam])
     == "Dana left. To amuse himself, Sam sang"
 }
 
@@ -55,13 +50,13 @@ test "a sentence goes on after an abbreviation that something touches" {
 }
 
 test "a verb keeps its subject across a range of dates" {
-  expect told(`{a:They} [take] the Jan. 5–Feb. 3 shift and [leave].`)
+  expect tell(`{a:They} [take] the Jan. 5–Feb. 3 shift and [leave].`, none, [dana])
     == "Dana takes the Jan. 5–Feb. 3 shift and leaves."
 }
 
 test "a single letter that something touches ends a sentence, as does a mark with a capital" {
-  expect told(`{a:They} joined R&D. Ask {a:them}.`) == "Dana joined R&D. Ask her."
-  expect told(`{a:They} raised $5M. Ask {a:them}.`) == "Dana raised $5M. Ask her."
-  expect told(`{a:They} left in mid-Jan. {b:They} [thank] {a:them}.`)
+  expect tell(`{a:They} joined R&D. Ask {a:them}.`, none, [dana]) == "Dana joined R&D. Ask her."
+  expect tell(`{a:They} raised $5M. Ask {a:them}.`, none, [dana]) == "Dana raised $5M. Ask her."
+  expect tell(`{a:They} left in mid-Jan. {b:They} [thank] {a:them}.`, none, [dana], [sam])
     == "Dana left in mid-Jan. Sam thanks her."
 }

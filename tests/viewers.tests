@@ -1,4 +1,4 @@
-import retell { CastError, Event, Participant, Pronouns, Template }
+import retell { CastError, Participant, Pronouns }
 import ./people { alex, bot, dana, files, mia, sam, tell }
 
 const adds = `{a:They} [add] {b:them}.`
@@ -75,15 +75,15 @@ test "a name is printed as it was given, and is never read as markup" {
 expect tell(adds, none, [dana]) fails :missing_role("b")
 
 test "a value is printed as it was given, and neither holds marks nor ends a sentence" {
-  template = Template.parse(`{a:They} [assign] {title} to {a:them}.`)
+  source = `{a:They} [assign] {title} to {a:them}.`
   title = each("", `Fix {a:them} [now]. Then `)
-  event = Event(template, [("a", dana)], [("title", title)])
-  expect event.text_for(none) == "Dana assigns {title} to herself."
+  expect tell(source, none, [dana], values: [("title", title)])
+    == "Dana assigns {title} to herself."
 }
 
 test "of a value that's given twice, the last counts" {
   values = [("title", "Draft"), ("unused", "Memo"), ("title", "Final")]
-  expect Event(Template.parse(`{title}`), [], values).text_for(none) == "Final"
+  expect tell(`{title}`, none, [], values: values) == "Final"
 }
 
 test "a role without its form is refused, with advice" {
