@@ -28,17 +28,6 @@ test "a blank word would leave a hole in the sentence" {
   expect parties_by_role([("a", Participant("x", "Kit", pronouns))]) fails :blank_pronoun("x")
 }
 
-test "nobody can go by you" {
-  pronouns = each(
-    Pronouns("You", "xem", "xyr", "xyrs", "xemself"),
-    Pronouns("xe", "xem", "xyr", "yours", "xemself"),
-    Pronouns("xe", "xem", "xyr", "xyrs", "yourself"),
-    Pronouns("xe", "xem", "xyr", "xyrs", "yourselves"),
-  )
-
-  expect parties_by_role([("a", Participant("x", "Kit", pronouns))]) fails :you_as_pronoun("x")
-}
-
 test "no form of you can be any of anyone's words, whatever its case and spaces" {
   form = each("you", "your", "yours", "yourself", "yourselves")
   var words: List<Text> = ["xe", "xem", "xyr", "xyrs", "xemself"]

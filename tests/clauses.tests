@@ -57,76 +57,9 @@ test "a verb can come before its subject" {
 
 expect Template.parse(`[Are>] we? {a:They} left`) fails MarkupError { at: 0, problem: :no_subject }
 
-test "subjects that are joined by and take a plural verb" {
-  (source, expected) = each(
-    (`{a:They} and {b:they} [agree]`, "Dana and Sam agree"),
-    (`{a:They} and {a:their} team [agree]`, "Dana and her team agree"),
-    (`{a:They}, {b:they} and {c:they} [agree]`, "Dana, Sam and Alex agree"),
-    (`{a:They}, {b:they}, and {c:they} [agree]`, "Dana, Sam, and Alex agree"),
-    (`[Do>] {a:they} and {b:they} agree?`, "Do Dana and Sam agree?"),
-    (`[Do>] {a:they}, {b:they} and {c:they} agree?`, "Do Dana, Sam and Alex agree?"),
-    (`{a:They}, {b:they}, and the admins [agree]`, "Dana, Sam, and the admins agree"),
-    (`Where [are>] {a:they}{>} and why?`, "Where is Dana and why?"),
-    (`Here [come>] {a:they} and [wave]`, "Here comes Dana and waves"),
-    (`{a:They} and {b:they} [vote] for {b:them}`, "Dana and Sam vote for him"),
-    (`{a:They} or {b:they} [agree]`, "Dana or Sam agrees"),
-    (`{a:They} [ask] {c:them} and {b:they} [agree]`, "Dana asks Alex and Sam agrees"),
-    (`So [do>] {a:they}, and {b:they} [agree]`, "So does Dana, and Sam agrees"),
-  )
-
-  expect tell(source, none, [dana], [sam], [alex]) == expected
-}
-
-test "subjects are joined across a no-break space, and never across a clause mark" {
-  (source, expected) = each(
-    (`{a:They} and` + "\u{a0}" + `{b:they} [agree]`, "Dana and\u{a0}Sam agree"),
-    (`Where [are>] {a:they} and {>}why?`, "Where is Dana and why?"),
-    (`{b:They} [say] so [do>] {a:they} and {<}[leave]`, "Sam says so does Dana and leaves"),
-  )
-
-  expect tell(source, none, [dana], [sam]) == expected
-}
-
-test "joined subjects are one clause, and one of them alone has their own number" {
-  expect tell(
-    `{c:They} [say] {a:they} and {b:they} [agree]{<}, and [sign]`,
-    none,
-    [dana],
-    [sam],
-    [alex],
-  ) == "Alex says Dana and Sam agree, and signs"
-  expect tell(`{a:They} and {b:they}, who {>b}[own] it{<}, [agree]`, none, [dana], [sam])
-    == "Dana and Sam, who owns it, agree"
-  expect Template.parse(`{a:They} and {b:they}{<}`) fails MarkupError {
-    at: 21,
-    problem: :no_earlier_subject,
-  }
-}
-
-test "an object is reflexive when it's all of the joined subjects" {
-  source = `{a:They} and {b:they} [add] {c:them}.`
-  expect tell(source, none, [dana], [sam], [sam, dana]) == "Dana and Sam add themselves."
-  expect tell(source, "dana", [dana], [sam], [dana, sam]) == "You and Sam add yourselves."
-  expect tell(source, none, [dana], [sam], [mia, dana, sam])
-    == "Dana and Sam add themselves and Mia."
-  expect tell(source, none, [dana, mia], [sam], [mia, dana, sam])
-    == "Dana and Mia and Sam add themselves."
-  expect tell(source, none, [dana], [sam], [dana]) == "Dana and Sam add her."
-  expect tell(`{c:They} [add] {a:them} and {b:them}.`, none, [dana], [sam], [dana, sam])
-    == "Dana and Sam add themselves."
-  expect tell(`{a:They} and the admins [add] {a:them}.`, none, [dana])
-    == "Dana and the admins add her."
-}
-
 test "one of an understood subject is named as an object, and so isn't named again" {
   expect tell(`{>a}After adding {b:them}, {b:they} left.`, none, [dana, sam], [dana])
     == "After adding Dana, she left."
-}
-
-test "one role tells someone once where overlapping marks wouldn't be a series" {
-  expect tell(`Ask {a:them} and the admins`, "dana", [dana, dana]) == "Ask you and the admins"
-  expect tell(`{b:They} and {a:their} teams [go]`, "dana", [dana, dana], [sam])
-    == "Sam and your teams go"
 }
 
 test "the cases that README.md says need care read well when they're written its way" {

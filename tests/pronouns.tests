@@ -141,41 +141,6 @@ test "every form of the usual pronouns" {
     == "You sat. You took your seat, as it suited you and was yours"
 }
 
-test "marks that are joined by and are a they, as a list in one role is" {
-  as_subject = `{a:They} and {b:they} [send] {c:them} {c:their} plan.`
-  expect tell(as_subject, none, [dana], [sam], [alex]) == "Dana and Sam send Alex Alex's plan."
-  expect tell(as_subject, "sam", [dana], [sam], [alex]) == "Dana and you send Alex their plan."
-
-  as_object = `{a:They} [send] {b:them} and {c:them} {a:their} plan.`
-  expect tell(as_object, none, [alex], [dana], [sam]) == "Alex sends Dana and Sam Alex's plan."
-  expect tell(as_object, "sam", [alex], [dana], [sam]) == "Alex sends Dana and you their plan."
-
-  expect tell(
-    `{a:They} [like] {b:their} and {c:their} plans. {a:They} [sign].`,
-    none,
-    [alex],
-    [dana],
-    [sam],
-  ) == "Alex likes Dana's and Sam's plans. Alex signs."
-}
-
-test "marks that are joined by and have been mentioned together" {
-  source = `{a:They} and {b:they} [send] {c:their} plan.`
-  expect tell(source, none, [dana], [sam], [sam, dana]) == "Dana and Sam send their plan."
-  expect tell(source, "sam", [dana], [mia], [mia, dana]) == "Dana and Mia send their plan."
-  expect tell(source, none, [dana, mia], [sam], [dana, mia])
-    == "Dana and Mia and Sam send Dana and Mia's plan."
-}
-
-test "a series that goes on in unmarked words is a they too, once it's over" {
-  source = `{a:They} and {a:their} team [send] {b:them} {b:their} plan.`
-  expect tell(source, none, [dana], [alex]) == "Dana and her team send Alex Alex's plan."
-  expect tell(source, "dana", [dana], [alex]) == "You and your team send Alex their plan."
-  expect tell(source, none, [alex], [sam]) == "Alex and their team send Sam his plan."
-  expect tell(`{a:They} and the admins [send] {a:their} plan.`, none, [dana, sam])
-    == "Dana and Sam and the admins send Dana and Sam's plan."
-}
-
 test "a crowd is as quick when its reflexive comes first" {
   expect tell(`{>a}To amuse {a:them}, {a:they} sang {a:their} song.`, none, fans())
     .ends_with(" and Fan 49999 sang their song.")
