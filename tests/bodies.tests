@@ -165,6 +165,12 @@ test "before its role's first mark, an understood subject is a body if all of th
   expect tell(`{>a}To thank {b:them}`, "sam", [team], [team]) == "To thank yourselves"
 }
 
+test "an understood subject whose role has no mark goes as a plain mark does" {
+  source = `{>a}Time to rename {@b:them}.`
+  expect tell(source, "sam", [team], [team]) == "Time to rename the team."
+  expect tell(source, none, [team], [team]) == "Time to rename themselves."
+}
+
 const both_ways = [`{b:them} and {@c:them}`, `{@c:them} and {b:them}`]
 
 test "an understood subject takes a group whose @ gave way as a plain mark would" {

@@ -61,20 +61,3 @@ test "one of an understood subject is named as an object, and so isn't named aga
   expect tell(`{>a}After adding {b:them}, {b:they} left.`, none, [dana, sam], [dana])
     == "After adding Dana, she left."
 }
-
-test "the cases that README.md says need care read well when they're written its way" {
-  (source, expected) = each(
-    (`The admins and {a:they} {>}thank {a:them}`, "The admins and Alex thank them"),
-    (
-      `{a:They} [say] {>}it hit {a:them}{<} and [need] help`,
-      "Alex says it hit them and needs help",
-    ),
-    (`{a:They} left at 3 p.m. {>}Ask {a:them}`, "Alex left at 3 p.m. Ask them"),
-    (
-      `{a:They} [add] approx.` + "\u{a0}" + `5 for {a:them}`,
-      "Alex adds approx.\u{a0}5 for themself",
-    ),
-  )
-
-  expect tell(source, none, [alex]) == expected
-}

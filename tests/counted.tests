@@ -1,5 +1,5 @@
 // Who can have a pronoun once a list has a count.
-import ./people { alex, dana, five, james, mia, sam, team, tell }
+import ./people { alex, bot, dana, five, james, mia, sam, team, tell }
 
 const agrees = `{a:They} [like] it. {b:They} [agree].`
 
@@ -87,4 +87,15 @@ test "a list whose reflexive stands for counted people doesn't take their pronou
   four = [dana, sam, mia, james]
   expect tell(source, "alex", four, five, four, limit: 1) == "{added} They leave."
   expect tell(source, "alex", four, five, five, limit: 1) == "{added} You, Dana and 3 others leave."
+}
+
+test "a list that was only told as a body doesn't say whom its reflexive mentions" {
+  source =
+    `{@b:They} met. {>a}To amuse {a:them} while {c:they} sang {c:their} song, {a:they} danced.`
+  (a, b) = ([dana, james, bot, team], [james, dana, bot, team])
+  expect tell(source, "sam", a, b, [mia], limit: 1)
+    == "James, the team and 2 others met. To amuse yourselves while Mia sang Mia's song, "
+      + "you, Dana, the rest of the team and 2 others danced."
+  expect tell(source, none, a, b, [mia], limit: 1)
+    == "James and 3 others met. To amuse themselves while Mia sang her song, they danced."
 }

@@ -38,6 +38,14 @@ test "joined marks that include the viewer go by you" {
     == "Mia reports you and Sam, and your posts are hidden."
 }
 
+test "theirs after joined marks is for just those people too" {
+  source = `{a:They} [rank] {b:them} and {c:them}, and {d:theirs} is first.`
+  expect tell(source, none, [alex], [dana], [sam], [alex])
+    == "Alex ranks Dana and Sam, and Alex's is first."
+  expect tell(source, none, [mia], [dana], [sam], [dana, sam])
+    == "Mia ranks Dana and Sam, and theirs is first."
+}
+
 // Each has two marks, and the one that can take their place.
 table Marks    | joined: Str                            | single: Str {
   subjects     | `{b:They} and {c:they}`                | `{b:They}`
