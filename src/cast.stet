@@ -61,17 +61,17 @@ pub fn Cast.new(given: Given) -> Cast fails CastError {
 
 // This copies the role's party, so it's only done for a role that has an `@` mark, and only once
 // for each way that it's told.
-pub fn Cast.add_outside(edit self, role: Role) {
-  proved require role.is_outside
+pub fn Cast.add_bodies(edit self, role: Role) {
+  proved require role.is_body
   claim identical(@given, old @given)
 
   if @parties.has(role) { return }
 
   // A role that's missing is refused when its mark is filled.
-  var party = (@parties.get(Role { name: role.name }) else return).told_from_outside()
+  var party = (@parties.get(Role { name: role.name }) else return).as_bodies()
   for at, name in role.gives_way_to {
     invariant every id: Text {
-      party.outside.has(id)
+      party.bodies.has(id)
         == (party.ids.has(id)
           and every plain in role.gives_way_to[..at] { not is_in(plain, id, @given.listed) })
     }
@@ -105,14 +105,14 @@ fn parties_by_role(cast: [(Str, Participant)]) -> Map<Text, Party> fails CastErr
   claim if succeeds { has_no_false_you(cast) }
   claim if succeeds {
     every role, party in result {
-      is_listed_as(party, [role], cast) and party.crowds.size == 0 and party.outside.size == 0
+      is_listed_as(party, [role], cast) and party.crowds.size == 0 and party.bodies.size == 0
     }
   }
 
   var parties = Map<Text, Party>(), by_id = Map<Text, Participant>()
   for at, (role, participant) in cast {
     invariant every name, party in parties {
-      is_listed_as(party, [name], cast[..at]) and party.crowds.size == 0 and party.outside.size == 0
+      is_listed_as(party, [name], cast[..at]) and party.crowds.size == 0 and party.bodies.size == 0
     }
 
     invariant every entry in cast[..at] { parties.has(entry.0) }
@@ -167,17 +167,17 @@ pub spec fn is_cast_as(party: Party, roles: [Role], cast: Given) -> Bool {
   names = roles.map(role => role.name)
   is_listed_as(party, names, cast.listed)
     and has_crowds_of(party, names, cast.unlisted)
-    and has_outside_of(party, roles, cast.listed)
+    and has_bodies_of(party, roles, cast.listed)
 }
 
-// Someone is told from the outside unless they're in one of these roles that has no `@`, or whose
+// Someone is told as a body unless they're in one of these roles that has no `@`, or whose
 // `@` gives way to another role of theirs.
-spec fn has_outside_of(party: Party, roles: [Role], cast: [(Str, Participant)]) -> Bool {
+spec fn has_bodies_of(party: Party, roles: [Role], cast: [(Str, Participant)]) -> Bool {
   every id: Text {
-    party.outside.has(id)
+    party.bodies.has(id)
       == (party.ids.has(id) and every role in roles {
         not is_in(role.name, id, cast)
-          or (role.is_outside and every plain in role.gives_way_to { not is_in(plain, id, cast) })
+          or (role.is_body and every plain in role.gives_way_to { not is_in(plain, id, cast) })
       })
   }
 }

@@ -59,8 +59,8 @@ pub fn Event.new(
   most_names = limit.map(most => Limit.of(most) else fail CastError.bad_limit(most))
   var roles = Cast(Given { listed: cast, unlisted })
   for slot in template.slots {
-    if slot.mark.role.is_outside { roles.add_outside(slot.mark.role) }
-    if slot.subject is some(:role(role)) and role.is_outside { roles.add_outside(role) }
+    if slot.mark.role.is_body { roles.add_bodies(slot.mark.role) }
+    if slot.subject is some(:role(role)) and role.is_body { roles.add_bodies(role) }
   }
 
   var texts = Map<Text, Text>()

@@ -19,12 +19,12 @@ pub MarkupError is Shown {
   fn text(self) -> Text { "at byte {@at}: {@problem.advice}" }
 }
 
-// A role, and whether it's told from the outside, as it is at `{@g:them}`.
+// A role, and whether its groups are told as bodies, as they are at `{@g:them}`.
 pub data Role {
   name: Text,
-  is_outside: Bool = false,
-  // For a `{>role}`, the roles of the plain marks that its `@` is joined to. It isn't told from the
-  // outside for anyone who's in one of those too.
+  is_body: Bool = false,
+  // For a `{>role}`, the roles of the plain marks that its `@` is joined to. A group that's in one
+  // of those too isn't a body.
   gives_way_to: List<Text> = [],
 }
 
@@ -111,7 +111,7 @@ fn read_braces(inside: Str) -> Token {
 }
 
 fn read_role(role: Str) -> Role {
-  Role { name: read_name(role.trim_prefix("@")), is_outside: role.starts_with("@") }
+  Role { name: read_name(role.trim_prefix("@")), is_body: role.starts_with("@") }
 }
 
 fn read_name(name: Str) -> Text {

@@ -129,16 +129,14 @@ pub fn Mention.choose(self, recent: [Telling], viewer: Str?) -> Choice {
   // Whatever the rules say, one kind of mark for my group earns the other no reflexive or pronoun.
   claim if result is :reflexive and @subject is some(subject) {
     every group in subject.participants {
-      if group.has_member(viewer) {
-        subject.outside.has(group.id) == @party.outside.has(group.id)
-      }
+      if group.has_member(viewer) { subject.bodies.has(group.id) == @party.bodies.has(group.id) }
     }
   }
 
   claim if result is :pronoun and rules.lone(@party) is some(group) and group.has_member(viewer) {
     any earlier in recent {
       earlier.mention.party.ids.has(group.id)
-        and earlier.mention.party.outside.has(group.id) == @party.outside.has(group.id)
+        and earlier.mention.party.bodies.has(group.id) == @party.bodies.has(group.id)
     }
   }
 

@@ -14,13 +14,13 @@ pub type Party {
   // How many unlisted people it has from each role. They're in no other role, so the role's name
   // says who they are.
   pub readonly crowds: Map<Text, CrowdSize> = Map(),
-  // The ids of those who are told from the outside, as they are at an `@` mark.
-  pub readonly outside: Set<Text> = Set(),
+  // The ids of those who are told as bodies, as they are at an `@` mark.
+  pub readonly bodies: Set<Text> = Set(),
 } where participants.size > 0
   claim every id: Text {
     @ids.has(id) == any participant in @participants { participant.id == id }
   }
-  claim @ids.has_all(@outside)
+  claim @ids.has_all(@bodies)
 
 pub fn Party.new(first: Participant) -> Party {
   Party { participants: [first], ids: Set.of([first.id]) }
@@ -35,10 +35,10 @@ pub fn Party.add(edit self, participant: Participant) {
 
 pub fn Party.add_crowd(edit self, role: Str, size: CrowdSize) { @crowds[role] = size }
 
-pub fn Party.told_from_outside(self) -> Party { Party { ..self, outside: @ids } }
+pub fn Party.as_bodies(self) -> Party { Party { ..self, bodies: @ids } }
 
-// Those who are also at a plain mark are no longer told from the outside.
-pub fn Party.give_way_to(edit self, plain: Party) { @outside.retain(id => not plain.ids.has(id)) }
+// Those who are also at a plain mark are no longer bodies.
+pub fn Party.give_way_to(edit self, plain: Party) { @bodies.retain(id => not plain.ids.has(id)) }
 
 // A group that's told both ways stands for its members, or they'd lose their "you".
 pub fn Party.add_all(edit self, other: Party) {
@@ -54,20 +54,20 @@ pub fn Party.add_all(edit self, other: Party) {
 
   claim every id: Text {
     if other.ids.has(id) {
-      @outside.has(id)
-        == (other.outside.has(id) and ((old @outside).has(id) or not (old @ids).has(id)))
+      @bodies.has(id)
+        == (other.bodies.has(id) and ((old @bodies).has(id) or not (old @ids).has(id)))
     } else {
-      @outside.has(id) == (old @outside).has(id)
+      @bodies.has(id) == (old @bodies).has(id)
     }
   }
 
   for participant in other.participants {
     is_new = not @ids.has(participant.id)
     @add(participant)
-    if not other.outside.has(participant.id) {
-      @outside.swap_remove(participant.id)
+    if not other.bodies.has(participant.id) {
+      @bodies.swap_remove(participant.id)
     } else if is_new {
-      @outside.add(participant.id)
+      @bodies.add(participant.id)
     }
   }
 
@@ -87,7 +87,7 @@ pub inline fn Party.is_same(self, other: Party, viewer: Str?) -> Bool {
 // Whether a party that holds this one tells each of the viewer's groups in it the same way. To its
 // members, "the team" isn't the same as "you and the rest of the team".
 pub fn Party.is_told_as_in(self, whole: Party, viewer: Str?) -> Bool {
-  (@outside.is_empty() and whole.outside.is_empty()) or @participants.all(participant => {
+  (@bodies.is_empty() and whole.bodies.is_empty()) or @participants.all(participant => {
     @has_as_body(participant, viewer) == whole.has_as_body(participant, viewer)
   })
 }
@@ -98,7 +98,7 @@ pub fn Party.holds(self, part: Party) -> Bool {
 
 pub inline fn Party.includes(self, viewer: Str?) -> Bool {
   // At an `@` mark, only the viewer in person is "you".
-  claim if @outside.has_all(@ids) { result == (viewer is some(id) and @ids.has(id)) }
+  claim if @bodies.has_all(@ids) { result == (viewer is some(id) and @ids.has(id)) }
 
   @participants.any(participant => @stands_for(participant, viewer))
 }
@@ -108,10 +108,10 @@ pub fn Party.stands_for(self, participant: Participant, viewer: Str?) -> Bool {
   participant.includes(viewer) and not @has_as_body(participant, viewer)
 }
 
-// Whether this is a group of the viewer's that's told from the outside. For anyone but its members,
-// an `@` changes nothing.
+// Whether this is a group of the viewer's that's told as a body. For anyone but its members, an
+// `@` changes nothing.
 pub fn Party.has_as_body(self, participant: Participant, viewer: Str?) -> Bool {
-  not @outside.is_empty() and participant.has_member(viewer) and @outside.has(participant.id)
+  not @bodies.is_empty() and participant.has_member(viewer) and @bodies.has(participant.id)
 }
 
 // The number of a verb that follows the party's names.

@@ -18,8 +18,8 @@ pub data Step {
   in_series: Size? = none,
   // The index of the series whose marks this possessive follows, as in "Dana, Sam and their team".
   follows_series: Size? = none,
-  // Whether it's a `{>role}` whose subject is told from the outside.
-  is_outside: Bool = false,
+  // Whether it's a `{>role}` whose subject is told as a body.
+  is_body: Bool = false,
   // If so, the roles of the plain marks that its `@` is joined to.
   gives_way_to: List<Text> = [],
 } where sentence_ends == 0 or token is :text(_) | :end_clause
@@ -30,10 +30,10 @@ pub type Place = alone | first_in(Size) | later
 pub fn annotate(located: [(Size, Token)], all_series: [Series]) -> List<Step> {
   tokens = located.map(((_, token)) => token)
   ends = sentences.count_ends(tokens)
-  outside = outside_clauses(tokens)
+  bodies = body_clauses(tokens)
   var steps = List<Step>()
   for at, (offset, token) in located {
-    steps.push(Step { token, offset, sentence_ends: ends[at], is_outside: outside[at] })
+    steps.push(Step { token, offset, sentence_ends: ends[at], is_body: bodies[at] })
   }
 
   for index, series in all_series {
@@ -51,11 +51,11 @@ pub fn annotate(located: [(Size, Token)], all_series: [Series]) -> List<Step> {
 // An `@` may give way in any series that has a mark which its `{>role}` goes by. That's its role's
 // latest mark, or before there's been one, all of them.
 fn add_joined_roles(edit steps: [Step], all_series: [Series]) {
-  if not steps.any(step => step.is_outside) { return }
+  if not steps.any(step => step.is_body) { return }
 
   var series_by_role = Map<Text, List<Size>>()
   for step in steps {
-    if step.token is :mention(mark) and mark.role.is_outside {
+    if step.token is :mention(mark) and mark.role.is_body {
       edit indexes = series_by_role.get_or_insert(mark.role.name, [])
       if step.in_series is some(index) and indexes.last() != index { indexes.push(index) }
     }
@@ -70,7 +70,7 @@ fn add_joined_roles(edit steps: [Step], all_series: [Series]) {
       if step.in_series is some(index) { indexes.push(index) }
     }
 
-    if step.token is :begin_clause(some(role)) and step.is_outside {
+    if step.token is :begin_clause(some(role)) and step.is_body {
       indexes = series_by_role.get(role) else panic("the role has an @ mark")
       step.gives_way_to = found.get_or_insert_by(role, () => plain_roles_in(indexes, all_series))
     }
@@ -81,7 +81,7 @@ fn plain_roles_in(indexes: [Size], all_series: [Series]) -> List<Text> {
   var names = Set<Text>()
   for index in indexes {
     for role in all_series[index].roles {
-      if not role.is_outside { names.add(role.name) }
+      if not role.is_body { names.add(role.name) }
     }
   }
 
@@ -90,32 +90,32 @@ fn plain_roles_in(indexes: [Size], all_series: [Series]) -> List<Text> {
 
 // Says of each token whether it's a `{>role}` that goes as an `@` mark does. It goes by its role's
 // latest mark, or before there's been one, by whether all of the role's marks have an `@`.
-fn outside_clauses(tokens: [Token]) -> List<Bool> {
+fn body_clauses(tokens: [Token]) -> List<Bool> {
   claim result.size == tokens.size
   claim every at, token in tokens {
     if token is :begin_clause(some(role))
         and structure.latest_role(tokens[..at], role) is some(latest) {
-      result[at] == latest.is_outside
+      result[at] == latest.is_body
     }
   }
 
   var by_role = Map<Str, Bool>()
   for token in tokens {
     :mention(mark) = token else continue
-    by_role[mark.role.name] = mark.role.is_outside and by_role.get(mark.role.name) != false
+    by_role[mark.role.name] = mark.role.is_body and by_role.get(mark.role.name) != false
   }
 
-  var outside = List<Bool>()
+  var bodies = List<Bool>()
   for at, token in tokens {
     invariant every name: Text {
       if structure.latest_role(tokens[..at], name) is some(latest) {
-        by_role.get(name) == latest.is_outside
+        by_role.get(name) == latest.is_body
       }
     }
 
-    if token is :mention(mark) { by_role[mark.role.name] = mark.role.is_outside }
-    outside.push(token is :begin_clause(some(role)) and by_role.get(role) == true)
+    if token is :mention(mark) { by_role[mark.role.name] = mark.role.is_body }
+    bodies.push(token is :begin_clause(some(role)) and by_role.get(role) == true)
   }
 
-  outside
+  bodies
 }

@@ -85,7 +85,7 @@ pub spec fn is_subject(subject: Subject?, clause: Opener?) -> Bool {
   match (step.token, step.place) {
     (:begin_clause(some(written)), _) => subject is some(:role(role))
       and role.name == written
-      and role.is_outside == step.is_outside
+      and role.is_body == step.is_body
       and role.gives_way_to == step.gives_way_to
     (:mention(mark), :alone) => subject is some(:role(role)) and role == mark.role
     (:mention(_), :first_in(index)) => subject is some(:series(series)) and series == index

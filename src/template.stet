@@ -122,7 +122,7 @@ fn Builder.read(edit self, steps: [Step], at: Size) -> Piece {
       :verb(verb, next_subject(steps[at + 1..], @slots.size) else fail MarkupProblem.no_subject)
     :begin_clause(some(role)) => {
       agreement = @latest_slots.get(role).map(slot => Agreement.slot(slot))
-      understood = Role { name: role, is_outside: step.is_outside, gives_way_to: step.gives_way_to }
+      understood = Role { name: role, is_body: step.is_body, gives_way_to: step.gives_way_to }
       @clauses.push(Clause { subject: :role(understood), agreement })
       :nothing
     }

@@ -93,7 +93,7 @@ type Model {
 
 fn Model.people(self, mark: Mark) -> Role {
   mark.role.map(who => {
-    if mark.is_outside and @is_you([who]) and @viewer != who { as_body(who) } else { who }
+    if mark.is_body and @is_you([who]) and @viewer != who { as_body(who) } else { who }
   })
 }
 
@@ -262,7 +262,7 @@ fn Model.write_mark(edit self, mark: Mark, case: Case, is_capital: Bool, text: S
   @roles.push_unique(mark.role)
   @marks.push(Written { mark, series: [] })
   keyword = if is_capital { capital(case.name) } else { case.name }
-  "\{{if mark.is_outside { "@" } else { "" }}{name}:{keyword}}"
+  "\{{if mark.is_body { "@" } else { "" }}{name}:{keyword}}"
 }
 
 fn Model.overlap(self, roles: [Role]) -> Bool {

@@ -29,7 +29,7 @@ pub const listed: List<Who> =
 // Those who fill a role. None is there twice.
 pub type Role = List<Who>
 
-pub data Mark { role: Role, is_outside: Bool }
+pub data Mark { role: Role, is_body: Bool }
 
 // One mark, or several that are joined by "and".
 pub data Noun { marks: List<Mark>, has_last_comma: Bool, others: Others }
@@ -107,9 +107,7 @@ fn Author.role(edit self) -> Role {
   role
 }
 
-fn Author.mark(edit self) -> Mark {
-  Mark { role: @role(), is_outside: @has_bodies and @one_in(2) }
-}
+fn Author.mark(edit self) -> Mark { Mark { role: @role(), is_body: @has_bodies and @one_in(2) } }
 
 fn Author.noun(edit self, others: Others) -> Noun {
   var marks = List<Mark>()

@@ -73,7 +73,7 @@ pub spec fn countable(participants: [Participant], subject: Frozen<Party>?, view
   participants.count(participant => can_be_counted(participant, subject, viewer))
 }
 
-// A group of the viewer's never can, even from the outside.
+// A group of the viewer's never can, even as a body.
 pub spec fn can_be_counted(
   participant: Participant,
   subject: Frozen<Party>?,

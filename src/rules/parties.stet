@@ -10,9 +10,9 @@ pub spec fn has_viewer(party: Party, viewer: Str?) -> Bool {
   any participant in party.participants { is_you(party, participant, viewer) }
 }
 
-// From the outside, only the viewer themself is "you", and not a group of theirs.
+// Of those who are told as bodies, only the viewer themself is "you", and not a group of theirs.
 pub spec fn is_you(party: Party, participant: Participant, viewer: Str?) -> Bool {
-  if party.outside.has(participant.id) {
+  if party.bodies.has(participant.id) {
     viewer == participant.id
   } else {
     participant.includes(viewer)
@@ -29,7 +29,7 @@ pub spec fn are_same(a: Party, b: Party, viewer: Str?) -> Bool {
   a.ids == b.ids and a.crowds == b.crowds and are_told_alike(a, b, viewer)
 }
 
-// To its members, a group from the outside is another participant than the group from the inside.
+// To its members, a body is another participant than the same group at a plain mark.
 spec fn are_told_alike(part: Party, whole: Party, viewer: Str?) -> Bool {
   every participant in part.participants {
     is_body(part, participant, viewer) == is_body(whole, participant, viewer)
