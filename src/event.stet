@@ -1,22 +1,26 @@
 // Fills a template's roles, and tells the result to each viewer.
 import ./cast { Cast, CastError, Given, has_no_false_you, is_cast_as }
 import ./counting { Limit }
-import ./mention { Followed, Joined, Mention }
-import ./merging { JoinedMarks, Merger }
+import ./filled_series { FilledSeries }
+import ./mention { Mention }
+import ./merging { Merger }
 import ./participant { Participant }
+import ./party { Party }
 import ./rules
-import ./series { Series }
+import ./series { Place, Series }
 import ./telling { Telling }
 import ./template { Piece, Slot, Template }
 
 // A template with its roles filled, which can be told to any viewer.
 pub type Event {
-  pieces: List<Piece>,
-  mentions: List<Mention>,
-  series: List<JoinedMarks>,
+  script: Script,
+  series: List<FilledSeries>,
   values: Map<Text, Text>,
   limit: Limit?,
 }
+
+// What there is to tell, mark by mark.
+type Script { pieces: List<Piece>, mentions: List<Mention> }
 
 // The cast pairs each role with a participant. One participant may have several roles, and a role
 // that's given more than once is filled by all of them together, as in "Dana and Sam". Each
@@ -33,10 +37,10 @@ pub fn Event.new(
   spec given = Given { listed: cast, unlisted }
   claim if succeeds { result.limit.map(most => Int(most)) == limit }
   claim if succeeds {
-    result.pieces == template.pieces
-      and result.mentions.size == template.slots.size
+    result.script.pieces == template.pieces
+      and result.script.mentions.size == template.slots.size
       and every at, slot in template.slots {
-        is_filled(result.mentions[at], slot, template.series, given)
+        is_filled(result.script.mentions[at], slot, template.series, given)
       }
   }
 
@@ -46,7 +50,7 @@ pub fn Event.new(
   // Each series has its marks, and one mark for all of their people.
   claim if succeeds {
     result.series.size == template.series.size and every index, written in template.series {
-      are_marks_of(result.series[index], written, result.pieces, result.mentions)
+      are_marks_of(result.series[index], written, result.script.pieces, result.script.mentions)
         and is_cast_as(result.series[index].whole.party, written.roles, given)
     }
   }
@@ -70,94 +74,92 @@ pub fn Event.new(
     if piece is :value(name) and not texts.has(name) { fail :missing_value(name) }
   }
 
-  joined = template.series.map(marks => join(marks, roles))
-  mentions = template.slots.map(slot => fill(slot, roles, joined))
-  series = List.filled_by(joined.size, index => {
-    marks_of(template.series[index], joined[index], template.pieces, mentions)
+  parties = template.series.map(series => Frozen.of(roles.party_in_all(series.roles)))
+  mentions = template.slots.map(slot => fill(slot, roles, template.series, parties))
+  series = List.filled_by(parties.size, index => {
+    fill_series(template.series[index], parties[index], template.pieces, mentions)
   })
 
-  Event { pieces: template.pieces, mentions, series, values: texts, limit: most_names }
+  Event {
+    script: Script { pieces: template.pieces, mentions },
+    series,
+    values: texts,
+    limit: most_names,
+  }
 }
 
-fn join(series: Series, cast: Cast) -> Joined {
-  claim if succeeds { is_joined(result, series, cast.given) }
-
-  Joined { party: Frozen.of(cast.party_in_all(series.roles)), has_others: series.has_others }
-}
-
-fn fill(slot: Slot, cast: Cast, joined: [Joined]) -> Mention {
-  claim every series: List<Series> {
-    if succeeds and are_joined(joined, series, cast.given) {
-      is_filled(result, slot, series, cast.given)
-    }
+// `parties` has the people of each series.
+fn fill(slot: Slot, cast: Cast, series: [Series], parties: [Frozen<Party>]) -> Mention {
+  claim if succeeds and are_parties_of(parties, series, cast.given) {
+    is_filled(result, slot, series, cast.given)
   }
 
   party = cast.party_in(slot.mark.role)
   subject = match slot.subject {
     some(:role(role)) => cast.party_in(role)
-    some(:series(index)) if not joined[index].has_others => joined[index].party
+    some(:series(index)) if not series[index].has_others => parties[index]
     else => none
   }
 
-  follows = slot.follows_series.map(index => Followed { series: index, party: joined[index].party })
-  Mention(slot, party, subject, slot.ends_series.map(index => joined[index]), follows)
+  Mention(slot, party, subject)
 }
 
-fn marks_of(series: Series, joined: Joined, pieces: [Piece], mentions: [Mention]) -> JoinedMarks {
-  claim if joined.has_others == series.has_others { are_marks_of(result, series, pieces, mentions) }
-  claim identical(result.whole.party, joined.party)
+fn fill_series(
+  series: Series,
+  party: Frozen<Party>,
+  pieces: [Piece],
+  mentions: [Mention],
+) -> FilledSeries {
+  claim are_marks_of(result, series, pieces, mentions)
+  claim identical(result.whole.party, party)
 
   :mention(first) = pieces[series.first] else panic("a series begins with a mention")
-  JoinedMarks(first, mentions[first..first + series.roles.size], joined)
+  FilledSeries(first, mentions[first..first + series.roles.size], party, series.has_others)
 }
 
 // Returns the sentence for the viewer who has this id, or with none, for a bystander.
 pub fn Event.text_for(self, viewer: Str?) -> Text {
   claim result
-    == if any joined in @series { rules.are_one_mark(joined, @limit, viewer) } {
-      @merged_for(viewer).mark_by_mark(viewer)
+    == if any series in @series { rules.are_one_mark(series, @limit, viewer) } {
+      @tell(@merged_for(viewer), viewer)
     } else {
-      @mark_by_mark(viewer)
+      @tell(@script, viewer)
     }
 
-  if @series.any(joined => joined.are_merged_for(@limit, viewer)) {
-    return @merged_for(viewer).mark_by_mark(viewer)
+  if @series.any(series => series.is_one_mark_for(@limit, viewer)) {
+    return @tell(@merged_for(viewer), viewer)
   }
 
-  @mark_by_mark(viewer)
+  @tell(@script, viewer)
 }
 
-// Returns the event as if its author had written one mark for each series that this viewer needs to
-// be told as one.
-fn Event.merged_for(self, viewer: Str?) -> Event {
-  spec fates = Merger(@mentions.size, @series, @limit, viewer).fates
-  claim merging.are_mentions_after(result.mentions, fates, @mentions, @series)
-  claim result.pieces.size == @pieces.size and identical(result.values, @values)
-  claim result.limit == @limit
+// Returns the script as if its author had written one mark for each series that this viewer needs
+// to be told as one.
+fn Event.merged_for(self, viewer: Str?) -> Script {
+  spec fates = Merger(@script.mentions.size, @series, @limit, viewer).fates
+  claim merging.are_mentions_after(result.mentions, fates, @script.mentions, @series)
+  claim result.pieces.size == @script.pieces.size
   claim every at, piece in result.pieces {
-    merging.is_piece_after(piece, at, fates, @pieces, @series)
+    merging.is_piece_after(piece, at, fates, @script.pieces, @series)
   }
 
-  merger = Merger(@mentions.size, @series, @limit, viewer)
-  Event {
-    pieces: merger.pieces(@pieces, @series),
-    mentions: merger.mentions(@mentions, @series),
-    series: [],
-    values: @values,
-    limit: @limit,
+  merger = Merger(@script.mentions.size, @series, @limit, viewer)
+  Script {
+    pieces: merger.pieces(@script.pieces, @series),
+    mentions: merger.mentions(@script.mentions, @series),
   }
 }
 
-// Tells each mark by itself, whatever series it's in.
-fn Event.mark_by_mark(self, viewer: Str?) -> Text {
+// Tells each mark of a script by itself, whatever series it's in.
+fn Event.tell(self, script: Script, viewer: Str?) -> Text {
   // It's the pieces in order, and nothing else.
-  claim result == told(@pieces, @values, @tellings_for(viewer))
+  claim result == told(script.pieces, @values, @tellings_for(script.mentions, viewer))
 
-  tellings = @tellings_for(viewer)
+  tellings = @tellings_for(script.mentions, viewer)
   var text = ""
   text.reserve(64)  // Most sentences fit, and so are never moved as they grow.
-  for at, piece in @pieces {
-    invariant text == told(@pieces[..at], @values, tellings)
+  for at, piece in script.pieces {
+    invariant text == told(script.pieces[..at], @values, tellings)
 
     match piece {
       :text(words) => text.add(words)
@@ -172,16 +174,20 @@ fn Event.mark_by_mark(self, viewer: Str?) -> Text {
   text
 }
 
-fn Event.tellings_for(self, viewer: Str?) -> List<Telling> {
-  claim result.size == @mentions.size
-  claim every slot, mention in @mentions {
+fn Event.tellings_for(self, mentions: [Mention], viewer: Str?) -> List<Telling> {
+  claim result.size == mentions.size
+  claim every slot, mention in mentions {
     identical(result[slot].mention, mention)
+      and identical(
+        result[slot].series,
+        if mention.place.series is some(index) { @series.get(index) } else { none },
+      )
       and rules.is_right(result[slot].phrase, mention, result[mention.recent_from..slot], viewer)
       and rules.is_remembered(result[slot], result[mention.recent_from..slot], @limit, viewer)
   }
 
   // Whatever the rules say, an object that includes its subject shows it by a reflexive.
-  claim every slot, mention in @mentions {
+  claim every slot, mention in mentions {
     rules.shows_subject(result[slot].phrase, mention, viewer)
   }
 
@@ -197,9 +203,15 @@ fn Event.tellings_for(self, viewer: Str?) -> List<Telling> {
   }
 
   var tellings = List<Telling>()
-  tellings.reserve(@mentions.size)
-  for mention in @mentions {
-    tellings.push(Telling(mention, tellings[mention.recent_from..], @limit, viewer))
+  tellings.reserve(mentions.size)
+  for mention in mentions {
+    series: read FilledSeries? = if mention.place.series is some(index) {
+      @series[index]
+    } else {
+      none
+    }
+
+    tellings.push(Telling(mention, series, tellings[mention.recent_from..], @limit, viewer))
   }
 
   tellings
@@ -219,64 +231,39 @@ spec fn is_filled(mention: Mention, slot: Slot, series: [Series], cast: Given) -
     else => mention.subject is none
   }
 
-  has_series = match slot.ends_series {
-    some(index) => mention.joined is some(joined)
-      and series.get(index) is some(marks)
-      and is_joined(joined, marks, cast)
-    none => mention.joined is none
-  }
-
-  has_followed = match slot.follows_series {
-    some(index) => mention.follows is some(followed)
-      and followed.series == index
-      and series.get(index) is some(marks)
-      and is_cast_as(followed.party, marks.roles, cast)
-    none => mention.follows is none
-  }
-
   is_cast_as(mention.party, [slot.mark.role], cast)
     and mention.form == slot.mark.form
     and mention.is_capital == slot.mark.is_capital
     and mention.recent_from == slot.recent_from
-    and mention.in_series == slot.in_series
+    and mention.place == slot.place
     and has_subject
-    and has_series
-    and has_followed
-}
-
-spec fn is_joined(joined: Joined, series: Series, cast: Given) -> Bool {
-  joined.has_others == series.has_others and is_cast_as(joined.party, series.roles, cast)
 }
 
 // Whether these are a series' mentions, and the one mark for them is like the first.
 spec fn are_marks_of(
-  joined: JoinedMarks,
+  filled: FilledSeries,
   series: Series,
   pieces: [Piece],
   mentions: [Mention],
 ) -> Bool {
-  end = joined.first + series.roles.size
-  first = mentions.get(joined.first) else return false
-  last = joined.marks.last() else return false
-  pieces.get(series.first) == :mention(joined.first)
+  end = filled.first + series.roles.size
+  first = mentions.get(filled.first) else return false
+  last = filled.marks.last() else return false
+  pieces.get(series.first) == :mention(filled.first)
     and end <= mentions.size
-    and identical(joined.marks, mentions[joined.first..end])
-    and joined.has_others == series.has_others
-    and joined.whole.form == first.form
-    and joined.whole.is_capital == first.is_capital
-    and joined.whole.recent_from == first.recent_from
-    and joined.whole.in_series == first.in_series
-    and identical(joined.whole.subject, first.subject)
-    and identical(joined.whole.follows, first.follows)
-    and if series.has_others {
-      identical(joined.whole.joined, last.joined)
-    } else {
-      joined.whole.joined is none
-    }
+    and identical(filled.marks, mentions[filled.first..end])
+    and filled.has_others == series.has_others
+    and filled.whole.form == first.form
+    and filled.whole.is_capital == first.is_capital
+    and filled.whole.recent_from == first.recent_from
+    and identical(filled.whole.subject, first.subject)
+    and filled.whole.place
+      == Place { ..first.place, is_last: series.has_others and last.place.is_last }
 }
 
-spec fn are_joined(joined: [Joined], series: [Series], cast: Given) -> Bool {
-  joined.size == series.size and every at, marks in series { is_joined(joined[at], marks, cast) }
+spec fn are_parties_of(parties: [Frozen<Party>], series: [Series], cast: Given) -> Bool {
+  parties.size == series.size
+    and every at, marks in series { is_cast_as(parties[at], marks.roles, cast) }
 }
 
 spec fn told(pieces: [Piece], values: Map<Text, Text>, tellings: [Telling]) -> [u8] {

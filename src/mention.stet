@@ -4,6 +4,7 @@ import ./grammar { Form }
 import ./party { Party }
 import ./pronouns { plural_they }
 import ./rules
+import ./series { Place }
 import ./telling { Telling }
 import ./template { Slot }
 
@@ -14,12 +15,7 @@ pub type Mention {
   pub readonly is_capital: Bool,
   // The subject of this clause, if it's made up of participants.
   pub readonly subject: Frozen<Party>?,
-  // The series that this mention ends. From here on, its people have been mentioned together.
-  pub readonly joined: Joined?,
-  // The index of the series that it's one of the marks of.
-  pub readonly in_series: Size?,
-  // The joined marks that it follows, if it's a possessive after their "and".
-  pub readonly follows: Followed?,
+  pub readonly place: Place,
   // The index of the earliest mention that's still recent.
   pub readonly recent_from: Size,
   // Whether it's an object that has all of its subject's people, whichever way they're told. This
@@ -29,21 +25,9 @@ pub type Mention {
   claim @has_subject_in
     == (@form is :object and @subject is some(subject) and rules.holds(@party, subject))
 
-// A template's series, with its roles filled.
-pub data Joined { party: Frozen<Party>, has_others: Bool }
-
-// A series' index, and the people of all its marks.
-pub data Followed { series: Size, party: Frozen<Party> }
-
 pub type Choice = name | pronoun | reflexive
 
-pub fn Mention.new(
-  slot: Slot,
-  take party: Frozen<Party>,
-  take subject: Frozen<Party>?,
-  take joined: Joined?,
-  take follows: Followed?,
-) -> Mention {
+pub fn Mention.new(slot: Slot, take party: Frozen<Party>, take subject: Frozen<Party>?) -> Mention {
   form = slot.mark.form
   has_subject_in = is_object_holding(form, party, subject)
   Mention {
@@ -51,18 +35,16 @@ pub fn Mention.new(
     form,
     is_capital: slot.mark.is_capital,
     subject,
-    joined,
-    in_series: slot.in_series,
-    follows,
+    place: slot.place,
     recent_from: slot.recent_from,
     has_subject_in,
   }
 }
 
 // Returns this mention as it would be if its role held another party.
-pub fn Mention.widened(self, take party: Frozen<Party>, take joined: Joined?) -> Mention {
+pub fn Mention.widened(self, take party: Frozen<Party>, place: Place) -> Mention {
   has_subject_in = is_object_holding(@form, party, @subject)
-  Mention { ..self, party, joined, has_subject_in }
+  Mention { ..self, party, place, has_subject_in }
 }
 
 pub fn Mention.with_recent_from(self, recent_from: Size) -> Mention {
@@ -119,11 +101,16 @@ pub fn Mention.choose(self, recent: [Telling], viewer: Str?) -> Choice {
   // Whatever the rule says, after joined marks that go by "they", "their" means just them.
   claim if result is :pronoun
       and rules.word_for(@party.pronouns_for(viewer), @form) == @form.keyword
-      and @follows is some(marks)
-      and rules.lone(marks.party) is none
-      and not rules.has_viewer(marks.party, viewer)
-      and any earlier in recent { earlier.mention.in_series == marks.series } {
-    rules.are_same(marks.party, @party, viewer)
+      and @place.follows is some(index) {
+    every earlier in recent {
+      if earlier.mention.place.series == index
+          and not earlier.mention.place.is_owner
+          and earlier.series is some(marks)
+          and rules.lone(marks.whole.party) is none
+          and not rules.has_viewer(marks.whole.party, viewer) {
+        rules.are_same(marks.whole.party, @party, viewer)
+      }
+    }
   }
 
   // Whatever the rules say, one kind of mark for my group earns the other no reflexive or pronoun.
@@ -156,7 +143,7 @@ fn Mention.has_antecedent(self, recent: [Telling], viewer: Str?) -> Bool {
 
   if not @party.is_list() { return are_identified(@party, recent, viewer) }
   was_listed = recent.any(earlier => {
-    @takes_for(earlier.mention).is_same(@party, viewer) or earlier.mention.ends_list(@party, viewer)
+    @takes_for(earlier).is_same(@party, viewer) or earlier.ends_list(@party, viewer)
   })
 
   if was_listed and are_identified(@party, recent, viewer) { return true }
@@ -180,65 +167,62 @@ fn are_identified(party: Party, recent: [Telling], viewer: Str?) -> Bool {
   })
 }
 
-pub fn Mention.lists(self, party: Party, viewer: Str?) -> Bool {
-  @party.is_same(party, viewer) or @ends_list(party, viewer)
-}
-
-fn Mention.ends_list(self, party: Party, viewer: Str?) -> Bool {
-  @joined is some(joined) and not joined.has_others and joined.party.is_same(party, viewer)
-}
-
 // A possessive that follows joined marks takes each of them for the list of all their people.
-fn Mention.takes_for(self, earlier: Mention) -> read Party {
-  if @follows is some(marks) and earlier.in_series == marks.series { return marks.party }
-  earlier.party
+fn Mention.takes_for(self, earlier: Telling) -> read Party {
+  if @place.follows is some(index)
+      and earlier.mention.place.joined_in() == index
+      and earlier.series is some(series) {
+    return series.whole.party
+  }
+
+  earlier.mention.party
 }
 
+// Whether this mention's pronoun could be taken to mean someone else, from an earlier mention.
 fn Mention.has_rival_in(self, earlier: Telling, viewer: Str?) -> Bool {
   claim result == rules.is_confusing(earlier, self, viewer)
 
-  if @is_rival(earlier, viewer) { return true }
-
-  // A series is "they", or else "you". Those who are in it have mentions of their own.
-  joined = earlier.mention.joined else return false
-  is_same_word = if @party.includes(viewer) {
-    joined.party.includes(viewer)
-  } else {
-    plural_they.has(@party.pronouns_for(viewer).word(@form)) and not joined.party.includes(viewer)
-  }
-
-  is_same_word and (joined.has_others or not joined.party.is_same(@party, viewer))
+  if @party.includes(viewer) { return @shares_you_with(earlier, viewer) }
+  word = @party.pronouns_for(viewer).word(@form)
+  @shares_with_party(word, earlier, viewer) or @shares_with_series(word, earlier, viewer)
 }
 
-// Whether this mention's pronoun could be taken for an earlier one's party, for someone whom it
-// mentions, or for its count.
-fn Mention.is_rival(self, earlier: Telling, viewer: Str?) -> Bool {
-  claim if not @party.includes(viewer) {
-    result == rules.party_shares(
-      earlier,
-      rules.word_for(rules.third_person(@party), @form),
-      self,
-      viewer,
-    )
-  }
+// Whether an earlier mention, or the series that it ends, is another "you".
+fn Mention.shares_you_with(self, earlier: Telling, viewer: Str?) -> Bool {
+  other = @takes_for(earlier)
+  (other.includes(viewer) and not other.is_same(@party, viewer))
+    or (earlier.ended_series() is some(series)
+      and series.includes(viewer)
+      and not series.is_same(@party, viewer))
+}
 
-  other = @takes_for(earlier.mention)
-  if @party.includes(viewer) {
-    return other.includes(viewer) and not other.is_same(@party, viewer)
-  }
+// Whether this mention's word also fits an earlier one's party, its count or one of its people.
+fn Mention.shares_with_party(self, word: Str, earlier: Telling, viewer: Str?) -> Bool {
+  claim result == rules.party_shares(earlier, word, self, viewer)
 
-  word = @party.pronouns_for(viewer).word(@form)
+  other = @takes_for(earlier)
   is_third_party = not other.is_same(@party, viewer) and not other.includes(viewer)
   if is_third_party and other.pronouns_for(viewer).has(word) { return true }
 
-  own = earlier.mention.party
-  if earlier.has_count and not own.is_same(@party, viewer) and plural_they.has(word) { return true }
-  own.participants.any(participant => {
+  told = earlier.mention.party
+  if earlier.has_count and not told.is_same(@party, viewer) and plural_they.has(word) {
+    return true
+  }
+
+  told.participants.any(participant => {
     not earlier.hides(participant.id)
       and not @party.is_only(participant.id)
-      and not own.stands_for(participant, viewer)
+      and not told.stands_for(participant, viewer)
       and participant.pronouns.has(word)
   })
+}
+
+// A series goes by "they", unless it's "you". Those who are in it have mentions of their own.
+fn Mention.shares_with_series(self, word: Str, earlier: Telling, viewer: Str?) -> Bool {
+  earlier.ended_series() is some(series)
+    and plural_they.has(word)
+    and not series.includes(viewer)
+    and not series.is_same(@party, viewer)
 }
 
 // Returns the subject if it's all or part of this object, as in "Dana added herself and Sam".

@@ -1,55 +1,10 @@
 // Tells the marks of a series as one mark, where they'd otherwise tell someone twice, split the
 // subject of their clause so that none of them is reflexive, or put a count before a name.
 import ./counting { Limit }
-import ./mention { Joined, Mention }
+import ./filled_series { FilledSeries }
+import ./mention { Mention }
 import ./rules
 import ./template { Piece }
-
-// The marks of a series, with their roles filled. The "her" of "Dana and her team" isn't one.
-pub type JoinedMarks {
-  // The slot of the first mark. The others follow it.
-  pub readonly first: Size,
-  pub readonly marks: List<Mention>,
-  // The one mark that can be told in their place.
-  pub readonly whole: Mention,
-  pub readonly has_others: Bool,
-  // This is worked out once, since it takes as long as the marks are large.
-  has_repeat: Bool,
-} where marks.size > 0
-  claim @has_repeat == rules.share_someone(@marks)
-
-pub fn JoinedMarks.new(first: Size, marks: [Mention], joined: Joined) -> JoinedMarks {
-  // One mark is only a series if unmarked words are joined to it.
-  ends = if joined.has_others { marks[marks.size - 1].joined } else { none }
-  whole = marks[0].widened(joined.party, ends)
-  JoinedMarks { first, marks, whole, has_others: joined.has_others, has_repeat: has_repeat(marks) }
-}
-
-fn has_repeat(marks: [Mention]) -> Bool {
-  claim result == rules.share_someone(marks)
-
-  var seen = Set<Str>()
-  for at, mark in marks {
-    invariant not rules.share_someone(marks[..at])
-    invariant every id: Text {
-      seen.has(id) == any earlier in marks[..at] { earlier.party.ids.has(id) }
-    }
-
-    if mark.party.ids.any(id => seen.has(id)) { return true }
-    for id in mark.party.ids { seen.add(id) }
-  }
-
-  false
-}
-
-pub fn JoinedMarks.are_merged_for(self, limit: Limit?, viewer: Str?) -> Bool {
-  claim result == rules.are_one_mark(self, limit, viewer)
-
-  @has_repeat
-    or (@whole.holds_subject(viewer) and not @marks.any(mark => mark.holds_subject(viewer)))
-    or @marks.count(mark => mark.party.includes(viewer)) > 1
-    or @whole.count(limit, viewer).size > 0
-}
 
 // What becomes of a slot. The first mark of a merged series has that series' index.
 pub type Fate = kept | widened(Size) | dropped
@@ -63,13 +18,13 @@ pub type Merger {
   claim @positions.size == @fates.size
   claim every slot, position in @positions { position == position_of(slot, @fates) }
 
-pub fn Merger.new(slot_count: Size, series: [JoinedMarks], limit: Limit?, viewer: Str?) -> Merger {
+pub fn Merger.new(slot_count: Size, series: [FilledSeries], limit: Limit?, viewer: Str?) -> Merger {
   claim result.fates.size == slot_count
   claim every slot, fate in result.fates { is_fate(fate, slot, series, limit, viewer) }
 
   var fates = List<Fate>.filled(slot_count, :kept)
   for index, joined in series {
-    if not joined.are_merged_for(limit, viewer) { continue }
+    if not joined.is_one_mark_for(limit, viewer) { continue }
     fates[joined.first] = :widened(index)
     for slot in joined.first + 1..joined.first + joined.marks.size { fates[slot] = :dropped }
   }
@@ -83,7 +38,7 @@ pub fn Merger.new(slot_count: Size, series: [JoinedMarks], limit: Limit?, viewer
   Merger { fates, positions }
 }
 
-pub fn Merger.mentions(self, written: [Mention], series: [JoinedMarks]) -> List<Mention> {
+pub fn Merger.mentions(self, written: [Mention], series: [FilledSeries]) -> List<Mention> {
   claim are_mentions_after(result, @fates, written, series)
 
   var mentions = List<Mention>()
@@ -100,7 +55,7 @@ pub fn Merger.mentions(self, written: [Mention], series: [JoinedMarks]) -> List<
   mentions
 }
 
-pub fn Merger.pieces(self, written: [Piece], series: [JoinedMarks]) -> List<Piece> {
+pub fn Merger.pieces(self, written: [Piece], series: [FilledSeries]) -> List<Piece> {
   claim result.size == written.size
   claim every at, piece in result { is_piece_after(piece, at, @fates, written, series) }
 
@@ -117,7 +72,13 @@ pub fn Merger.pieces(self, written: [Piece], series: [JoinedMarks]) -> List<Piec
   })
 }
 
-spec fn is_fate(fate: Fate, slot: Int, series: [JoinedMarks], limit: Limit?, viewer: Str?) -> Bool {
+spec fn is_fate(
+  fate: Fate,
+  slot: Int,
+  series: [FilledSeries],
+  limit: Limit?,
+  viewer: Str?,
+) -> Bool {
   match fate {
     :kept => not any joined in series { merges(joined, slot, limit, viewer) }
     :widened(index) => series.get(index) is some(joined)
@@ -129,7 +90,7 @@ spec fn is_fate(fate: Fate, slot: Int, series: [JoinedMarks], limit: Limit?, vie
   }
 }
 
-spec fn merges(joined: JoinedMarks, slot: Int, limit: Limit?, viewer: Str?) -> Bool {
+spec fn merges(joined: FilledSeries, slot: Int, limit: Limit?, viewer: Str?) -> Bool {
   joined.first <= slot < joined.first + joined.marks.size
     and rules.are_one_mark(joined, limit, viewer)
 }
@@ -145,7 +106,7 @@ pub spec fn are_mentions_after(
   mentions: [Mention],
   fates: [Fate],
   written: [Mention],
-  series: [JoinedMarks],
+  series: [FilledSeries],
 ) -> Bool {
   mentions.size == told_count(fates) and every slot, fate in fates {
     match fate {
@@ -166,9 +127,7 @@ spec fn is_moved(mention: Mention?, source: Mention?, fates: [Fate]) -> Bool {
     and moved.is_capital == original.is_capital
     and identical(moved.party, original.party)
     and identical(moved.subject, original.subject)
-    and identical(moved.joined, original.joined)
-    and moved.in_series == original.in_series
-    and identical(moved.follows, original.follows)
+    and moved.place == original.place
 }
 
 // Only a dropped mark and the text just before it are lost, and a verb follows its subject's words.
@@ -177,7 +136,7 @@ pub spec fn is_piece_after(
   at: Int,
   fates: [Fate],
   written: [Piece],
-  series: [JoinedMarks],
+  series: [FilledSeries],
 ) -> Bool {
   original = written.get(at) else return false
   printed = if original is :text(_) { written.get(at + 1) } else { original }

@@ -2,9 +2,9 @@
 // the code that it judges, so that one slip can't change both.
 import unicode
 import ./counting { Limit }
+import ./filled_series { FilledSeries }
 import ./grammar { Form, Number, capitalize }
 import ./mention { Mention }
-import ./merging { JoinedMarks }
 import ./participant { Participant }
 import ./party { Party }
 import ./pronouns { Pronouns, plural_they }

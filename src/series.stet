@@ -14,6 +14,27 @@ pub data Series {
   last: Size,
 }
 
+// Where a mark stands among the series, which are given by their indexes. It's worked out once,
+// and the mark's Step, Slot and Mention all have the same one.
+pub data Place {
+  // The series that it's part of. The next three are false if there's none.
+  series: Size? = none,
+  // Whether another mark of that series comes before it.
+  is_later: Bool = false,
+  // Whether that series is over once it has been told.
+  is_last: Bool = false,
+  // Whether it's the "her" of "Dana and her team", whose people aren't among the series'.
+  is_owner: Bool = false,
+  // For a possessive, the series whose joined marks and "and" it comes after. It's part of that one
+  // in "Dana, Sam and their team", but not in "Dana and Sam, and theirs is first".
+  follows: Size? = none,
+}
+
+// The series that has this mark's people.
+pub fn Place.joined_in(self) -> Size? {
+  if @is_owner { none } else { @series }
+}
+
 // The index of the token that's the mark of its last role.
 pub fn Series.last_joined(self) -> Size { @first + 2 * (@roles.size - 1) }
 

@@ -2,7 +2,7 @@
 // guesses, by spelling, and what's made of the steps afterward is exact.
 import ./markup { Token }
 import ./sentences
-import ./series { Series }
+import ./series { Place, Series }
 import ./structure
 
 pub data Step {
@@ -11,21 +11,12 @@ pub data Step {
   offset: Size,
   // How many sentences end in this token. One that ends in `.{<}` ends after the mark.
   sentence_ends: Size,
-  place: Place = :alone,
-  // The index of the series whose last mark this is.
-  ends_series: Size? = none,
-  // The index of the series that has this mark's role, which "her" isn't in "Dana and her team".
-  in_series: Size? = none,
-  // The index of the series whose marks this possessive follows, as in "Dana, Sam and their team".
-  follows_series: Size? = none,
+  place: Place = Place {},
   // Whether it's a `{>role}` whose subject is told as a body.
   is_body: Bool = false,
   // If so, the roles of the plain marks that its `@` is joined to.
   gives_way_to: List<Text> = [],
 } where sentence_ends == 0 or token is :text(_) | :end_clause
-
-// Where a mark stands in a series. The Size is the series' index.
-pub type Place = alone | first_in(Size) | later
 
 pub fn annotate(located: [(Size, Token)], all_series: [Series]) -> List<Step> {
   tokens = located.map(((_, token)) => token)
@@ -37,11 +28,15 @@ pub fn annotate(located: [(Size, Token)], all_series: [Series]) -> List<Step> {
   }
 
   for index, series in all_series {
-    steps[series.first].place = :first_in(index)
-    for at in series.first + 1..series.last + 1 { steps[at].place = :later }
-    steps[series.last].ends_series = index
-    for at in series.first..=series.last_joined() by 2 { steps[at].in_series = index }
-    if series.find_possessive(tokens) is some(at) { steps[at].follows_series = index }
+    for at in series.first..=series.last by 2 {
+      edit place = steps[at].place
+      place.series = index
+      place.is_later = at > series.first
+      place.is_last = at == series.last
+      place.is_owner = at > series.last_joined()
+    }
+
+    if series.find_possessive(tokens) is some(at) { steps[at].place.follows = index }
   }
 
   add_joined_roles(edit steps, all_series)
@@ -57,7 +52,7 @@ fn add_joined_roles(edit steps: [Step], all_series: [Series]) {
   for step in steps {
     if step.token is :mention(mark) and mark.role.is_body {
       edit indexes = series_by_role.get_or_insert(mark.role.name, [])
-      if step.in_series is some(index) and indexes.last() != index { indexes.push(index) }
+      if step.place.joined_in() is some(index) and indexes.last() != index { indexes.push(index) }
     }
   }
 
@@ -67,7 +62,7 @@ fn add_joined_roles(edit steps: [Step], all_series: [Series]) {
     if step.token is :mention(mark) and edit series_by_role.get(mark.role.name) is some(indexes) {
       _ = found.swap_remove(mark.role.name)
       indexes.clear()
-      if step.in_series is some(index) { indexes.push(index) }
+      if step.place.joined_in() is some(index) { indexes.push(index) }
     }
 
     if step.token is :begin_clause(some(role)) and step.is_body {

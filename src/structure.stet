@@ -29,9 +29,7 @@ pub spec fn is_slot_for(slot: Slot, steps: [Step], at: Int) -> Bool {
   step = steps.get(at) else return false
   step.token is :mention(mark)
     and slot.mark == mark
-    and slot.ends_series == step.ends_series
-    and slot.in_series == step.in_series
-    and slot.follows_series == step.follows_series
+    and slot.place == step.place
     and slot.recent_from == mentions_before_end(steps[..at], 2)
     and is_subject(slot.subject, opener(steps[..at + 1], 0))
 }
@@ -68,7 +66,7 @@ pub spec fn opener(steps: [Step], depth: Int) -> Opener? {
 
 spec fn begins_clause(step: Step) -> Bool {
   step.token is :begin_clause(_)
-    or (step.token is :mention(mark) and mark.form is :subject and step.place is not :later)
+    or (step.token is :mention(mark) and mark.form is :subject and not step.place.is_later)
 }
 
 // Finds the next subject in this sentence, given how many mentions come before these steps.
@@ -82,20 +80,20 @@ pub spec fn next_opener(steps: [Step], mentions: Int) -> Opener? {
 
 pub spec fn is_subject(subject: Subject?, clause: Opener?) -> Bool {
   step = clause?.step else return subject is none
-  match (step.token, step.place) {
+  match (step.token, step.place.series) {
     (:begin_clause(some(written)), _) => subject is some(:role(role))
       and role.name == written
       and role.is_body == step.is_body
       and role.gives_way_to == step.gives_way_to
-    (:mention(mark), :alone) => subject is some(:role(role)) and role == mark.role
-    (:mention(_), :first_in(index)) => subject is some(:series(series)) and series == index
+    (:mention(mark), none) => subject is some(:role(role)) and role == mark.role
+    (:mention(_), some(index)) => subject is some(:series(series)) and series == index
     else => subject is none
   }
 }
 
 pub spec fn is_agreement(agreement: Agreement?, clause: Opener?) -> Bool {
   some(Opener { step, slot: some(printed) }) = clause else return agreement is none
-  if step.token is :mention(_) and step.place is not :alone {
+  if step.token is :mention(_) and step.place.series is not none {
     return agreement is some(:series(first)) and first == printed
   }
 

@@ -1,6 +1,7 @@
 // Keeps track of whom each mention brings to one viewer's mind. That isn't always all of its
 // people, since someone who's only been counted hasn't been mentioned.
 import ./counting { Count, Limit }
+import ./filled_series { FilledSeries }
 import ./mention { Mention }
 import ./party { Party }
 import ./rules
@@ -9,6 +10,8 @@ import ./wording { Phrase }
 // A mention, as one viewer gets it.
 pub data Telling {
   mention: read Mention,
+  // The series that it's part of.
+  series: read FilledSeries?,
   phrase: Phrase,
   // Whether it's an object that holds all of its subject.
   holds_subject: Bool,
@@ -19,9 +22,15 @@ pub data Telling {
   mentioned: Set<Text>?,
 }
 
-pub fn Telling.new(mention: Mention, recent: [Telling], limit: Limit?, viewer: Str?) -> Telling {
-  from mention
-  claim identical(result.mention, mention)
+pub fn Telling.new(
+  mention: Mention,
+  series: read FilledSeries?,
+  recent: [Telling],
+  limit: Limit?,
+  viewer: Str?,
+) -> Telling {
+  from mention, series
+  claim identical(result.mention, mention) and identical(result.series, series)
   claim rules.is_right(result.phrase, mention, recent, viewer)
   claim rules.shows_subject(result.phrase, mention, viewer)
   claim rules.is_remembered(result, recent, limit, viewer)
@@ -32,11 +41,11 @@ pub fn Telling.new(mention: Mention, recent: [Telling], limit: Limit?, viewer: S
   holds_subject = mention.holds_subject(viewer)
   if choice is :pronoun and recent.any(earlier => earlier.is_count_of(party, viewer)) {
     named = behind_pronoun(party, recent, viewer)
-    return Telling { mention, phrase, holds_subject, has_count: true, mentioned: named }
+    return Telling { mention, series, phrase, holds_subject, has_count: true, mentioned: named }
   }
 
   if choice is :pronoun or not party.is_list() or (limit is none and party.crowds.is_empty()) {
-    return Telling { mention, phrase, holds_subject, has_count: false, mentioned: none }
+    return Telling { mention, series, phrase, holds_subject, has_count: false, mentioned: none }
   }
 
   count = mention.count(limit, viewer)
@@ -46,7 +55,7 @@ pub fn Telling.new(mention: Mention, recent: [Telling], limit: Limit?, viewer: S
     mentioned.add_all(behind_reflexive(part, recent, limit, viewer))
   }
 
-  Telling { mention, phrase, holds_subject, has_count: count.size > 0, mentioned }
+  Telling { mention, series, phrase, holds_subject, has_count: count.size > 0, mentioned }
 }
 
 // Returns those who are in a list that's spelled out, but not in its reflexive or its count.
@@ -80,11 +89,11 @@ fn behind_pronoun(list: Party, recent: [Telling], viewer: Str?) -> Set<Text> {
     invariant every id: Text {
       ids.has(id)
         == (list.ids.has(id) and any told in recent[..at] {
-          rules.tells_list(told.mention, list, viewer) and not rules.hides(told, id)
+          rules.tells_list(told, list, viewer) and not rules.hides(told, id)
         })
     }
 
-    if earlier.mention.lists(list, viewer) { ids.add_all(earlier.without_hidden(list)) }
+    if earlier.lists(list, viewer) { ids.add_all(earlier.without_hidden(list)) }
   }
 
   ids.retain(id => recent.any(earlier => earlier.identifies(id)))
@@ -99,7 +108,7 @@ fn behind_reflexive(subject: Party, recent: [Telling], limit: Limit?, viewer: St
   for earlier in recent {
     party = earlier.mention.party
     if (party.holds(subject) and subject.is_told_as_in(party, viewer))
-        or earlier.mention.lists(subject, viewer) {
+        or earlier.lists(subject, viewer) {
       ids.add_all(earlier.without_hidden(subject))
       is_told = true
     }
@@ -132,6 +141,19 @@ pub fn Telling.identifies(self, id: Str) -> Bool {
   not @hides(id)
     and @mention.party.ids.has(id)
     and not (@holds_subject and @mention.subject is some(subject) and subject.ids.has(id))
+}
+
+// From here on, that series' people have been mentioned together.
+pub fn Telling.ended_series(self) -> read FilledSeries? {
+  if @mention.place.is_last { @series } else { none }
+}
+
+pub fn Telling.ends_list(self, list: Party, viewer: Str?) -> Bool {
+  @ended_series() is some(series) and series.is_same(list, viewer)
+}
+
+fn Telling.lists(self, list: Party, viewer: Str?) -> Bool {
+  @mention.party.is_same(list, viewer) or @ends_list(list, viewer)
 }
 
 pub fn Telling.is_count_of(self, list: Party, viewer: Str?) -> Bool {

@@ -1,7 +1,7 @@
 // Works out a sentence's structure, which is the same for every cast and every viewer: the subject
 // of each verb and each object, and which mentions are recent.
 import ./markup { MarkupError, MarkupProblem, Role, RoleMark }
-import ./series { Series, find_all }
+import ./series { Place, Series, find_all }
 import ./steps { Step, annotate }
 import ./structure
 import ./verbs { Verb }
@@ -11,10 +11,7 @@ pub data Slot {
   mark: RoleMark,
   // The subject of this clause, if it's marked.
   subject: Subject?,
-  // The indexes of the series that it ends, is in and follows, as a Step has them.
-  ends_series: Size?,
-  in_series: Size?,
-  follows_series: Size?,
+  place: Place,
   // The index of the first slot in the sentence before this one, or else in this one.
   recent_from: Size,
 }
@@ -116,7 +113,7 @@ fn Builder.read(edit self, steps: [Step], at: Size) -> Piece {
       :text(text)
     }
     :value(name) => :value(name)
-    :mention(mark) => :mention(@add_slot(mark, step))
+    :mention(mark) => :mention(@add_slot(mark, step.place))
     :verb(verb) => :verb(verb, @clauses.last()?.agreement else fail MarkupProblem.no_subject)
     :inverted_verb(verb) =>
       :verb(verb, next_subject(steps[at + 1..], @slots.size) else fail MarkupProblem.no_subject)
@@ -151,27 +148,18 @@ fn Builder.end_sentences(edit self, count: Size) {
 }
 
 // Returns the new slot's index.
-fn Builder.add_slot(edit self, mark: RoleMark, step: Step) -> Size {
+fn Builder.add_slot(edit self, mark: RoleMark, place: Place) -> Size {
   slot = @slots.size
-  if mark.form is :subject {
-    match step.place {
-      :alone => @clauses.push(Clause { subject: :role(mark.role), agreement: :slot(slot) })
-      :first_in(series) =>
-        @clauses.push(Clause { subject: :series(series), agreement: :series(slot) })
-      :later => {}
-    }
+  if mark.form is :subject and not place.is_later {
+    @clauses.push(match place.series {
+      some(series) => Clause { subject: :series(series), agreement: :series(slot) }
+      none => Clause { subject: :role(mark.role), agreement: :slot(slot) }
+    })
   }
 
   if mark.form is :subject | :object { @latest_slots[mark.role.name] = slot }
 
-  @slots.push(Slot {
-    mark,
-    subject: @clauses.last()?.subject,
-    ends_series: step.ends_series,
-    in_series: step.in_series,
-    follows_series: step.follows_series,
-    recent_from: @recent_from,
-  })
+  @slots.push(Slot { mark, subject: @clauses.last()?.subject, place, recent_from: @recent_from })
 
   slot
 }
@@ -188,7 +176,7 @@ fn next_subject(steps: [Step], first_slot: Size) -> Agreement? {
 
     if step.token is :mention(mark) {
       if mark.form is :subject {
-        return if step.place is :alone { :slot(slot) } else { :series(slot) }
+        return if step.place.series is none { :slot(slot) } else { :series(slot) }
       }
 
       slot += 1

@@ -18,8 +18,7 @@ pub spec fn is_known(mention: Mention, recent: [Telling], viewer: Str?) -> Bool 
   meant = mention.party
   if lone(meant) is not none { return are_introduced(meant, recent, viewer) }
   (are_introduced(meant, recent, viewer) and any earlier in recent {
-    are_same(taken_for(earlier.mention, mention), meant, viewer)
-      or ends_list(earlier.mention, meant, viewer)
+    are_same(taken_for(earlier, mention), meant, viewer) or ends_list(earlier, meant, viewer)
   })
     or any earlier in recent {
       earlier.has_count
@@ -50,35 +49,37 @@ pub spec fn is_confusing(earlier: Telling, mention: Mention, viewer: Str?) -> Bo
 // Whether "you" could also mean an earlier mention, or the series that it ends.
 spec fn is_another_you(earlier: Telling, mention: Mention, viewer: Str?) -> Bool {
   meant = mention.party
-  other = taken_for(earlier.mention, mention)
+  other = taken_for(earlier, mention)
   (has_viewer(other, viewer) and not are_same(other, meant, viewer))
-    or (earlier.mention.joined is some(joined)
-      and has_viewer(joined.party, viewer)
-      and (joined.has_others or not are_same(joined.party, meant, viewer)))
+    or (earlier.mention.place.is_last
+      and earlier.series is some(series)
+      and has_viewer(series.whole.party, viewer)
+      and (series.has_others or not are_same(series.whole.party, meant, viewer)))
 }
 
 // Whether a word that's meant for one mention is also a pronoun of anyone else in an earlier
 // mention, or of the series that it ends. Those who are "you" to this viewer don't count.
 spec fn shares(earlier: Telling, word: Str, mention: Mention, viewer: Str?) -> Bool {
   party_shares(earlier, word, mention, viewer)
-    or (earlier.mention.joined is some(joined)
-      and (joined.has_others or not are_same(joined.party, mention.party, viewer))
-      and not has_viewer(joined.party, viewer)
+    or (earlier.mention.place.is_last
+      and earlier.series is some(series)
+      and (series.has_others or not are_same(series.whole.party, mention.party, viewer))
+      and not has_viewer(series.whole.party, viewer)
       and goes_by(plural_they, word))
 }
 
 pub spec fn party_shares(earlier: Telling, word: Str, mention: Mention, viewer: Str?) -> Bool {
   meant = mention.party
-  own = earlier.mention.party
-  other = taken_for(earlier.mention, mention)
+  told = earlier.mention.party
+  other = taken_for(earlier, mention)
   (not are_same(other, meant, viewer)
       and not has_viewer(other, viewer)
       and goes_by(third_person(other), word))
-    or (earlier.has_count and not are_same(own, meant, viewer) and goes_by(plural_they, word))
-    or any participant in own.participants {
+    or (earlier.has_count and not are_same(told, meant, viewer) and goes_by(plural_they, word))
+    or any participant in told.participants {
       goes_by(participant.pronouns, word)
         and not hides(earlier, participant.id)
-        and not is_you(own, participant, viewer)
+        and not is_you(told, participant, viewer)
         and not (lone(meant) is some(only) and only.id == participant.id)
     }
 }

@@ -37,9 +37,8 @@ pub spec fn is_remembered(told: Telling, recent: [Telling], limit: Limit?, viewe
 }
 
 pub spec fn was_named_in(list: Party, id: Str, recent: [Telling], viewer: Str?) -> Bool {
-  (any earlier in recent {
-    tells_list(earlier.mention, list, viewer) and not hides(earlier, id)
-  }) and any earlier in recent { introduces(earlier, id) }
+  (any earlier in recent { tells_list(earlier, list, viewer) and not hides(earlier, id) })
+    and any earlier in recent { introduces(earlier, id) }
 }
 
 // Whether this mention or an earlier one spells out the participant who has this id, and doesn't

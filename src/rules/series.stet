@@ -2,11 +2,11 @@
 part of rules
 
 // Whether the marks of a series have to be told to this viewer as one mark.
-pub spec fn are_one_mark(joined: JoinedMarks, limit: Limit?, viewer: Str?) -> Bool {
-  share_someone(joined.marks)
-    or joined.marks.count(mark => has_viewer(mark.party, viewer)) >= 2
-    or split_subject(joined.marks, joined.whole, viewer)
-    or count_size(joined.whole.party, reflexive_part(joined.whole, viewer), limit, viewer) > 0
+pub spec fn are_one_mark(series: FilledSeries, limit: Limit?, viewer: Str?) -> Bool {
+  share_someone(series.marks)
+    or series.marks.count(mark => has_viewer(mark.party, viewer)) >= 2
+    or split_subject(series.marks, series.whole, viewer)
+    or count_size(series.whole.party, reflexive_part(series.whole, viewer), limit, viewer) > 0
 }
 
 pub spec fn split_subject(marks: [Mention], whole: Mention, viewer: Str?) -> Bool {
@@ -19,18 +19,25 @@ pub spec fn share_someone(marks: [Mention]) -> Bool {
   }
 }
 
-pub spec fn tells_list(mention: Mention, list: Party, viewer: Str?) -> Bool {
-  are_same(mention.party, list, viewer) or ends_list(mention, list, viewer)
+pub spec fn tells_list(told: Telling, list: Party, viewer: Str?) -> Bool {
+  are_same(told.mention.party, list, viewer) or ends_list(told, list, viewer)
 }
 
-spec fn ends_list(mention: Mention, list: Party, viewer: Str?) -> Bool {
-  mention.joined is some(joined) and not joined.has_others and are_same(joined.party, list, viewer)
+spec fn ends_list(told: Telling, list: Party, viewer: Str?) -> Bool {
+  told.mention.place.is_last
+    and told.series is some(series)
+    and not series.has_others
+    and are_same(series.whole.party, list, viewer)
 }
 
 // To a possessive that follows joined marks, their people are in one role.
-spec fn taken_for(earlier: Mention, mention: Mention) -> Party {
-  match mention.follows {
-    some(marks) if earlier.in_series == marks.series => marks.party
-    else => earlier.party
+spec fn taken_for(earlier: Telling, mention: Mention) -> Party {
+  place = earlier.mention.place
+  is_followed =
+    mention.place.follows is some(index) and place.series == index and not place.is_owner
+  if is_followed and earlier.series is some(series) {
+    series.whole.party
+  } else {
+    earlier.mention.party
   }
 }
