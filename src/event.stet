@@ -50,7 +50,7 @@ pub fn Event.new(
   // Each series has its marks, and one mark for all of their people.
   claim if succeeds {
     result.series.size == template.series.size and every index, written in template.series {
-      are_marks_of(result.series[index], written, result.script.pieces, result.script.mentions)
+      are_marks_of(result.series[index], written, result.script.mentions)
         and is_cast_as(result.series[index].whole.party, written.roles, given)
     }
   }
@@ -77,7 +77,7 @@ pub fn Event.new(
   parties = template.series.map(series => Frozen.of(roles.party_in_all(series.roles)))
   mentions = template.slots.map(slot => fill(slot, roles, template.series, parties))
   series = List.filled_by(parties.size, index => {
-    fill_series(template.series[index], parties[index], template.pieces, mentions)
+    FilledSeries(template.series[index], parties[index], mentions)
   })
 
   Event {
@@ -97,24 +97,11 @@ fn fill(slot: Slot, cast: Cast, series: [Series], parties: [Frozen<Party>]) -> M
   party = cast.party_in(slot.mark.role)
   subject = match slot.subject {
     some(:role(role)) => cast.party_in(role)
-    some(:series(index)) if not series[index].has_others => parties[index]
+    some(:series(index)) if not series[index].has_others() => parties[index]
     else => none
   }
 
   Mention(slot, party, subject)
-}
-
-fn fill_series(
-  series: Series,
-  party: Frozen<Party>,
-  pieces: [Piece],
-  mentions: [Mention],
-) -> FilledSeries {
-  claim are_marks_of(result, series, pieces, mentions)
-  claim identical(result.whole.party, party)
-
-  :mention(first) = pieces[series.first] else panic("a series begins with a mention")
-  FilledSeries(first, mentions[first..first + series.roles.size], party, series.has_others)
 }
 
 // Returns the sentence for the viewer who has this id, or with none, for a bystander.
@@ -226,7 +213,7 @@ spec fn last_value(values: [(Str, Str)], name: Str) -> Str? {
 spec fn is_filled(mention: Mention, slot: Slot, series: [Series], cast: Given) -> Bool {
   has_subject = match slot.subject {
     some(:role(role)) => mention.subject is some(party) and is_cast_as(party, [role], cast)
-    some(:series(index)) if series.get(index) is some(marks) and not marks.has_others =>
+    some(:series(index)) if series.get(index) is some(marks) and marks.ending is :last_role =>
       mention.subject is some(party) and is_cast_as(party, marks.roles, cast)
     else => mention.subject is none
   }
@@ -240,25 +227,20 @@ spec fn is_filled(mention: Mention, slot: Slot, series: [Series], cast: Given) -
 }
 
 // Whether these are a series' mentions, and the one mark for them is like the first.
-spec fn are_marks_of(
-  filled: FilledSeries,
-  series: Series,
-  pieces: [Piece],
-  mentions: [Mention],
-) -> Bool {
+spec fn are_marks_of(filled: FilledSeries, series: Series, mentions: [Mention]) -> Bool {
   end = filled.first + series.roles.size
   first = mentions.get(filled.first) else return false
   last = filled.marks.last() else return false
-  pieces.get(series.first) == :mention(filled.first)
+  filled.first == series.first
     and end <= mentions.size
     and identical(filled.marks, mentions[filled.first..end])
-    and filled.has_others == series.has_others
+    and filled.has_others == (series.ending is not :last_role)
     and filled.whole.form == first.form
     and filled.whole.is_capital == first.is_capital
     and filled.whole.recent_from == first.recent_from
     and identical(filled.whole.subject, first.subject)
     and filled.whole.place
-      == Place { ..first.place, is_last: series.has_others and last.place.is_last }
+      == Place { ..first.place, is_last: filled.has_others and last.place.is_last }
 }
 
 spec fn are_parties_of(parties: [Frozen<Party>], series: [Series], cast: Given) -> Bool {

@@ -3,7 +3,7 @@ import ./counting { Limit }
 import ./mention { Mention }
 import ./party { Party }
 import ./rules
-import ./series { Place }
+import ./series { Place, Series }
 
 pub type FilledSeries {
   // The slot of the first mark. The others follow it.
@@ -19,12 +19,16 @@ pub type FilledSeries {
 } where marks.size > 0
   claim @has_repeat == rules.share_someone(@marks)
 
+// `party` has the people of all its roles, and `mentions` has one for each of the template's slots.
 pub fn FilledSeries.new(
-  first: Size,
-  marks: [Mention],
+  series: Series,
   take party: Frozen<Party>,
-  has_others: Bool,
+  mentions: [Mention],
 ) -> FilledSeries {
+  first = series.first
+  marks = mentions[first..first + series.roles.size]
+  has_others = series.has_others()
+
   // One mark only ends a series if unmarked words are joined to it.
   is_last = has_others and marks[marks.size - 1].place.is_last
   whole = marks[0].widened(party, Place { ..marks[0].place, is_last })

@@ -1,18 +1,25 @@
-// Finds the marks that an author has joined with "and", as in `{a:They}, {b:they} and {c:they}`.
+// Guesses which marks an author has joined with "and", as in `{a:They}, {b:they} and {c:they}`.
+// A run is some marks of one form with a link between each two. A series is all or the start of
+// one.
 import unicode
-import ./grammar { Form }
+import ./links { Mark }
 import ./markup { Role, Token }
-import ./sentences { ends_in_abbreviation }
 
+// A series as it's written. FilledSeries is the same with an event's people in it.
 pub data Series {
-  roles: List<Role>,
-  // Whether it goes on in unmarked words, as "Dana and the admins" and "Dana and her team" do.
-  has_others: Bool,
-  // The indexes of the tokens that are its first and last marks. "Her" is the last mark of "Dana
-  // and her team", though its role isn't one of the series.
+  // The slot of its first mark. Each of its other roles is in the next slot.
   first: Size,
-  last: Size,
+  roles: List<Role>,
+  ending: Ending,
+  // Whether it has two or more roles, and then an "and" and a possessive.
+  is_followed: Bool,
 }
+
+// "Dana and Sam", "Dana and the admins", or "Dana and her team".
+pub type Ending = last_role | words | owner
+
+// Whether it goes on in unmarked words, so that it has more people than its roles do.
+pub fn Series.has_others(self) -> Bool { @ending is not :last_role }
 
 // Where a mark stands among the series, which are given by their indexes. It's worked out once,
 // and the mark's Step, Slot and Mention all have the same one.
@@ -35,115 +42,102 @@ pub fn Place.joined_in(self) -> Size? {
   if @is_owner { none } else { @series }
 }
 
-// The index of the token that's the mark of its last role.
-pub fn Series.last_joined(self) -> Size { @first + 2 * (@roles.size - 1) }
+// Returns the place of each slot.
+pub fn places_in(all: [Series], slot_count: Size) -> List<Place> {
+  var places = List.filled(slot_count, Place {})
+  for index, series in all {
+    after_roles = series.first + series.roles.size
+    last = if series.ending is :owner { after_roles } else { after_roles - 1 }
+    for slot in series.first..=last {
+      edit place = places[slot]
+      place.series = index
+      place.is_later = slot > series.first
+      place.is_last = slot == last
+      place.is_owner = slot == after_roles
+    }
 
-// Finds the possessive that follows two or more marks and an "and", whether or not it ends the
-// series.
-pub fn Series.find_possessive(self, tokens: [Token]) -> Size? {
-  at = @last_joined() + 2
-  some(:mention(mark)) = tokens.get(at) else return none
-  :text(text) = tokens[at - 1] else return none
-  link = try read_link(text)
-  is_possessive = mark.form is :possessive | :independent
-  if @roles.size > 1 and link.has_and and not link.has_more and is_possessive { at } else { none }
+    if series.is_followed { places[after_roles].follows = index }
+  }
+
+  places
 }
 
-// Returns them in order. No mark is in two.
+// Returns them in order. No mark is part of two.
 pub fn find_all(tokens: [Token]) -> List<Series> {
-  var all = List<Series>(), unread_from: Size = 0
-  for at, token in tokens {
-    :mention(mark) = token else continue
-    if at < unread_from { continue }
+  marks = links.marks_in(tokens)
+  var all = List<Series>(), first: Size = 0
+  while first < marks.size {
+    decreases marks.size - first
 
-    (found, last_read) = read_from(tokens, at, mark.form)
-    if found is some(series) { all.push(series) }
-    unread_from = last_read + 1
+    run = run_from(marks[first..])
+    ending = ending_of(run)
+    joined = if ending is :last_role { up_to_last_and(run) } else { run }
+    are_pairs = joined.size == 2 and is_between_pairs(marks, first)
+    if ending is not :last_role or (joined.size > 1 and not are_pairs) {
+      roles = joined.map(mark => copy mark.role)
+      all.push(Series { first, roles, ending, is_followed: is_followed(joined) })
+    }
+
+    first += run.size + if ending is :owner { 1 } else { 0 }
   }
 
   all
 }
 
-// Follows the commas and "and"s from one mark. Returns the series, if there's an "and" to make it
-// one, and the index of the last mark that was reached.
-fn read_from(tokens: [Token], first: Size, form: Form) -> (Series?, Size) {
-  var last = first, last_joined = first
-  for at in first + 1..tokens.size by 2 {
-    :text(text) = tokens[at] else break
-    link = read_link(text) else break
-
-    // Unless it ends a list, a comma joins two clauses: "So did Dana, and Sam knows".
-    if link.has_comma and link.has_and and form is :subject and last == last_joined { break }
-
-    next = if link.has_more { none } else { tokens.get(at + 1) }
-    if next is some(:mention(mark)) and mark.form == form {
-      last = at + 1
-      if link.has_and { last_joined = last }
-      continue
-    }
-
-    if not link.has_and { break }
-    if next is some(:verb(_) | :inverted_verb(_) | :begin_clause(_) | :end_clause) { break }
-
-    // Other words only add to a subject, or to objects whose commas still need an "and", since
-    // "Dana met Sam and the admins left" is two clauses.
-    is_owned = next is some(:mention(mark)) and mark.form is :possessive
-    has_words = link.has_more or next is some(:value(_))
-    ends_objects = form is :object and last > last_joined and has_words
-    if not (is_owned or form is :subject or ends_objects) { break }
-
-    end = if is_owned { at + 1 } else { last }
-    return (Series { roles: roles_in(tokens[first..at]), has_others: true, first, last: end }, end)
+// Follows the links from the first of these marks.
+fn run_from(marks: [Mark]) -> [Mark] {
+  for at, mark in marks {
+    run = marks[..at + 1]
+    if mark.link?.leads_to != :mark(mark.form) or ends_its_clause(run) { return run }
   }
 
-  is_between_pairs = last_joined == first + 2 and are_two_pairs(tokens, first - 2)
-  if last_joined == first or is_between_pairs { return (none, last) }
-  roles = roles_in(tokens[first..last_joined + 1])
-  (Series { roles, has_others: false, first, last: last_joined }, last)
+  marks
 }
 
-// Whether two pairs with the same word begin at this token, as in `A to B and C to D`.
-fn are_two_pairs(tokens: [Token], at: Int) -> Bool {
-  pairing_word(tokens, at) is some(first)
-    and pairing_word(tokens, at + 4) is some(second)
+// Unless it ends a list, ", and" after a subject joins two clauses: "So did Dana, and Sam knows".
+fn ends_its_clause(run: [Mark]) -> Bool {
+  last = run[run.size - 1]
+  last.form is :subject and last.has_and() and last.link?.has_comma == true and not needs_and(run)
+}
+
+// Whether just a comma comes before its last mark, so that the list isn't finished.
+fn needs_and(run: [Mark]) -> Bool { run is [.., before, _] and not before.has_and() }
+
+// Unmarked words only add to a subject, or to objects that still need an "and", since "Dana met Sam
+// and the admins left" is two clauses.
+fn ending_of(run: [Mark]) -> Ending {
+  last = run[run.size - 1]
+  link = last.link else return :last_role
+  if not link.has_and or ends_its_clause(run) { return :last_role }
+
+  match (last.form, link.leads_to) {
+    (_, :clause) => :last_role
+    (_, :mark(:possessive)) => :owner
+    (:subject, _) => :words
+    (:object, :words) if needs_and(run) => :words
+    else => :last_role
+  }
+}
+
+// Leaves out the marks at the end that only commas lead to, like the c of "a and b, c said".
+fn up_to_last_and(run: [Mark]) -> [Mark] {
+  var joined = run
+  while needs_and(joined) { joined = joined[..joined.size - 1] }
+  joined
+}
+
+// Whether the mark at this index is the B of `A to B and C to D`.
+fn is_between_pairs(marks: [Mark], at: Size) -> Bool {
+  if at == 0 { return false }
+  [a, b, c, d, ..] = marks[at - 1..] else return false
+  [a.form, b.form, c.form, d.form].all(form => form is :object)
+    and a.pairing_word() is some(first)
+    and c.pairing_word() is some(second)
     and unicode.equals_no_case(first, second)
 }
 
-// Returns the word between an object at this token and the next, if it has only spaces around it.
-fn pairing_word(tokens: [Token], at: Int) -> Str? {
-  if not is_object(tokens, at) or not is_object(tokens, at + 2) { return none }
-  :text(text) = tokens[at + 1] else return none
-  [word] = unicode.words(text) else return none
-
-  // The full stop of "vs." is part of the word.
-  bare = if word.strip_suffix(".") is some(stem) and ends_in_abbreviation(stem) {
-    stem
-  } else {
-    word
-  }
-
-  if unicode.trim_where(bare, unicode.is_punctuation_or_symbol) == bare { word } else { none }
-}
-
-fn is_object(tokens: [Token], at: Int) -> Bool {
-  tokens.get(at) is some(:mention(mark)) and mark.form is :object
-}
-
-fn roles_in(tokens: [Token]) -> List<Role> {
-  tokens.filter_map(token => if token is :mention(mark) { mark.role } else { none })
-}
-
-// A comma, an "and" or both, at the start of some text, and whether more words follow.
-type Link { has_comma: Bool, has_and: Bool, has_more: Bool }
-
-fn read_link(text: Str) -> Link? {
-  trimmed = unicode.trim(text)
-  has_comma = trimmed.starts_with(",")
-  words = unicode.words(trimmed.trim_prefix(","))
-  [word, ..] = words else {
-    return if has_comma { Link { has_comma, has_and: false, has_more: false } } else { none }
-  }
-
-  if not (word.equals_no_case_ascii("and") or word == "&") { return none }
-  Link { has_comma, has_and: true, has_more: words.size > 1 }
+fn is_followed(joined: [Mark]) -> Bool {
+  joined is [_, .., last]
+    and last.has_and()
+    and last.link?.leads_to is some(:mark(:possessive | :independent))
 }

@@ -6,7 +6,7 @@ fn found_in(source: Str) -> Text {
   find_all(tokens)
     .map(
       series => series.roles.map(role => role.name).join("")
-        + if series.has_others { "+" } else { "" }
+        + if series.has_others() { "+" } else { "" }
     )
     .join(" ")
 }
@@ -98,7 +98,7 @@ test "pairs are four objects, with just two of them joined" {
 test "a subject after a series and a comma is its own" {
   tokens = markup.tokenize(`{a:they} and {b:they}, {c:they}`).map(((_, token)) => token)
   roles: List<Role> = [Role { name: "a" }, Role { name: "b" }]
-  expect find_all(tokens) == [Series { roles, has_others: false, first: 0, last: 2 }]
+  expect find_all(tokens) == [Series { first: 0, roles, ending: :last_role, is_followed: false }]
 }
 
 table Part   | markup: Str {

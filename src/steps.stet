@@ -22,21 +22,12 @@ pub fn annotate(located: [(Size, Token)], all_series: [Series]) -> List<Step> {
   tokens = located.map(((_, token)) => token)
   ends = sentences.count_ends(tokens)
   bodies = body_clauses(tokens)
-  var steps = List<Step>()
+  places = series.places_in(all_series, tokens.count(token => token is :mention(_)))
+  var steps = List<Step>(), slot = 0
   for at, (offset, token) in located {
-    steps.push(Step { token, offset, sentence_ends: ends[at], is_body: bodies[at] })
-  }
-
-  for index, series in all_series {
-    for at in series.first..=series.last by 2 {
-      edit place = steps[at].place
-      place.series = index
-      place.is_later = at > series.first
-      place.is_last = at == series.last
-      place.is_owner = at > series.last_joined()
-    }
-
-    if series.find_possessive(tokens) is some(at) { steps[at].place.follows = index }
+    place = if token is :mention(_) { places[slot] } else { Place {} }
+    steps.push(Step { token, offset, sentence_ends: ends[at], place, is_body: bodies[at] })
+    if token is :mention(_) { slot += 1 }
   }
 
   add_joined_roles(edit steps, all_series)
