@@ -1,4 +1,5 @@
 // Checks who the caller has put in each role.
+import ./bodies
 import ./markup { Role }
 import ./participant { Participant }
 import ./party { CrowdSize, Party, max_unlisted }
@@ -33,8 +34,17 @@ pub CastError is Shown {
 }
 
 // The caller's list of roles and participants, indexed by role.
-pub type Cast { pub readonly given: Given, parties: Map<Role, Frozen<Party>> }
-  claim every role, party in @parties { is_cast_as(party, [role], @given) }
+pub type Cast {
+  pub readonly given: Given,
+  // Each role's party, as a plain mark has it.
+  parties: Map<Text, Frozen<Party>>,
+  // A party with bodies is a copy, so it's only made when it's needed, and only once.
+  with_bodies: Map<Role, Frozen<Party>> = Map(),
+}
+  claim every name, party in @parties {
+    has_people_of(party, [name], @given) and party.bodies.size == 0
+  }
+  claim every role, party in @with_bodies { is_cast_as(party, [role], @given) }
 
 // The participants in each role, and the numbers of unlisted people, as the caller passed them.
 pub data Given { listed: [(Str, Participant)], unlisted: [(Str, Int)] }
@@ -49,55 +59,48 @@ pub fn Cast.new(given: Given) -> Cast fails CastError {
     if not by_role.has(role) { fail :nobody_listed(role) }
   }
 
-  var parties = Map<Role, Frozen<Party>>()
+  var parties = Map<Text, Frozen<Party>>()
   for role, listed in take by_role {
     var party = listed
     if crowds.get(role) is some(size) { party.add_crowd(role, size) }
-    parties[Role { name: role }] = Frozen.of(party)
+    parties[role] = Frozen.of(party)
   }
 
   Cast { given, parties }
 }
 
-// This copies the role's party, so it's only done for a role that has an `@` mark, and only once
-// for each way that it's told.
-pub fn Cast.add_bodies(edit self, role: Role) {
-  proved require role.is_body
-  claim identical(@given, old @given)
-
-  if @parties.has(role) { return }
-
-  // A role that's missing is refused when its mark is filled.
-  var party = (@parties.get(Role { name: role.name }) else return).as_bodies()
-  for at, name in role.gives_way_to {
-    invariant every id: Text {
-      party.bodies.has(id)
-        == (party.ids.has(id)
-          and every plain in role.gives_way_to[..at] { not is_in(plain, id, @given.listed) })
-    }
-
-    party.give_way_to(@parties.get(Role { name }) else return)
+// Returns everyone in a role, with none of them as a body.
+pub fn Cast.people_in(self, role: Str) -> read Frozen<Party> fails CastError {
+  claim if succeeds {
+    has_people_of(result, [role], @given) and result.bodies.size == 0
   }
 
-  @parties[role] = Frozen.of(party)
+  @parties.get(role) else fail :missing_role(role)
 }
 
-pub fn Cast.party_in(self, role: Role) -> Frozen<Party> fails CastError {
+pub fn Cast.party_in(edit self, role: Role) -> Frozen<Party> fails CastError {
+  claim identical(@given, old @given)
   claim if succeeds { is_cast_as(result, [role], @given) }
 
-  @parties.get(role) else fail :missing_role(role.name)
+  if not role.is_body { return @people_in(role.name) }
+  if @with_bodies.get(role) is some(party) { return party }
+
+  party = Frozen.of(@party_in_all([role]))
+  @with_bodies[role] = party
+  party
 }
 
 pub fn Cast.party_in_all(self, roles: [Role]) -> Party fails CastError {
   claim if succeeds { is_cast_as(result, roles, @given) }
 
-  var party = copy @party_in(roles[0]).value
+  var party = copy @people_in(roles[0].name).value
   for at in 1..roles.size {
-    invariant is_cast_as(party, roles[..at], @given)
+    invariant has_people_of(party, roles[..at].map(role => role.name), @given)
 
-    party.add_all(@party_in(roles[at]))
+    party.add_all(@people_in(roles[at].name))
   }
 
+  bodies.mark_in(edit party, roles, self)
   party
 }
 
@@ -164,10 +167,12 @@ pub spec fn has_no_false_you(cast: [(Str, Participant)]) -> Bool {
 
 // Whether a party is everyone that the cast puts in these roles, and nobody else.
 pub spec fn is_cast_as(party: Party, roles: [Role], cast: Given) -> Bool {
-  names = roles.map(role => role.name)
-  is_listed_as(party, names, cast.listed)
-    and has_crowds_of(party, names, cast.unlisted)
+  has_people_of(party, roles.map(role => role.name), cast)
     and has_bodies_of(party, roles, cast.listed)
+}
+
+spec fn has_people_of(party: Party, roles: [Text], cast: Given) -> Bool {
+  is_listed_as(party, roles, cast.listed) and has_crowds_of(party, roles, cast.unlisted)
 }
 
 // Someone is told as a body unless they're in one of these roles that has no `@`, or whose

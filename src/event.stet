@@ -62,11 +62,6 @@ pub fn Event.new(
 
   most_names = limit.map(most => Limit.of(most) else fail CastError.bad_limit(most))
   var roles = Cast(Given { listed: cast, unlisted })
-  for slot in template.slots {
-    if slot.mark.role.is_body { roles.add_bodies(slot.mark.role) }
-    if slot.subject is some(:role(role)) and role.is_body { roles.add_bodies(role) }
-  }
-
   var texts = Map<Text, Text>()
   for (name, text) in values { texts[name] = text }
 
@@ -74,8 +69,9 @@ pub fn Event.new(
     if piece is :value(name) and not texts.has(name) { fail :missing_value(name) }
   }
 
+  // Of several roles that are missing, one in a series is the one that's refused.
   parties = template.series.map(series => Frozen.of(roles.party_in_all(series.roles)))
-  mentions = template.slots.map(slot => fill(slot, roles, template.series, parties))
+  mentions = template.slots.map(slot => fill(slot, edit roles, template.series, parties))
   series = List.filled_by(parties.size, index => {
     FilledSeries(template.series[index], parties[index], mentions)
   })
@@ -89,7 +85,8 @@ pub fn Event.new(
 }
 
 // `parties` has the people of each series.
-fn fill(slot: Slot, cast: Cast, series: [Series], parties: [Frozen<Party>]) -> Mention {
+fn fill(slot: Slot, edit cast: Cast, series: [Series], parties: [Frozen<Party>]) -> Mention {
+  claim identical(cast.given, old cast.given)
   claim if succeeds and are_parties_of(parties, series, cast.given) {
     is_filled(result, slot, series, cast.given)
   }

@@ -37,8 +37,9 @@ pub type Token =
   // `[have>]` comes before its subject.
   | inverted_verb(Verb)
   | value(Text)
-  // `{>role}` or `{>}` begins a clause whose subject isn't printed by a mark.
-  | begin_clause(Text?)
+  // `{>role}` or `{>}` begins a clause whose subject isn't printed by a mark. The role has
+  // just its name, until bodies.stet has worked out whether it goes as an `@` mark does.
+  | begin_clause(Role?)
   // `{<}` goes back to the subject before.
   | end_clause
 
@@ -97,7 +98,7 @@ fn split_mark(source: Str) -> (Token, Str) {
 fn read_braces(inside: Str) -> Token {
   if inside == "<" { return :end_clause }
   if inside == ">" { return :begin_clause(none) }
-  if inside.strip_prefix(">") is some(role) { return :begin_clause(read_name(role)) }
+  if inside.strip_prefix(">") is some(role) { return :begin_clause(Role { name: read_name(role) }) }
 
   (role, some(keyword)) = inside.cut(':') else return :value(read_name(inside))
   for form in Form.all {

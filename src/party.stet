@@ -35,12 +35,28 @@ pub fn Party.add(edit self, participant: Participant) {
 
 pub fn Party.add_crowd(edit self, role: Str, size: CrowdSize) { @crowds[role] = size }
 
-pub fn Party.as_bodies(self) -> Party { Party { ..self, bodies: @ids } }
+// Tells as bodies those of its people who are in `marked`.
+pub fn Party.add_bodies(edit self, marked: Party) {
+  proved require @ids.has_all(marked.ids)
 
-// Those who are also at a plain mark are no longer bodies.
-pub fn Party.give_way_to(edit self, plain: Party) { @bodies.retain(id => not plain.ids.has(id)) }
+  // A crowd is quicker to copy than to add one by one.
+  if @bodies.is_empty() { @bodies = marked.ids } else { @bodies.add_all(marked.ids) }
+}
 
-// A group that's told both ways stands for its members, or they'd lose their "you".
+pub fn Party.remove_bodies(edit self, plain: Party) {
+  claim every id: Text {
+    @bodies.has(id) == ((old @bodies).has(id) and not plain.ids.has(id))
+  }
+
+  // Either may be a crowd, so this goes through the smaller.
+  if @bodies.size <= plain.ids.size {
+    @bodies.retain(id => not plain.ids.has(id))
+  } else {
+    for id in plain.ids { @bodies.swap_remove(id) }
+  }
+}
+
+// Adds the other's people, listed or not, and makes none of them a body.
 pub fn Party.add_all(edit self, other: Party) {
   claim every id: Text { @ids.has(id) == ((old @ids).has(id) or other.ids.has(id)) }
   claim every participant in @participants {
@@ -52,25 +68,9 @@ pub fn Party.add_all(edit self, other: Party) {
     @crowds.get(role) == (other.crowds.get(role) else (old @crowds).get(role))
   }
 
-  claim every id: Text {
-    if other.ids.has(id) {
-      @bodies.has(id)
-        == (other.bodies.has(id) and ((old @bodies).has(id) or not (old @ids).has(id)))
-    } else {
-      @bodies.has(id) == (old @bodies).has(id)
-    }
-  }
+  claim identical(@bodies, old @bodies)
 
-  for participant in other.participants {
-    is_new = not @ids.has(participant.id)
-    @add(participant)
-    if not other.bodies.has(participant.id) {
-      @bodies.swap_remove(participant.id)
-    } else if is_new {
-      @bodies.add(participant.id)
-    }
-  }
-
+  for participant in other.participants { @add(participant) }
   for role, size in other.crowds { @add_crowd(role, size) }
 }
 

@@ -1,6 +1,6 @@
 // What a template's structure has to be, as terms for claims. The parser reads forward and keeps a
 // stack, while these look back from each step. Nothing here runs.
-import ./markup { Role, Token }
+import ./markup { Role }
 import ./steps { Step }
 import ./template { Agreement, Piece, Slot, Subject }
 
@@ -58,7 +58,7 @@ pub spec fn opener(steps: [Step], depth: Int) -> Opener? {
   if depth > 0 { return opener(before, depth - 1) }
 
   match step.token {
-    :begin_clause(some(role)) => Opener { step, slot: latest_slot(before, role) }
+    :begin_clause(some(role)) => Opener { step, slot: latest_slot(before, role.name) }
     :begin_clause(none) => Opener { step, slot: none }
     else => Opener { step, slot: mention_count(before) }
   }
@@ -81,10 +81,7 @@ pub spec fn next_opener(steps: [Step], mentions: Int) -> Opener? {
 pub spec fn is_subject(subject: Subject?, clause: Opener?) -> Bool {
   step = clause?.step else return subject is none
   match (step.token, step.place.series) {
-    (:begin_clause(some(written)), _) => subject is some(:role(role))
-      and role.name == written
-      and role.is_body == step.is_body
-      and role.gives_way_to == step.gives_way_to
+    (:begin_clause(some(written)), _) => subject is some(:role(role)) and role == written
     (:mention(mark), none) => subject is some(:role(role)) and role == mark.role
     (:mention(_), some(index)) => subject is some(:series(series)) and series == index
     else => subject is none
@@ -112,10 +109,10 @@ pub spec fn latest_slot(steps: [Step], role: Str) -> Int? {
 }
 
 // The role of the last mark, of any form, that has this name.
-pub spec fn latest_role(tokens: [Token], name: Str) -> Role? {
-  token = tokens.last() else return none
-  if token is :mention(mark) and mark.role.name == name { return mark.role }
-  latest_role(tokens[..tokens.size - 1], name)
+pub spec fn latest_role(steps: [Step], name: Str) -> Role? {
+  step = steps.last() else return none
+  if step.token is :mention(mark) and mark.role.name == name { return mark.role }
+  latest_role(steps[..steps.size - 1], name)
 }
 
 // Counts the mentions before the last sentence end, or with a `back` of 2, the one before that.

@@ -1,7 +1,7 @@
 // Works out a sentence's structure, which is the same for every cast and every viewer: the subject
 // of each verb and each object, and which mentions are recent.
 import ./markup { MarkupError, MarkupProblem, Role, RoleMark }
-import ./series { Place, Series, find_all }
+import ./series { Place, Series }
 import ./steps { Step, annotate }
 import ./structure
 import ./verbs { Verb }
@@ -34,9 +34,8 @@ pub type Template {
 
 // Reads markup such as `{actor:They} [share] {owner:their} folder with {guest:them}.`
 pub fn Template.parse(source: Str) -> Template fails MarkupError {
-  located = markup.tokenize(source)
-  series = find_all(located.map(((_, token)) => token))
-  assemble(annotate(located, series), series)
+  (steps, series) = annotate(markup.tokenize(source))
+  assemble(steps, series)
 }
 
 fn assemble(steps: [Step], take series: List<Series>) -> Template {
@@ -118,9 +117,8 @@ fn Builder.read(edit self, steps: [Step], at: Size) -> Piece {
     :inverted_verb(verb) =>
       :verb(verb, next_subject(steps[at + 1..], @slots.size) else fail MarkupProblem.no_subject)
     :begin_clause(some(role)) => {
-      agreement = @latest_slots.get(role).map(slot => Agreement.slot(slot))
-      understood = Role { name: role, is_body: step.is_body, gives_way_to: step.gives_way_to }
-      @clauses.push(Clause { subject: :role(understood), agreement })
+      agreement = @latest_slots.get(role.name).map(slot => Agreement.slot(slot))
+      @clauses.push(Clause { subject: :role(role), agreement })
       :nothing
     }
     :begin_clause(none) => {

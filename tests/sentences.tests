@@ -66,7 +66,7 @@ test "a single letter that something touches ends a sentence, as does a mark wit
 }
 
 fn ends_in(source: Str) -> Int {
-  steps.annotate(markup.tokenize(source), []).sum(step => step.sentence_ends)
+  steps.annotate(markup.tokenize(source)).0.sum(step => step.sentence_ends)
 }
 
 expect ends_in(each(". ", "!\n", " it. Then ", ` "Why?" `, " “Go.” ", " notes.txt. 3 people ")) == 1
