@@ -1,6 +1,6 @@
 // Fills a template's roles, and tells the result to each viewer.
 import ./cast { Cast, CastError, Given, has_no_false_you, is_cast_as }
-import ./counting { Limit }
+import ./listing { Limit }
 import ./filled_series { FilledSeries }
 import ./mention { Mention }
 import ./merging { Merger }

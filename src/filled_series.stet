@@ -1,5 +1,5 @@
 // A template's Series with an event's people in it, as a Mention is a Slot with its people.
-import ./counting { Limit }
+import ./listing { Limit }
 import ./mention { Mention }
 import ./party { Party }
 import ./rules
@@ -64,5 +64,5 @@ pub fn FilledSeries.is_one_mark_for(self, limit: Limit?, viewer: Str?) -> Bool {
   @has_repeat
     or (@whole.holds_subject(viewer) and not @marks.any(mark => mark.holds_subject(viewer)))
     or @marks.count(mark => mark.party.includes(viewer)) > 1
-    or @whole.count(limit, viewer).size > 0
+    or @whole.listing(limit, viewer).count > 0
 }

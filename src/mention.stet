@@ -1,5 +1,5 @@
 // Decides whether a mention is a name, a pronoun or a reflexive.
-import ./counting { Count, Limit }
+import ./listing { Limit, Listing }
 import ./grammar { Form }
 import ./party { Party }
 import ./pronouns { plural_they }
@@ -234,7 +234,7 @@ pub inline fn Mention.reflexive_part(self, viewer: Str?) -> Frozen<Party>? {
   if @holds_subject(viewer) or is_own_group { subject } else { none }
 }
 
-// Returns the count that this mention would have if it were spelled out.
-pub fn Mention.count(self, limit: Limit?, viewer: Str?) -> Count {
-  Count(@party, @reflexive_part(viewer), limit, viewer)
+// Returns the list that this mention would be if it were spelled out.
+pub fn Mention.listing(self, limit: Limit?, viewer: Str?) -> Listing {
+  Listing(@party, @reflexive_part(viewer), limit, viewer)
 }

@@ -1,6 +1,6 @@
 // Tells the marks of a series as one mark, where they'd otherwise tell someone twice, split the
 // subject of their clause so that none of them is reflexive, or put a count before a name.
-import ./counting { Limit }
+import ./listing { Limit }
 import ./filled_series { FilledSeries }
 import ./mention { Mention }
 import ./rules

@@ -1,7 +1,7 @@
 // The rules of telling an event, as terms for claims. Nothing here runs, and it's kept apart from
 // the code that it judges, so that one slip can't change both.
 import unicode
-import ./counting { Limit }
+import ./listing { Limit }
 import ./filled_series { FilledSeries }
 import ./grammar { Form, Number, capitalize }
 import ./mention { Mention }

@@ -1,6 +1,6 @@
 // Keeps track of whom each mention brings to one viewer's mind. That isn't always all of its
 // people, since someone who's only been counted hasn't been mentioned.
-import ./counting { Count, Limit }
+import ./listing { Limit, Listing }
 import ./filled_series { FilledSeries }
 import ./mention { Mention }
 import ./party { Party }
@@ -48,34 +48,13 @@ pub fn Telling.new(
     return Telling { mention, series, phrase, holds_subject, has_count: false, mentioned: none }
   }
 
-  count = mention.count(limit, viewer)
-  subject = mention.reflexive_part(viewer)
-  var mentioned = shown_in(party, count, subject, viewer)
-  if subject is some(part) {
+  listing = mention.listing(limit, viewer)
+  var mentioned = listing.shown_ids()
+  if listing.reflexive is some(part) {
     mentioned.add_all(behind_reflexive(part, recent, limit, viewer))
   }
 
-  Telling { mention, series, phrase, holds_subject, has_count: count.size > 0, mentioned }
-}
-
-// Returns those who are in a list that's spelled out, but not in its reflexive or its count.
-fn shown_in(party: Party, count: Count, subject: Frozen<Party>?, viewer: Str?) -> Set<Text> {
-  claim every id: Text {
-    result.has(id)
-      == (not (subject is some(part) and part.ids.has(id))
-        and any at, participant in party.participants {
-          participant.id == id
-            and not (at >= count.from and rules.can_be_counted(participant, subject, viewer))
-        })
-  }
-
-  var ids = Set<Text>()
-  for at, participant in party.participants {
-    if count.has(at, party, subject, viewer) { continue }
-    if not (subject is some(part) and part.ids.has(participant.id)) { ids.add(participant.id) }
-  }
-
-  ids
+  Telling { mention, series, phrase, holds_subject, has_count: listing.count > 0, mentioned }
 }
 
 // This goes by what the viewer has read, since another role may have the list in another order.
@@ -100,22 +79,23 @@ fn behind_pronoun(list: Party, recent: [Telling], viewer: Str?) -> Set<Text> {
   ids
 }
 
-// After `{>role}`, the subject may have been told as part of a longer list, or not yet at all.
-fn behind_reflexive(subject: Party, recent: [Telling], limit: Limit?, viewer: Str?) -> Set<Text> {
-  claim subject.ids.has_all(result)
+// Returns which of a reflexive's people it mentions. After `{>role}`, they may have been told as
+// part of a longer list, or not yet at all.
+fn behind_reflexive(reflexive: Party, recent: [Telling], limit: Limit?, viewer: Str?) -> Set<Text> {
+  claim reflexive.ids.has_all(result)
 
   var ids = Set<Text>(), is_told = false
   for earlier in recent {
     party = earlier.mention.party
-    if (party.holds(subject) and subject.is_told_as_in(party, viewer))
-        or earlier.lists(subject, viewer) {
-      ids.add_all(earlier.without_hidden(subject))
+    if (party.holds(reflexive) and reflexive.is_told_as_in(party, viewer))
+        or earlier.lists(reflexive, viewer) {
+      ids.add_all(earlier.without_hidden(reflexive))
       is_told = true
     }
   }
 
-  if is_told and subject.is_list() { return ids }
-  shown_in(subject, Count(subject, none, limit, viewer), none, viewer)
+  if is_told and reflexive.is_list() { return ids }
+  Listing(reflexive, none, limit, viewer).shown_ids()
 }
 
 fn Telling.without_hidden(self, party: Party) -> Set<Text> {

@@ -1,6 +1,6 @@
 // Puts a mention into words, once it's been decided what kind of words they are.
 import unicode
-import ./counting { Limit }
+import ./listing { Limit, Listing }
 import ./grammar { Form, Number, capitalize }
 import ./mention { Choice, Mention }
 import ./participant { Participant }
@@ -33,56 +33,69 @@ fn with_case(text: Str, is_capital: Bool) -> Text {
   if is_capital { capitalize(text) } else { text }
 }
 
-// Lists the party, with any pronouns first, as in "herself, you, Sam and 3 others".
+// Spells a mention out, as one name or as a list.
 fn named_phrase(mention: Mention, limit: Limit?, viewer: Str?) -> Phrase {
   claim if not rules.is_reflexive(mention, viewer) { rules.is_name_for(result, mention, viewer) }
-  claim rules.shows_subject(result, mention, viewer)
+  claim rules.shows_subject(result, mention, viewer) by {
+    if mention.subject is some(subject) { prove subject.ids.has(subject.participants[0].id) }
+  }
 
   has_viewer = mention.party.includes(viewer)
-  subject = mention.reflexive_part(viewer)
-  count = mention.count(limit, viewer)
-  spec first = mention.party.participants[0]
-  spec is_lone =
-    not mention.party.is_list() and not has_viewer and not rules.is_reflexive(mention, viewer)
-  prove if is_lone { subject is none } by {
-    if mention.subject is some(part) { prove part.ids.has(part.participants[0].id) }
+  if has_viewer or mention.party.is_list() {
+    return list_phrase(mention.listing(limit, viewer), has_viewer, mention.form, mention.is_capital)
   }
 
-  var items = List<Text>()
-  if subject is some(part) { items.push(part.pronouns_for(viewer).reflexive) }
-  if has_viewer and not (subject is some(part) and part.includes(viewer)) {
-    items.push(singular_you.word(mention.form))
+  only = mention.party.participants[0]
+  name = printed_name(only.name) + ending(only, mention.form)
+  Phrase { text: with_case(name, mention.is_capital and only.is_description), number: only.number }
+}
+
+// Words a list, as in "herself, you, the rest of the team, Sam and 3 others".
+fn list_phrase(listing: Listing, has_viewer: Bool, form: Form, is_capital: Bool) -> Phrase {
+  claim result.number is :plural
+  claim if listing.reflexive is some(part) and not is_capital {
+    result.text.starts_with(rules.reflexive_word(part, listing.viewer))
   }
 
-  var can_take_capital = true
-  for at, participant in mention.party.participants {
-    invariant if is_lone and at == 1 {
-      items[0].bytes == rules.as_printed(first.name) + ending(first, mention.form).bytes
-        and can_take_capital == first.is_description
+  var items = pronouns_in(listing, has_viewer, form)
+
+  // With no pronoun it begins with its first name, which is never counted.
+  can_take_capital = not items.is_empty() or listing.party.participants[0].is_description
+
+  add_names(edit items, listing, has_viewer, form)
+  if listing.count > 0 { items.push(count_words(listing.count, form)) }
+  text = join_with_and(items)
+  Phrase {
+    text: if is_capital and can_take_capital { capitalize(text) } else { text },
+    number: :plural,
+  }
+}
+
+// Returns its reflexive, and then "you" unless the reflexive already stands for the viewer.
+fn pronouns_in(listing: Listing, has_viewer: Bool, form: Form) -> List<Text> {
+  var pronouns = List<Text>(), needs_you = has_viewer
+  if listing.reflexive is some(part) {
+    pronouns.push(part.pronouns_for(listing.viewer).reflexive)
+    if part.includes(listing.viewer) { needs_you = false }
+  }
+
+  if needs_you { pronouns.push(singular_you.word(form)) }
+  pronouns
+}
+
+fn add_names(edit items: List<Text>, listing: Listing, has_viewer: Bool, form: Form) {
+  participants = listing.party.participants
+  for at, participant in participants {
+    var name = match listing.shown_as(at) {
+      none | some(:in_reflexive | :viewer) => continue
+      some(:own_group) => "the rest of " + printed_name(participant.name)
+      some(:own_body | :other) => printed_name(participant.name)
     }
-
-    invariant if subject is some(part) { items.first() == rules.reflexive(part, viewer) }
-
-    if viewer == participant.id or (subject is some(part) and part.ids.has(participant.id)) {
-      continue
-    }
-
-    if count.has(at, mention.party, subject, viewer) { continue }
-    if items.is_empty() { can_take_capital = participant.is_description }
 
     // It's "Dana, Mia and Sam's folder", but "your, Mia's and Sam's folder".
-    takes_ending = has_viewer or (count.size == 0 and at == mention.party.participants.size - 1)
-    var name = printed_name(participant.name)
-    if mention.party.stands_for(participant, viewer) { name.insert(0, "the rest of ") }
-    if takes_ending { name.add(ending(participant, mention.form)) }
+    is_last_item = listing.count == 0 and at == participants.size - 1
+    if has_viewer or is_last_item { name.add(ending(participant, form)) }
     items.push(name)
-  }
-
-  if count.size > 0 { items.push(count_words(count.size, mention.form)) }
-
-  Phrase {
-    text: with_case(join_with_and(items), mention.is_capital and can_take_capital),
-    number: if has_viewer { :plural } else { mention.party.number() },
   }
 }
 

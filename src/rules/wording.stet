@@ -11,10 +11,10 @@ pub spec fn is_right(phrase: Phrase, mention: Mention, recent: [Telling], viewer
 pub spec fn is_reflexive_for(phrase: Phrase, mention: Mention, viewer: Str?) -> Bool {
   party = mention.party
   number = if has_viewer(party, viewer) { Number.plural } else { third_person(party).verb_number }
-  is_word(phrase, reflexive(party, viewer), number, mention.is_capital)
+  is_word(phrase, reflexive_word(party, viewer), number, mention.is_capital)
 }
 
-pub spec fn reflexive(party: Party, viewer: Str?) -> Text {
+pub spec fn reflexive_word(party: Party, viewer: Str?) -> Text {
   if not has_viewer(party, viewer) { return third_person(party).reflexive }
   is_alone = lone(party) is some(only) and viewer == only.id and only.number is :singular
   if is_alone { "yourself" } else { "yourselves" }
@@ -26,7 +26,7 @@ pub spec fn shows_subject(phrase: Phrase, mention: Mention, viewer: Str?) -> Boo
   if includes_subject(mention, viewer)
       and not is_reflexive(mention, viewer)
       and not mention.is_capital {
-    mention.subject is some(subject) and phrase.text.starts_with(reflexive(subject, viewer))
+    mention.subject is some(subject) and phrase.text.starts_with(reflexive_word(subject, viewer))
   }
 }
 
