@@ -1,7 +1,7 @@
 // The rule of `@` marks, at which a group is told as a body. This works out which `{>role}` goes as
 // such a mark, and then who in some roles is a body. Party.has_as_body says what a viewer makes of
 // that.
-import ./cast { Cast, CastError }
+import ./cast { Cast, CastError, Given, is_in }
 import ./markup { Role }
 import ./party { Party }
 import ./series { Place, Series }
@@ -86,13 +86,69 @@ fn Precedent.plain_roles(edit self, all_series: [Series]) -> List<Text> {
 // that's joined to it has them too. There the `@` gives way, or a group's members would lose their
 // "you".
 pub fn mark_in(edit party: Party, roles: [Role], cast: Cast) fails CastError {
-  for role in roles {
+  spec listed = cast.given.listed
+  proved require party.bodies.size == 0
+  proved require every id: Text {
+    party.ids.has(id) == any role in roles { is_in(role.name, id, listed) }
+  }
+
+  claim identical(party.participants, old party.participants)
+    and identical(party.ids, old party.ids)
+    and identical(party.crowds, old party.crowds)
+  claim if succeeds { are_marked_in(party, roles, cast.given) }
+
+  for at, role in roles {
+    invariant every id: Text {
+      party.bodies.has(id)
+        == any done in roles[..at] { done.is_body and is_in(done.name, id, listed) }
+    }
+
     if role.is_body { party.add_bodies(cast.people_in(role.name)) }
   }
 
   if party.bodies.is_empty() { return }
-  for role in roles {
-    if not role.is_body { party.remove_bodies(cast.people_in(role.name)) }
-    for plain in role.gives_way_to { party.remove_bodies(cast.people_in(plain)) }
+  spec marked = party.bodies
+  for at, role in roles {
+    invariant every id: Text {
+      party.bodies.has(id)
+        == (marked.has(id) and every done in roles[..at] { lets_be_body(done, id, cast.given) })
+    }
+
+    give_way_at(edit party, role, cast)
   }
+}
+
+// Anyone who's at this mark without an `@`, or at a plain mark that it's joined to, is no body.
+fn give_way_at(edit party: Party, role: Role, cast: Cast) fails CastError {
+  claim if succeeds {
+    every id: Text {
+      party.bodies.has(id) == ((old party.bodies).has(id) and lets_be_body(role, id, cast.given))
+    }
+  }
+
+  if not role.is_body { party.remove_bodies(cast.people_in(role.name)) }
+  spec before = party.bodies
+  for at, plain in role.gives_way_to {
+    invariant every id: Text {
+      party.bodies.has(id)
+        == (before.has(id)
+          and every done in role.gives_way_to[..at] { not is_in(done, id, cast.given.listed) })
+    }
+
+    party.remove_bodies(cast.people_in(plain))
+  }
+}
+
+// Someone is told as a body unless they're in one of these roles that has no `@`, or in a role that
+// an `@` gives way to.
+pub spec fn are_marked_in(party: Party, roles: [Role], cast: Given) -> Bool {
+  every id: Text {
+    party.bodies.has(id)
+      == (party.ids.has(id) and every role in roles { lets_be_body(role, id, cast) })
+  }
+}
+
+spec fn lets_be_body(role: Role, id: Str, cast: Given) -> Bool {
+  (role.is_body or not is_in(role.name, id, cast.listed))
+    and every plain in role.gives_way_to { not is_in(plain, id, cast.listed) }
 }

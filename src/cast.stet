@@ -75,6 +75,10 @@ pub fn Cast.people_in(self, role: Str) -> read Frozen<Party> fails CastError {
     has_people_of(result, [role], @given) and result.bodies.size == 0
   }
 
+  claim if succeeds {
+    every id: Text { result.ids.has(id) == is_in(role, id, @given.listed) }
+  }
+
   @parties.get(role) else fail :missing_role(role)
 }
 
@@ -168,26 +172,14 @@ pub spec fn has_no_false_you(cast: [(Str, Participant)]) -> Bool {
 // Whether a party is everyone that the cast puts in these roles, and nobody else.
 pub spec fn is_cast_as(party: Party, roles: [Role], cast: Given) -> Bool {
   has_people_of(party, roles.map(role => role.name), cast)
-    and has_bodies_of(party, roles, cast.listed)
+    and bodies.are_marked_in(party, roles, cast)
 }
 
 spec fn has_people_of(party: Party, roles: [Text], cast: Given) -> Bool {
   is_listed_as(party, roles, cast.listed) and has_crowds_of(party, roles, cast.unlisted)
 }
 
-// Someone is told as a body unless they're in one of these roles that has no `@`, or whose
-// `@` gives way to another role of theirs.
-spec fn has_bodies_of(party: Party, roles: [Role], cast: [(Str, Participant)]) -> Bool {
-  every id: Text {
-    party.bodies.has(id)
-      == (party.ids.has(id) and every role in roles {
-        not is_in(role.name, id, cast)
-          or (role.is_body and every plain in role.gives_way_to { not is_in(plain, id, cast) })
-      })
-  }
-}
-
-spec fn is_in(role: Str, id: Str, cast: [(Str, Participant)]) -> Bool {
+pub spec fn is_in(role: Str, id: Str, cast: [(Str, Participant)]) -> Bool {
   any entry in cast { entry.0 == role and entry.1.id == id }
 }
 

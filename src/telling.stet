@@ -133,9 +133,13 @@ pub fn Telling.ends_list(self, list: Party, viewer: Str?) -> Bool {
 }
 
 fn Telling.lists(self, list: Party, viewer: Str?) -> Bool {
+  claim result == rules.tells_list(self, list, viewer)
+
   @mention.party.is_same(list, viewer) or @ends_list(list, viewer)
 }
 
 pub fn Telling.is_count_of(self, list: Party, viewer: Str?) -> Bool {
+  claim result == (@has_count and rules.are_same(@mention.party, list, viewer))
+
   @has_count and @mention.party.is_same(list, viewer)
 }
