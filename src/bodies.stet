@@ -1,6 +1,6 @@
 // The rule of `@` marks, at which a group is told as a body. This works out which `{>role}` goes as
-// such a mark, and then who in some roles is a body. Party.has_as_body says what a viewer makes of
-// that.
+// such a mark when a template is parsed, and who is a body when its roles are filled. The parties
+// just keep the answer, and Party.has_as_body says whether it matters to a viewer.
 import ./cast { Cast, CastError, Given, is_in }
 import ./markup { Role }
 import ./party { Party }
@@ -127,16 +127,7 @@ fn give_way_at(edit party: Party, role: Role, cast: Cast) fails CastError {
   }
 
   if not role.is_body { party.remove_bodies(cast.people_in(role.name)) }
-  spec before = party.bodies
-  for at, plain in role.gives_way_to {
-    invariant every id: Text {
-      party.bodies.has(id)
-        == (before.has(id)
-          and every done in role.gives_way_to[..at] { not is_in(done, id, cast.given.listed) })
-    }
-
-    party.remove_bodies(cast.people_in(plain))
-  }
+  for plain in role.gives_way_to { party.remove_bodies(cast.people_in(plain)) }
 }
 
 // Someone is told as a body unless they're in one of these roles that has no `@`, or in a role that

@@ -1,7 +1,7 @@
 // Fills a template's roles, and tells the result to each viewer.
 import ./cast { Cast, CastError, Given, has_no_false_you, is_cast_as }
-import ./listing { Limit }
 import ./filled_series { FilledSeries }
+import ./listing { Limit }
 import ./mention { Mention }
 import ./merging { Merger }
 import ./participant { Participant }

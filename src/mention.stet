@@ -1,6 +1,6 @@
 // Decides whether a mention is a name, a pronoun or a reflexive.
-import ./listing { Limit, Listing }
 import ./grammar { Form }
+import ./listing { Limit, Listing }
 import ./party { Party }
 import ./pronouns { plural_they }
 import ./rules
@@ -189,6 +189,8 @@ fn Mention.has_rival_in(self, earlier: Telling, viewer: Str?) -> Bool {
 
 // Whether an earlier mention, or the series that it ends, is another "you".
 fn Mention.shares_you_with(self, earlier: Telling, viewer: Str?) -> Bool {
+  claim result == rules.is_another_you(earlier, self, viewer)
+
   other = @takes_for(earlier)
   (other.includes(viewer) and not other.is_same(@party, viewer))
     or (earlier.ended_series() is some(series)
@@ -219,6 +221,8 @@ fn Mention.shares_with_party(self, word: Str, earlier: Telling, viewer: Str?) ->
 
 // A series goes by "they", unless it's "you". Those who are in it have mentions of their own.
 fn Mention.shares_with_series(self, word: Str, earlier: Telling, viewer: Str?) -> Bool {
+  claim result == rules.series_shares(earlier, word, self, viewer)
+
   earlier.ended_series() is some(series)
     and plural_they.has(word)
     and not series.includes(viewer)

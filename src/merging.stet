@@ -1,7 +1,7 @@
 // Tells the marks of a series as one mark, where they'd otherwise tell someone twice, split the
 // subject of their clause so that none of them is reflexive, or put a count before a name.
-import ./listing { Limit }
 import ./filled_series { FilledSeries }
+import ./listing { Limit }
 import ./mention { Mention }
 import ./rules
 import ./template { Piece }

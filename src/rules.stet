@@ -1,9 +1,9 @@
 // The rules of telling an event, as terms for claims. Nothing here runs, and it's kept apart from
 // the code that it judges, so that one slip can't change both.
 import unicode
-import ./listing { Limit }
 import ./filled_series { FilledSeries }
 import ./grammar { Form, Number, capitalize }
+import ./listing { Limit }
 import ./mention { Mention }
 import ./participant { Participant }
 import ./party { Party }

@@ -1,6 +1,6 @@
 // Guesses which marks an author has joined with "and", as in `{a:They}, {b:they} and {c:they}`.
-// A run is some marks of one form with a link between each two. A series is all or the start of
-// one.
+// It first finds a run, which is marks of one form with a link between each and the next. A series
+// is all of a run, or its start.
 import unicode
 import ./links { Mark }
 import ./markup { Role, Token }

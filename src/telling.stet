@@ -1,7 +1,7 @@
 // Keeps track of whom each mention brings to one viewer's mind. That isn't always all of its
 // people, since someone who's only been counted hasn't been mentioned.
-import ./listing { Limit, Listing }
 import ./filled_series { FilledSeries }
+import ./listing { Limit, Listing }
 import ./mention { Mention }
 import ./party { Party }
 import ./rules

@@ -1,7 +1,7 @@
 // Puts a mention into words, once it's been decided what kind of words they are.
 import unicode
-import ./listing { Limit, Listing }
 import ./grammar { Form, Number, capitalize }
+import ./listing { Limit, Listing }
 import ./mention { Choice, Mention }
 import ./participant { Participant }
 import ./pronouns { is_form_of_you, singular_you }

@@ -47,7 +47,7 @@ pub spec fn is_confusing(earlier: Telling, mention: Mention, viewer: Str?) -> Bo
 }
 
 // Whether "you" could also mean an earlier mention, or the series that it ends.
-spec fn is_another_you(earlier: Telling, mention: Mention, viewer: Str?) -> Bool {
+pub spec fn is_another_you(earlier: Telling, mention: Mention, viewer: Str?) -> Bool {
   meant = mention.party
   other = taken_for(earlier, mention)
   (has_viewer(other, viewer) and not are_same(other, meant, viewer))
@@ -60,12 +60,15 @@ spec fn is_another_you(earlier: Telling, mention: Mention, viewer: Str?) -> Bool
 // Whether a word that's meant for one mention is also a pronoun of anyone else in an earlier
 // mention, or of the series that it ends. Those who are "you" to this viewer don't count.
 spec fn shares(earlier: Telling, word: Str, mention: Mention, viewer: Str?) -> Bool {
-  party_shares(earlier, word, mention, viewer)
-    or (earlier.mention.place.is_last
-      and earlier.series is some(series)
-      and (series.has_others or not are_same(series.whole.party, mention.party, viewer))
-      and not has_viewer(series.whole.party, viewer)
-      and goes_by(plural_they, word))
+  party_shares(earlier, word, mention, viewer) or series_shares(earlier, word, mention, viewer)
+}
+
+pub spec fn series_shares(earlier: Telling, word: Str, mention: Mention, viewer: Str?) -> Bool {
+  earlier.mention.place.is_last
+    and earlier.series is some(series)
+    and (series.has_others or not are_same(series.whole.party, mention.party, viewer))
+    and not has_viewer(series.whole.party, viewer)
+    and goes_by(plural_they, word)
 }
 
 pub spec fn party_shares(earlier: Telling, word: Str, mention: Mention, viewer: Str?) -> Bool {
