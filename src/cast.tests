@@ -40,3 +40,8 @@ test "no form of you can be any of anyone's words, whatever its case and spaces"
     expect parties_by_role([("a", dana), ("b", kit)]) fails :you_as_pronoun("x")
   }
 }
+
+test "a pronoun's case is ignored in any alphabet" {
+  kit = Participant("x", "Kit", Pronouns("xe", "xem", "xyr", "yourſ", "xemself"))
+  expect parties_by_role([("a", kit)]) fails :you_as_pronoun("x")
+}

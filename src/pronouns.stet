@@ -56,6 +56,8 @@ internal fn Pronouns.has(self, word: Str) -> Bool {
     or unicode.equals_no_case(word, @independent)
 }
 
+// This ignores case in any alphabet, as `has` does, so that no pronoun that's accepted can be the
+// same word as "you" there. That also refuses "yourſ", whose long s is a kind of s.
 internal fn Pronouns.has_you(self) -> Bool {
   forms_of_you.any(form => @has(form) or unicode.equals_no_case(form, @reflexive))
 }
@@ -64,6 +66,8 @@ internal fn Pronouns.has_blank(self) -> Bool {
   Form.all.any(form => @word(form).is_blank()) or @reflexive.is_blank()
 }
 
+// This is for names, and only ignores ASCII case. A name in other letters, even "Yourſ", is a
+// lookalike, and those are printed as they were given.
 pub fn is_form_of_you(word: Str) -> Bool {
   forms_of_you.any(form => word.equals_no_case_ascii(form))
 }

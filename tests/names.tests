@@ -22,7 +22,8 @@ test "a form of you is quoted in a list too" {
 }
 
 test "any other name is printed bare" {
-  name = each("You Zhang", "He", "IT", "Young", "You.", "You's", "Y\u{43e}u", "You\u{200b}")
+  name =
+    each("You Zhang", "He", "IT", "Young", "You.", "You's", "Y\u{43e}u", "Yourſ", "You\u{200b}")
   expect tell(likes, "dana", [named(name)], [dana]) == "{name} likes your post. He is glad."
 }
 
