@@ -1,5 +1,5 @@
-// Compares the package with a plain model of the rules in SPEC.md and NOTES.md. The model works
-// from a story's structure, and the package from the same story written out as markup.
+// Compares the package with a plain model of the rules in SPEC.md, README.md and NOTES.md. The
+// model works from a story's structure, and the package from the same story written out as markup.
 import retell { Event, Participant, Pronouns, Template }
 import ./people { admins, alex, bot, dana, files, mia, sam, team }
 import ./picks { SmallLimit }

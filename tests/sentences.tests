@@ -133,7 +133,7 @@ test "only the last word, the gap and the next letter decide where a sentence en
   }
 }
 
-// README.md lists the first two rows.
+// README.md lists the first row, and NOTES.md the second.
 const known = [
   "Mr", "Mrs", "Ms", "Mx", "Dr", "Prof", "St", "No", "vs",
   "Jan", "Feb", "Mar", "Apr", "Jun", "Jul", "Aug", "Sep", "Sept", "Oct", "Nov", "Dec",
