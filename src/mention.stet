@@ -133,8 +133,7 @@ pub fn Mention.choose(self, recent: [Telling], viewer: Str?) -> Choice {
 
   if @party.is_only(viewer) { return :pronoun }
   if @reflexive_part(viewer) is not none { return :name }
-  is_clear =
-    @has_antecedent(recent, viewer) and not recent.any(earlier => @has_rival_in(earlier, viewer))
+  is_clear = @has_antecedent(recent, viewer) and not @has_rival_in(recent, viewer)
   if is_clear { :pronoun } else { :name }
 }
 
@@ -178,13 +177,18 @@ fn Mention.takes_for(self, earlier: Telling) -> read Party {
   earlier.mention.party
 }
 
-// Whether this mention's pronoun could be taken to mean someone else, from an earlier mention.
-fn Mention.has_rival_in(self, earlier: Telling, viewer: Str?) -> Bool {
-  claim result == rules.is_confusing(earlier, self, viewer)
+// Whether this mention's pronoun could be taken to mean someone else who's recent.
+fn Mention.has_rival_in(self, recent: [Telling], viewer: Str?) -> Bool {
+  claim result == any earlier in recent { rules.is_confusing(earlier, self, viewer) }
 
-  if @party.includes(viewer) { return @shares_you_with(earlier, viewer) }
+  if @party.includes(viewer) {
+    return recent.any(earlier => @shares_you_with(earlier, viewer))
+  }
+
   word = @party.pronouns_for(viewer).word(@form)
-  @shares_with_party(word, earlier, viewer) or @shares_with_series(word, earlier, viewer)
+  recent.any(earlier => {
+    @shares_with_party(word, earlier, viewer) or @shares_with_series(word, earlier, viewer)
+  })
 }
 
 // Whether an earlier mention, or the series that it ends, is another "you".

@@ -123,6 +123,7 @@ fn join_with_and(items: [Text]) -> Text {
   claim if items is [only] { result == only }
 
   var text = ""
+  text.reserve(48)  // Most lists fit, and so are never moved as they grow.
   for at, item in items {
     if at > 0 {
       text.add(if at == items.size - 1 { " and " } else { ", " })
