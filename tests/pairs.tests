@@ -1,5 +1,4 @@
 // In `A to B and C to D`, the "and" joins two pairs, and not B and C.
-import arrays
 import ./people { admins, alex, bot, dana, james, jo, mia, team, tell }
 import ./picks { Picks, SmallLimit }
 
@@ -48,7 +47,7 @@ test "whoever is in two pairs, each mark is told by itself and the author's word
   link = each(" and ", ", & ")
   first = each(`{b:them} to {c:them}`, `{@b:them} to {@c:them}`)
   source = `{a:They} [add] ` + first + link + `{d:them} to {e:them}. {e:They} [thank] {c:them}.`
-  [b, c, d, e] = arrays.map(roles, role => role.participants())
+  [b, c, d, e] = roles.map(role => role.participants()) else panic("there are four roles")
   most = limit.map(names => Int(names))
   for viewer in ["sam", "mia", "zoe"] {
     apart = tell(source.replace(link, " plus "), viewer, [mia], b, c, d, e, limit: most)
